@@ -1,0 +1,88 @@
+// One packed item, and all that has happened to it. Its status and its damage are read off its
+// outings, so there's no way to stain it, mend it or lose it without a story.
+import ./item { Item, Need, Status }
+import ./occasion { Day, Harm, Mishap, Occasion, Verdict }
+
+pub data Mark { mishap: Mishap, mended_on: Day? = none }
+pub data Outing { occasion: Occasion, verdict: Verdict, mark: Mark? }
+
+pub type Belonging {
+  pub readonly item: Item,
+  pub readonly outings: List<Outing> = [],
+  pub is_forbidden: Bool = false,
+  pub is_explained: Bool = false,
+}
+  // Nothing goes out again once it has been used up or given away.
+  claim every i in 0..@outings.size - 1 { @item.fate(@outings[i].occasion.need) == :worn }
+
+pub fn Belonging.new(item: Item) -> Belonging { Belonging { item } }
+
+pub fn Belonging.status(self) -> Status {
+  latest = @outings.last() else return :packed
+  @item.fate(latest.occasion.need)
+}
+
+pub fn Belonging.is_gone(self) -> Bool { @status().is_gone }
+
+pub fn Belonging.marks(self) -> List<Mark> { @outings.filter_map(outing => outing.mark) }
+
+// How well the item would meet a need in its present state. At 0 it's no use.
+pub fn Belonging.rating(self, need: Need) -> Int {
+  claim 0 <= result <= @item.merit(need) + 1
+  claim if @is_gone() or @item.merit(need) == 0 { result == 0 }
+
+  if @is_gone() or @item.merit(need) == 0 { return 0 }
+  max(0, @item.merit(need) + @story_bonus() - @wear(need) - @damage(need))
+}
+
+// People carry a thing differently once they know what it is.
+pub fn Belonging.story_bonus(self) -> Int {
+  if @is_explained { 1 } else { 0 }
+}
+
+pub fn Belonging.wear(self, need: Need) -> Int {
+  if need is :dignity | :gift and not @outings.is_empty() { 1 } else { 0 }
+}
+
+pub fn Belonging.damage(self, need: Need) -> Int {
+  claim result >= 0
+
+  @outings.sum(outing => outing.cost(need))
+}
+
+fn Outing.cost(self, need: Need) -> Int {
+  mark = @mark else return 0
+  mark_cost(mark.mishap.harm, mark.mended_on is not none, need)
+}
+
+table mark_cost(harm: Harm, is_mended: Bool, need: Need) -> Int {
+  :wound | false | _                 => 2
+  _      | false | :dignity or :gift => 2
+  _      | true  | :dignity or :gift => 1
+  _      | _     | _                 => 0
+}
+
+// Takes the item to an occasion. If it comes back, it comes back with the occasion's mishap.
+pub fn Belonging.take_to(edit self, occasion: Occasion) -> Verdict {
+  proved require not @is_gone()
+  claim result == occasion.verdict(old @rating(occasion.need))
+  claim @status() == @item.fate(occasion.need)
+
+  verdict = occasion.verdict(@rating(occasion.need))
+  comes_back = @item.fate(occasion.need) == :worn
+  mark = if comes_back { occasion.mishap.map(mishap => Mark { mishap }) } else { none }
+  @outings.push(Outing { occasion, verdict, mark })
+  verdict
+}
+
+fn Outing.needs_mending(self) -> Bool { @mark is some(mark) and mark.mended_on is none }
+
+pub fn Belonging.needs_mending(self) -> Bool {
+  not @is_gone() and @outings.any(outing => outing.needs_mending())
+}
+
+// Mends the oldest mark that needs it. The repair shows, so the mark stays.
+pub fn Belonging.mend(edit self, day: Day) {
+  position = @outings.find_where(outing => outing.needs_mending()) else return
+  if edit @outings[position].mark is some(mark) { mark.mended_on = day }
+}

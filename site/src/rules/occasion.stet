@@ -1,0 +1,83 @@
+// An occasion is one day's problem for one traveler.
+import ./item { Need }
+
+// The bags are exchanged on Sunday night, so the big day is the only one that's spent with your
+// own.
+pub table Day | label: Str {
+  monday      | "Monday"
+  tuesday     | "Tuesday"
+  wednesday   | "Wednesday"
+  thursday    | "Thursday"
+  friday      | "Friday"
+  saturday    | "Saturday"
+  sunday      | "Sunday"
+  big_day     | "The big day"
+}
+
+pub table Verdict | label: Str {
+  disaster        | "A disaster"
+  scrape          | "Scraped by"
+  triumph         | "A triumph"
+}
+
+pub table Spill | color: Literal {
+  beetroot      | "#a3195b"
+  cocoa         | "#5d3620"
+  wine          | "#76142f"
+  paint         | "#2fa36b"
+  ink           | "#22318f"
+  mud           | "#6b4f24"
+  oil           | "#35322a"
+  custard       | "#e9b416"
+}
+
+pub type Harm = stain(Spill) | wound
+
+// What happens to whatever is brought along, and how.
+pub data Mishap { harm: Harm, story: Literal }
+
+pub type Place = harbor | parlor | theater | night | hillside | square | chapel | lighthouse
+
+pub type Company =
+  | nobody
+  | elder
+  | official
+  | youth
+  | crowd
+  | reindeer
+  | donkey
+  | sheep
+  | swan
+  | moth
+
+pub type Bar = Int where 3 <= it <= 6
+
+pub data Occasion {
+  day: Day,
+  title: Literal,
+  need: Need,
+  bar: Bar,  // The rating that it takes to triumph.
+  mishap: Mishap? = none,
+  place: Place,
+  company: Company = :nobody,
+  setup: Literal,
+  triumph: Literal,
+  scrape: Literal,
+  disaster: Literal,
+}
+
+// How the occasion goes with an item of this rating. Empty hands have a rating of 0.
+pub fn Occasion.verdict(self, rating: Int) -> Verdict {
+  claim (result == :triumph) == (rating >= @bar)
+  claim if rating <= 0 { result == :disaster }
+
+  if rating >= @bar { :triumph } else if rating >= @bar - 2 { :scrape } else { :disaster }
+}
+
+pub fn Occasion.outcome(self, verdict: Verdict) -> Literal {
+  match verdict {
+    :triumph => @triumph
+    :scrape => @scrape
+    :disaster => @disaster
+  }
+}

@@ -1,0 +1,18 @@
+// Plain occasions for the tests of the rules.
+import ./item { Need }
+import ./occasion { Bar, Day, Harm, Mishap, Occasion }
+
+pub fn calling_for(need: Need, bar: Bar = 4, harm: Harm? = none, day: Day = :monday) -> Occasion {
+  Occasion {
+    day,
+    title: "An occasion",
+    need,
+    bar,
+    mishap: harm.map(it => Mishap { harm: it, story: "Something happened." }),
+    place: :parlor,
+    setup: "It begins.",
+    triumph: "It went well.",
+    scrape: "It went.",
+    disaster: "It went badly.",
+  }
+}
