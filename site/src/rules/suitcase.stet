@@ -1,0 +1,105 @@
+// A suitcase is the account of twelve belongings. One that's used up or given away keeps its place.
+import ./belonging { Belonging, Outing }
+import ./item { Item, Need }
+import ./occasion { Day, Occasion, Verdict }
+
+pub const capacity = 12
+
+pub type Slot = Int where 0 <= it < capacity
+
+pub type Suitcase { pub readonly things: List<Belonging> }
+  claim @things.size == capacity
+  claim every later in 0..capacity {
+    every earlier in 0..later { @things[earlier].item != @things[later].item }
+  }
+  claim every method { carries_on(old self, self) }
+
+// Every item is still in its slot, and nothing that has happened to it has been undone.
+pub spec fn carries_on(before: Suitcase, after: Suitcase) -> Bool {
+  every slot in 0..capacity { remembers(before.things[slot], after.things[slot]) }
+}
+
+pub spec fn remembers(before: Belonging, after: Belonging) -> Bool {
+  after.item == before.item
+    and after.outings.size >= before.outings.size
+    and (if before.is_gone() { after.status() == before.status() })
+    and every i in 0..before.outings.size { is_same_outing(before.outings[i], after.outings[i]) }
+}
+
+// All that can change about an outing is that its mark gets mended.
+spec fn is_same_outing(before: Outing, after: Outing) -> Bool {
+  after.occasion == before.occasion
+    and after.verdict == before.verdict
+    and after.mark?.mishap == before.mark?.mishap
+    and (if before.mark is some(mark) and mark.mended_on is not none { after.mark == before.mark })
+}
+
+// Returns none unless there are twelve different items.
+pub fn Suitcase.pack(items: [Item]) -> Suitcase? {
+  claim if result is some(packed) {
+    every slot in 0..capacity { packed.things[slot] == Belonging(items[slot]) }
+  }
+
+  has_twins = any later in 0..items.size {
+    any earlier in 0..later { items[earlier] == items[later] }
+  }
+
+  if items.size != capacity or has_twins { return none }
+  Suitcase { things: items.map(item => Belonging(item)) }
+}
+
+pub fn Suitcase.slot_of(self, item: Item) -> Slot? {
+  @things.find_where(thing => thing.item == item)
+}
+
+pub fn Suitcase.set_forbidden(edit self, slot: Slot, is_forbidden: Bool) {
+  @things[slot].is_forbidden = is_forbidden
+}
+
+pub fn Suitcase.explain(edit self, slot: Slot) { @things[slot].is_explained = true }
+
+pub fn Suitcase.take_to(edit self, slot: Slot, occasion: Occasion) -> Verdict {
+  proved require not @things[slot].is_gone()
+
+  @things[slot].take_to(occasion)
+}
+
+pub fn Suitcase.mend(edit self, slot: Slot, day: Day) { @things[slot].mend(day) }
+
+// The stranger's choice: the highest rating among the things that are allowed and of any use. In a
+// tie they take one that will survive, and after that the one that was packed first.
+pub fn Suitcase.best_for(self, need: Need) -> Slot? {
+  claim if result is some(best) {
+    not @things[best].is_forbidden
+      and not @things[best].is_gone()
+      and @things[best].rating(need) > 0
+  }
+
+  claim every thing in @things {
+    if not thing.is_forbidden and thing.rating(need) > 0 {
+      result is some(best) and @things[best].rating(need) >= thing.rating(need)
+    }
+  }
+
+  var best: Slot? = none
+  var best_appeal = 0
+  for slot in 0..capacity {
+    invariant best_appeal == (if best is some(at) { appeal(@things[at], need) } else { 0 })
+    invariant best is none or best_appeal > 0
+    invariant every earlier in 0..slot { appeal(@things[earlier], need) <= best_appeal }
+
+    if appeal(@things[slot], need) > best_appeal {
+      best = slot
+      best_appeal = appeal(@things[slot], need)
+    }
+  }
+
+  best
+}
+
+// The rating is doubled, so that the point for surviving can only ever break a tie.
+fn appeal(thing: Belonging, need: Need) -> Int {
+  rating = thing.rating(need)
+  if thing.is_forbidden or rating == 0 { return 0 }
+  2 * rating + (if thing.item.fate(need) == :worn { 1 } else { 0 })
+}
