@@ -1,0 +1,318 @@
+// A week with the wrong suitcase. `play` is the only way to change a game, and its claims are the
+// rules that the page keeps.
+import ./belonging { Belonging }
+import ./item { Need }
+import ./manners { Goodwill, Offense, Permission }
+import ./moves { Event, Move, Scene, Secret }
+import ./occasion { Day, Occasion }
+import ./suitcase { Slot, Suitcase, capacity, carries_on }
+
+pub const week_length = 7
+pub const texts_a_day = 2
+pub const repairs_in_kit = 2
+
+pub data Schedule {
+  yours: [Occasion; week_length],
+  theirs: [Occasion; week_length],
+  big_day: Occasion,
+}
+
+// The four phases from your_turn to their_outcome repeat for each day of the week.
+pub table Phase | is_swapped: Bool {
+  carousel      | false
+  ground_rules  | true
+  your_turn     | true
+  your_outcome  | true
+  their_turn    | true
+  their_outcome | true
+  exchange      | false
+  big_day       | false
+  ending        | false
+}
+
+pub type Weekday = Int where 0 <= it < week_length
+
+pub type Game {
+  pub readonly schedule: Schedule,
+  pub readonly yours: Suitcase,  // The one that you packed, whoever has it.
+  pub readonly theirs: Suitcase,
+  pub readonly phase: Phase = :carousel,
+  pub readonly weekday: Weekday = 0,
+  pub readonly goodwill: Goodwill = manners.first_goodwill,
+  pub readonly texts_left: Size = texts_a_day,
+  pub readonly repairs_left: Size = repairs_in_kit,
+  pub readonly permissions: [Permission; capacity] = [Permission.unasked; capacity],
+  pub readonly offense: Offense? = none,  // Today's, until it's told or hidden.
+  pub readonly secrets: List<Secret> = [],
+  pub readonly your_scenes: List<Scene> = [],
+  pub readonly their_scenes: List<Scene> = [],
+  pub readonly log: List<Event> = [],
+}
+
+pub fn Game.new(take schedule: Schedule, take yours: Suitcase, take theirs: Suitcase) -> Game {
+  Game { schedule, yours, theirs }
+}
+
+pub fn Game.your_occasion(self) -> Occasion {
+  if @phase is :big_day | :ending { @schedule.big_day } else { @schedule.yours[@weekday] }
+}
+
+pub fn Game.their_occasion(self) -> Occasion { @schedule.theirs[@weekday] }
+
+// The thing in this slot of whichever suitcase you have with you.
+pub fn Game.at_hand(self, slot: Slot) -> Belonging {
+  if @phase.is_swapped { @theirs.things[slot] } else { @yours.things[slot] }
+}
+
+// The item of yours that the stranger wants for today.
+pub fn Game.wanted(self) -> Slot? { @yours.best_for(@their_occasion().need) }
+
+pub fn Game.allows(self, move: Move) -> Bool {
+  is_choosing = @phase is :your_turn | :big_day
+  can_text = @phase == :your_turn and @texts_left > 0
+  need = @your_occasion().need
+  match move {
+    :take_last_bag => @phase == :carousel
+    :begin_week => @phase == :ground_rules
+    :ask_about(slot) => can_text and not @at_hand(slot).is_explained
+    :ask_permission(slot) =>
+      can_text and @permissions[slot] == :unasked and @at_hand(slot).rating(need) > 0
+    :mend(slot) =>
+      (@phase.is_swapped or is_choosing) and @repairs_left > 0 and @at_hand(slot).needs_mending()
+    :improvise(slot) => is_choosing and @at_hand(slot).rating(need) > 0
+    :go_without => is_choosing
+    :tell_all => @phase == :your_outcome
+    :keep_quiet => @phase == :your_outcome and @offense is not none
+    :forbid(slot) => @can_rule_on(slot) and not @yours.things[slot].is_forbidden
+    :allow(slot) => @can_rule_on(slot) and @yours.things[slot].is_forbidden
+    :explain(slot, words) =>
+      @is_asked_for(slot) and not @yours.things[slot].is_explained and not words.is_blank()
+    :lend(slot) => @is_asked_for(slot)
+    :wish_luck => @phase == :their_turn and @wanted() is none
+    :say_goodnight => @phase == :their_outcome
+    :part_ways => @phase == :exchange
+  }
+}
+
+fn Game.can_rule_on(self, slot: Slot) -> Bool {
+  @phase.is_swapped and not @yours.things[slot].is_gone()
+}
+
+fn Game.is_asked_for(self, slot: Slot) -> Bool { @phase == :their_turn and @wanted() == slot }
+
+// Returns false, and changes nothing, if the move isn't allowed.
+pub fn Game.play(edit self, move: Move) -> Bool {
+  claim result == old @allows(move)
+  claim if not result { identical(self, old self) }
+
+  // Every item stays in its own suitcase, with all its damage, and what's gone stays gone.
+  claim carries_on(old @yours, @yours) and carries_on(old @theirs, @theirs)
+
+  // Until the big day, when you have it back, nothing happens to an item that you've forbidden.
+  claim every slot in 0..capacity {
+    if old @phase != :big_day and old @yours.things[slot].is_forbidden {
+      @yours.things[slot].outings == old @yours.things[slot].outings
+    }
+  }
+
+  // You can forbid anything that the stranger still has, and only you can lift the ban.
+  claim if move is :forbid(slot)
+      and old @phase.is_swapped
+      and not old @yours.things[slot].is_gone() {
+    @yours.things[slot].is_forbidden
+  }
+
+  claim every slot in 0..capacity {
+    if old @yours.things[slot].is_forbidden and move != :allow(slot) {
+      @yours.things[slot].is_forbidden
+    }
+  }
+
+  // Whatever the stranger takes out is the best that they're allowed, and you've said yes to it.
+  claim every slot in 0..capacity {
+    if old @phase != :big_day
+        and @yours.things[slot].outings.size != old @yours.things[slot].outings.size {
+      move == :lend(slot) and is_best(old @yours, slot, old @their_occasion().need)
+    }
+  }
+
+  // They only go empty-handed when nothing that they're allowed would help.
+  claim if result and move == :wish_luck {
+    every thing in @yours.things {
+      thing.is_forbidden or thing.rating(@their_occasion().need) == 0
+    }
+  }
+
+  if not @allows(move) { return false }
+  match move {
+    :take_last_bag => @open_the_wrong_bag()
+    :begin_week => @begin_day()
+    :ask_about(slot) => @ask_about(slot)
+    :ask_permission(slot) => @ask_permission(slot)
+    :mend(slot) => @mend(slot)
+    :improvise(slot) => if @phase == :big_day { @face_big_day(slot) } else { @face_today(slot) }
+    :go_without => if @phase == :big_day { @face_big_day(none) } else { @face_today(none) }
+    :tell_all => @tell_all()
+    :keep_quiet => @keep_quiet()
+    :forbid(slot) => @rule_on(slot, true)
+    :allow(slot) => @rule_on(slot, false)
+    :explain(slot, words) => @explain(slot, words)
+    :lend(slot) => @send_them_off(slot)
+    :wish_luck => @send_them_off(none)
+    :say_goodnight => @end_day()
+    :part_ways => @phase = :big_day
+  }
+
+  true
+}
+
+spec fn is_best(bag: Suitcase, slot: Int, need: Need) -> Bool {
+  bag.things[slot].rating(need) > 0 and every other in bag.things {
+    other.is_forbidden or other.rating(need) <= bag.things[slot].rating(need)
+  }
+}
+
+fn Game.open_the_wrong_bag(edit self) {
+  @phase = :ground_rules
+  @log.push(:introduced)
+}
+
+fn Game.begin_day(edit self) {
+  @phase = :your_turn
+  @texts_left = texts_a_day
+  @permissions = [Permission.unasked; capacity]
+  @log.push(:day_began(@your_occasion().day))
+}
+
+fn Game.ask_about(edit self, slot: Slot) {
+  @texts_left -= 1
+  @theirs.explain(slot)
+  @log.push(:asked_about(@theirs.things[slot].item))
+}
+
+fn Game.ask_permission(edit self, slot: Slot) {
+  asked_for = @theirs.things[slot].item
+  need = @your_occasion().need
+  is_granted = manners.would_permit(asked_for, need, @goodwill)
+  @texts_left -= 1
+  @permissions[slot] = if is_granted { :granted } else { :refused }
+  @log.push(:asked_permission(asked_for, need, is_granted))
+}
+
+fn Game.mend(edit self, slot: Slot) {
+  @repairs_left -= 1
+  day = @your_occasion().day
+  if @phase == :big_day { return @yours.mend(slot, day) }
+  @theirs.mend(slot, day)
+  @log.push(:you_mended(@theirs.things[slot].item))
+}
+
+// Plays out an occasion, with the thing in one slot or with empty hands.
+fn live_through(edit bag: Suitcase, choice: Slot?, occasion: Occasion) -> Scene {
+  proved require if choice is some(slot) { not bag.things[slot].is_gone() }
+
+  slot = choice else return Scene { occasion, verdict: occasion.verdict(0), thing: none }
+  verdict = bag.take_to(slot, occasion)
+  Scene { occasion, verdict, thing: bag.things[slot] }
+}
+
+fn Game.face_today(edit self, choice: Slot?) {
+  proved require if choice is some(slot) { not @theirs.things[slot].is_gone() }
+
+  today = @your_occasion()
+  @your_scenes.push(live_through(edit @theirs, choice, today))
+  @phase = :your_outcome
+  slot = choice else return
+  thing = @theirs.things[slot]
+  is_harmed = thing.is_gone() or today.mishap is not none
+  @offense = manners.offense(@permissions[slot], thing.item.attachment, is_harmed)
+}
+
+fn Game.face_big_day(edit self, choice: Slot?) {
+  proved require if choice is some(slot) { not @yours.things[slot].is_gone() }
+
+  @your_scenes.push(live_through(edit @yours, choice, @schedule.big_day))
+  @phase = :ending
+}
+
+fn Game.tell_all(edit self) {
+  offense = @offense.take()
+  @goodwill = manners.shifted(@goodwill, -(offense?.if_told else 0))
+  if @your_scenes.last() is some(scene) { @log.push(:told(scene, offense)) }
+  @hear_their_news()
+}
+
+fn Game.keep_quiet(edit self) {
+  if @offense.take() is some(offense) and @your_scenes.last()?.thing is some(thing) {
+    @secrets.push(Secret { day: @your_occasion().day, item: thing.item, offense })
+  }
+
+  @log.push(:kept_quiet)
+  @hear_their_news()
+}
+
+fn Game.hear_their_news(edit self) {
+  @phase = :their_turn
+  @log.push(:they_face(@their_occasion()))
+  @propose()
+}
+
+fn Game.propose(edit self) {
+  @log.push(:they_propose(@wanted().map(slot => @yours.things[slot]), @their_occasion().need))
+}
+
+// If a ruling changes what's best while the stranger is waiting for an answer, they ask again.
+fn Game.rule_on(edit self, slot: Slot, is_forbidden: Bool) {
+  wanted_before = @wanted()
+  ruled_on = @yours.things[slot].item
+  @yours.set_forbidden(slot, is_forbidden)
+  @log.push(if is_forbidden { :forbade(ruled_on) } else { :allowed(ruled_on) })
+  if @phase == :their_turn and @wanted() != wanted_before { @propose() }
+}
+
+fn Game.explain(edit self, slot: Slot, words: Str) {
+  @yours.explain(slot)
+  @log.push(:explained(@yours.things[slot].item, words.trim()))
+}
+
+// The stranger warms to you for a triumph, and for the loan of something dear.
+fn Game.send_them_off(edit self, choice: Slot?) {
+  proved require if choice is some(slot) { not @yours.things[slot].is_gone() }
+
+  today = @their_occasion()
+  scene = live_through(edit @yours, choice, today)
+  for_verdict = match scene.verdict {
+    :triumph => 1
+    :scrape => 0
+    :disaster => -1
+  }
+
+  for_trust = if scene.thing is some(thing) and thing.item.attachment != :ordinary { 1 } else { 0 }
+  @goodwill = manners.shifted(@goodwill, for_verdict + for_trust)
+  @log.push(if scene.thing is some(thing) { :lent(thing.item) } else { :wished_luck })
+  @log.push(:they_report(scene))
+  @their_scenes.push(scene)
+  @phase = :their_outcome
+}
+
+fn Game.end_day(edit self) {
+  today = @their_occasion().day
+  if today is :wednesday | :saturday { @let_them_mend(today) }
+  if @weekday == week_length - 1 { return @exchange_bags() }
+  @weekday += 1
+  @begin_day()
+}
+
+fn Game.let_them_mend(edit self, day: Day) {
+  slot =
+    @yours.things.find_where(thing => thing.needs_mending() and not thing.is_forbidden) else return
+  @yours.mend(slot, day)
+  @log.push(:they_mended(@yours.things[slot].item))
+}
+
+// The stranger opens their own suitcase, and sees both your repairs and your secrets.
+fn Game.exchange_bags(edit self) {
+  repairs = repairs_in_kit - @repairs_left
+  @goodwill = manners.shifted(@goodwill, repairs - @secrets.sum(secret => secret.offense.if_hidden))
+  @phase = :exchange
+}

@@ -1,0 +1,135 @@
+import ./item { Item, owned_by }
+import ./occasion { Harm }
+import ./samples { calling_for, dozen }
+
+// Slots in Ottoline's suitcase.
+const cape = 0
+const helmet = 2
+const tiara = 3
+
+// Slots in the sample dozen.
+const suit = 1
+const tie = 4
+const watch = 6
+
+// Every day calls for dignity, of both travelers, and does the same harm.
+fn monday(harm: Harm? = none) -> Game {
+  on_day = List.filled_by(8, i => calling_for(:dignity, bar: 4, harm: harm, day: Day.all[i]))
+  week = [on_day[0], on_day[1], on_day[2], on_day[3], on_day[4], on_day[5], on_day[6]]
+  var game = Game(
+    Schedule { yours: week, theirs: week, big_day: on_day[7] },
+    Suitcase.pack(dozen) else panic("it's a dozen"),
+    Suitcase.pack(owned_by(:ottoline)) else panic("it's a dozen"),
+  )
+  play_all(edit game, [:take_last_bag, :begin_week])
+  game
+}
+
+fn play_all(edit game: Game, moves: [Move]) {
+  for move in moves { expect game.play(move) }
+}
+
+// The move that gets on with the week, and says yes to everything.
+fn onward(game: Game) -> Move {
+  match game.phase {
+    :carousel => :take_last_bag
+    :ground_rules => :begin_week
+    :your_turn | :big_day => :go_without
+    :your_outcome => :tell_all
+    :their_turn => if game.wanted() is some(slot) { :lend(slot) } else { :wish_luck }
+    :their_outcome => :say_goodnight
+    :exchange | :ending => :part_ways
+  }
+}
+
+fn skip_to(edit game: Game, weekday: Weekday, phase: Phase) {
+  while game.weekday != weekday or game.phase != phase { expect game.play(onward(game)) }
+}
+
+test "there are two texts a day, and a permission lasts for that day" {
+  var game = monday()
+  play_all(edit game, [:ask_permission(helmet), :ask_permission(cape)])
+  expect game.permissions[helmet] == :granted and game.permissions[cape] == :refused
+  expect not game.play(:ask_about(tiara))
+  skip_to(edit game, 1, :your_turn)
+  expect game.texts_left == 2 and game.permissions[helmet] == :unasked
+  play_all(edit game, [:ask_permission(cape)])
+  expect game.permissions[cape] == :granted
+}
+
+test "a no sends the stranger to the next best, and lifting it brings them back" {
+  var game = monday()
+  skip_to(edit game, 0, :their_turn)
+  expect game.wanted() == suit
+  play_all(edit game, [:forbid(suit), :forbid(watch)])
+  expect game.wanted() == tie
+  expect not game.play(:lend(suit)) and not game.play(:wish_luck)
+  play_all(edit game, [:allow(watch)])
+  expect game.log.last() == some(:they_propose(game.yours.things[watch], :dignity))
+}
+
+test "goodwill rises for a triumph and for a dear loan, and falls for a disaster" {
+  var game = monday()
+  skip_to(edit game, 0, :their_outcome)
+  expect game.goodwill == 5
+  skip_to(edit game, 1, :their_turn)
+  play_all(edit game, [:lend(watch)])
+  expect game.goodwill == 7
+  for slot in 0..capacity { play_all(edit game, [:forbid(slot)]) }
+  skip_to(edit game, 2, :their_outcome)
+  expect game.goodwill == 6
+}
+
+test "owning up is paid for at once" {
+  var game = monday()
+  play_all(edit game, [:ask_permission(tiara), :improvise(tiara), :tell_all])
+  expect game.goodwill == 2 and game.secrets.is_empty()
+}
+
+test "there's nothing to hide about an ordinary thing that came to no harm" {
+  var game = monday()
+  play_all(edit game, [:improvise(helmet)])
+  expect not game.play(:keep_quiet)
+}
+
+test "a secret is paid for at the exchange, where a repair is thanked" {
+  var game = monday(some(:wound))
+  play_all(edit game, [:improvise(cape), :keep_quiet, :mend(cape)])
+  expect game.goodwill == 4
+  skip_to(edit game, 6, :their_outcome)
+  before = game.goodwill
+  play_all(edit game, [:say_goodnight])
+  expect game.phase == :exchange and game.goodwill == before - 3 + 1
+}
+
+test "the stranger mends on Wednesday and Saturday, but not what's forbidden" {
+  var game = monday(some(:stain(:ink)))
+  skip_to(edit game, 0, :their_outcome)
+  play_all(edit game, [:forbid(suit)])
+  skip_to(edit game, 6, :exchange)
+  expect game.yours.things[suit].marks().map(mark => mark.mended_on) == [none]
+  repairs = game.yours.things.flat_map(thing => thing.marks()).filter_map(mark => mark.mended_on)
+  expect repairs.sorted_by(day => Int(day)) == [:wednesday, :saturday]
+}
+
+test "on the big day you have your own things, as they came back, and what's left of the kit" {
+  var game = monday(some(:wound))
+  skip_to(edit game, 0, :their_outcome)
+  play_all(edit game, [:forbid(suit)])
+  skip_to(edit game, 6, :big_day)
+  expect game.at_hand(suit).rating(:dignity) == 2
+  play_all(edit game, [:mend(suit), :improvise(suit)])
+  expect game.phase == :ending and game.your_scenes.last()?.verdict == some(:scrape)
+}
+
+test "whatever is tried along the way, the week can be finished" (days: List<List<Move>>) {
+  var game = monday(some(:wound))
+  for tried in days {
+    for move in tried { _ = game.play(move) }
+    _ = game.play(onward(game))
+  }
+
+  skip_to(edit game, 6, :ending)
+  expect game.your_scenes.map(scene => scene.occasion.day) == Day.all
+  expect game.their_scenes.size == week_length
+}
