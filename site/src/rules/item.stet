@@ -41,7 +41,7 @@ pub table Item | noun: Str | owner: Owner | material: Material | warmth: Merit |
   tie         | "silk tie"         | :you      | :cloth  | 1 | 4 | 3 | 3
   socks       | "walking socks"    | :you      | :yarn   | 3 | 0 | 1 | 2
   brogues     | "brogues"          | :you      | :solid  | 1 | 4 | 0 | 4
-  tea_cosy    | "tea cosy"         | :you      | :yarn   | 3 | 2 | 3 | 2
+  tea_cozy    | "tea cozy"         | :you      | :yarn   | 3 | 2 | 3 | 2
   sunglasses  | "sunglasses"       | :you      | :solid  | 0 | 3 | 2 | 0
   watch       | "wind-up watch"    | :you      | :solid  | 0 | 5 | 5 | 1 | :dear
   pearls      | "fake pearls"      | :you      | :yarn   | 0 | 4 | 3 | 3
