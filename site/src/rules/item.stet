@@ -1,4 +1,5 @@
 // Everything that anyone can pack, and what each thing is good for when it's new.
+import json { Json }
 
 pub table Need | label: Str | phrase: Str {
   warmth       | "Warmth"   | "warmth"
@@ -92,6 +93,8 @@ pub table Item | noun: Str | owner: Owner | material: Material | warmth: Merit |
   medal       | "gold medal"       | :bea      | :solid  | 0 | 4 | 3 | 2
   specimen    | "framed moth"      | :bea      | :solid  | 0 | 2 | 5 | 0 | :dear
 }
+
+pub Item is Json
 
 pub fn Item.merit(self, need: Need) -> Merit {
   match need {

@@ -1,0 +1,23 @@
+// Small labels that several screens use.
+import icons { Icon }
+import ../rules/item { Need }
+
+pub view NeedIcon(need: Need) {
+  <span class="need-icon need-{need.name}">
+    match need {
+      :warmth => <Icon name={icons.flame}/>
+      :dignity => <Icon name={icons.crown}/>
+      :gift => <Icon name={icons.gift}/>
+      :string => <Icon name={icons.spool}/>
+    }
+  </span>
+}
+
+// A need and a number, which is either an item's rating or the rating that an occasion takes.
+pub view Score(need: Need, number: Int) {
+  <span class="score need-{need.name}" class.nil={number == 0} title={need.label}>
+    <NeedIcon need={need}/>
+    <span class="sr-only">"{need.label} "</span>
+    "{number}"
+  </span>
+}

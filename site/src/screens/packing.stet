@@ -1,0 +1,123 @@
+// The first screen: choose a ticket, and pack twelve things.
+import icons { Icon }
+import widgets/toasts
+import ../art/things { ItemPicture }
+import ../rules/item { Item, Need, owned_by }
+import ../rules/suitcase { capacity }
+import ../session
+import ../story/trips { Trip }
+import ./badges { NeedIcon, Score }
+
+pub view Packing() {
+  <main class="packing">
+    <header>
+      <div>
+        <h1>"The Other Person’s Suitcase"</h1>
+        <p>
+          "Pack twelve things for an important week. Pack carefully. Somebody is going to need them."
+        </p>
+      </div>
+      <div class="tickets" role="group" aria-label="Where to?">
+        for trip in Trip.all { <Ticket trip={trip}/> }
+      </div>
+    </header>
+    <Wardrobe/>
+    <div class="bedside">
+      <OpenCase/>
+      <Itinerary trip={session.trip}/>
+    </div>
+  </main>
+}
+
+view Ticket(trip: Trip) {
+  <button
+    class="plain ticket"
+    aria-label="Fly to {trip.town}"
+    aria-pressed={trip == session.trip}
+    on.click={session.choose_trip(trip)}
+  >
+    <span class="stub"><Icon name={icons.plane}/>{trip.code}</span>
+    <span><strong>{trip.town}</strong><small>{trip.errand}</small></span>
+  </button>
+}
+
+fn toggle(thing: Item) {
+  if not session.toggle(thing) {
+    toasts.show("It won't shut with thirteen. Take something out first.")
+  }
+}
+
+view Wardrobe() {
+  <section class="wardrobe" aria-label="Your wardrobe">
+    <ul class="legend">
+      for need in Need.all { <li><NeedIcon need={need}/>{need.label}</li> }
+      <li><span class="dear"><Icon name={icons.heart}/></span>"Dear to you"</li>
+    </ul>
+    <div class="shelves">
+      for thing in owned_by(:you) { <Shelved thing={thing}/> }
+    </div>
+  </section>
+}
+
+view Shelved(thing: Item) {
+  <button
+    class="plain shelved"
+    aria-pressed={session.packed.has(thing)}
+    data-item={thing.name}
+    on.click={toggle(thing)}
+  >
+    <ItemPicture item={thing}/>
+    <span class="noun">{thing.noun}</span>
+    <span class="merits">
+      for need in Need.all {
+        if thing.merit(need) > 0 { <Score need={need} number={thing.merit(need)}/> }
+      }
+    </span>
+    if thing.attachment != :ordinary {
+      <span class="dear"><Icon name={icons.heart}/><span class="sr-only">"Dear to you"</span></span>
+    }
+  </button>
+}
+
+view OpenCase() {
+  live room = capacity - session.packed.size
+
+  <section class="to-pack" aria-label="Your suitcase">
+    <div class="case owner-you" tabindex="-1">
+      for thing in session.packed {
+        <button
+          class="plain pocket"
+          aria-label="Take out the {thing.noun}"
+          on.click={toggle(thing)}
+        >
+          <ItemPicture item={thing}/>
+        </button>
+      }
+      for _spare in 0..@room { <span class="pocket vacant"></span> }
+    </div>
+    <footer>
+      <p role="status">"{session.packed.size} of {capacity} packed"</p>
+      if @room > 0 {
+        <button on.click={session.pack_in_a_panic()}>"Throw in the rest"</button>
+      }
+    </footer>
+  </section>
+}
+
+view Itinerary(trip: Trip) {
+  live plan = trips.schedule(trip)
+
+  <section class="itinerary paper" aria-label="Your week">
+    <h2>"Your week in {trip.town}"</h2>
+    <p>{trips.premise(trip)}</p>
+    <ol>
+      for occasion in @plan.yours[..] + [@plan.big_day] key occasion.day {
+        <li>
+          <small>{occasion.day.label}</small>
+          <span>{occasion.title}</span>
+          <Score need={occasion.need} number={occasion.bar}/>
+        </li>
+      }
+    </ol>
+  </section>
+}

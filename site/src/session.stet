@@ -1,0 +1,22 @@
+// The page's state, which is saved in the browser and is the same in every tab.
+import random
+import storage
+import ./journey { Journey }
+import ./rules/item { Item, owned_by }
+import ./story/trips { Trip }
+
+live saved = storage.slot("suitcase", Journey {})
+
+pub live trip = @saved.value.trip
+pub live packed = @saved.value.packed
+
+pub fn choose_trip(chosen: Trip) { @saved.change(it => it.choose_trip(chosen)) }
+
+pub fn toggle(thing: Item) -> Bool { @saved.change(it => it.toggle(thing)) }
+
+pub fn pack_in_a_panic() {
+  var spares = owned_by(:you)
+  var generator = random.new(Random.below(1_000_000_000))
+  generator.shuffle(edit spares)
+  @saved.change(it => it.fill_up(spares))
+}
