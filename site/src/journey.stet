@@ -45,6 +45,15 @@ pub fn Journey.fill_up(edit self, spares: [Item]) {
   }
 }
 
+pub fn Journey.check_in(edit self) {
+  if trips.set_off(@trip, @packed) is not none { @is_checked_in = true }
+}
+
+// A move that the game doesn't allow is dropped. It may come from a tab that's out of date.
+pub fn Journey.play(edit self, move: Move) {
+  if @game() is some(game) and game.allows(move) { @moves.push(move) }
+}
+
 pub fn Journey.choose_trip(edit self, trip: Trip) {
   if @game() is none { @trip = trip }
 }

@@ -3,12 +3,14 @@ import random
 import storage
 import ./journey { Journey }
 import ./rules/item { Item, owned_by }
+import ./rules/moves { Move }
 import ./story/trips { Trip }
 
 live saved = storage.slot("suitcase", Journey {})
 
 pub live trip = @saved.value.trip
 pub live packed = @saved.value.packed
+pub live game = @saved.value.game()
 
 pub fn choose_trip(chosen: Trip) { @saved.change(it => it.choose_trip(chosen)) }
 
@@ -20,3 +22,7 @@ pub fn pack_in_a_panic() {
   generator.shuffle(edit spares)
   @saved.change(it => it.fill_up(spares))
 }
+
+pub fn check_in() { @saved.change(it => it.check_in()) }
+
+pub fn play(move: Move) { @saved.change(it => it.play(move)) }

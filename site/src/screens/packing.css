@@ -69,7 +69,7 @@ header p { margin-top: 0.3rem; max-width: 26rem; color: var(--faded); }
 .to-pack .pocket { aspect-ratio: 1.3; }
 .to-pack .pocket :global(.thing) { width: 68%; animation: drop-in 0.3s ease-out; }
 .to-pack footer { display: flex; gap: 0.5rem; align-items: center; justify-content: space-between; margin-top: 0.9rem; }
-.to-pack footer p { font: 700 0.95rem var(--typed); }
+.to-pack footer p { flex: 1; font: 700 0.95rem var(--typed); }
 
 .itinerary { padding: 0.9rem 1.1rem; font-size: 0.87rem; }
 .itinerary h2 { font-size: 1.1rem; }

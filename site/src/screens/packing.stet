@@ -96,10 +96,13 @@ view OpenCase() {
       for _spare in 0..@room { <span class="pocket vacant"></span> }
     </div>
     <footer>
-      <p role="status">"{session.packed.size} of {capacity} packed"</p>
-      if @room > 0 {
-        <button on.click={session.pack_in_a_panic()}>"Throw in the rest"</button>
-      }
+      <p role="status">"{session.packed.size} of {capacity}"</p>
+      <button disabled={@room <= 0} on.click={session.pack_in_a_panic()}>
+        "Throw in the rest"
+      </button>
+      <button class="primary" disabled={@room > 0} on.click={session.check_in()}>
+        "Check it in"
+      </button>
     </footer>
   </section>
 }

@@ -4,10 +4,10 @@ with test_tabs
 
 test "twelve things go in, and the thirteenth has to wait for room" {
   tab = open_tab("/")
-  expect tab.is_visible("0 of 12 packed")
+  expect tab.is_visible("0 of 12")
   tab.click(css(".shelved[data-item=kite]"))
   tab.click("Throw in the rest")
-  expect tab.is_visible("12 of 12 packed")
+  expect tab.is_visible("12 of 12")
   expect tab.count(css(".shelved[aria-pressed=true]")) == 12
 
   spare = try tab.attribute(css(".shelved:nth-child(1 of [aria-pressed=false])"), "data-item")
@@ -35,4 +35,14 @@ test "the itinerary follows the ticket" {
   expect tab.texts(css(".itinerary .score")) == [
     "Warmth 4", "Dignity 5", "Gift 4", "String 4", "String 5", "Warmth 5", "Dignity 4", "Warmth 5",
   ]
+}
+
+test "only a full suitcase can be checked in, and then it's out of your hands" {
+  tab = open_tab("/")
+  expect tab.is_disabled("Check it in")
+  tab.click("Fly to Santa Ilda")
+  tab.click("Throw in the rest")
+  tab.click("Check it in")
+  tab.reload()
+  expect tab.is_visible("Welcome to Santa Ilda") and tab.is_visible("Take the last suitcase")
 }
