@@ -1,0 +1,81 @@
+// Puts a belonging's history into words, for the luggage tag that's tied to it.
+import ../rules/belonging { Belonging, Outing }
+import ../rules/item { Item, Need, Owner }
+import ../rules/moves { Scene }
+import ../rules/occasion { Day, Harm }
+import ./improvisations { improvisation }
+import ./trips { Trip, first_name }
+
+pub data Chapter { heading: Text, story: Text }
+
+// One chapter for each outing, each mark and each repair, with a mark's repair right after it.
+pub fn chapters(thing: Belonging, trip: Trip) -> List<Chapter> {
+  var told = List<Chapter>()
+  for outing in thing.outings {
+    told.push(outing_chapter(thing.item, outing, trip))
+    mark = outing.mark else continue
+    name = harm_name(mark.mishap.harm, thing.item)
+    told.push(Chapter { heading: "The {name}", story: mark.mishap.story })
+    if mark.mended_on is some(day) {
+      story = repair_story(holder(thing.item, day, trip), mark.mishap.harm)
+      told.push(Chapter { heading: "Mended on {day_name(day)}", story })
+    }
+  }
+
+  told
+}
+
+fn outing_chapter(thing: Item, outing: Outing, trip: Trip) -> Chapter {
+  occasion = outing.occasion
+  user = holder(thing, occasion.day, trip)
+  by = if user == :you { "you" } else { first_name(user) }
+  Chapter {
+    heading: "{thing.fate(occasion.need).label} by {by} on {day_name(occasion.day)}",
+    story: "{occasion.title}. {how(thing, occasion.need)} {outing.verdict.label}.",
+  }
+}
+
+// Who had the item on that day.
+fn holder(thing: Item, day: Day, trip: Trip) -> Owner {
+  if thing.owner == :you and day != :big_day { trip.stranger } else { :you }
+}
+
+fn day_name(day: Day) -> Str {
+  if day == :big_day { "the big day" } else { day.label }
+}
+
+pub fn how(thing: Item, need: Need) -> Str {
+  improvisation(thing, need) else panic("an item is only used for a need that it can meet")
+}
+
+pub fn harm_name(harm: Harm, thing: Item) -> Text {
+  match harm {
+    :stain(spill) => "{spill.name} stain"
+    :wound => thing.material.wound
+  }
+}
+
+// As in "an ink stain" or "a dent".
+pub fn a_harm(harm: Harm, thing: Item) -> Text {
+  article = if harm is :stain(:ink | :oil) { "an" } else { "a" }
+  "{article} {harm_name(harm, thing)}"
+}
+
+table repair_story(mender: Owner, harm: Harm) -> Str {
+  :you      | :wound => "You patched it with the hotel's sewing kit, which only had red."
+  :you      | _      => "You scrubbed it in a basin with a very small soap. A ghost remains."
+  :ottoline | :wound => "Ottoline patched it with a piece of the stage curtain, humming."
+  :ottoline | _      => "Ottoline went at it with cold cream and gin. It has retreated, but not surrendered."
+  :dev      | :wound => "Dev patched it, using his invisible thread. It is extremely visible."
+  :dev      | _      => "Dev tried to make it disappear. As with most of his tricks, you can see where it went."
+  :bea      | :wound => "Bea patched it under a microscope, and labeled the patch."
+  :bea      | _      => "Bea treated it with three solvents and a control. It is 60% gone."
+}
+
+// What a scene did to its item, or none if it came back as it went.
+pub fn aftermath(scene: Scene) -> Text? {
+  thing = try scene.thing
+  if thing.is_gone() { return "The {thing.item.noun} won't be coming back." }
+  mishap = try scene.occasion.mishap
+  "{mishap.story} There's now {a_harm(mishap.harm, thing.item)} on the {thing.item.noun}."
+}
