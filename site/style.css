@@ -14,13 +14,13 @@
   --red: #b93a2b;
   --green: #23704a;
   --amber: #8a5a00;
-  --background: #f2e7d2;
-  --foreground: var(--ink);
+  --desk: #f2e7d2;
   --drop: 3px 3px 0 rgb(43 36 51 / 0.85);
   --typed: ui-monospace, "Courier New", monospace;
   --font-heading: "Iowan Old Style", "Palatino Linotype", Palatino, Georgia, serif;
 }
 
+body { background: var(--desk); color: var(--ink); }
 h1, h2, h3 { margin: 0; font-family: var(--font-heading); font-weight: 700; }
 p { margin: 0; }
 [tabindex="-1"]:focus { outline: none; }

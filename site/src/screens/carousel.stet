@@ -19,7 +19,9 @@ pub view Carousel() {
             <OtherBag color={color} is_tall={i % 2 == 1}/>
           </g>
         }
-        <g class="last" on.click={session.play(:take_last_bag)}><BrownSuitcase/></g>
+        <g class="last" role="presentation" on.click={session.play(:take_last_bag)}>
+          <BrownSuitcase/>
+        </g>
         <Hatch/>
       </Inked>
     </svg>

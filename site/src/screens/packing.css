@@ -91,7 +91,7 @@ header p { margin-top: 0.3rem; max-width: 26rem; color: var(--faded); }
   .ticket .stub { display: flex; gap: 0.3rem; border-right: 0; border-bottom: 2px dashed var(--rule); }
   .bedside { display: contents; }
   .wardrobe { order: 1; }
-  .to-pack { order: 2; position: sticky; bottom: 0; margin: 0 -0.75rem; padding: 0.5rem 0.75rem; background: var(--background); }
+  .to-pack { order: 2; position: sticky; bottom: 0; margin: 0 -0.75rem; padding: 0.5rem 0.75rem; background: var(--desk); }
   .to-pack .case { grid-template-columns: repeat(6, minmax(0, 1fr)); margin-top: 0; padding: 0.2rem; border-width: 5px; }
   .to-pack .case::before { display: none; }
   .to-pack .pocket { aspect-ratio: auto; height: 2.6rem; }

@@ -1,0 +1,74 @@
+// The picture of an occasion: the place, the company, and the traveler with whatever they brought.
+import ../rules/belonging { Belonging }
+import ../rules/item { Owner }
+import ../rules/occasion { Occasion, Verdict }
+import ../story/trips { Trip, first_name }
+import ./company { Bystander }
+import ./figure { Figure, Head, look_of }
+import ./pen { Inked }
+import ./places { Backdrop }
+
+// The verdict is none while the item is only being tried on.
+pub view Snapshot(
+  trip: Trip,
+  who: Owner,
+  occasion: Occasion,
+  thing: Belonging?,
+  verdict: Verdict?,
+) {
+  carrying = if thing is some(it) { "with the {it.item.noun}" } else { "empty-handed" }
+
+  <svg
+    class="snapshot"
+    viewBox="0 0 400 280"
+    preserveAspectRatio="xMidYMax slice"
+    role="img"
+    aria-label="{first_name(who)}, {carrying}"
+  >
+    <Inked>
+      <Backdrop place={occasion.place} trip={trip}/>
+      <g transform="translate(300 262)"><Bystander company={occasion.company} mood={verdict}/></g>
+      <g transform="translate(128 264) scale(1.08)">
+        if occasion.need == :string and thing is not none and verdict is some(how) {
+          <Tether verdict={how}/>
+        }
+        <Figure look={look_of(who)} mood={verdict} thing={thing} need={occasion.need}/>
+        if verdict is some(how) { <Flourish verdict={how}/> }
+      </g>
+    </Inked>
+  </svg>
+}
+
+view Tether(verdict: Verdict) {
+  path = match verdict {
+    :triumph => "M62-100 140-78"
+    :scrape => "M62-100q40 70 78 22"
+    :disaster => "M62-100q30 40 10 70t20 26 10-14"
+  }
+
+  <path stroke-width="5" d={path}/>
+  <path stroke="#f6dfa9" d={path}/>
+}
+
+view Flourish(verdict: Verdict) {
+  <g class="flourish">
+    match verdict {
+      :triumph => <path
+        fill="#fbd03b"
+        stroke-width="1.8"
+        d="M-56-190l4 11 11 4-11 4-4 11-4-11-11-4 11-4zM52-200l3 8 8 3-8 3-3 8-3-8-8-3 8-3zM-66-132l3 7 7 3-7 3-3 7-3-7-7-3 7-3z"
+      />
+      :scrape => <path fill="#bfe8fb" stroke-width="1.8" d="M-40-164q-12 16 0 18 10-2 0-18z"/>
+      :disaster => {
+        <path fill="#8b8794" d="M-84-190q-2-16 14-15 10-14 24-2 18-2 16 17z"/>
+        <path stroke="#5b9bc4" d="M-74-182l-3 10M-58-182l-3 10M-42-182l-3 10"/>
+      }
+    }
+  </g>
+}
+
+pub view Portrait(who: Owner, mood: Verdict?) {
+  <svg class="portrait" viewBox="-42 -190 84 84" aria-hidden="true">
+    <Inked><Head look={look_of(who)} mood={mood}/></Inked>
+  </svg>
+}
