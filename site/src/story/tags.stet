@@ -44,7 +44,12 @@ fn day_name(day: Day) -> Str {
   if day == :big_day { "the big day" } else { day.label }
 }
 
-pub fn how(thing: Item, need: Need) -> Str {
+pub fn method(scene: Scene) -> Str {
+  thing = scene.thing else return "Went empty-handed."
+  how(thing.item, scene.occasion.need)
+}
+
+fn how(thing: Item, need: Need) -> Str {
   improvisation(thing, need) else panic("an item is only used for a need that it can meet")
 }
 

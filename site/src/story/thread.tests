@@ -1,0 +1,58 @@
+import ../rules/moves { Move }
+import ../rules/samples { dozen }
+import ./trips { Trip }
+
+// What's said on Monday, after the introductions.
+fn monday(trip: Trip, moves: [Move]) -> List<Text> {
+  var game = trips.set_off(trip, dozen) else panic("it's a dozen")
+  for move in [Move.take_last_bag, :begin_week][..] + moves { expect game.play(move) }
+  messages(game.log, trip.stranger)[5..].map(message => "{message.sender.name}: {message.text}")
+}
+
+test "a request says what would become of the item, and the answer says if it's worth asking again" {
+  expect monday(:skarvoy, [:ask_permission(7), :ask_permission(0)]) == [
+    "you: I need warmth. Could I use up your lozenges?",
+    "stranger: But of course.",
+    "you: I need warmth. Could I borrow your fur cape?",
+    "stranger: Oh, darling, no. We have only just met.",
+  ]
+  expect ruling(:tiara, :gift, false) == :not_ever
+}
+
+test "telling all includes the damage, and keeping quiet mentions nothing" {
+  expect monday(:skarvoy, [:improvise(0), :tell_all])[..3] == [
+    "you: Sank into the fur cape like a tsar. A triumph.",
+    "you: The ferry met the pier sooner than expected. There's now a tear on the fur cape.",
+    "stranger: Oh. That one was rather special. I do wish that you had asked.",
+  ]
+  expect not monday(:skarvoy, [:improvise(0), :keep_quiet]).any(said => said.contains("cape"))
+}
+
+test "after a no, the stranger asks for the next best in other words" {
+  expect monday(:st_orran, [
+    :go_without, :tell_all, :forbid(1), :explain(6, " Dad's. "), :lend(6),
+  ])[3..]
+    == [
+      "stranger: Best candidate: your good suit. Permission?",
+      "stranger: Provenance?",
+      "you: Not the good suit, please.",
+      "stranger: Excluded: good suit.",
+      "stranger: Request loan of wind-up watch.",
+      "stranger: Also: why do you own this?",
+      "you: Dad's.",
+      "stranger: Have written that down. Not for any reason.",
+      "you: Yes, take the wind-up watch. Good luck!",
+      "stranger: Consulted the watch often, like a person who is expected elsewhere.",
+      "stranger: Leave granted. Also sherry. He believes I am a countess. Did not correct him.",
+    ]
+}
+
+// The page shows new messages one at a time, which relies on the old ones staying as they are.
+test "a move only ever adds to the conversation" (trip: Trip, moves: List<Move>) {
+  var game = try trips.set_off(trip, dozen)
+  for move in [Move.take_last_bag, :begin_week][..] + moves {
+    before = messages(game.log, trip.stranger)
+    _ = game.play(move)
+    expect messages(game.log, trip.stranger)[..before.size] == before
+  }
+}
