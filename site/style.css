@@ -81,6 +81,57 @@ button:not(.plain, .ghost, .link, .primary, .danger, [role="tab"]):hover:enabled
 .case button.pocket:hover { background: rgb(255 255 255 / 0.5); }
 .case .vacant { border: 2px dashed rgb(43 36 51 / 0.18); }
 
+.tag {
+  position: relative;
+  display: grid;
+  gap: 0.45rem;
+  align-content: start;
+  padding: 1.5rem 1rem 1rem;
+  border: 2px solid var(--ink);
+  border-radius: 2.2rem 2.2rem 0.5rem 0.5rem;
+  corner-shape: bevel bevel round round;
+  background: var(--manila);
+  box-shadow: var(--drop);
+  line-height: 1.35;
+}
+
+/* The eyelet. */
+.tag::before {
+  content: "";
+  position: absolute;
+  top: 0.4rem;
+  left: calc(50% - 0.5rem);
+  width: 1rem;
+  height: 1rem;
+  border: 3px solid var(--red);
+  border-radius: 50%;
+  background: var(--desk);
+}
+
+.tag h3 { font-size: 1.25rem; }
+.tag small { color: #574a45; }
+.tag blockquote { margin: 0; padding: 0 0 0 0.6rem; border-left: 3px solid var(--amber); color: inherit; font: italic 1rem/1.3 var(--font-heading); overflow-wrap: anywhere; }
+
+.stamp {
+  padding: 0.05em 0.45em;
+  border: 2px solid;
+  border-radius: 0.3em;
+  background: var(--paper);
+  color: var(--tone, var(--faded));
+  font: 700 0.75rem/1.3 var(--typed);
+  text-transform: uppercase;
+  white-space: nowrap;
+  rotate: -4deg;
+}
+
+.verdict-triumph { --tone: var(--green); }
+.verdict-scrape, .status-worn { --tone: var(--amber); }
+.verdict-disaster, .status-used_up { --tone: var(--red); }
+.status-given_away { --tone: #2b5fa8; }
+
+.snapshot { display: block; }
+.flourish { animation: drop-in 0.5s ease-out; }
+
 @keyframes drop-in {
   from { opacity: 0; translate: 0 -1.2rem; rotate: -12deg; }
 }

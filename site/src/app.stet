@@ -1,11 +1,24 @@
 // The Other Person's Suitcase. The rules are in rules/, the words in story/, the drawings in art/
 // and the views in screens/.
+import widgets/dialog
 import widgets/toasts
 import ./screens/carousel { Carousel }
+import ./screens/masthead { Masthead }
 import ./screens/packing { Packing }
+import ./screens/week { Week }
 import ./session
 
 view Page() {
-  if session.game is none { <Packing/> } else { <Carousel/> }
+  if session.game is some(game) {
+    if game.phase == :carousel {
+      <Carousel/>
+    } else {
+      <Masthead game={game}/>
+      <Week game={game}/>
+    }
+  } else {
+    <Packing/>
+  }
+  <dialog.ConfirmDialog/>
   <toasts.ToastList/>
 }

@@ -26,3 +26,5 @@ pub fn pack_in_a_panic() {
 pub fn check_in() { @saved.change(it => it.check_in()) }
 
 pub fn play(move: Move) { @saved.change(it => it.play(move)) }
+
+pub fn start_over() { @saved.change(it => it = Journey { trip: it.trip }) }

@@ -88,7 +88,7 @@ view Fitted(thing: Belonging?, need: Need) {
   fit = fit_for(brought.item, need)
 
   <g transform="translate({fit.x} {fit.y}) scale({fit.scale}) translate(-50 -50)">
-    <g class="brought"><ItemDrawing item={brought.item} marks={brought.marks()}/></g>
+    <ItemDrawing item={brought.item} marks={brought.marks()}/>
   </g>
 }
 

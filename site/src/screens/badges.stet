@@ -1,6 +1,7 @@
 // Small labels that several screens use.
 import icons { Icon }
-import ../rules/item { Need }
+import ../rules/item { Need, Status }
+import ../rules/occasion { Verdict }
 
 pub view NeedIcon(need: Need) {
   <span class="need-icon need-{need.name}">
@@ -20,4 +21,12 @@ pub view Score(need: Need, number: Int) {
     <span class="sr-only">"{need.label} "</span>
     "{number}"
   </span>
+}
+
+pub view StatusBadge(status: Status) {
+  <span class="stamp status-{status.name}">{status.label}</span>
+}
+
+pub view VerdictBadge(verdict: Verdict) {
+  <span class="stamp verdict-{verdict.name}">{verdict.label}</span>
 }

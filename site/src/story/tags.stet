@@ -1,9 +1,10 @@
 // Puts a belonging's history into words, for the luggage tag that's tied to it.
 import ../rules/belonging { Belonging, Outing }
 import ../rules/item { Item, Need, Owner }
-import ../rules/moves { Scene }
+import ../rules/moves { Event, Scene }
 import ../rules/occasion { Day, Harm }
 import ./improvisations { improvisation }
+import ./provenance { provenance }
 import ./trips { Trip, first_name }
 
 pub data Chapter { heading: Text, story: Text }
@@ -83,4 +84,14 @@ pub fn aftermath(scene: Scene) -> Text? {
   if thing.is_gone() { return "The {thing.item.noun} won't be coming back." }
   mishap = try scene.occasion.mishap
   "{mishap.story} There's now {a_harm(mishap.harm, thing.item)} on the {thing.item.noun}."
+}
+
+// What the owner has said about an item. For your own things, that's whatever you typed.
+pub fn explanation(thing: Belonging, log: [Event]) -> Text? {
+  if not thing.is_explained { return none }
+  for event in log {
+    if event is :explained(about, words) and about == thing.item { return words }
+  }
+
+  provenance(thing.item)
 }

@@ -1,0 +1,95 @@
+// The bar along the top, with your week at a glance.
+import icons { Icon }
+import widgets/dialog
+import ../rules/game { Game, repairs_in_kit, texts_a_day }
+import ../session
+import ./badges { Score }
+
+pub view Masthead(game: Game) {
+  var is_helping = false
+
+  action start_over() {
+    skip if running
+
+    detail = "This week will be forgotten, and you'll be back at your wardrobe."
+    if await dialog.confirm(
+      "Start over?",
+      detail,
+      accept: "Unpack everything",
+      is_destructive: true,
+    ) {
+      session.start_over()
+    }
+  }
+
+  <header class="masthead">
+    <h1>"The Other Person’s Suitcase"</h1>
+    <Calendar game={game}/>
+    <div class="tools">
+      <button class="ghost small" on.click={@is_helping = true}>"How it works"</button>
+      <button class="ghost small" on.click={start_over()}>"Start over"</button>
+    </div>
+  </header>
+  if @is_helping { <Help on.close={@is_helping = false}/> }
+}
+
+view Calendar(game: Game) {
+  <ol class="calendar" aria-label="Your week">
+    for i, occasion in game.schedule.yours[..] + [game.schedule.big_day] key i {
+      is_today = game.phase is not :ground_rules | :exchange | :ending
+        and occasion.day == game.your_occasion().day
+      <li title={occasion.title} aria-current={if is_today { "step" } else { "false" }}>
+        <small>
+          if occasion.day == :big_day { "Big day" } else { {occasion.day.label.first_bytes(3)} }
+        </small>
+        if game.your_scenes.get(i) is some(scene) {
+          <span
+            class="result verdict-{scene.verdict.name}"
+            role="img"
+            aria-label={scene.verdict.label}
+          >
+            match scene.verdict {
+              :triumph => <Icon name={icons.star}/>
+              :scrape => <Icon name={icons.check}/>
+              :disaster => <Icon name={icons.cloud_rain}/>
+            }
+          </span>
+        } else {
+          <Score need={occasion.need} number={occasion.bar}/>
+        }
+      </li>
+    }
+  </ol>
+}
+
+view Help(on.close) {
+  <dialog.Dialog aria-label="How it works" on.close={on.close()}>
+    <h2 tabindex="-1" autofocus>"How it works"</h2>
+    <ul class="help">
+      <li>
+        <strong>"Every occasion has a number. "</strong>
+        "Match it for a triumph. Come within two, and you scrape by."
+      </li>
+      <li>
+        <strong>"A story is worth one more, "</strong>
+        "so ask about their things and explain your own. You can send {texts_a_day} questions a day, and answers are free."
+      </li>
+      <li>
+        <strong>"Damage stays. "</strong>
+        "A stain takes two off dignity and gifts, and a tear, hole, rip or dent takes two off everything. Just having been worn takes one off dignity and gifts."
+      </li>
+      <li>
+        <strong>"Your sewing kit is good for {repairs_in_kit} repairs, "</strong>
+        "on their things or, on the big day, on yours. A mended mark only takes one off dignity and gifts."
+      </li>
+      <li>
+        <strong>"Goodwill gets you a yes. "</strong>
+        "It rises when they triumph or you lend something dear, and falls when they have a disaster or you take what matters without leave. Secrets come out at the exchange, where repairs are thanked."
+      </li>
+      <li>
+        <strong>"They always ask for your best, "</strong>"and never touch what you've forbidden."
+      </li>
+    </ul>
+    <button class="primary" on.click={on.close()}>"Back to the week"</button>
+  </dialog.Dialog>
+}

@@ -1,0 +1,110 @@
+// The picture and the words for whatever is happening now.
+import ../art/snapshot { Portrait, Snapshot }
+import ../rules/belonging { Belonging }
+import ../rules/game { Game }
+import ../rules/item { Owner }
+import ../rules/moves { Scene }
+import ../rules/occasion { Occasion }
+import ../session
+import ../story/forecast
+import ../story/tags
+import ../story/trips { first_name }
+import ./badges { Score, VerdictBadge }
+
+// `fitting` is the item that you're trying on.
+pub view Stage(game: Game, fitting: Belonging?, on.see_yours) {
+  stranger = session.trip.stranger
+
+  <section class="stage paper" id="stage" aria-label="Today" tabindex="-1">
+    match game.phase {
+      :ground_rules => <Discovery stranger={stranger} on.see_yours={on.see_yours()}/>
+      :your_outcome => if game.your_scenes.last() is some(scene) {
+        <Outcome who={:you} scene={scene}/>
+      }
+      :their_outcome => if game.their_scenes.last() is some(scene) {
+        <Outcome who={stranger} scene={scene}/>
+      }
+      :their_turn => <Predicament
+        who={stranger}
+        occasion={game.their_occasion()}
+        thing={game.wanted().map(slot => game.yours.things[slot])}
+      />
+      else => <Predicament who={:you} occasion={game.your_occasion()} thing={fitting}/>
+    }
+  </section>
+}
+
+view Discovery(stranger: Owner, on.see_yours) {
+  name = first_name(stranger)
+  big_day = trips.schedule(session.trip).big_day
+
+  <div class="stranger owner-{stranger.name}"><Portrait who={stranger} mood={:scrape}/></div>
+  <div class="words">
+    <small class="when">"Sunday night, at the hotel"</small>
+    <h2>"This is not your suitcase."</h2>
+    <p>
+      "For a week you'll live out of {name}’s, and {name} will live out of yours, always reaching for the best thing that you haven't forbidden."
+    </p>
+    <p>
+      "You get back whatever is left just before your big day, which calls for "
+      <strong>{big_day.need.phrase}</strong>
+      ". You may want to keep something safe."
+    </p>
+    <div class="row">
+      <button class="primary" on.click={session.play(:begin_week)}>"Start the week"</button>
+      <button on.click={on.see_yours()}>"Forbid something first"</button>
+    </div>
+  </div>
+}
+
+view Predicament(who: Owner, occasion: Occasion, thing: Belonging?) {
+  <Snapshot trip={session.trip} who={who} occasion={occasion} thing={thing} verdict={none}/>
+  <div class="words">
+    <Heading who={who} occasion={occasion}/>
+    <p class.quoted={who != :you}>{occasion.setup}</p>
+    <p class="demands">
+      <span>
+        "Calls for {occasion.need.phrase} " <Score need={occasion.need} number={occasion.bar}/>
+      </span>
+      if occasion.mishap is some(mishap) {
+        <span>
+          if mishap.harm is :stain(spill) { "Beware of {spill.name}" } else { "Hard on belongings" }
+        </span>
+      }
+    </p>
+    if who != :you and thing is some(wanted) {
+      <p class="request">
+        <strong>"{first_name(who)} wants your {wanted.item.noun}. "</strong>
+        {forecast.forecast(wanted, occasion)}
+      </p>
+    }
+  </div>
+}
+
+pub view Outcome(who: Owner, scene: Scene) {
+  <Snapshot
+    trip={session.trip}
+    who={who}
+    occasion={scene.occasion}
+    thing={scene.thing}
+    verdict={scene.verdict}
+  />
+  <div class="words">
+    <Heading who={who} occasion={scene.occasion}/>
+    <VerdictBadge verdict={scene.verdict}/>
+    <p class="method">{tags.method(scene)}</p>
+    <p class.quoted={who != :you}>{scene.occasion.outcome(scene.verdict)}</p>
+    if tags.aftermath(scene) is some(harm) { <p class="aftermath">{harm}</p> }
+  </div>
+}
+
+view Heading(who: Owner, occasion: Occasion) {
+  <small class="when">
+    if who == :you {
+      {occasion.day.label}
+    } else {
+      "Meanwhile, {first_name(who)}’s {occasion.day.label}"
+    }
+  </small>
+  <h2>{occasion.title}</h2>
+}

@@ -1,0 +1,16 @@
+.tag { margin-top: 1rem; }
+header { display: flex; gap: 0.5rem; align-items: center; min-height: 2.2rem; }
+header h3 { flex: 1; }
+
+.ratings { display: flex; gap: 0.3rem; }
+.ratings > span { display: inline-flex; padding: 0.1rem 0.45rem; border-radius: 1rem; }
+.ratings .sought { background: var(--paper); box-shadow: 0 0 0 1.5px var(--ink); }
+
+.forecast { font-weight: 600; }
+.answer { color: var(--red); font-weight: 600; }
+.choices { display: grid; grid-template-columns: 1fr 1fr; gap: 0.4rem; }
+.choices button { padding-inline: 0.3rem; }
+.choices .primary { grid-column: 1 / -1; }
+
+.history { display: grid; gap: 0.35rem; margin: 0; padding: 0.5rem 0 0; border-top: 1px dashed var(--faded); list-style: none; font-size: 0.87rem; }
+.history li { margin: 0; }

@@ -1,0 +1,162 @@
+// The luggage tag, which says all that's known about one item and offers what can be done with it.
+import icons { Icon }
+import ../rules/belonging { Belonging }
+import ../rules/game { Game }
+import ../rules/item { Attachment, Need, Owner }
+import ../rules/manners { Permission }
+import ../rules/moves { Move }
+import ../rules/suitcase { Slot }
+import ../session
+import ../story/forecast
+import ../story/tags
+import ../story/trips { first_name }
+import ./badges { Score, StatusBadge }
+
+pub view Tag(game: Game, owner: Owner, slot: Slot?, need: Need?) {
+  <aside class="tag" id="tag" aria-label="Luggage tag" tabindex="-1">
+    if slot is some(at) {
+      thing = if owner == :you { game.yours.things[at] } else { game.theirs.things[at] }
+      is_at_hand = (owner == :you) != game.phase.is_swapped
+      <header>
+        <h3 class="noun">{thing.item.noun}</h3>
+        if is_at_hand and game.allows(:mend(at)) {
+          <button class="small" on.click={session.play(:mend(at))}>
+            "Mend ({game.repairs_left} left)"
+          </button>
+        }
+        <StatusBadge status={thing.status()}/>
+      </header>
+      <Ratings thing={thing} need={need}/>
+      <Provenance thing={thing} words={tags.explanation(thing, game.log)}/>
+      if not is_at_hand {
+        <Ruling game={game} slot={at}/>
+      } else if need is not none {
+        <Choices game={game} slot={at}/>
+      }
+      <History thing={thing}/>
+    } else {
+      <small>"If found, please return to"</small>
+      <h3>{trips.full_name(owner)}</h3>
+      <p>{hint(game, owner)}</p>
+    }
+  </aside>
+}
+
+fn hint(game: Game, owner: Owner) -> Text {
+  if owner == :you and game.phase.is_swapped {
+    "{first_name(session.trip.stranger)} has this suitcase. Pick anything in it to see how it's faring, or to forbid it."
+  } else if game.allows(:go_without) {
+    "Pick something to try it on. The number beside it is how well it would do today."
+  } else {
+    "Pick something to have a closer look."
+  }
+}
+
+view Ratings(thing: Belonging, need: Need?) {
+  if thing.is_gone() { return }
+  <p class="ratings">
+    for each in Need.all {
+      <span class.sought={need == each}><Score need={each} number={thing.rating(each)}/></span>
+    }
+  </p>
+  if need is some(sought) and forecast.reckoning(thing, sought) is some(sum) {
+    <small class="sum">{sum}</small>
+  }
+}
+
+table sentiment(attachment: Attachment) -> Str {
+  :ordinary  => "Not precious to"
+  :dear      => "Dear to"
+  :priceless => "Priceless to"
+}
+
+view Provenance(thing: Belonging, words: Text?) {
+  owner = thing.item.owner
+
+  if words is some(said) { <blockquote>{said}</blockquote> }
+  if owner == :you {
+    if thing.item.attachment != :ordinary {
+      <small>"Dear to you. Lending it earns goodwill."</small>
+    }
+  } else if thing.is_explained {
+    <small>"{sentiment(thing.item.attachment)} {first_name(owner)}."</small>
+  } else {
+    <small>"You don't know its story, or how much it matters to {first_name(owner)}."</small>
+  }
+}
+
+// What you can do with a thing in the suitcase that you have.
+view Choices(game: Game, slot: Slot) {
+  thing = game.at_hand(slot)
+  is_theirs = game.phase.is_swapped
+  permission = if is_theirs { game.permissions[slot] } else { Permission.granted }
+
+  if not thing.is_gone() {
+    <p class="forecast">{forecast.forecast(thing, game.your_occasion())}</p>
+  }
+  if is_theirs and permission != :unasked {
+    <p class="answer" role="status">{answer(game, slot)}</p>
+  }
+  <div class="choices">
+    if is_theirs {
+      <TextButton game={game} move={:ask_about(slot)}>"Ask its story"</TextButton>
+      <TextButton game={game} move={:ask_permission(slot)}>"Ask to use it"</TextButton>
+    }
+    <button
+      class="primary"
+      disabled={not game.allows(:improvise(slot))}
+      on.click={session.play(:improvise(slot))}
+    >
+      match permission {
+        :granted => "Use it"
+        :unasked => "Use it without asking"
+        :refused => "Use it anyway"
+      }
+    </button>
+  </div>
+}
+
+fn answer(game: Game, slot: Slot) -> Text {
+  thing = game.at_hand(slot).item
+  name = first_name(thing.owner)
+  if game.permissions[slot] == :granted { return "{name} says yes, for today." }
+  needed = manners.goodwill_needed(thing, game.your_occasion().need)
+    else return "{name} says no, and always will."
+  "{name} says no. A yes would take {needed} goodwill."
+}
+
+view TextButton(game: Game, move: Move, children: view()) {
+  <button disabled={not game.allows(move)} on.click={session.play(move)}>
+    <Icon name={icons.message_circle}/>
+    children()
+  </button>
+}
+
+// What you can do with a thing of yours while the stranger has it.
+view Ruling(game: Game, slot: Slot) {
+  thing = game.yours.things[slot]
+
+  if thing.is_gone() { return }
+
+  move: Move = if thing.is_forbidden { :allow(slot) } else { :forbid(slot) }
+
+  if thing.is_forbidden {
+    <p class="answer">"Forbidden. {first_name(session.trip.stranger)} won't touch it."</p>
+  }
+  <button on.click={session.play(move)}>
+    if thing.is_forbidden {
+      <Icon name={icons.lock_open}/>"Allow it"
+    } else {
+      <Icon name={icons.lock}/>"Forbid it"
+    }
+  </button>
+}
+
+pub view History(thing: Belonging) {
+  if thing.outings.is_empty() { return }
+  <ol class="history">
+    for i, chapter in tags.chapters(thing, session.trip) key i {
+      <li><strong>"{chapter.heading}. "</strong>{chapter.story}</li>
+    }
+  </ol>
+}

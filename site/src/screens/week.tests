@@ -1,0 +1,64 @@
+import test_tabs { css }
+import ./traveling { arrive_in, monday_in, pick, ratings }
+
+with test_tabs
+
+test "the last suitcase is the stranger's, and you can forbid things before the week starts" {
+  tab = arrive_in("Santa Ilda")
+  expect tab.is_visible("This is not your suitcase.") and tab.is_visible("Dev Raman")
+  expect tab.count(css(".case [data-item=chicken]")) == 1
+  tab.click("Forbid something first")
+  pick(tab, "bear")
+  tab.click("Forbid it")
+  expect tab.count(css(".ban")) == 1 and tab.count(css("[data-pocket=bear] .ban")) == 1
+  tab.click("Allow it")
+  expect tab.count(css(".ban")) == 0
+}
+
+test "each item shows its rating for today, and picking one tries it on" {
+  tab = monday_in("Skarvøy")
+  expect ratings(tab) == "5 3 2 0 2 1 3 2 1 0 3 0"
+  pick(tab, "boa")
+  expect tab.count(css(".stage [data-item=boa]")) == 1
+  expect tab.is_visible("3 against 4: enough to scrape by. It would come back with a hole.")
+  pick(tab, "tiara")
+  expect tab.count(css(".stage [data-item]")) == 0
+  expect tab.is_disabled("Use it without asking") and tab.is_disabled("Ask to use it")
+}
+
+test "a story adds one and shows what's dear, and there are only two questions a day" {
+  tab = monday_in("Skarvøy")
+  pick(tab, "cape")
+  expect tab.count(css(".pocket .dear")) == 0
+  tab.click("Ask its story")
+  expect ratings(tab).starts_with("6 3 ") and tab.count(css("[data-pocket=cape] .dear")) == 1
+  expect tab.is_visible("Dear to Ottoline.") and tab.is_disabled("Ask its story")
+  tab.click("Ask to use it")
+  expect tab.is_visible("Ottoline says no. A yes would take 5 goodwill.")
+  expect tab.is_visible("Use it anyway")
+  pick(tab, "boa")
+  expect tab.is_disabled("Ask its story") and tab.is_disabled("Ask to use it")
+}
+
+test "a tear is drawn on the item, and mending it leaves a patch" {
+  tab = monday_in("Skarvøy")
+  pick(tab, "kaftan")
+  tab.click("Use it without asking")
+  expect tab.texts(css(".stage .stamp")) == ["Scraped by"]
+  expect tab.attribute(css(".calendar .result"), "aria-label") == "Scraped by"
+  expect tab.count(css(".stage .wound")) == 1 and tab.count(css("[data-pocket=kaftan] .wound")) == 1
+  expect tab.texts(css(".tag .score")) == ["Warmth 1", "Dignity 0", "Gift 0", "String 0"]
+  tab.click("Mend (2 left)")
+  expect tab.count(css("[data-pocket=kaftan] .wound.mended")) == 1
+  expect tab.texts(css(".tag .score")) == ["Warmth 3", "Dignity 1", "Gift 0", "String 2"]
+}
+
+test "starting over asks first" {
+  tab = monday_in("St Orran")
+  tab.click("Start over")
+  tab.press("escape")
+  expect tab.is_visible("The mail boat")
+  tab.click("Start over")
+  tab.click("Unpack everything")
+  expect tab.is_visible("0 of 12") and tab.is_visible("Your week in St Orran")
+}

@@ -1,0 +1,40 @@
+// What the page tells you before you commit an item to an occasion.
+import ../rules/belonging { Belonging }
+import ../rules/item { Need }
+import ../rules/occasion { Occasion, Verdict }
+import ./tags
+
+pub fn forecast(thing: Belonging, occasion: Occasion) -> Text {
+  rating = thing.rating(occasion.need)
+  if rating == 0 { return "No use for {occasion.need.phrase}." }
+  "{rating} against {occasion.bar}: {prospect(occasion.verdict(rating))}. {cost(thing, occasion)}"
+}
+
+table prospect(verdict: Verdict) -> Str {
+  :triumph  => "a triumph"
+  :scrape   => "enough to scrape by"
+  :disaster => "a disaster"
+}
+
+fn cost(thing: Belonging, occasion: Occasion) -> Text {
+  match (thing.item.fate(occasion.need), occasion.mishap) {
+    (:given_away, _) => "It would be gone for good."
+    (:used_up, _) => "It would be used up."
+    (_, some(mishap)) => "It would come back with {tags.a_harm(mishap.harm, thing.item)}."
+    (_, none) => "It would come back unharmed."
+  }
+}
+
+// The sum behind a rating, or none if the item rates just as it did when it was packed.
+pub fn reckoning(thing: Belonging, need: Need) -> Text? {
+  if thing.is_gone() or thing.item.merit(need) == 0 { return none }
+  var changes = ""
+  if thing.story_bonus() > 0 { changes.add(", +{thing.story_bonus()} story") }
+  if thing.wear(need) > 0 { changes.add(", −{thing.wear(need)} worn") }
+  if thing.damage(need) > 0 { changes.add(", −{thing.damage(need)} damage") }
+  if changes.is_empty() {
+    none
+  } else {
+    "{need.label} {thing.item.merit(need)} when packed{changes}"
+  }
+}
