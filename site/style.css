@@ -32,7 +32,6 @@ button:not(.plain, .ghost, .link, .primary, .danger, [role="tab"]):hover:enabled
 .paper { border: 2px solid var(--ink); border-radius: 0.7rem; background: var(--paper); box-shadow: var(--drop); }
 .thing { display: block; overflow: visible; }
 .noun { display: block; font-size: 0.82rem; font-weight: 600; line-height: 1.15; }
-.noun::first-letter { text-transform: uppercase; }
 .dear { display: inline-flex; color: #c73a5c; }
 .dear svg { fill: currentColor; }
 
@@ -118,8 +117,7 @@ button:not(.plain, .ghost, .link, .primary, .danger, [role="tab"]):hover:enabled
   border-radius: 0.3em;
   background: var(--paper);
   color: var(--tone, var(--faded));
-  font: 700 0.75rem/1.3 var(--typed);
-  text-transform: uppercase;
+  font: 700 0.85rem/1.2 var(--typed);
   white-space: nowrap;
   rotate: -4deg;
 }

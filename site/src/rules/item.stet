@@ -96,6 +96,8 @@ pub table Item | noun: Str | owner: Owner | material: Material | warmth: Merit |
 
 pub Item is Json
 
+pub fn Item.label(self) -> Text { @noun[..1].upper_ascii() + @noun[1..] }
+
 pub fn Item.merit(self, need: Need) -> Merit {
   match need {
     :warmth => @warmth

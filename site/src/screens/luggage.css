@@ -26,7 +26,7 @@
   background: var(--paper);
 }
 
-.pocket :global(.stamp) { position: absolute; top: 3.6rem; right: 0.1rem; font-size: 0.65rem; }
+.pocket :global(.stamp) { position: absolute; top: 3.6rem; right: 0.1rem; font-size: 0.75rem; }
 .pocket.gone :global(.stamp) { top: 2.2rem; right: auto; }
 .signs { position: absolute; top: 0.25rem; right: 0.25rem; display: grid; gap: 0.15rem; justify-items: center; }
 .ban { display: inline-flex; padding: 0.2rem; border-radius: 50%; background: var(--ink); color: white; }

@@ -53,7 +53,8 @@ pub view Luggage(game: Game, edit owner: Owner, edit picked: Slot?) {
           />
         }
       </div>
-      <Tag game={game} owner={@owner} slot={@shown} need={@need}/>
+      // After a ruling the tag stays on its item, or a second click would forbid the next best too.
+      <Tag game={game} owner={@owner} slot={@shown} need={@need} on.rule={@picked = @shown}/>
     </tabs.Panel>
   </section>
 }
@@ -79,7 +80,7 @@ view Pocket(thing: Belonging, need: Need?, has_bans: Bool, is_picked: Bool, on.p
     on.click={on.pick()}
   >
     <ItemPicture item={thing.item} marks={thing.marks()}/>
-    <span class="noun">{thing.item.noun}</span>
+    <span class="noun">{thing.item.label()}</span>
     if thing.status() != :packed { <StatusBadge status={thing.status()}/> }
     if need is some(sought) and not thing.is_gone() {
       <Score need={sought} number={thing.rating(sought)}/>

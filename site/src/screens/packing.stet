@@ -67,7 +67,7 @@ view Shelved(thing: Item) {
     on.click={toggle(thing)}
   >
     <ItemPicture item={thing}/>
-    <span class="noun">{thing.noun}</span>
+    <span class="noun">{thing.label()}</span>
     <span class="merits">
       for need in Need.all {
         if thing.merit(need) > 0 { <Score need={need} number={thing.merit(need)}/> }

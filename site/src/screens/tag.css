@@ -7,7 +7,8 @@ header h3 { flex: 1; }
 .ratings .sought { background: var(--paper); box-shadow: 0 0 0 1.5px var(--ink); }
 
 .forecast { font-weight: 600; }
-.answer { color: var(--red); font-weight: 600; }
+.answer { color: #962a1d; font-weight: 600; }
+.answer.granted { color: #175235; }
 .choices { display: grid; grid-template-columns: 1fr 1fr; gap: 0.4rem; }
 .choices button { padding-inline: 0.3rem; }
 .choices .primary { grid-column: 1 / -1; }

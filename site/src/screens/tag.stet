@@ -12,13 +12,13 @@ import ../story/tags
 import ../story/trips { first_name }
 import ./badges { Score, StatusBadge }
 
-pub view Tag(game: Game, owner: Owner, slot: Slot?, need: Need?) {
+pub view Tag(game: Game, owner: Owner, slot: Slot?, need: Need?, on.rule) {
   <aside class="tag" id="tag" aria-label="Luggage tag" tabindex="-1">
     if slot is some(at) {
       thing = if owner == :you { game.yours.things[at] } else { game.theirs.things[at] }
       is_at_hand = (owner == :you) != game.phase.is_swapped
       <header>
-        <h3 class="noun">{thing.item.noun}</h3>
+        <h3>{thing.item.label()}</h3>
         if is_at_hand and game.allows(:mend(at)) {
           <button class="small" on.click={session.play(:mend(at))}>
             "Mend ({game.repairs_left} left)"
@@ -29,7 +29,7 @@ pub view Tag(game: Game, owner: Owner, slot: Slot?, need: Need?) {
       <Ratings thing={thing} need={need}/>
       <Provenance thing={thing} words={tags.explanation(thing, game.log)}/>
       if not is_at_hand {
-        <Ruling game={game} slot={at}/>
+        <Ruling game={game} slot={at} on.rule={on.rule()}/>
       } else if need is not none {
         <Choices game={game} slot={at}/>
       }
@@ -95,7 +95,7 @@ view Choices(game: Game, slot: Slot) {
     <p class="forecast">{forecast.forecast(thing, game.your_occasion())}</p>
   }
   if is_theirs and permission != :unasked {
-    <p class="answer" role="status">{answer(game, slot)}</p>
+    <p class="answer" class.granted={permission == :granted} role="status">{answer(game, slot)}</p>
   }
   <div class="choices">
     if is_theirs {
@@ -133,7 +133,7 @@ view TextButton(game: Game, move: Move, children: view()) {
 }
 
 // What you can do with a thing of yours while the stranger has it.
-view Ruling(game: Game, slot: Slot) {
+view Ruling(game: Game, slot: Slot, on.rule) {
   thing = game.yours.things[slot]
 
   if thing.is_gone() { return }
@@ -143,7 +143,12 @@ view Ruling(game: Game, slot: Slot) {
   if thing.is_forbidden {
     <p class="answer">"Forbidden. {first_name(session.trip.stranger)} won't touch it."</p>
   }
-  <button on.click={session.play(move)}>
+  <button
+    on.click={
+      on.rule()
+      session.play(move)
+    }
+  >
     if thing.is_forbidden {
       <Icon name={icons.lock_open}/>"Allow it"
     } else {

@@ -5,6 +5,7 @@ import ../rules/item { Owner }
 import ../rules/suitcase { Slot }
 import ../session
 import ./luggage { Luggage }
+import ./phone { Phone }
 import ./stage { Stage }
 
 pub view Week(game: Game) {
@@ -28,6 +29,7 @@ pub view Week(game: Game) {
 
   <main class="week" class.choosing={game.allows(:go_without)}>
     <Stage game={game} fitting={@fitting} on.see_yours={see_yours()}/>
+    <Phone game={game}/>
     <Luggage game={game} owner={edit @owner} picked={edit @picked}/>
   </main>
 }

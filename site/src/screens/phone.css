@@ -1,0 +1,43 @@
+.phone {
+  grid-area: phone;
+  position: sticky;
+  top: 0.75rem;
+  display: grid;
+  grid-template: auto minmax(0, 1fr) auto / minmax(0, 1fr);
+  height: clamp(26rem, 100dvh - 5.6rem, 50rem);
+  overflow: hidden;
+  border: 7px solid var(--ink);
+  border-radius: 2rem;
+  background: var(--paper);
+}
+
+header { display: flex; gap: 0.6rem; align-items: center; padding: 0.6rem 0.8rem; border-bottom: 2px solid var(--ink); background: var(--lining); }
+header :global(.portrait) { flex: none; width: 3rem; border: 2px solid var(--ink); border-radius: 50%; background: var(--paper); }
+h2 { font-size: 1.1rem; }
+
+.hearts { display: flex; flex-wrap: wrap; align-items: center; color: #8d8290; font-size: 0.78rem; }
+.hearts span { display: inline-flex; }
+.hearts .full { color: #c73a5c; }
+.hearts .full :global(svg) { fill: currentColor; }
+.hearts small { margin-left: 0.4rem; color: var(--ink); font-size: 0.8rem; font-weight: 600; }
+
+.thread { position: relative; display: flex; flex-direction: column; gap: 0.35rem; padding: 0.7rem; overflow-y: auto; scrollbar-width: thin; }
+
+.bubble { flex: none; max-width: 86%; padding: 0.4rem 0.7rem; border-radius: 1rem; font-size: 0.93rem; line-height: 1.3; overflow-wrap: anywhere; animation: pop 0.2s ease-out; }
+.bubble.stranger { align-self: start; border-bottom-left-radius: 0.2rem; background: var(--lining); }
+.bubble.you { align-self: end; border-bottom-right-radius: 0.2rem; background: #2f7468; color: white; }
+.bubble.note { align-self: center; color: var(--faded); font: 700 0.75rem/1.3 var(--typed); text-align: center; }
+.bubble:has(:global(.snapshot)) { width: 86%; }
+.bubble :global(.snapshot) { margin: 0.25rem 0 0.35rem; border-radius: 0.6rem; }
+
+.typing { display: flex; gap: 0.25rem; padding-block: 0.75rem; }
+.typing i { width: 0.4rem; height: 0.4rem; border-radius: 50%; background: var(--accent); animation: blink 0.8s infinite; }
+.typing i:nth-child(2) { animation-delay: 0.15s; }
+.typing i:nth-child(3) { animation-delay: 0.3s; }
+
+@keyframes pop { from { opacity: 0; scale: 0.9; } }
+@keyframes blink { 50% { opacity: 0.25; } }
+
+@media (max-width: 860px) {
+  .phone { position: static; height: 27rem; border-width: 5px; border-radius: 1.4rem; }
+}

@@ -1,0 +1,89 @@
+// The conversation with the stranger.
+import icons { Icon }
+import ../art/snapshot { Portrait, Snapshot }
+import ../rules/game { Game }
+import ../rules/manners { Goodwill, max_goodwill }
+import ../rules/occasion { Verdict }
+import ../session
+import ../story/thread { Message }
+import ../story/trips
+import ./replies { Replies }
+
+const typing_time = 800ms
+
+pub view Phone(game: Game) {
+  live stranger = session.trip.stranger
+  live all = thread.messages(game.log, @stranger)
+
+  // After a reload the conversation is already there. Only the introductions are typed out afresh.
+  var delivered = if game.log == [:introduced] {
+    0
+  } else {
+    thread.messages(game.log, session.trip.stranger).size
+  }
+
+  live is_typing = @delivered < @all.size
+
+  task deliver {
+    run while @is_typing
+
+    while @all.get(@delivered) is some(next) {
+      if next.sender == :stranger { await sleep(typing_time) }
+      @delivered += 1
+    }
+  }
+
+  <section class="phone owner-{@stranger.name}" aria-label="Messages">
+    <header>
+      <Portrait who={@stranger} mood={mood(game.goodwill)}/>
+      <div>
+        <h2>{trips.full_name(@stranger)}</h2>
+        <Hearts goodwill={game.goodwill}/>
+      </div>
+    </header>
+    <div class="thread" role="log" tabindex="0" aria-label="Conversation" follow={@all.size}>
+      for i, message in @all[..min(@delivered, @all.size)] key i { <Bubble message={message}/> }
+      if @is_typing {
+        <p class="bubble stranger typing" aria-hidden="true"><i></i><i></i><i></i></p>
+      }
+    </div>
+    <Replies game={game} is_waiting={@is_typing}/>
+  </section>
+}
+
+pub table mood(goodwill: Goodwill) -> Verdict? {
+  0..=2 => some(:disaster)
+  3..=5 => none
+  else  => some(:triumph)
+}
+
+pub view Hearts(goodwill: Goodwill) {
+  <p class="hearts">
+    for i in 0..max_goodwill {
+      <span class.full={i < goodwill}><Icon name={icons.heart}/></span>
+    }
+    <small>"Goodwill {goodwill}"</small>
+  </p>
+}
+
+view Bubble(message: Message) {
+  stranger = session.trip.stranger
+
+  <div class="bubble {message.sender.name}">
+    if message.sender != :note {
+      <span class="sr-only">
+        "{trips.first_name(if message.sender == :you { :you } else { stranger })}: "
+      </span>
+    }
+    if message.photo is some(scene) {
+      <Snapshot
+        trip={session.trip}
+        who={stranger}
+        occasion={scene.occasion}
+        thing={scene.thing}
+        verdict={scene.verdict}
+      />
+    }
+    <p>{message.text}</p>
+  </div>
+}

@@ -1,0 +1,9 @@
+.replies, form { display: flex; flex-flow: row wrap; gap: 0.4rem; min-width: 0; margin: 0; }
+.replies { padding: 0.6rem 0.7rem 0.8rem; border: 0; border-top: 2px solid var(--ink); border-radius: 0; background: var(--manila); }
+.replies:empty { display: none; }
+form { width: 100%; }
+
+button { flex: 1 1 40%; }
+.wide, p { flex: 1 1 100%; }
+p { font-size: 0.85rem; line-height: 1.25; text-align: center; }
+textarea { max-height: 7rem; background: white; }
