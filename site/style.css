@@ -127,6 +127,9 @@ button:not(.plain, .ghost, .link, .primary, .danger, [role="tab"]):hover:enabled
 .verdict-disaster, .status-used_up { --tone: var(--red); }
 .status-given_away { --tone: #2b5fa8; }
 
+/* The exchange and the ending are read from top to bottom. */
+.closing { display: grid; grid-template-columns: minmax(0, 1fr); gap: 2rem; max-width: 72rem; margin: 0 auto; padding: 0.5rem clamp(0.75rem, 3vw, 1.5rem) 2rem; }
+
 .snapshot { display: block; }
 .flourish { animation: drop-in 0.5s ease-out; }
 

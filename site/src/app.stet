@@ -3,6 +3,7 @@
 import widgets/dialog
 import widgets/toasts
 import ./screens/carousel { Carousel }
+import ./screens/exchange { Exchange }
 import ./screens/masthead { Masthead }
 import ./screens/packing { Packing }
 import ./screens/week { Week }
@@ -10,11 +11,11 @@ import ./session
 
 view Page() {
   if session.game is some(game) {
-    if game.phase == :carousel {
-      <Carousel/>
-    } else {
-      <Masthead game={game}/>
-      <Week game={game}/>
+    if game.phase != :carousel { <Masthead game={game}/> }
+    match game.phase {
+      :carousel => <Carousel/>
+      :exchange => <Exchange game={game}/>
+      else => <Week game={game}/>
     }
   } else {
     <Packing/>

@@ -160,7 +160,7 @@ pub fn Game.play(edit self, move: Move) -> Bool {
     :lend(slot) => @send_them_off(slot)
     :wish_luck => @send_them_off(none)
     :say_goodnight => @end_day()
-    :part_ways => @phase = :big_day
+    :part_ways => @part_ways()
   }
 
   true
@@ -315,4 +315,9 @@ fn Game.exchange_bags(edit self) {
   repairs = repairs_in_kit - @repairs_left
   @goodwill = manners.shifted(@goodwill, repairs - @secrets.sum(secret => secret.offense.if_hidden))
   @phase = :exchange
+}
+
+fn Game.part_ways(edit self) {
+  @phase = :big_day
+  @log.push(:day_began(:big_day))
 }

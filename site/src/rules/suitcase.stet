@@ -1,6 +1,6 @@
 // A suitcase is the account of twelve belongings. One that's used up or given away keeps its place.
 import ./belonging { Belonging, Outing }
-import ./item { Item, Need }
+import ./item { Item, Need, Status }
 import ./occasion { Day, Occasion, Verdict }
 
 pub const capacity = 12
@@ -50,6 +50,15 @@ pub fn Suitcase.pack(items: [Item]) -> Suitcase? {
 
 pub fn Suitcase.slot_of(self, item: Item) -> Slot? {
   @things.find_where(thing => thing.item == item)
+}
+
+pub fn Suitcase.count(self, status: Status) -> Size {
+  @things.count(thing => thing.status() == status)
+}
+
+pub proof fn all_accounted_for(bag: Suitcase) {
+  claim bag.count(:packed) + bag.count(:worn) + bag.count(:used_up) + bag.count(:given_away)
+    == capacity
 }
 
 pub fn Suitcase.set_forbidden(edit self, slot: Slot, is_forbidden: Bool) {

@@ -1,4 +1,5 @@
 // Baggage claim, where everybody else's luggage comes first.
+import ../art/meetings { BrownSuitcase }
 import ../art/pen { Cord, Inked }
 import ../session
 
@@ -76,14 +77,4 @@ view OtherBag(color: Literal, is_tall: Bool) {
     fill={color}
   />
   <path d="M-20 {top + 14}V228M0 {top + 14}V228M20 {top + 14}V228" opacity="0.4"/>
-}
-
-view BrownSuitcase() {
-  <Cord color="#7c4524" width={6} path="M-22 142v-16h44v16"/>
-  <rect x="-78" y="140" width="156" height="102" rx="12" fill="#a8532f"/>
-  <path fill="#7c4524" d="M-52 140h14v102h-14zM38 140h14v102H38z"/>
-  <path fill="#f0c654" d="M-55 170h20v14h-20zM35 170h20v14H35z"/>
-  <path fill="#d3a06b" d="M78 216v14q0 12-12 12H56q2-22 22-26z"/>
-  <path d="M14 128q6 14 0 26"/>
-  <path fill="#f6dfa9" d="M14 152l11 10-3 32-24-3 4-31z"/>
 }

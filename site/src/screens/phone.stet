@@ -25,7 +25,7 @@ pub view Phone(game: Game) {
   live is_typing = @delivered < @all.size
 
   task deliver {
-    run while @is_typing
+    restart on @all.size
 
     while @all.get(@delivered) is some(next) {
       if next.sender == :stranger { await sleep(typing_time) }

@@ -42,10 +42,11 @@ pub view Replies(game: Game, is_waiting: Bool) {
   </fieldset>
 }
 
-// The button that was pressed is about to be disabled, so the focus moves to the box around it.
+// These two leave the turn unfinished and disable the button that was pressed, so the focus moves
+// to the box around it. After any other reply, the next scene takes the focus.
 fn send(move: Move) {
   session.play(move)
-  Window.focus("replies")
+  if move is :forbid(_) | :explain(_, _) { Window.focus("replies") }
 }
 
 view Reply(move: Move, is_main: Bool = true, children: view()) {

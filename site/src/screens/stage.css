@@ -1,5 +1,4 @@
 .stage {
-  grid-area: stage;
   display: grid;
   grid-template-columns: minmax(0, 26rem) minmax(0, 1fr);
   min-height: 18.2rem;
@@ -8,8 +7,6 @@
 }
 
 .stage > :global(.snapshot) { width: 100%; height: 100%; }
-.stranger { display: grid; place-items: end center; background: repeating-linear-gradient(45deg, var(--lining) 0 12px, var(--weave) 12px 24px); }
-.stranger :global(.portrait) { width: 14rem; margin-bottom: 2.2rem; }
 
 .words { position: relative; display: grid; gap: 0.5rem; align-content: center; padding: 1rem 1.4rem; border-left: 2px solid var(--ink); line-height: 1.4; }
 .words h2 { margin-top: -0.4rem; font-size: 1.6rem; line-height: 1.15; }
@@ -28,6 +25,5 @@
 @media (max-width: 1180px) {
   .stage { grid-template-columns: minmax(0, 1fr); }
   .stage > :global(.snapshot) { max-height: 24rem; }
-  .stranger :global(.portrait) { width: 7rem; margin-bottom: 1rem; }
   .words { padding: 1rem; border-top: 2px solid var(--ink); border-left: 0; }
 }

@@ -1,23 +1,31 @@
 // The picture and the words for whatever is happening now.
-import ../art/snapshot { Portrait, Snapshot }
+import ../art/meetings { Handover, Mixup }
+import ../art/snapshot { Snapshot }
 import ../rules/belonging { Belonging }
 import ../rules/game { Game }
-import ../rules/item { Owner }
+import ../rules/item { Item, Owner }
 import ../rules/moves { Scene }
 import ../rules/occasion { Occasion }
 import ../session
+import ../story/farewells
 import ../story/forecast
 import ../story/tags
+import ../story/thread
 import ../story/trips { first_name }
 import ./badges { Score, VerdictBadge }
+import ./phone { Hearts, mood }
 
 // `fitting` is the item that you're trying on.
-pub view Stage(game: Game, fitting: Belonging?, on.see_yours) {
+pub view Stage(game: Game, fitting: Belonging? = none, on.see_yours) {
   stranger = session.trip.stranger
 
   <section class="stage paper" id="stage" aria-label="Today" tabindex="-1">
     match game.phase {
-      :ground_rules => <Discovery stranger={stranger} on.see_yours={on.see_yours()}/>
+      :ground_rules => <Discovery
+        stranger={stranger}
+        yours={game.yours.things[0].item}
+        on.see_yours={on.see_yours()}
+      />
       :your_outcome => if game.your_scenes.last() is some(scene) {
         <Outcome who={:you} scene={scene}/>
       }
@@ -29,16 +37,17 @@ pub view Stage(game: Game, fitting: Belonging?, on.see_yours) {
         occasion={game.their_occasion()}
         thing={game.wanted().map(slot => game.yours.things[slot])}
       />
+      :exchange => <Meeting game={game}/>
       else => <Predicament who={:you} occasion={game.your_occasion()} thing={fitting}/>
     }
   </section>
 }
 
-view Discovery(stranger: Owner, on.see_yours) {
+view Discovery(stranger: Owner, yours: Item, on.see_yours) {
   name = first_name(stranger)
   big_day = trips.schedule(session.trip).big_day
 
-  <div class="stranger owner-{stranger.name}"><Portrait who={stranger} mood={:scrape}/></div>
+  <Mixup stranger={stranger} theirs={thread.oddity(stranger)} yours={yours}/>
   <div class="words">
     <small class="when">"Sunday night, at the hotel"</small>
     <h2>"This is not your suitcase."</h2>
@@ -54,6 +63,16 @@ view Discovery(stranger: Owner, on.see_yours) {
       <button class="primary" on.click={session.play(:begin_week)}>"Start the week"</button>
       <button on.click={on.see_yours()}>"Forbid something first"</button>
     </div>
+  </div>
+}
+
+view Meeting(game: Game) {
+  <Handover trip={session.trip} mood={mood(game.goodwill)}/>
+  <div class="words">
+    <small class="when">"Sunday, very late"</small>
+    <h2>"The exchange"</h2>
+    for line in farewells.meeting(game, session.trip.stranger) { <p>{line}</p> }
+    <Hearts goodwill={game.goodwill}/>
   </div>
 }
 

@@ -35,3 +35,32 @@ pub fn latest_message(tab: BrowserTab) -> Text {
   wait(10s)
   tab.texts(css(".bubble p")).last() else ""
 }
+
+// Plays one day. You use an item without asking, and say yes to whatever the stranger wants.
+pub fn live_a_day(tab: BrowserTab, item: Str, report: Str) {
+  pick(tab, item)
+  tab.click("Use it without asking")
+  reply(tab, report)
+  reply(tab, "Yes, take it")
+  wait(10s)
+  tab.click(css(".replies .primary"))
+}
+
+// The week that the tests of the exchange and the ending look back on. The suit is kept safe.
+pub fn whole_week() -> BrowserTab {
+  tab = arrive_in("Skarvøy")
+  tab.click("Your suitcase")
+  pick(tab, "suit")
+  tab.click("Forbid it")
+  tab.click("Start the week")
+  live_a_day(tab, "cape", "Keep quiet")
+  pick(tab, "cape")
+  tab.click("Mend (2 left)")
+  live_a_day(tab, "portrait", "Own up")
+  live_a_day(tab, "corset", "Own up")
+  live_a_day(tab, "helmet", "Own up")
+  live_a_day(tab, "cape", "Own up")
+  live_a_day(tab, "wig", "Own up")
+  live_a_day(tab, "tiara", "Keep quiet")
+  tab
+}

@@ -8,6 +8,8 @@
   padding: 0 1.5rem 1rem;
 }
 
+.week > :global(.stage) { grid-area: stage; }
+
 /* In one column, whichever part is waiting for you comes right after the scene. */
 @media (max-width: 860px) {
   .week { grid-template: "stage" "phone" "luggage" / minmax(0, 1fr); padding: 0 0.75rem 1rem; }

@@ -22,7 +22,10 @@ pub fn messages(log: [Event], stranger: Owner) -> List<Message> {
 fn Thread.add(edit self, event: Event) {
   match event {
     :introduced => @introduce()
-    :day_began(day) => @post(:note, day.label)
+    :day_began(day) => {
+      @post(:note, day.label)
+      if day == :big_day { @reply(:good_luck) }
+    }
     :asked_about(thing) => {
       @post(:you, "What's the story with the {thing.noun}?")
       @post(:stranger, provenance(thing))
@@ -81,7 +84,8 @@ fn Thread.introduce(edit self) {
   @reply(:any_rules)
 }
 
-table oddity(stranger: Owner) -> Item {
+// The thing in their suitcase that tells you it isn't yours.
+pub table oddity(stranger: Owner) -> Item {
   :ottoline => :helmet
   :dev      => :chicken
   else      => :specimen

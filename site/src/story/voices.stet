@@ -24,6 +24,7 @@ pub type Line =
   | touched
   | nothing_left
   | mended(Text)
+  | good_luck
 
 // A line that comes up often has several wordings, and `turn` chooses among them.
 pub fn say(speaker: Owner, line: Line, turn: Size) -> Text {
@@ -61,6 +62,7 @@ table ottoline(line: Line) -> List<Text> {
   :touched            => ["Oh, that's lovely. I shall use it in Act Two.", "Now I know how to play it.", "I am dabbing my eyes. With something of yours, I'm afraid."]
   :nothing_left       => ["There is nothing here that I may use. I shall go on with bare talent."]
   :mended(noun)       => ["I could not sleep, so I have been doctoring your {noun}. I was a wardrobe girl once. Tell no one."]
+  :good_luck          => ["Your turn, darling. Chin up, shoulders down, and keep any stains upstage."]
 }
 
 table dev(line: Line) -> List<Text> {
@@ -87,6 +89,7 @@ table dev(line: Line) -> List<Text> {
   :touched            => ["oh that's so nice. ok now i have to do it justice", "i'm going to think about that all day", "stop, i'm already emotional this week"]
   :nothing_left       => ["ok there's nothing i can use. that's fine!! i'll use my personality"]
   :mended(noun)       => ["couldn't sleep so i tried to fix your {noun}. it's better? it's different"]
+  :good_luck          => ["good luck today!! weird not having your stuff. i keep reaching for it"]
 }
 
 table bea(line: Line) -> List<Text> {
@@ -113,4 +116,5 @@ table bea(line: Line) -> List<Text> {
   :touched            => ["Have written that down. Not for any reason.", "That alters the specimen considerably.", "Thank you. Will handle accordingly."]
   :nothing_left       => ["No usable equipment. Will serve as the control group."]
   :mended(noun)       => ["Slow hour. Repaired your {noun}. Same technique as for wings."]
+  :good_luck          => ["Your first night. Will be able to see the light from here. Will be checking."]
 }

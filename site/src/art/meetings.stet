@@ -1,0 +1,67 @@
+// The two pictures that have both travelers in them.
+import ../rules/belonging { Belonging }
+import ../rules/item { Item, Owner }
+import ../rules/occasion { Verdict }
+import ../story/trips { Trip, first_name }
+import ./figure { Figure, look_of }
+import ./pen { Cord, Inked }
+import ./places { Backdrop }
+
+// Two hotel rooms, where each traveler is holding up something of the other's.
+pub view Mixup(stranger: Owner, theirs: Item, yours: Item) {
+  <svg
+    class="snapshot"
+    viewBox="0 0 400 280"
+    preserveAspectRatio="xMidYMax slice"
+    role="img"
+    aria-label="You hold up the {theirs.noun}, and {first_name(stranger)} holds up your {yours.noun}"
+  >
+    <Inked>
+      <path fill="#dbe8e4" d="M-5-5h410v290H-5z"/>
+      <path fill="#f5d2a6" d="M214-5h191v290H186l18-130-20-24z"/>
+      <g transform="translate(140 150) scale(0.45)"><BrownSuitcase/></g>
+      <g transform="translate(254 150) scale(0.45)"><BrownSuitcase/></g>
+      <g transform="translate(66 262) scale(1.08)">
+        <Figure look={:you} mood={:scrape} thing={Belonging(theirs)}/>
+      </g>
+      <g transform="translate(334 262) scale(-1.08 1.08)">
+        <Figure look={look_of(stranger)} mood={:scrape} thing={Belonging(yours)}/>
+      </g>
+      <g stroke="none" fill="#b93a2b" font-size="48" font-weight="700" font-family="serif">
+        <text x="112" y="78">"?"</text>
+        <text x="262" y="78">"!"</text>
+      </g>
+    </Inked>
+  </svg>
+}
+
+pub view Handover(trip: Trip, mood: Verdict?) {
+  <svg
+    class="snapshot"
+    viewBox="0 0 400 280"
+    preserveAspectRatio="xMidYMax slice"
+    role="img"
+    aria-label="You meet {first_name(trip.stranger)}, with two brown suitcases between you"
+  >
+    <Inked>
+      <Backdrop place={if trip == :santa_ilda { :square } else { :harbor }} trip={trip}/>
+      <g transform="translate(76 264) scale(1.08)"><Figure look={:you} mood={mood}/></g>
+      <g transform="translate(324 264) scale(1.08)">
+        <Figure look={look_of(trip.stranger)} mood={mood}/>
+      </g>
+      <g transform="translate(162 156) scale(0.45)"><BrownSuitcase/></g>
+      <g transform="translate(238 156) scale(0.45)"><BrownSuitcase/></g>
+    </Inked>
+  </svg>
+}
+
+// It stands on the line y = 242, which is the carousel's belt.
+pub view BrownSuitcase() {
+  <Cord color="#7c4524" width={6} path="M-22 142v-16h44v16"/>
+  <rect x="-78" y="140" width="156" height="102" rx="12" fill="#a8532f"/>
+  <path fill="#7c4524" d="M-52 140h14v102h-14zM38 140h14v102H38z"/>
+  <path fill="#f0c654" d="M-55 170h20v14h-20zM35 170h20v14H35z"/>
+  <path fill="#d3a06b" d="M78 216v14q0 12-12 12H56q2-22 22-26z"/>
+  <path d="M14 128q6 14 0 26"/>
+  <path fill="#f6dfa9" d="M14 152l11 10-3 32-24-3 4-31z"/>
+}

@@ -1,0 +1,53 @@
+import test_tabs { css }
+import ./traveling { whole_week }
+
+with test_tabs
+
+// Worked out by hand, Ottoline takes:
+//
+//   Monday     dignity 4   watch 5      a triumph, and it's dear
+//   Tuesday    warmth 4    overcoat 5   a triumph, and an oil stain
+//   Wednesday  gift 4      whisky 5     a triumph, and she scrubs the overcoat
+//   Thursday   string 4    brogues 4    a triumph, and a dent
+//   Friday     warmth 5    overcoat 5   a triumph, and a mud stain
+//   Saturday   gift 5      bear 5       a triumph, it's dear, and she scrubs the overcoat again
+//   Sunday     dignity 5   tie 4        a scrape, and a wine stain. It was packed before the watch
+//
+// Goodwill is at its limit of 10 by Saturday. Two secrets then cost 3 each, and a repair earns 1.
+test "at the exchange, everything is accounted for and has its story" {
+  set_time_limit(120s)
+  tab = whole_week()
+  expect tab.texts(css(".stage .words > p"))[1..] == [
+    "The truth comes out about Monday and the fur cape. (−3)",
+    "The truth comes out about Sunday and the tiara. (−3)",
+    "Ottoline runs a thumb over your mending. (+1)",
+    "There's some wincing and some laughing, and you shake hands.",
+    "Goodwill 5",
+  ]
+
+  expect tab.texts(css(".tally b")) == ["6", "4", "0", "2", "6", "4", "1", "1"]
+  expect tab.texts(css(".tag h3")) == [
+    "Wool overcoat", "Silk tie", "Brogues", "Wind-up watch", "Whisky", "One-eyed bear",
+    "Fur cape", "Horned helmet", "Tiara", "Corset", "Plaited wig", "Signed photo",
+  ]
+  expect tab.count(css(".untouched li")) == 12
+    and tab.count(css(".untouched [data-item=suit]")) == 1
+
+  expect tab.texts(css("[data-tag=overcoat] strong")) == [
+    "Worn by Ottoline on Tuesday.", "The oil stain.", "Mended on Wednesday.",
+    "Worn by Ottoline on Friday.", "The mud stain.", "Mended on Saturday.",
+  ]
+  expect tab.count(css("[data-tag=overcoat] .stain.mended")) == 2
+  expect tab.texts(css("[data-tag=cape] strong")) == [
+    "Worn by you on Monday.",
+    "The tear.",
+    "Mended on Tuesday.",
+    "Worn by you on Friday.",
+    "The cocoa stain.",
+  ]
+  expect tab.count(css("[data-tag=cape] .mark")) == 2
+    and tab.count(css("[data-tag=cape] .mended")) == 1
+  expect tab.texts(css("[data-tag=bear] li")) == [
+    "Given away by Ottoline on Saturday. The understudy. Straightened the bear's ear, and handed him over. A triumph.",
+  ]
+}
