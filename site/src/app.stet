@@ -3,6 +3,7 @@
 import widgets/dialog
 import widgets/toasts
 import ./screens/carousel { Carousel }
+import ./screens/ending { Ending }
 import ./screens/exchange { Exchange }
 import ./screens/masthead { Masthead }
 import ./screens/packing { Packing }
@@ -15,6 +16,7 @@ view Page() {
     match game.phase {
       :carousel => <Carousel/>
       :exchange => <Exchange game={game}/>
+      :ending => <Ending game={game}/>
       else => <Week game={game}/>
     }
   } else {

@@ -28,3 +28,8 @@ pub fn check_in() { @saved.change(it => it.check_in()) }
 pub fn play(move: Move) { @saved.change(it => it.play(move)) }
 
 pub fn start_over() { @saved.change(it => it = Journey { trip: it.trip }) }
+
+// Offers the next ticket along, so that there's a new stranger to meet.
+pub fn travel_again() {
+  @saved.change(it => it = Journey { trip: Trip.all[(Int(it.trip) + 1) % Trip.all.size] })
+}

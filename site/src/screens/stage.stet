@@ -26,7 +26,7 @@ pub view Stage(game: Game, fitting: Belonging? = none, on.see_yours) {
         yours={game.yours.things[0].item}
         on.see_yours={on.see_yours()}
       />
-      :your_outcome => if game.your_scenes.last() is some(scene) {
+      :your_outcome | :ending => if game.your_scenes.last() is some(scene) {
         <Outcome who={:you} scene={scene}/>
       }
       :their_outcome => if game.their_scenes.last() is some(scene) {
@@ -100,7 +100,7 @@ view Predicament(who: Owner, occasion: Occasion, thing: Belonging?) {
   </div>
 }
 
-pub view Outcome(who: Owner, scene: Scene) {
+view Outcome(who: Owner, scene: Scene) {
   <Snapshot
     trip={session.trip}
     who={who}

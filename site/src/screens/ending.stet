@@ -1,0 +1,100 @@
+// The big day's outcome, a postcard from the stranger, and the week to look back on.
+import widgets/tabs
+import widgets/toasts
+import ../art/snapshot { Portrait, Snapshot }
+import ../rules/game { Game }
+import ../rules/item { Owner }
+import ../rules/moves { Scene }
+import ../session
+import ../story/farewells
+import ../story/tags
+import ../story/trips { first_name }
+import ./badges { VerdictBadge }
+import ./exchange { Accounts }
+import ./phone { Hearts, mood }
+import ./stage { Stage }
+
+table Keepsake | label: Str {
+  album        | "The album"
+  tags         | "The luggage tags"
+}
+
+pub view Ending(game: Game) {
+  var keepsake = Keepsake.album
+
+  task show_the_top { Window.focus("stage") }
+
+  action copy_the_week() {
+    skip if running
+
+    if await Clipboard.write(farewells.retelling(game, session.trip)) {
+      toasts.show("Copied, for telling a friend.", kind: :success)
+    } else {
+      toasts.show("This browser wouldn't copy it.", kind: :error)
+    }
+  }
+
+  <main class="closing">
+    <Stage game={game}/>
+    <Postcard game={game} stranger={session.trip.stranger}/>
+    <tabs.Tabs
+      id="keepsakes"
+      aria-label="Looking back"
+      items={Keepsake.all}
+      selected={@keepsake}
+      on.select={@keepsake = value}
+    >
+      view label(each) { {each.label} }
+    </tabs.Tabs>
+    <tabs.Panel id="keepsakes" class="pages">
+      match @keepsake {
+        :album => {
+          <Album who={:you} scenes={game.your_scenes}/>
+          <Album who={session.trip.stranger} scenes={game.their_scenes}/>
+        }
+        :tags => <Accounts game={game}/>
+      }
+    </tabs.Panel>
+    <div class="row onward">
+      <button on.click={copy_the_week()}>"Copy the story"</button>
+      <button class="primary" on.click={session.travel_again()}>"Lose another suitcase"</button>
+    </div>
+  </main>
+}
+
+view Postcard(game: Game, stranger: Owner) {
+  <section class="postcard paper owner-{stranger.name}" aria-label="A postcard">
+    <div class="message">
+      <p>{farewells.postcard(stranger, farewells.terms(game.goodwill))}</p>
+      <p>"— {first_name(stranger)}"</p>
+      if farewells.postscript(game) is some(line) { <p>{line}</p> }
+    </div>
+    <div class="address">
+      <Portrait who={stranger} mood={mood(game.goodwill)}/>
+      <small>"Three weeks later"</small>
+      <Hearts goodwill={game.goodwill}/>
+    </div>
+  </section>
+}
+
+view Album(who: Owner, scenes: [Scene]) {
+  <section class="album">
+    <h2>
+      if who == :you { "Your week " } else { "{first_name(who)}’s week " }
+      <small>{farewells.score(scenes)}</small>
+    </h2>
+    for scene in scenes key scene.occasion.day {
+      <figure>
+        <Snapshot
+          trip={session.trip}
+          who={who}
+          occasion={scene.occasion}
+          thing={scene.thing}
+          verdict={scene.verdict}
+        />
+        <VerdictBadge verdict={scene.verdict}/>
+        <figcaption><strong>"{scene.occasion.title}. "</strong>{tags.method(scene)}</figcaption>
+      </figure>
+    }
+  </section>
+}
