@@ -29,6 +29,8 @@ button:not(.plain, .ghost, .link, [role="tab"]) { height: auto; min-height: 2.2r
 button:not(.plain, .ghost, .link, .primary, .danger, [role="tab"]) { background: var(--paper); }
 button:not(.plain, .ghost, .link, .primary, .danger, [role="tab"]):hover:enabled { background: var(--manila); }
 
+dialog { border: 2px solid var(--ink); background: var(--paper); }
+
 .paper { border: 2px solid var(--ink); border-radius: 0.7rem; background: var(--paper); box-shadow: var(--drop); }
 .thing { display: block; overflow: visible; }
 .noun { display: block; font-size: 0.82rem; font-weight: 600; line-height: 1.15; }

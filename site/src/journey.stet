@@ -24,9 +24,18 @@ pub fn Journey.game(self) -> Game? {
   game
 }
 
+// Returns false once the game has begun. A damaged save may say that it was checked in although it
+// can't be played, and that's forgotten here, or its old moves would resume at the twelfth item.
+fn Journey.open_for_packing(edit self) -> Bool {
+  if @game() is not none { return false }
+  @is_checked_in = false
+  @moves.clear()
+  true
+}
+
 // Puts an item in, or takes it out if it's there. Returns false if there's no room for it.
 pub fn Journey.toggle(edit self, thing: Item) -> Bool {
-  if @game() is not none { return true }
+  if not @open_for_packing() { return true }
   if @packed.find(thing) is some(position) {
     _ = @packed.remove(position)
   } else if @packed.size < capacity {
@@ -40,6 +49,7 @@ pub fn Journey.toggle(edit self, thing: Item) -> Bool {
 
 // Packs from the front of `spares` until the suitcase is full.
 pub fn Journey.fill_up(edit self, spares: [Item]) {
+  if not @open_for_packing() { return }
   for spare in spares {
     if @packed.size < capacity and not @packed.has(spare) { @packed.push(spare) }
   }
@@ -55,5 +65,5 @@ pub fn Journey.play(edit self, move: Move) {
 }
 
 pub fn Journey.choose_trip(edit self, trip: Trip) {
-  if @game() is none { @trip = trip }
+  if @open_for_packing() { @trip = trip }
 }

@@ -58,8 +58,8 @@ view MarkDrawing(mark: Mark) {
         class.mended={is_mended}
         fill={spill.color}
         stroke="#fffaf0"
-        stroke-width="1"
-        opacity={if is_mended { "0.4" } else { "0.95" }}
+        stroke-width="1.3"
+        fill-opacity={if is_mended { "0.45" } else { "1" }}
         d="M-9-4q-5-8 3-7 4 1 6-2 5-3 6 3 1 3 5 3 6 3 0 7-3 2-1 6 1 7-6 4-3-2-5 2-6 4-7-3 0-3-3-4-5-4 2-9zM13 10a2.5 2.5 0 1 0 .1 0zM-15 6a2 2 0 1 0 .1 0z"
       />
     }

@@ -1,7 +1,7 @@
 // An occasion is one day's problem for one traveler.
 import ./item { Need }
 
-// The bags are exchanged on Sunday night, so the big day is the only one that's spent with your
+// The bags are exchanged after Sunday, so the big day is the only one that's spent with your
 // own.
 pub table Day | label: Str {
   monday      | "Monday"

@@ -12,7 +12,7 @@ import ../story/trips { first_name }
 import ./badges { VerdictBadge }
 import ./exchange { Accounts }
 import ./phone { Hearts, mood }
-import ./stage { Stage }
+import ./stage { Stage, show_stage }
 
 table Keepsake | label: Str {
   album        | "The album"
@@ -22,7 +22,7 @@ table Keepsake | label: Str {
 pub view Ending(game: Game) {
   var keepsake = Keepsake.album
 
-  task show_the_top { Window.focus("stage") }
+  task show_the_top { show_stage() }
 
   action copy_the_week() {
     skip if running
@@ -30,7 +30,7 @@ pub view Ending(game: Game) {
     if await Clipboard.write(farewells.retelling(game, session.trip)) {
       toasts.show("Copied, for telling a friend.", kind: :success)
     } else {
-      toasts.show("This browser wouldn't copy it.", kind: :error)
+      toasts.show("This browser wouldn’t copy it.", kind: :error)
     }
   }
 

@@ -7,7 +7,7 @@ with test_tabs
 test "the big day uses your things as they came back, and the ending looks back on it all" {
   set_time_limit(120s)
   tab = whole_week()
-  tab.click("Take what's left to your big day")
+  tab.click("Take what’s left to your big day")
   expect latest_message(tab).starts_with("Your turn, darling.")
 
   // The ban kept the suit as it was. The overcoat, the tie, the brogues and the watch have

@@ -1,11 +1,12 @@
-.onward { position: sticky; bottom: 1rem; justify-self: center; padding: 0.6rem 1.4rem; box-shadow: var(--drop); font-size: 1.05rem; }
+.onward { justify-self: center; padding: 0.6rem 1.4rem; box-shadow: var(--drop); font-size: 1.05rem; }
 
 .account { display: grid; gap: 0.9rem; }
 .account > header { display: flex; flex-wrap: wrap; gap: 0.4rem 1.1rem; align-items: center; }
 .account h2 { margin-right: auto; font-size: 1.5rem; }
 .tally { display: inline-flex; gap: 0.3rem; align-items: center; font-size: 1.2rem; }
 
-.tags { display: grid; grid-template-columns: repeat(auto-fill, minmax(15.5rem, 1fr)); gap: 1rem; }
+.tags { columns: 18rem; column-gap: 1.2rem; }
+.tag { margin-bottom: 1.2rem; break-inside: avoid; }
 .tags:empty { display: none; }
 .tag:nth-child(odd) { rotate: -0.7deg; }
 .tag:nth-child(3n) { rotate: 0.8deg; }

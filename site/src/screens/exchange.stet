@@ -9,17 +9,17 @@ import ../session
 import ../story/tags
 import ../story/trips { first_name }
 import ./badges { StatusBadge }
-import ./stage { Stage }
+import ./stage { Stage, show_stage }
 import ./tag { History }
 
 pub view Exchange(game: Game) {
-  task show_the_top { Window.focus("stage") }
+  task show_the_top { show_stage() }
 
   <main class="closing">
     <Stage game={game}/>
     <Accounts game={game}/>
     <button class="primary onward" on.click={session.play(:part_ways)}>
-      "Take what's left to your big day"
+      "Take what’s left to your big day"
     </button>
   </main>
 }

@@ -21,7 +21,7 @@ test "at the exchange, everything is accounted for and has its story" {
     "The truth comes out about Monday and the fur cape. (−3)",
     "The truth comes out about Sunday and the tiara. (−3)",
     "Ottoline runs a thumb over your mending. (+1)",
-    "There's some wincing and some laughing, and you shake hands.",
+    "There’s some wincing and some laughing, and you shake hands.",
     "Goodwill 5",
   ]
 
@@ -48,6 +48,6 @@ test "at the exchange, everything is accounted for and has its story" {
   expect tab.count(css("[data-tag=cape] .mark")) == 2
     and tab.count(css("[data-tag=cape] .mended")) == 1
   expect tab.texts(css("[data-tag=bear] li")) == [
-    "Given away by Ottoline on Saturday. The understudy. Straightened the bear's ear, and handed him over. A triumph.",
+    "Given away by Ottoline on Saturday. The understudy. Straightened the bear’s ear, and handed him over. A triumph.",
   ]
 }

@@ -24,6 +24,12 @@ pub view Luggage(game: Game, edit owner: Owner, edit picked: Slot?) {
   live wanted = if @owner == :you and game.phase == :their_turn { game.wanted() } else { none }
   live shown = if @picked is not none { @picked } else { @wanted }
 
+  // On a phone the tag is under the suitcase, where it may be out of sight.
+  fn pick(slot: Slot) {
+    @picked = slot
+    if Window.matches_media("(max-width: 640px)") { Window.scroll_into_view("tag") }
+  }
+
   <section class="luggage" aria-label="Luggage">
     <header>
       <tabs.Tabs
@@ -49,7 +55,7 @@ pub view Luggage(game: Game, edit owner: Owner, edit picked: Slot?) {
             need={@need}
             has_bans={game.phase.is_swapped}
             is_picked={@shown == slot}
-            on.pick={@picked = slot}
+            on.pick={pick(slot)}
           />
         }
       </div>

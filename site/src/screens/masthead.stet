@@ -11,7 +11,7 @@ pub view Masthead(game: Game) {
   action start_over() {
     skip if running
 
-    detail = "This week will be forgotten, and you'll be back at your wardrobe."
+    detail = "This week will be forgotten, and you’ll be back at your wardrobe."
     if await dialog.confirm(
       "Start over?",
       detail,
@@ -87,7 +87,7 @@ view Help(on.close) {
         "It rises when they triumph or you lend something dear, and falls when they have a disaster or you take what matters without leave. Secrets come out at the exchange, where repairs are thanked."
       </li>
       <li>
-        <strong>"They always ask for your best, "</strong>"and never touch what you've forbidden."
+        <strong>"They always ask for your best, "</strong>"and never touch what you’ve forbidden."
       </li>
     </ul>
     <button class="primary" on.click={on.close()}>"Back to the week"</button>

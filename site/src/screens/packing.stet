@@ -9,10 +9,13 @@ import ../story/trips { Trip }
 import ./badges { NeedIcon, Score }
 
 pub view Packing() {
+  // Coming from the foot of the ending, the window would otherwise stay scrolled down.
+  task show_the_top { Window.focus("title") }
+
   <main class="packing">
     <header>
       <div>
-        <h1>"The Other Person’s Suitcase"</h1>
+        <h1 id="title" tabindex="-1">"The Other Person’s Suitcase"</h1>
         <p>
           "Pack twelve things for an important week. Pack carefully. Somebody is going to need them."
         </p>
@@ -43,7 +46,7 @@ view Ticket(trip: Trip) {
 
 fn toggle(thing: Item) {
   if not session.toggle(thing) {
-    toasts.show("It won't shut with thirteen. Take something out first.")
+    toasts.show("It won’t shut with thirteen. Take something out first.")
   }
 }
 

@@ -12,7 +12,7 @@ test "twelve things go in, and the thirteenth has to wait for room" {
 
   spare = try tab.attribute(css(".shelved:nth-child(1 of [aria-pressed=false])"), "data-item")
   tab.click(css(".shelved[data-item={spare}]"))
-  expect tab.is_visible("It won't shut with thirteen. Take something out first.")
+  expect tab.is_visible("It won’t shut with thirteen. Take something out first.")
   expect tab.count(css(".case [data-item={spare}]")) == 0
 
   tab.click("Take out the kite")

@@ -19,7 +19,8 @@ h2 { font-size: 1.1rem; }
 .hearts span { display: inline-flex; }
 .hearts .full { color: #c73a5c; }
 .hearts .full :global(svg) { fill: currentColor; }
-.hearts small { margin-left: 0.4rem; color: var(--ink); font-size: 0.8rem; font-weight: 600; }
+.hearts span:last-of-type { margin-right: 0.4rem; }
+.hearts small { color: var(--ink); font-size: 0.8rem; font-weight: 600; }
 
 .thread { position: relative; display: flex; flex-direction: column; gap: 0.35rem; padding: 0.7rem; overflow-y: auto; scrollbar-width: thin; }
 
@@ -38,6 +39,6 @@ h2 { font-size: 1.1rem; }
 @keyframes pop { from { opacity: 0; scale: 0.9; } }
 @keyframes blink { 50% { opacity: 0.25; } }
 
-@media (max-width: 860px) {
-  .phone { position: static; height: 27rem; border-width: 5px; border-radius: 1.4rem; }
+@media (max-width: 980px) {
+  .phone { position: static; height: 25rem; border-width: 5px; border-radius: 1.4rem; }
 }

@@ -19,7 +19,7 @@ test "messages arrive one at a time, and are all there after a reload" {
   expect tab.count(css(".bubble p")) == 0 and tab.count(css(".typing")) == 1
   wait(900ms)
   expect tab.texts(css(".bubble.you p"))
-    == ["I think I've got yours. Is there supposed to be a framed moth?"]
+    == ["I think I’ve got yours. Is there supposed to be a framed moth?"]
   expect tab.count(css(".bubble p")) == 2
   tab.reload()
   expect tab.count(css(".bubble p")) == 5 and tab.count(css(".typing")) == 0
@@ -81,7 +81,7 @@ test "a half-written story isn't sent about some other item" {
   tab.type(css("textarea"), "The suit is")
   tab.click("Forbid it")
   reply(tab, "Tell its story (+1)")
-  expect tab.value(css("textarea")).starts_with("It was my dad's.")
+  expect tab.value(css("textarea")).starts_with("It was my dad’s.")
 }
 
 test "owning up costs what the phone says it will" {

@@ -7,3 +7,11 @@ button { flex: 1 1 40%; }
 .wide, p { flex: 1 1 100%; }
 p { font-size: 0.85rem; line-height: 1.25; text-align: center; }
 textarea { max-height: 7rem; background: white; }
+
+/* The phone is off to one side, so it draws the eye when it's your turn to speak. */
+.replies:enabled > .primary { animation: beckon 1.4s 3; }
+
+@keyframes beckon {
+  from { box-shadow: 0 0 0 0 rgb(185 58 43 / 0.6); }
+  to { box-shadow: 0 0 0 0.8rem rgb(185 58 43 / 0); }
+}

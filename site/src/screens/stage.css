@@ -1,14 +1,14 @@
 .stage {
   display: grid;
-  grid-template-columns: minmax(0, 26rem) minmax(0, 1fr);
+  grid-template-columns: min(26rem, 48%) minmax(0, 1fr);
   min-height: 18.2rem;
   overflow: hidden;
-  scroll-margin-top: 100vh;
+  scroll-margin-top: 7rem;
 }
 
 .stage > :global(.snapshot) { width: 100%; height: 100%; }
 
-.words { position: relative; display: grid; gap: 0.5rem; align-content: center; padding: 1rem 1.4rem; border-left: 2px solid var(--ink); line-height: 1.4; }
+.words { position: relative; display: grid; gap: 0.5rem; align-content: center; padding: 1rem 1.4rem; border-left: 2px solid var(--ink); font-size: 1.03rem; line-height: 1.4; }
 .words h2 { margin-top: -0.4rem; font-size: 1.6rem; line-height: 1.15; }
 .words > :global(.stamp) { justify-self: start; font-size: 1rem; animation: thump 0.35s ease-out; }
 .when { color: var(--faded); font: 700 0.8rem var(--typed); text-transform: uppercase; letter-spacing: 0.06em; }
@@ -22,7 +22,7 @@
 
 @keyframes thump { from { opacity: 0; scale: 2.2; } }
 
-@media (max-width: 1180px) {
+@media (max-width: 640px) {
   .stage { grid-template-columns: minmax(0, 1fr); }
   .stage > :global(.snapshot) { max-height: 24rem; }
   .words { padding: 1rem; border-top: 2px solid var(--ink); border-left: 0; }

@@ -43,6 +43,12 @@ pub view Stage(game: Game, fitting: Belonging? = none, on.see_yours) {
   </section>
 }
 
+// The focus alone wouldn't scroll to a scene that's already partly in view.
+pub fn show_stage() {
+  Window.focus("stage")
+  Window.scroll_to("stage")
+}
+
 view Discovery(stranger: Owner, yours: Item, on.see_yours) {
   name = first_name(stranger)
   big_day = trips.schedule(session.trip).big_day
@@ -52,7 +58,7 @@ view Discovery(stranger: Owner, yours: Item, on.see_yours) {
     <small class="when">"Sunday night, at the hotel"</small>
     <h2>"This is not your suitcase."</h2>
     <p>
-      "For a week you'll live out of {name}’s, and {name} will live out of yours, always reaching for the best thing that you haven't forbidden."
+      "For a week you’ll live out of {name}’s, and {name} will live out of yours, always reaching for the best thing that you haven’t forbidden."
     </p>
     <p>
       "You get back whatever is left just before your big day, which calls for "
@@ -69,7 +75,7 @@ view Discovery(stranger: Owner, yours: Item, on.see_yours) {
 view Meeting(game: Game) {
   <Handover trip={session.trip} mood={mood(game.goodwill)}/>
   <div class="words">
-    <small class="when">"Sunday, very late"</small>
+    <small class="when">"A week later, at first light"</small>
     <h2>"The exchange"</h2>
     for line in farewells.meeting(game, session.trip.stranger) { <p>{line}</p> }
     <Hearts goodwill={game.goodwill}/>
@@ -95,6 +101,7 @@ view Predicament(who: Owner, occasion: Occasion, thing: Belonging?) {
       <p class="request">
         <strong>"{first_name(who)} wants your {wanted.item.noun}. "</strong>
         {forecast.forecast(wanted, occasion)}
+        if wanted.item.attachment != :ordinary { " It’s dear to you, so a yes earns goodwill." }
       </p>
     }
   </div>

@@ -44,7 +44,7 @@ pub view Tag(game: Game, owner: Owner, slot: Slot?, need: Need?, on.rule) {
 
 fn hint(game: Game, owner: Owner) -> Text {
   if owner == :you and game.phase.is_swapped {
-    "{first_name(session.trip.stranger)} has this suitcase. Pick anything in it to see how it's faring, or to forbid it."
+    "{first_name(session.trip.stranger)} has this suitcase. Pick anything in it to see how it’s faring, or to forbid it."
   } else if game.allows(:go_without) {
     "Pick something to try it on. The number beside it is how well it would do today."
   } else {
@@ -75,13 +75,11 @@ view Provenance(thing: Belonging, words: Text?) {
 
   if words is some(said) { <blockquote>{said}</blockquote> }
   if owner == :you {
-    if thing.item.attachment != :ordinary {
-      <small>"Dear to you. Lending it earns goodwill."</small>
-    }
+    if thing.item.attachment != :ordinary { <small>"Dear to you."</small> }
   } else if thing.is_explained {
     <small>"{sentiment(thing.item.attachment)} {first_name(owner)}."</small>
-  } else {
-    <small>"You don't know its story, or how much it matters to {first_name(owner)}."</small>
+  } else if not thing.is_gone() {
+    <small>"Its story would add one, and tell you if it matters to {first_name(owner)}."</small>
   }
 }
 
@@ -141,7 +139,7 @@ view Ruling(game: Game, slot: Slot, on.rule) {
   move: Move = if thing.is_forbidden { :allow(slot) } else { :forbid(slot) }
 
   if thing.is_forbidden {
-    <p class="answer">"Forbidden. {first_name(session.trip.stranger)} won't touch it."</p>
+    <p class="answer">"Forbidden. {first_name(session.trip.stranger)} won’t touch it."</p>
   }
   <button
     on.click={

@@ -1,6 +1,6 @@
 .week {
   display: grid;
-  grid-template: "stage phone" auto "luggage phone" 1fr / minmax(0, 1fr) 22rem;
+  grid-template: "stage phone" auto "luggage phone" 1fr / minmax(0, 1fr) clamp(18rem, 26vw, 22rem);
   gap: 0.8rem 1.5rem;
   align-items: start;
   max-width: 88rem;
@@ -11,7 +11,7 @@
 .week > :global(.stage) { grid-area: stage; }
 
 /* In one column, whichever part is waiting for you comes right after the scene. */
-@media (max-width: 860px) {
+@media (max-width: 980px) {
   .week { grid-template: "stage" "phone" "luggage" / minmax(0, 1fr); padding: 0 0.75rem 1rem; }
   .week.choosing { grid-template-areas: "stage" "luggage" "phone"; }
 }

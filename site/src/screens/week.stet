@@ -6,7 +6,7 @@ import ../rules/suitcase { Slot }
 import ../session
 import ./luggage { Luggage }
 import ./phone { Phone }
-import ./stage { Stage }
+import ./stage { Stage, show_stage }
 
 pub view Week(game: Game) {
   var owner = owner_in_play(game)
@@ -19,7 +19,7 @@ pub view Week(game: Game) {
     restart on @turn
 
     (@owner, @picked) = (owner_in_play(game), slot_just_used(game))
-    Window.focus("stage")
+    show_stage()
   }
 
   fn see_yours() {

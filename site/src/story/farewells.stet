@@ -41,20 +41,20 @@ table greeting(stranger: Owner) -> Str {
 
 table parting(how: Terms) -> Str {
   :frosty  => "Everything is counted twice. You part without shaking hands."
-  :cordial => "There's some wincing and some laughing, and you shake hands."
+  :cordial => "There’s some wincing and some laughing, and you shake hands."
   :friends => "Going through it all takes two hours, and neither of you is in any hurry."
 }
 
 pub table postcard(stranger: Owner, how: Terms) -> Str {
   :ottoline | :friends => "Darling. I have been through your pockets and you have been through mine, and that is more than I can say for three husbands. There will be a seat in your name at every first night until one of us drops. Bring nothing. I have a suitcase."
-  :ottoline | :cordial => "Dear fellow traveler. My things have clearly had a more eventful week than is usual for them, and I find that I don't mind as much as I had planned to. Should you ever be in Vienna, you may send up your card."
-  :ottoline | :frosty => "Miss Vane acknowledges the return of her suitcase, and of such of its contents as you could spare. She is writing her memoirs. You are Chapter Nineteen."
-  :dev | :friends => "hi!! so i told Inês the whole thing and she says you're basically family, and her family agrees, and they don't agree on anything. whenever there's a wedding, will you do a speech? you can wear whatever you like. of mine"
-  :dev | :cordial => "hi! got home ok. i keep finding little signs of your week in my stuff, it's like a very slow magic trick. thanks for being mostly great. if you ever need a magician, 10% off"
-  :dev | :frosty => "hello. i've unpacked. i'm not angry, i've just bought a bright orange suitcase with a padlock. i hope the donkey is well. regards, which i have never said to anyone,"
-  _ | :friends => "Have reviewed the week. Conclude that you are a friend. Small sample, but the effect is large. Lighthouses attract moths, so will be visiting in June, and every June. Will bring own suitcase. Or yours."
-  _ | :cordial => "Equipment received. Losses within the expected range. You are thanked in a footnote, which is more than the Dean is."
-  _ | :frosty => "Inventory complete. There is a small grub that gets into luggage and ruins it from inside. It had no name. It has one now."
+  :ottoline | :cordial => "Dear fellow traveler. My things have clearly had a more eventful week than is usual for them, and I find that I don’t mind as much as I had planned to. Should you ever be in Vienna, you may send up your card."
+  :ottoline | :frosty  => "Miss Vane acknowledges the return of her suitcase, and of such of its contents as you could spare. She is writing her memoirs. You are Chapter Nineteen."
+  :dev      | :friends => "hi!! so i told Inês the whole thing and she says you’re basically family, and her family agrees, and they don’t agree on anything. whenever there’s a wedding, will you do a speech? you can wear whatever you like. of mine"
+  :dev      | :cordial => "hi! got home ok. i keep finding little signs of your week in my stuff, it’s like a very slow magic trick. thanks for being mostly great. if you ever need a magician, 10% off"
+  :dev      | :frosty  => "hello. i’ve unpacked. i’m not angry, i’ve just bought a bright orange suitcase with a padlock. i hope the donkey is well. regards, which i have never said to anyone,"
+  _         | :friends => "Have reviewed the week. Conclude that you are a friend. Small sample, but the effect is large. Lighthouses attract moths, so will be visiting in June, and every June. Will bring own suitcase. Or yours."
+  _         | :cordial => "Equipment received. Losses within the expected range. You are thanked in a footnote, which is more than the Dean is."
+  _         | :frosty  => "Inventory complete. There is a small grub that gets into luggage and ruins it from inside. It had no name. It has one now."
 }
 
 // The stranger remembers the last thing of yours that saw them to a triumph.
@@ -72,7 +72,7 @@ pub fn score(scenes: [Scene]) -> Text {
 // The whole week as plain text, to send to a friend.
 pub fn retelling(game: Game, trip: Trip) -> Text {
   name = trips.full_name(trip.stranger)
-  var text = "The Other Person's Suitcase: {trip.town}\n\nMe, with the things of {name}:\n"
+  var text = "The Other Person’s Suitcase: {trip.town}\n\nMe, with the things of {name}:\n"
   for scene in game.your_scenes {
     if scene.occasion.day == :big_day { text.add("And with my own again:\n") }
     text.add(diary_line(scene))

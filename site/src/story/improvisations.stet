@@ -7,25 +7,25 @@ pub table improvisation(item: Item, need: Need) -> Str? {
   :overcoat    | :warmth  => "Buttoned the overcoat to the eyebrows."
   :overcoat    | :dignity => "Wore the overcoat over the shoulders, like a film director."
   :overcoat    | :gift    => "Handed over the overcoat, with whatever was in the pockets."
-  :overcoat    | :string  => "Borrowed the overcoat's belt, which was nearly long enough."
+  :overcoat    | :string  => "Borrowed the overcoat’s belt, which was nearly long enough."
   :suit        | :warmth  => "Wore the suit with the collar up and newspaper inside."
   :suit        | :dignity => "Wore the good suit, pinned at the back where nobody looks."
   :suit        | :gift    => "Presented the suit as something to grow into."
   :jumper      | :warmth  => "Disappeared into the jumper, hands and all."
   :jumper      | :dignity => "Knotted the jumper around the shoulders, as if a yacht were waiting."
-  :jumper      | :gift    => "Gave away the jumper, still smelling of somebody's home."
-  :jumper      | :string  => "Found the jumper's loose end, and kept walking."
+  :jumper      | :gift    => "Gave away the jumper, still smelling of somebody’s home."
+  :jumper      | :string  => "Found the jumper’s loose end, and kept walking."
   :dress       | :warmth  => "Wore the sequin dress as a kind of foil blanket."
   :dress       | :dignity => "Wore the sequin dress, and let it do the talking."
   :dress       | :gift    => "Gave away the sequin dress, which lit up the whole room on its way."
   :bathrobe    | :warmth  => "Wore the bathrobe outdoors, in front of people."
   :bathrobe    | :dignity => "Wore the bathrobe, and called it national dress."
-  :bathrobe    | :gift    => "Presented the bathrobe, with the hotel's name folded inward."
+  :bathrobe    | :gift    => "Presented the bathrobe, with the hotel’s name folded inward."
   :bathrobe    | :string  => "Drew the cord out of the bathrobe like a sword."
   :raincoat    | :warmth  => "Sealed up inside the raincoat and gently steamed."
   :raincoat    | :dignity => "Wore the raincoat, and tried to look like the coast guard."
   :raincoat    | :gift    => "Gave away the raincoat, with a remark about the forecast."
-  :raincoat    | :string  => "Fished the drawstring out of the raincoat's hood."
+  :raincoat    | :string  => "Fished the drawstring out of the raincoat’s hood."
   :scarf       | :warmth  => "Wound on the scarf until only a nose was left."
   :scarf       | :dignity => "Flung the scarf over one shoulder, twice, for emphasis."
   :scarf       | :gift    => "Gave away the scarf, an armful at a time."
@@ -67,15 +67,15 @@ pub table improvisation(item: Item, need: Need) -> Str? {
   :floss       | :string  => "Braided fifty yards of floss into a cable, with a hint of mint."
   :charger     | :warmth  => "Cupped both hands around the charger, which gets worryingly hot."
   :charger     | :gift    => "Gave away the charger. Everybody needs a charger."
-  :charger     | :string  => "Used the charger's cable, which for once fitted something."
+  :charger     | :string  => "Used the charger’s cable, which for once fitted something."
   :novel       | :warmth  => "Burned the novel a chapter at a time, reading just ahead of the flames."
   :novel       | :dignity => "Carried the novel, with a finger in it near the end."
   :novel       | :gift    => "Inscribed the novel, and gave it away with the bookmark still on page 12."
   :bear        | :warmth  => "Held the bear very tightly. It helped more than physics allows."
-  :bear        | :gift    => "Straightened the bear's ear, and handed him over."
+  :bear        | :gift    => "Straightened the bear’s ear, and handed him over."
   :bear        | :string  => "Had the bear hold both ends, with a safety pin."
   :ukulele     | :dignity => "Carried the ukulele as if it were a Stradivarius that had shrunk."
-  :ukulele     | :gift    => "Played the ukulele's one chord, and gave it away."
+  :ukulele     | :gift    => "Played the ukulele’s one chord, and gave it away."
   :ukulele     | :string  => "Borrowed all four strings off the ukulele, and put them back in a new order."
   :kite        | :gift    => "Gave away the kite, already flying."
   :kite        | :string  => "Cut the line off the kite, which was last seen heading east."
@@ -128,7 +128,7 @@ pub table improvisation(item: Item, need: Need) -> Str? {
   :rabbit_suit | :gift    => "Gave away the rabbit suit, and said that there would be a day for it."
   :rabbit_suit | :string  => "Tied the rabbit suit on by the ears."
   :ring        | :dignity => "Wore the ring on a little finger, and gestured a good deal."
-  :ring        | :gift    => "Opened the little box, explained that it wasn't that, and handed it over."
+  :ring        | :gift    => "Opened the little box, explained that it wasn’t that, and handed it over."
   :balloons    | :warmth  => "Blew up every balloon and wore them as insulation, squeaking."
   :balloons    | :gift    => "Twisted all the balloons into a dog, or possibly a giraffe."
   :balloons    | :string  => "Knotted the balloons end to end. They had a lot of give."
@@ -143,16 +143,16 @@ pub table improvisation(item: Item, need: Need) -> Str? {
   :pickle      | :gift    => "Handed over the lime pickle, with a warning."
   :bow_tie     | :dignity => "Wore the bow tie, and kept well away from the switch."
   :bow_tie     | :gift    => "Gave away the bow tie, batteries included."
-  :bow_tie     | :string  => "Used the bow tie's elastic, at full stretch."
+  :bow_tie     | :string  => "Used the bow tie’s elastic, at full stretch."
   :cardigan    | :warmth  => "Buttoned up the cardigan, and found a toffee in the pocket."
   :cardigan    | :dignity => "Wore the cardigan, and was taken for a professor."
-  :cardigan    | :gift    => "Folded the cardigan's arms, and gave it away."
+  :cardigan    | :gift    => "Folded the cardigan’s arms, and gave it away."
   :cardigan    | :string  => "Pulled one thread of the cardigan until there were only buttons."
   :waders      | :warmth  => "Climbed into the waders, right up to the chin."
   :waders      | :dignity => "Wore the waders, freshly polished."
   :waders      | :gift    => "Presented the waders, standing up by themselves."
   :waders      | :string  => "Unclipped the suspenders from the waders."
-  :net         | :dignity => "Bore the moth net upright, like a bishop's crook."
+  :net         | :dignity => "Bore the moth net upright, like a bishop’s crook."
   :net         | :gift    => "Gave away the moth net, after checking it."
   :net         | :string  => "Unpicked the moth net, one knot at a time."
   :head_torch  | :warmth  => "Huddled around the head torch."
@@ -172,7 +172,7 @@ pub table improvisation(item: Item, need: Need) -> Str? {
   :notebook    | :warmth  => "Burned the old notebook, from 1961 onward."
   :notebook    | :dignity => "Carried the old notebook, and wrote in it whenever anyone spoke."
   :notebook    | :gift    => "Gave away the old notebook, with all its little watercolors."
-  :notebook    | :string  => "Took the thread out of the notebook's spine. The wind took the rest."
+  :notebook    | :string  => "Took the thread out of the notebook’s spine. The wind took the rest."
   :lens        | :warmth  => "Used the brass lens to warm one very small area."
   :lens        | :dignity => "Wore the brass lens as a monocle."
   :lens        | :gift    => "Gave away the brass lens, and with it the insides of flowers."
@@ -184,7 +184,7 @@ pub table improvisation(item: Item, need: Need) -> Str? {
   :mint_cake   | :gift    => "Presented the mint cake, which has been up three mountains unopened."
   :medal       | :dignity => "Wore the gold medal, with “Services to Larvae” facing inward."
   :medal       | :gift    => "Awarded the gold medal, with a handshake."
-  :medal       | :string  => "Used the medal's ribbon, and left the medal dangling."
+  :medal       | :string  => "Used the medal’s ribbon, and left the medal dangling."
   :specimen    | :dignity => "Wore the framed moth as a very large brooch."
   :specimen    | :gift    => "Presented the framed moth, the right way up on the second try."
   else                    => none

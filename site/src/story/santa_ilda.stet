@@ -29,19 +29,19 @@ const yours = [
     mishap: Mishap { harm: :wound, story: "The donkey sat down without warning." },
     place: :hillside,
     company: :donkey,
-    setup: "Clause four: you also inherit Senator, a donkey. He is in the mayor's lettuces, and you have nothing to lead him by.",
-    triumph: "Senator follows you like a lamb. It's agreed in the café that he knows family when he sees it.",
-    scrape: "You get him out of the mayor's lettuces and into the priest's.",
-    disaster: "Senator finishes the lettuces and starts on the mayor's laundry.",
+    setup: "Clause four: you also inherit Senator, a donkey. He is in the mayor’s lettuces, and you have nothing to lead him by.",
+    triumph: "Senator follows you like a lamb. It’s agreed in the café that he knows family when he sees it.",
+    scrape: "You get him out of the mayor’s lettuces and into the priest’s.",
+    disaster: "Senator finishes the lettuces and starts on the mayor’s laundry.",
   },
   Occasion {
     day: :wednesday,
-    title: "The mayor's birthday",
+    title: "The mayor’s birthday",
     need: :gift,
     bar: 4,
     place: :square,
     company: :official,
-    setup: "The mayor must sign for you. It is his birthday, and he hasn't forgotten the lettuces.",
+    setup: "The mayor must sign for you. It is his birthday, and he hasn’t forgotten the lettuces.",
     triumph: "He is delighted, and declares a half holiday so that he can show it to people.",
     scrape: "He signs, but in pencil.",
     disaster: "He mislays your papers while you watch, by putting them in the fountain.",
@@ -96,7 +96,7 @@ const yours = [
     company: :crowd,
     setup: "Your family has always walked directly behind the saint. The whole village is watching, and tonight it votes.",
     triumph: "You walk so gravely that an old woman crosses herself at you. The vote is unanimous.",
-    scrape: "You are moved back a little, behind the band. The vote is close, but you're in.",
+    scrape: "You are moved back a little, behind the band. The vote is close, but you’re in.",
     disaster: "You are asked to walk behind Senator, with a bucket. You get in by one vote, out of pity.",
   },
 ]
@@ -108,10 +108,10 @@ const big_day = Occasion {
   bar: 5,
   place: :parlor,
   company: :elder,
-  setup: "Dona Graça was your aunt's friend for seventy years. She has the key in her apron, and she would like to see what you have brought of your own.",
+  setup: "Dona Graça was your aunt’s friend for seventy years. She has the key in her apron, and she would like to see what you have brought of your own.",
   triumph: "She holds it a long while. “Ilda would have chosen just this,” she says. The key is already on the table.",
-  scrape: "She sniffs, and hands over the key. The back door's key.",
-  disaster: "She will keep the key for now. But you may come for coffee tomorrow, and the day after, and she'll see.",
+  scrape: "She sniffs, and hands over the key. The back door’s key.",
+  disaster: "She will keep the key for now. But you may come for coffee tomorrow, and the day after, and she’ll see.",
 }
 
 // These arrive as texts, so they are in Dev's own words.
@@ -123,9 +123,9 @@ const theirs = [
     bar: 4,
     place: :parlor,
     company: :official,
-    setup: "meeting Inês's dad in an hour. he's a judge. he thinks i'm in “live events.” i am wearing a t-shirt with a cartoon egg on it",
+    setup: "meeting Inês’s dad in an hour. he’s a judge. he thinks i’m in “live events.” i am wearing a t-shirt with a cartoon egg on it",
     triumph: "HE CALLED ME “SENHOR.” he asked my opinion on interest rates!! i said they were interesting",
-    scrape: "he shook my hand and then looked at his hand. but i'm allowed back",
+    scrape: "he shook my hand and then looked at his hand. but i’m allowed back",
     disaster: "he gave me his car keys. he thought i was the valet. i parked it",
   },
   Occasion {
@@ -139,9 +139,9 @@ const theirs = [
     },
     place: :harbor,
     company: :youth,
-    setup: "her brothers are taking me fishing at 4am to “get to know me.” nobody said the sea would be this cold. it's SOUTH",
-    triumph: "didn't shiver once. caught a sardine. produced it from Rui's ear. i think i have brothers now",
-    scrape: "survived. they've given me a nickname and Inês won't translate it",
+    setup: "her brothers are taking me fishing at 4am to “get to know me.” nobody said the sea would be this cold. it’s SOUTH",
+    triumph: "didn’t shiver once. caught a sardine. produced it from Rui’s ear. i think i have brothers now",
+    scrape: "survived. they’ve given me a nickname and Inês won’t translate it",
     disaster: "they turned the boat around for me. first time since 1974 apparently",
   },
   Occasion {
@@ -158,7 +158,7 @@ const theirs = [
   },
   Occasion {
     day: :thursday,
-    title: "Grandpa's tomatoes",
+    title: "Grandpa’s tomatoes",
     need: :string,
     bar: 4,
     mishap: Mishap {
@@ -167,9 +167,9 @@ const theirs = [
     },
     place: :hillside,
     company: :elder,
-    setup: "i leaned on her grandpa's prize tomatoes and they've all sort of lain down. he's napping. i have 20 minutes",
-    triumph: "all standing. he says they've never looked better and it must be the weather. greatest trick i've ever done",
-    scrape: "they're upright if you tilt your head. he tilted his head",
+    setup: "i leaned on her grandpa’s prize tomatoes and they’ve all sort of lain down. he’s napping. i have 20 minutes",
+    triumph: "all standing. he says they’ve never looked better and it must be the weather. greatest trick i’ve ever done",
+    scrape: "they’re upright if you tilt your head. he tilted his head",
     disaster: "he woke up and i was just standing there holding up two tomato plants. i stayed like that till dinner",
   },
   Occasion {
@@ -182,10 +182,10 @@ const theirs = [
       story: "The rosebush under the balcony was closer than it looked.",
     },
     place: :night,
-    setup: "it's traditional to stand under her window all night?? her brothers told me. starting to think it's not traditional. very cold. staying anyway",
+    setup: "it’s traditional to stand under her window all night?? her brothers told me. starting to think it’s not traditional. very cold. staying anyway",
     triumph: "it is NOT traditional. she came down at 2 and we sat on the wall till sunrise, perfectly cozy",
     scrape: "lasted till 3. she says the teeth chattering was a nice rhythm section",
-    disaster: "wrong window. it was the judge's. he brought me a blanket and we didn't speak",
+    disaster: "wrong window. it was the judge’s. he brought me a blanket and we didn’t speak",
   },
   Occasion {
     day: :saturday,
@@ -198,9 +198,9 @@ const theirs = [
     },
     place: :square,
     company: :crowd,
-    setup: "i'm going to tell them i'm a children's magician. at the big family dinner. i just want to look like someone who's fine with it",
-    triumph: "told them. silence. then the JUDGE asked if i could do the one with the coin. he's wanted to learn since he was six",
-    scrape: "told them. her mom said “well, it's indoor work”",
+    setup: "i’m going to tell them i’m a children’s magician. at the big family dinner. i just want to look like someone who’s fine with it",
+    triumph: "told them. silence. then the JUDGE asked if i could do the one with the coin. he’s wanted to learn since he was six",
+    scrape: "told them. her mom said “well, it’s indoor work”",
     disaster: "told them. they said they knew. they said it was the only possible explanation",
   },
   Occasion {
@@ -210,9 +210,9 @@ const theirs = [
     bar: 4,
     place: :night,
     company: :youth,
-    setup: "ok. tonight's the night. and the ring is in the suitcase that you have. so i'm going to have to tie something around her finger",
-    triumph: "SHE SAID YES. she says she doesn't want the real ring, she wants this one. i can't feel my legs",
+    setup: "ok. tonight’s the night. and the ring went wherever my suitcase went. so i’m going to have to tie something around her finger",
+    triumph: "SHE SAID YES. she says she doesn’t want the real ring, she wants this one. i can’t feel my legs",
     scrape: "she said yes!!! it fell off twice but she said yes both times",
-    disaster: "ended up drawing the ring on with a pen. she said “ask me again when you've got your luggage.” but she was smiling",
+    disaster: "ended up drawing the ring on with a pen. she said “ask me again when you’ve got your luggage.” but she was smiling",
   },
 ]

@@ -13,22 +13,22 @@ const yours = [
     mishap: Mishap { harm: :wound, story: "The ferry met the pier sooner than expected." },
     place: :harbor,
     company: :official,
-    setup: "The boat to the family's island takes ninety minutes and has no inside. You are dressed for an airplane.",
-    triumph: "You step ashore glowing. The groom's father, who has never been cold in his life, nods at you.",
+    setup: "The boat to the family’s island takes ninety minutes and has no inside. You are dressed for an airplane.",
+    triumph: "You step ashore glowing. The groom’s father, who has never been cold in his life, nods at you.",
     scrape: "You arrive with feeling in most of your fingers, and use them to wave.",
     disaster: "You are lifted off the ferry in a sitting position and propped by the stove.",
   },
   Occasion {
     day: :tuesday,
-    title: "The groom's grandmother",
+    title: "The groom’s grandmother",
     need: :gift,
     bar: 4,
     place: :parlor,
     company: :elder,
     setup: "Bestemor is ninety-six and decides things. It is customary to bring her something from your homeland.",
-    triumph: "She turns it over for a long time, then moves the king's portrait to make room for it.",
+    triumph: "She turns it over for a long time, then moves the king’s portrait to make room for it.",
     scrape: "She says a word that the groom translates, after a pause, as “unusual.”",
-    disaster: "She looks at you, then at your sister, and asks the groom whether it's hereditary.",
+    disaster: "She looks at you, then at your sister, and asks the groom whether it’s hereditary.",
   },
   Occasion {
     day: :wednesday,
@@ -43,7 +43,7 @@ const yours = [
     company: :youth,
     setup: "The flower girl has cut out six hundred little flags. Nobody ordered anything to hang them on.",
     triumph: "The flags fly from door to altar. The flower girl promotes you to assistant.",
-    scrape: "It reaches halfway. You agree to call that the bride's side.",
+    scrape: "It reaches halfway. You agree to call that the bride’s side.",
     disaster: "You lay six hundred flags on the floor in a line. Then somebody opens the door.",
   },
   Occasion {
@@ -57,7 +57,7 @@ const yours = [
     },
     place: :parlor,
     company: :official,
-    setup: "The bishop likes to look over both families before he'll marry them. You have been in the same T-shirt since Sunday.",
+    setup: "The bishop likes to look over both families before he’ll marry them. You have been in the same T-shirt since Sunday.",
     triumph: "He takes you for minor royalty, and gives you his own chair.",
     scrape: "He says that the church has always found room for all sorts.",
     disaster: "He quietly presses some money into your hand as you leave.",
@@ -73,8 +73,8 @@ const yours = [
     },
     place: :night,
     company: :crowd,
-    setup: "Your sister's last party is six hours of lying on a frozen lake, looking up.",
-    triumph: "At three, the sky turns green. Everyone else has gone in, so it's just you and your sister, talking.",
+    setup: "Your sister’s last party is six hours of lying on a frozen lake, looking up.",
+    triumph: "At three, the sky turns green. Everyone else has gone in, so it’s just you and your sister, talking.",
     scrape: "You see the lights, though with the shivering you see two of each.",
     disaster: "You miss the best display in forty years from inside a running car.",
   },
@@ -89,7 +89,7 @@ const yours = [
     setup: "Knut, who is to pull the bridal sleigh, has eaten his halter and is walking toward Finland.",
     triumph: "You lead Knut home down the main street. People come out of the shops to clap.",
     scrape: "You hold on. Knut goes home eventually, by a route of his own, and so do you.",
-    disaster: "Knut reaches Finland. The sleigh will be pulled by the groom's cousins.",
+    disaster: "Knut reaches Finland. The sleigh will be pulled by the groom’s cousins.",
   },
   Occasion {
     day: :sunday,
@@ -113,7 +113,7 @@ const big_day = Occasion {
   place: :chapel,
   company: :crowd,
   setup: "Your sister takes your arm at the chapel door. For the first time in a week, whatever you have is your own.",
-  triumph: "“You look like yourself,” she whispers, and that's the photograph that goes on the piano.",
+  triumph: "“You look like yourself,” she whispers, and that’s the photograph that goes on the piano.",
   scrape: "“What happened to you?” she whispers. It takes the whole aisle to tell her, and she arrives laughing.",
   disaster: "In the photographs you have been placed behind the bishop. She loves you anyway.",
 }
@@ -216,6 +216,6 @@ const theirs = [
     setup: "Tonight. Nineteen years. The costumes are in the van that is behind the snowplow. I must be Queen of the Gods in whatever you have left.",
     triumph: "ELEVEN curtain calls. They stamped. I had forgotten, darling. I had quite forgotten what it was like.",
     scrape: "Three curtain calls and a kind review. I got to the end, which is more than I did last time.",
-    disaster: "They tittered when I came on. But I sang it, every note, and nobody can say that I didn't.",
+    disaster: "They tittered when I came on. But I sang it, every note, and nobody can say that I didn’t.",
   },
 ]

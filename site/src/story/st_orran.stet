@@ -41,7 +41,7 @@ const yours = [
     bar: 4,
     place: :lighthouse,
     company: :elder,
-    setup: "Mrs. Isbister has kept the light for forty-one years and doesn't want to stop. She has not yet said a word to you.",
+    setup: "Mrs. Isbister has kept the light for forty-one years and doesn’t want to stop. She has not yet said a word to you.",
     triumph: "She says “Well.” Then she talks until midnight, and shows you where to kick the generator.",
     scrape: "She says “Hm.” The skipper tells you that this is a lot.",
     disaster: "She goes up the tower and pulls the ladder after her.",
@@ -51,9 +51,9 @@ const yours = [
     title: "The foghorn",
     need: :string,
     bar: 4,
-    mishap: Mishap { harm: :wound, story: "The foghorn's lever has a kick like a horse." },
+    mishap: Mishap { harm: :wound, story: "The foghorn’s lever has a kick like a horse." },
     place: :lighthouse,
-    setup: "Fog is coming in, a tanker is coming with it, and the foghorn's cord has just come off in your hand.",
+    setup: "Fog is coming in, a tanker is coming with it, and the foghorn’s cord has just come off in your hand.",
     triumph: "The horn speaks. The tanker turns. Puffins fall off ledges for a mile around.",
     scrape: "You get a sort of moo out of it. The tanker stops, from curiosity.",
     disaster: "You stand on the gallery shouting “HOOOONK.” It works, but it goes in the report.",
@@ -69,7 +69,7 @@ const yours = [
     },
     place: :hillside,
     company: :sheep,
-    setup: "The keeper's duties include “sundry.” Sundry turns out to be a ewe, who is twelve feet down the cliff.",
+    setup: "The keeper’s duties include “sundry.” Sundry turns out to be a ewe, who is twelve feet down the cliff.",
     triumph: "Up she comes, revolving slowly. She now follows you everywhere.",
     scrape: "You get her up to a better ledge.",
     disaster: "The coast guard rescues you. The ewe walks up by herself.",
@@ -83,7 +83,7 @@ const yours = [
     setup: "The generator has died in a sleet storm. Someone has to sit on the gallery and turn the lens by hand until morning.",
     triumph: "One flash every ten seconds, all night. In the morning a trawler leaves a box of kippers on the step.",
     scrape: "The light keeps turning, though ships report that it seemed to be trembling.",
-    disaster: "Mrs. Isbister takes over at one o'clock, in her nightgown, without comment.",
+    disaster: "Mrs. Isbister takes over at one o’clock, in her nightgown, without comment.",
   },
   Occasion {
     day: :sunday,
@@ -109,9 +109,9 @@ const big_day = Occasion {
   need: :warmth,
   bar: 5,
   place: :lighthouse,
-  setup: "The boat has gone, and the light is yours. It's a long night at the top of a cold tower, with only what you packed.",
+  setup: "The boat has gone, and the light is yours. It’s a long night at the top of a cold tower, with only what you packed.",
   triumph: "You are warm right through. The beam goes round, and far out someone flashes a lamp to say good evening.",
-  scrape: "You stamp, and make tea, and stamp. At dawn the light is still turning and you're still there.",
+  scrape: "You stamp, and make tea, and stamp. At dawn the light is still turning and you’re still there.",
   disaster: "It is the coldest night of your life. You keep the light going anyway, and order a catalog.",
 }
 
@@ -124,10 +124,10 @@ const theirs = [
     bar: 4,
     place: :parlor,
     company: :official,
-    setup: "Need the laird's leave to trap on his moor. He dislikes scientists. Must pass for a person.",
+    setup: "Need the laird’s leave to trap on his moor. He dislikes scientists. Must pass for a person.",
     triumph: "Leave granted. Also sherry. He believes I am a countess. Did not correct him.",
     scrape: "Leave granted for the boggy half.",
-    disaster: "Was directed to the tradesmen's entrance, then through it, then out. Will trespass.",
+    disaster: "Was directed to the tradesmen’s entrance, then through it, then out. Will trespass.",
   },
   Occasion {
     day: :tuesday,

@@ -18,7 +18,7 @@ pub fn chapters(thing: Belonging, trip: Trip) -> List<Chapter> {
     name = harm_name(mark.mishap.harm, thing.item)
     told.push(Chapter { heading: "The {name}", story: mark.mishap.story })
     if mark.mended_on is some(day) {
-      story = repair_story(holder(thing.item, day, trip), mark.mishap.harm)
+      story = repair_story(holder(thing.item, day, trip), mark.mishap.harm, day)
       told.push(Chapter { heading: "Mended on {day_name(day)}", story })
     }
   }
@@ -67,23 +67,30 @@ pub fn a_harm(harm: Harm, thing: Item) -> Text {
   "{article} {harm_name(harm, thing)}"
 }
 
-table repair_story(mender: Owner, harm: Harm) -> Str {
-  :you      | :wound => "You patched it with the hotel's sewing kit, which only had red."
-  :you      | _      => "You scrubbed it in a basin with a very small soap. A ghost remains."
-  :ottoline | :wound => "Ottoline patched it with a piece of the stage curtain, humming."
-  :ottoline | _      => "Ottoline went at it with cold cream and gin. It has retreated, but not surrendered."
-  :dev      | :wound => "Dev patched it, using his invisible thread. It is extremely visible."
-  :dev      | _      => "Dev tried to make it disappear. As with most of his tricks, you can see where it went."
-  :bea      | :wound => "Bea patched it under a microscope, and labeled the patch."
-  :bea      | _      => "Bea treated it with three solvents and a control. It is 60% gone."
+// The stranger mends on Wednesday and on Saturday, and tries something new the second time.
+table repair_story(mender: Owner, harm: Harm, day: Day) -> Str {
+  :you      | :wound | _          => "You patched it with the hotel’s sewing kit, which only had red."
+  :you      | _      | _          => "You scrubbed it in a basin with a very small soap. A ghost remains."
+  :ottoline | :wound | :wednesday => "Ottoline patched it with a piece of the stage curtain, humming."
+  :ottoline | :wound | _          => "Ottoline patched it with eyelash glue and part of the swan."
+  :ottoline | _      | :wednesday => "Ottoline went at it with cold cream and gin. It has retreated, but not surrendered."
+  :ottoline | _      | _          => "Ottoline covered it with stage makeup. It’s invisible from the third row back."
+  :dev      | :wound | :wednesday => "Dev patched it, using his invisible thread. It is extremely visible."
+  :dev      | :wound | _          => "Inês’s mother took it away from Dev and patched it properly."
+  :dev      | _      | :wednesday => "Dev tried to make it disappear. As with most of his tricks, you can see where it went."
+  :dev      | _      | _          => "Dev scrubbed it for two hours, while practicing a question."
+  :bea      | :wound | :wednesday => "Bea patched it under a microscope, and labeled the patch."
+  :bea      | :wound | _          => "Bea patched it with silk. She knew the caterpillars personally."
+  :bea      | _      | :wednesday => "Bea treated it with three solvents and a control. It is 60% gone."
+  :bea      | _      | _          => "Bea left it overnight with some beetles, who ate the worst of it."
 }
 
 // What a scene did to its item, or none if it came back as it went.
 pub fn aftermath(scene: Scene) -> Text? {
   thing = try scene.thing
-  if thing.is_gone() { return "The {thing.item.noun} won't be coming back." }
+  if thing.is_gone() { return "The {thing.item.noun} won’t be coming back." }
   mishap = try scene.occasion.mishap
-  "{mishap.story} There's now {a_harm(mishap.harm, thing.item)} on the {thing.item.noun}."
+  "{mishap.story} There’s now {a_harm(mishap.harm, thing.item)} on the {thing.item.noun}."
 }
 
 // What the owner has said about an item. For your own things, that's whatever you typed.

@@ -27,7 +27,7 @@ fn Thread.add(edit self, event: Event) {
       if day == :big_day { @reply(:good_luck) }
     }
     :asked_about(thing) => {
-      @post(:you, "What's the story with the {thing.noun}?")
+      @post(:you, "What’s the story with the {thing.noun}?")
       @post(:stranger, provenance(thing))
     }
     :asked_permission(thing, need, is_granted) =>
@@ -42,7 +42,7 @@ fn Thread.add(edit self, event: Event) {
     :they_propose(thing, need) => @propose(thing, need)
     :explained(_, words) => @trade(words, :touched)
     :lent(thing) => @post(:you, "Yes, take the {thing.noun}. Good luck!")
-    :wished_luck => @post(:you, "I'm sorry. Good luck!")
+    :wished_luck => @post(:you, "I’m sorry. Good luck!")
     :they_report(scene) => @report(scene)
     :they_mended(thing) => @reply(:mended(thing.noun))
   }
@@ -78,7 +78,7 @@ fn Thread.trade(edit self, yours: Str, theirs: Line) {
 fn Thread.introduce(edit self) {
   @reply(:hello)
   @trade(
-    "I think I've got yours. Is there supposed to be a {oddity(@stranger).noun}?",
+    "I think I’ve got yours. Is there supposed to be a {oddity(@stranger).noun}?",
     :predicament,
   )
   @reply(:any_rules)

@@ -22,7 +22,7 @@ test "a request says what would become of the item, and the answer says if it's 
 test "telling all includes the damage, and keeping quiet mentions nothing" {
   expect monday(:skarvoy, [:improvise(0), :tell_all])[..3] == [
     "you: Sank into the fur cape like a tsar. A triumph.",
-    "you: The ferry met the pier sooner than expected. There's now a tear on the fur cape.",
+    "you: The ferry met the pier sooner than expected. There’s now a tear on the fur cape.",
     "stranger: Oh. That one was rather special. I do wish that you had asked.",
   ]
   expect not monday(:skarvoy, [:improvise(0), :keep_quiet]).any(said => said.contains("cape"))
@@ -30,7 +30,7 @@ test "telling all includes the damage, and keeping quiet mentions nothing" {
 
 test "after a no, the stranger asks for the next best in other words" {
   expect monday(:st_orran, [
-    :go_without, :tell_all, :forbid(1), :explain(6, " Dad's. "), :lend(6),
+    :go_without, :tell_all, :forbid(1), :explain(6, " Dad’s. "), :lend(6),
   ])[3..]
     == [
       "stranger: Best candidate: your good suit. Permission?",
@@ -39,7 +39,7 @@ test "after a no, the stranger asks for the next best in other words" {
       "stranger: Excluded: good suit.",
       "stranger: Request loan of wind-up watch.",
       "stranger: Also: why do you own this?",
-      "you: Dad's.",
+      "you: Dad’s.",
       "stranger: Have written that down. Not for any reason.",
       "you: Yes, take the wind-up watch. Good luck!",
       "stranger: Consulted the watch often, like a person who is expected elsewhere.",

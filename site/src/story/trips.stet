@@ -8,8 +8,8 @@ import ./skarvoy
 import ./st_orran
 
 pub table Trip | town: Str    | code: Str | errand: Str             | stranger: Owner {
-  skarvoy      | "Skarvøy"    | "SKV"     | "Your sister's wedding" | :ottoline
-  santa_ilda   | "Santa Ilda" | "ILD"     | "An aunt's odd will"    | :dev
+  skarvoy      | "Skarvøy"    | "SKV"     | "Your sister’s wedding" | :ottoline
+  santa_ilda   | "Santa Ilda" | "ILD"     | "An aunt’s odd will"    | :dev
   st_orran     | "St Orran"   | "ORR"     | "A job at a lighthouse" | :bea
 }
 
@@ -18,7 +18,7 @@ pub Trip is Json
 pub table premise(trip: Trip) -> Str {
   :skarvoy    => "Your sister is marrying into a herring family, well inside the Arctic Circle. You have a week to make a good impression, and then you walk her down the aisle."
   :santa_ilda => "Great-aunt Ilda has left you her house, provided that the village can stand you for a week. Then you call on her oldest friend, who has the key."
-  :st_orran   => "The last staffed lighthouse in the country needs a keeper, and you have exaggerated on the form. There's a week's trial, and then a night alone with the lamp."
+  :st_orran   => "The last staffed lighthouse in the country needs a keeper, and you have exaggerated on the form. There’s a week’s trial, and then a night alone with the lamp."
 }
 
 pub table schedule(trip: Trip) -> Schedule {

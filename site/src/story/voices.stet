@@ -39,17 +39,17 @@ pub fn say(speaker: Owner, line: Line, turn: Size) -> Text {
 }
 
 table ottoline(line: Line) -> List<Text> {
-  :hello              => ["To whom it may concern. I have opened my suitcase and it is full of somebody's LIFE. Your number was on the label. Ottoline Vane (soprano)"]
+  :hello              => ["To whom it may concern. I have opened my suitcase and it is full of somebody’s LIFE. Your number was on the label. Ottoline Vane (soprano)"]
   :predicament        => ["Naturally. Now, the pass is shut until Sunday, which is the night that I return to the stage after nineteen years. We shall simply have to be each other."]
-  :any_rules          => ["If there's anything of yours that I mustn't touch, say so, and it shall be as the grave."]
+  :any_rules          => ["If there’s anything of yours that I mustn’t touch, say so, and it shall be as the grave."]
   :noted(noun)        => ["The {noun}: forbidden. How thrilling.", "I shall not so much as glance at the {noun}.", "Not the {noun}. I have been refused by better, darling, but rarely."]
   :relieved(noun)     => ["The {noun}, restored to me! You are all heart."]
   :yes                => ["But of course.", "Take it, darling, take it.", "Do. It wants an outing."]
-  :yes_though_dear    => ["I would not say this to everyone. Yes.", "For you? Yes. Don't make me think about it."]
+  :yes_though_dear    => ["I would not say this to everyone. Yes.", "For you? Yes. Don’t make me think about it."]
   :not_yet            => ["Oh, darling, no. We have only just met.", "I think not. Ask me when we are better friends."]
   :not_ever           => ["No. Not if you were my own child, and on fire."]
-  :heard(:triumph)    => ["Brava! Or bravo. I realize that I have no idea.", "I knew that you had presence. One can tell from a person's packing.", "Marvelous. I take full credit."]
-  :heard(:scrape)     => ["You got to the end. That's nine tenths of opera.", "We call that a “brave” performance."]
+  :heard(:triumph)    => ["Brava! Or bravo. I realize that I have no idea.", "I knew that you had presence. One can tell from a person’s packing.", "Marvelous. I take full credit."]
+  :heard(:scrape)     => ["You got to the end. That’s nine tenths of opera.", "We call that a “brave” performance."]
   :heard(:disaster)   => ["Oh, my poor lamb. I once fell into a tuba.", "Never read the notices, darling."]
   :hurt(:liberty)     => ["Well, things are for using. Thank you for telling me.", "One might have asked. But one is forgiven."]
   :hurt(:trespass)    => ["Oh. That one was rather special. I do wish that you had asked."]
@@ -57,44 +57,44 @@ table ottoline(line: Line) -> List<Text> {
   :unsuspecting       => ["How restful for you.", "Nothing at all? What a quiet family."]
   :may_i_borrow(noun) => ["I have my eye on your {noun}. May I?", "Would you lend an old woman your {noun}?", "It must be your {noun}. Say yes."]
   :may_i_use_up(noun) => ["Your {noun} would do, but would not survive. May I?", "May I sacrifice your {noun}? It would be a noble death."]
-  :may_i_give(noun)   => ["Might I give away your {noun}? Forever, I'm afraid.", "Your {noun} would be perfect. You would never meet again. May I?"]
-  :curious            => ["And there's a story there. I can smell it.", "Do tell me its history. I can't perform without motivation.", "Where DID you get such a thing?"]
-  :touched            => ["Oh, that's lovely. I shall use it in Act Two.", "Now I know how to play it.", "I am dabbing my eyes. With something of yours, I'm afraid."]
+  :may_i_give(noun)   => ["Might I give away your {noun}? Forever, I’m afraid.", "Your {noun} would be perfect. You would never meet again. May I?"]
+  :curious            => ["And there’s a story there. I can smell it.", "Do tell me its history. I can’t perform without motivation.", "Where DID you get such a thing?"]
+  :touched            => ["Oh, that’s lovely. I shall use it in Act Two.", "Now I know how to play it.", "I am dabbing my eyes. With something of yours, I’m afraid."]
   :nothing_left       => ["There is nothing here that I may use. I shall go on with bare talent."]
   :mended(noun)       => ["I could not sleep, so I have been doctoring your {noun}. I was a wardrobe girl once. Tell no one."]
   :good_luck          => ["Your turn, darling. Chin up, shoulders down, and keep any stains upstage."]
 }
 
 table dev(line: Line) -> List<Text> {
-  :hello              => ["hi!! sorry!! you don't know me but i think i've stolen your suitcase. i'm Dev"]
-  :predicament        => ["it's for work. ok so the buses are on strike till sunday, and this is the week i meet my girlfriend's whole family and propose. so that's fine. use anything. nearly anything"]
-  :any_rules          => ["is there anything of yours i shouldn't touch? just say and i won't even breathe on it"]
+  :hello              => ["hi!! sorry!! you don’t know me but i think i’ve stolen your suitcase. i’m Dev"]
+  :predicament        => ["it’s for work. ok so the buses are on strike till sunday, and this is the week i meet my girlfriend’s whole family and propose. so that’s fine. use anything. nearly anything"]
+  :any_rules          => ["is there anything of yours i shouldn’t touch? just say and i won’t even breathe on it"]
   :noted(noun)        => ["not the {noun}. got it. writing it on my hand", "{noun}: off limits. totally fair", "understood, no {noun}. sorry for even having eyes"]
-  :relieved(noun)     => ["wait really? the {noun}?? you're a saint"]
+  :relieved(noun)     => ["wait really? the {noun}?? you’re a saint"]
   :yes                => ["yes of course!!", "go for it", "please do, honestly"]
-  :yes_though_dear    => ["oof. ok. yes. because it's you", "deep breath. yes. i trust you"]
+  :yes_though_dear    => ["oof. ok. yes. because it’s you", "deep breath. yes. i trust you"]
   :not_yet            => ["ahh sorry, not that one. maybe when i know you better? sorry. sorry", "i really want to say yes but my stomach says no. ask me another day?"]
   :not_ever           => ["i say yes to literally everything so this feels weird but: no"]
-  :heard(:triumph)    => ["YES. ta-da!!", "you're better with my stuff than i am", "i'm so proud and i don't even know what you look like"]
-  :heard(:scrape)     => ["nobody cried? that's a good show", "i'd call that a win. i have low standards but still"]
-  :heard(:disaster)   => ["oh no. been there. been there in a rabbit suit", "tough crowd. it's not you"]
-  :hurt(:liberty)     => ["oh! ok! that's fine, thanks for saying", "ha, it's had worse. glad you told me"]
-  :hurt(:trespass)    => ["oh. that one kind of mattered. it's ok. i just wish you'd asked"]
+  :heard(:triumph)    => ["YES. ta-da!!", "you’re better with my stuff than i am", "i’m so proud and i don’t even know what you look like"]
+  :heard(:scrape)     => ["nobody cried? that’s a good show", "i’d call that a win. i have low standards but still"]
+  :heard(:disaster)   => ["oh no. been there. been there in a rabbit suit", "tough crowd. it’s not you"]
+  :hurt(:liberty)     => ["oh! ok! that’s fine, thanks for saying", "ha, it’s had worse. glad you told me"]
+  :hurt(:trespass)    => ["oh. that one kind of mattered. it’s ok. i just wish you’d asked"]
   :hurt(:defiance)    => ["i did say no though. it took me four drafts"]
   :unsuspecting       => ["oh nice, glad one of us is having a calm one", "great!! love a quiet day"]
-  :may_i_borrow(noun) => ["could i maybe borrow your {noun}? no is fine", "so your {noun} would really help. can i?", "permission to use your {noun}? i'll be so careful"]
-  :may_i_use_up(noun) => ["your {noun} would work but there'd be nothing left after. can i?", "awful question: can i completely use up your {noun}?"]
+  :may_i_borrow(noun) => ["could i maybe borrow your {noun}? no is fine", "so your {noun} would really help. can i?", "permission to use your {noun}? i’ll be so careful"]
+  :may_i_use_up(noun) => ["your {noun} would work but there’d be nothing left after. can i?", "awful question: can i completely use up your {noun}?"]
   :may_i_give(noun)   => ["can i give away your {noun}? like, permanently. i know", "would you hate me if your {noun} became a present? for keeps?"]
-  :curious            => ["also what's the story there", "also i have to know where it came from", "is there a backstory? i'm better with a backstory"]
-  :touched            => ["oh that's so nice. ok now i have to do it justice", "i'm going to think about that all day", "stop, i'm already emotional this week"]
-  :nothing_left       => ["ok there's nothing i can use. that's fine!! i'll use my personality"]
-  :mended(noun)       => ["couldn't sleep so i tried to fix your {noun}. it's better? it's different"]
+  :curious            => ["also what’s the story there", "also i have to know where it came from", "is there a backstory? i’m better with a backstory"]
+  :touched            => ["oh that’s so nice. ok now i have to do it justice", "i’m going to think about that all day", "stop, i’m already emotional this week"]
+  :nothing_left       => ["ok there’s nothing i can use. that’s fine!! i’ll use my personality"]
+  :mended(noun)       => ["couldn’t sleep so i tried to fix your {noun}. it’s better? it’s different"]
   :good_luck          => ["good luck today!! weird not having your stuff. i keep reaching for it"]
 }
 
 table bea(line: Line) -> List<Text> {
   :hello              => ["Have your suitcase. Infer that you have mine. Dr. B. Okafor, moths."]
-  :predicament        => ["Correct. No boat between our islands until Sunday. I have seven nights to find a moth that was declared extinct in 1961. Propose we use each other's equipment."]
+  :predicament        => ["Correct. No boat between our islands until Sunday. I have seven nights to find a moth that was declared extinct in 1961. Propose we use each other’s equipment."]
   :any_rules          => ["State any exclusions. They will be observed."]
   :noted(noun)        => ["Excluded: {noun}.", "No {noun}. Noted.", "Have put the {noun} under a glass."]
   :relieved(noun)     => ["Ban on {noun} lifted. Appreciated."]
