@@ -33,7 +33,7 @@ test "the itinerary follows the ticket" {
   tab.click("Fly to St Orran")
   expect tab.is_visible("Your week in St Orran")
   expect tab.texts(css(".itinerary .score")) == [
-    "Warmth 4", "Dignity 5", "Gift 4", "String 4", "String 5", "Warmth 5", "Dignity 4", "Warmth 5",
+    "Warmth 4", "Dignity 5", "Gift 5", "String 4", "String 5", "Warmth 5", "Dignity 6", "Warmth 5",
   ]
 }
 

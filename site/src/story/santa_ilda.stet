@@ -75,7 +75,7 @@ const yours = [
     day: :saturday,
     title: "The schoolchildren",
     need: :gift,
-    bar: 4,
+    bar: 5,
     place: :square,
     company: :youth,
     setup: "Every year your aunt gave the prize at the school race. The winner is standing in front of you with her hands out.",
@@ -87,7 +87,7 @@ const yours = [
     day: :sunday,
     title: "The procession",
     need: :dignity,
-    bar: 5,
+    bar: 6,
     mishap: Mishap {
       harm: :stain(:wine),
       story: "The blessing of the new wine is done with a hose.",

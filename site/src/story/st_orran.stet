@@ -38,7 +38,7 @@ const yours = [
     day: :wednesday,
     title: "The old keeper",
     need: :gift,
-    bar: 4,
+    bar: 5,
     place: :lighthouse,
     company: :elder,
     setup: "Mrs. Isbister has kept the light for forty-one years and doesn’t want to stop. She has not yet said a word to you.",
@@ -89,7 +89,7 @@ const yours = [
     day: :sunday,
     title: "The island dance",
     need: :dignity,
-    bar: 4,
+    bar: 6,
     mishap: Mishap {
       harm: :stain(:custard),
       story: "The Dashing White Sergeant went through the trifle.",
