@@ -30,6 +30,17 @@ pub fn Belonging.marks(self) -> List<Mark> { @outings.filter_map(outing => outin
 pub fn Belonging.rating(self, need: Need) -> Int {
   claim 0 <= result <= @item.merit(need) + 1
   claim if @is_gone() or @item.merit(need) == 0 { result == 0 }
+  claim if @outings.is_empty() { result >= @item.merit(need) }
+
+  // A mark always shows, even after it's mended, and an open tear spoils the item for everything.
+  claim every outing in @outings {
+    if outing.mark is some(mark) and result > 0 {
+      (if need is :dignity | :gift { result < @item.merit(need) })
+        and (if mark.mishap.harm == :wound and mark.mended_on is none {
+          result < @item.merit(need)
+        })
+    }
+  }
 
   if @is_gone() or @item.merit(need) == 0 { return 0 }
   max(0, @item.merit(need) + @story_bonus() - @wear(need) - @damage(need))
@@ -67,6 +78,9 @@ pub fn Belonging.take_to(edit self, occasion: Occasion) -> Verdict {
   proved require not @is_gone()
   claim result == occasion.verdict(old @rating(occasion.need))
   claim @status() == @item.fate(occasion.need)
+  claim @outings.last() is some(latest)
+    and latest.occasion == occasion
+    and (if not @is_gone() { latest.mark?.mishap == occasion.mishap })
 
   verdict = occasion.verdict(@rating(occasion.need))
   comes_back = @item.fate(occasion.need) == :worn

@@ -136,6 +136,31 @@ pub fn Game.play(edit self, move: Move) -> Bool {
     }
   }
 
+  // Nothing of theirs is taken out unless you choose it.
+  claim every slot in 0..capacity {
+    @theirs.things[slot].outings.size == old @theirs.things[slot].outings.size
+      or move == :improvise(slot)
+  }
+
+  // A scene is judged on the item as it is by then, with all its damage, and goes into its history.
+  claim if result and move is :lend(slot) {
+    was_taken(
+      old @yours.things[slot],
+      @yours.things[slot],
+      old @their_occasion(),
+      @their_scenes.last(),
+    )
+  }
+
+  claim if result and move is :improvise(slot) {
+    was_taken(
+      old @at_hand(slot),
+      if old @phase == :big_day { @yours.things[slot] } else { @theirs.things[slot] },
+      old @your_occasion(),
+      @your_scenes.last(),
+    )
+  }
+
   // They only go empty-handed when nothing that they're allowed would help.
   claim if result and move == :wish_luck {
     every thing in @yours.things {
@@ -164,6 +189,14 @@ pub fn Game.play(edit self, move: Move) -> Bool {
   }
 
   true
+}
+
+spec fn was_taken(before: Belonging, after: Belonging, occasion: Occasion, shown: Scene?) -> Bool {
+  shown is some(scene)
+    and scene.verdict == occasion.verdict(before.rating(occasion.need))
+    and scene.thing == after
+    and after.outings.size == before.outings.size + 1
+    and after.outings.last()?.occasion == occasion
 }
 
 spec fn is_best(bag: Suitcase, slot: Int, need: Need) -> Bool {
