@@ -1,5 +1,5 @@
 import test_tabs { css }
-import ./traveling { arrive_in, monday_in, pick, ratings }
+import ./traveling { arrive_in, monday_in, pick, ratings, reply }
 
 with test_tabs
 
@@ -61,4 +61,34 @@ test "starting over asks first" {
   tab.click("Start over")
   tab.click("Unpack everything")
   expect tab.is_visible("0 of 12") and tab.is_visible("Your week in St Orran")
+}
+
+test "the calendar, the scene and the phone each give the right figures for the day" {
+  tab = monday_in("Skarvøy")
+  expect tab.texts(css(".calendar .score")) == [
+    "Warmth 4", "Gift 4", "String 4", "Dignity 5", "Warmth 4", "String 5", "Dignity 5", "Dignity 5",
+  ]
+  expect tab.texts(css(".stage .score")) == ["Warmth 4"] and tab.is_visible("Hard on belongings")
+  expect tab.is_visible("2 questions left today")
+  pick(tab, "gloves")
+  tab.click("Ask to use it")
+  expect tab.is_visible("1 question left today") and tab.is_visible("Ottoline says yes, for today.")
+  tab.click("Use it")
+  expect tab.texts(css(".stage .words > p")) == [
+    "Pulled the opera gloves up to the armpits.",
+    "You arrive with feeling in most of your fingers, and use them to wave.",
+    "The ferry met the pier sooner than expected. There’s now a tear on the opera gloves.",
+  ]
+
+  // Your suitcase is now rated for Ottoline's need, which is dignity, and not for yours.
+  reply(tab, "Tell Ottoline how it went")
+  expect tab.texts(css(".stage .score")) == ["Dignity 4"]
+  expect ratings(tab) == "3 5 1 2 4 4 5 1 1 0 3 0"
+  reply(tab, "Yes, take it")
+  reply(tab, "Say goodnight")
+  expect tab.texts(css(".calendar [aria-current=step] small")) == ["Tue"]
+  expect tab.is_visible("2 questions left today")
+  pick(tab, "tiara")
+  tab.click("Ask to use it")
+  expect tab.is_visible("Ottoline says no, and always will.")
 }
