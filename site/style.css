@@ -20,7 +20,7 @@
   --font-heading: "Iowan Old Style", "Palatino Linotype", Palatino, Georgia, serif;
 }
 
-body { background: var(--desk); color: var(--ink); }
+html, body { background: var(--desk); color: var(--ink); }
 h1, h2, h3 { margin: 0; font-family: var(--font-heading); font-weight: 700; }
 p { margin: 0; }
 [tabindex="-1"]:focus { outline: none; }

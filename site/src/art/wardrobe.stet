@@ -149,7 +149,7 @@ pub view Wardrobe(item: Item) {
     }
     :chocolates => {
       <path fill="#7d2440" d="M50 92Q6 64 8 42h84q2 22-42 50z"/>
-      <path fill="#c73a5c" d="M50 83Q4 54 9 32c5-20 33-20 41 0 8-20 36-20 41 0 5 22-41 51z"/>
+      <path fill="#c73a5c" d="M50 83Q4 54 9 32c5-20 33-20 41 0 8-20 36-20 41 0q5 22-41 51z"/>
       <Cord color="#f0c654" width={5} path="M22 57 76 22"/>
       <path fill="#f0c654" d="M50 39 34 33l4 19zM50 39l10-15 7 19z"/>
     }
