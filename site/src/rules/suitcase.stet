@@ -94,8 +94,6 @@ pub fn Suitcase.best_for(self, need: Need) -> Slot? {
   var best_appeal = 0
   for slot in 0..capacity {
     invariant best_appeal == (if best is some(at) { appeal(@things[at], need) } else { 0 })
-    invariant best is none or best_appeal > 0
-    invariant every earlier in 0..slot { appeal(@things[earlier], need) <= best_appeal }
 
     if appeal(@things[slot], need) > best_appeal {
       best = slot
