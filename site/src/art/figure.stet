@@ -77,10 +77,12 @@ fn fit_for(item: Item, need: Need) -> Fit {
 pub view Figure(look: Look, mood: Verdict?, thing: Belonging? = none, need: Need = :gift) {
   layer = thing.map(it => fit_for(it.item, need).layer)
 
-  <Body look={look} is_holding={layer == some(:held)}/>
-  if layer == some(:under) { <Fitted thing={thing} need={need}/> }
-  <Head look={look} mood={mood}/>
-  if layer is some(:over | :held) { <Fitted thing={thing} need={need}/> }
+  <g data-look={look.name}>
+    <Body look={look} is_holding={layer == some(:held)}/>
+    if layer == some(:under) { <Fitted thing={thing} need={need}/> }
+    <Head look={look} mood={mood}/>
+    if layer is some(:over | :held) { <Fitted thing={thing} need={need}/> }
+  </g>
 }
 
 view Fitted(thing: Belonging?, need: Need) {

@@ -27,8 +27,10 @@ pub view Snapshot(
   >
     <Inked>
       <Backdrop place={occasion.place} trip={trip}/>
-      <g transform="translate(300 262)"><Bystander company={occasion.company} mood={verdict}/></g>
-      <g transform="translate(128 264) scale(1.08)">
+      <g class="company" transform="translate(300 262)">
+        <Bystander company={occasion.company} mood={verdict}/>
+      </g>
+      <g class="traveler" transform="translate(128 264) scale(1.08)">
         if occasion.need == :string and thing is not none and verdict is some(how) {
           <Tether verdict={how}/>
         }

@@ -1,0 +1,67 @@
+// Saved weeks, so that a test can open the page at any moment of any trip.
+import json
+import test_tabs { BrowserTab, open_blank_tab }
+import ../journey { Journey }
+import ../rules/game { Game }
+import ../rules/item { Item }
+import ../rules/moves { Move }
+import ../story/trips { Trip }
+
+pub const packing_list: List<Item> = [
+  :overcoat, :suit, :jumper, :scarf, :tie, :watch, :whisky, :bear, :kite, :floss, :novel, :ukulele,
+]
+
+pub fn departure(trip: Trip, packed: [Item] = packing_list) -> Journey {
+  Journey { trip, packed, is_checked_in: true, moves: [:take_last_bag, :begin_week] }
+}
+
+pub fn game_of(week: Journey) -> Game { week.game() else panic("the week can't be played") }
+
+pub fn play(edit week: Journey, move: Move) {
+  expect game_of(week).allows(move)
+  week.play(move)
+}
+
+// You go empty-handed, and say yes to whatever the stranger asks for.
+pub fn plain_move(game: Game) -> Move {
+  match game.phase {
+    :your_turn | :big_day => :go_without
+    :your_outcome => :tell_all
+    :their_turn => if game.wanted() is some(slot) { :lend(slot) } else { :wish_luck }
+    :their_outcome => :say_goodnight
+    :exchange => :part_ways
+    else => panic("the week isn't under way")
+  }
+}
+
+// Makes plain moves until somebody faces the occasion with this title.
+pub fn play_until(edit week: Journey, title: Str) {
+  loop {
+    game = game_of(week)
+    if game.allows(:go_without) and game.your_occasion().title == title { return }
+    if game.phase == :their_turn and game.their_occasion().title == title { return }
+    play(edit week, plain_move(game))
+  }
+}
+
+pub fn play_to_the_end(edit week: Journey) {
+  while game_of(week).phase != :ending { play(edit week, plain_move(game_of(week))) }
+}
+
+pub fn facing(trip: Trip, title: Str) -> Journey {
+  var week = departure(trip)
+  play_until(edit week, title)
+  week
+}
+
+// Loads the page afresh, so that every message is already on the phone.
+pub fn show(tab: BrowserTab, week: Journey) {
+  tab.store(:local, "suitcase", json.encode(week), is_heard: false)
+  tab.visit("/")
+}
+
+pub fn open_at(week: Journey) -> BrowserTab {
+  tab = open_blank_tab()
+  show(tab, week)
+  tab
+}
