@@ -1,30 +1,8 @@
-import test_tabs { BrowserTab, css, wait }
+import test_tabs { css, wait }
 import ../screens/saves { facing, open_at, play_to_the_end, show }
-import ./figure { Look }
+import ./reading { company_in, in_album, on_phone, on_stage, statures }
 
 with test_tabs
-
-const on_stage = ".stage .snapshot"
-const on_phone = ".bubble:nth-last-child(2) .snapshot"
-
-// Your week is album 1, and the stranger's is album 2. Monday is day 1.
-fn in_album(album: Int, day: Int) -> Text {
-  ".album:nth-of-type({album}) figure:nth-of-type({day}) .snapshot"
-}
-
-// The figures in a picture, apart from the traveler.
-fn company_in(tab: BrowserTab, picture: Str) -> List<Look> {
-  expect tab.count(css(picture)) == 1
-  Look.all.flat_map(
-    look => List.filled(tab.count(css("{picture} .company [data-look={look.name}]")), look)
-  )
-}
-
-// The height of the one figure that's with the traveler, as a share of the traveler's.
-fn stature(tab: BrowserTab, picture: Str) -> F64 {
-  tab.bounding_box(css("{picture} .company [data-look]")).height
-    / tab.bounding_box(css("{picture} .traveler [data-look]")).height
-}
 
 test "Dev proposes to a grown woman who is in nobody else's picture" {
   var week = facing(:santa_ilda, "The question")
@@ -34,14 +12,14 @@ test "Dev proposes to a grown woman who is in nobody else's picture" {
   expect tab.texts(css(".stage .stamp")) == ["A triumph"]
   expect tab.count(css("{on_stage} [data-item=ukulele]")) == 1
   [ines] = company_in(tab, on_stage) else panic("Inês should be alone with Dev")
-  expect company_in(tab, on_phone) == [ines]
+  expect company_in(tab, on_phone(tab)) == [ines]
 
   play_to_the_end(edit week)
   show(tab, week)
   expect company_in(tab, in_album(2, 7)) == [ines]
   expect tab.count(css(".album [data-look={ines.name}]")) == 1
-  expect stature(tab, in_album(2, 7)) > 0.9
+  expect statures(tab, in_album(2, 7))[0] > 0.9
 
   // The winner of the school race is still a child.
-  expect stature(tab, in_album(1, 6)) < 0.8
+  expect statures(tab, in_album(1, 6))[0] < 0.8
 }

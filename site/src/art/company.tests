@@ -1,0 +1,144 @@
+import test_tabs { BrowserTab, css, open_blank_tab }
+import ../screens/saves { departure, game_of, plain_move, play, show }
+import ../rules/game { Game }
+import ../rules/moves { Move }
+import ../story/trips { Trip }
+import ./figure { Look }
+import ./reading { company_in, in_album, on_phone, on_stage, statures }
+
+with test_tabs
+
+type Sort = girl | boy | woman | man | old_woman | old_man | traveler
+
+// What a player takes each figure for. Look at the drawing before you add a row.
+table appearance(look: Look) -> Sort {
+  :you or :ottoline or :dev or :bea => :traveler
+  :elder                            => :old_woman
+  :official                         => :man
+  :youth                            => :girl
+}
+
+// Who is with the traveler at each occasion, going by its words.
+table cast(title: Str) -> List<Sort> {
+  "The open ferry"           => [:man]
+  "The groom’s grandmother"  => [:old_woman]
+  "Forty yards of bunting"   => [:girl]
+  "Dinner with the bishop"   => [:man]
+  "The northern lights"      => [:woman]
+  "The reindeer is loose"    => []
+  "The rehearsal speech"     => [:woman, :man, :old_woman]
+  "Down the aisle"           => [:woman, :man]
+  "Meeting the press"        => [:man]
+  "Rehearsal in the cannery" => []
+  "The conductor"            => [:man]
+  "The swan"                 => []
+  "Locked out"               => []
+  "The understudy"           => [:woman]
+  "Opening night"            => [:woman, :man, :old_woman]
+
+  "The reading of the will"  => [:man]
+  "The donkey comes with it" => []
+  "The mayor’s birthday"     => [:man]
+  "The frost watch"          => [:old_man]
+  "The bell rope"            => []
+  "The schoolchildren"       => [:girl]
+  "The procession"           => [:woman, :man, :old_woman]
+  "The keeper of the key"    => [:old_woman]
+  "Meeting her father"       => [:man]
+  "The sardine boat"         => [:man, :man]
+  "Her mother"               => [:woman]
+  "Grandpa’s tomatoes"       => [:old_man]
+  "The serenade"             => []
+  "The truth comes out"      => [:woman, :man, :man]
+  "The question"             => [:woman]
+
+  "The mail boat"            => [:man]
+  "The Commissioners"        => [:man, :man, :man]
+  "The old keeper"           => [:old_woman]
+  "The foghorn"              => []
+  "A sheep on a ledge"       => []
+  "The power cut"            => []
+  "The island dance"         => [:woman, :man, :old_woman]
+  "The first watch"          => []
+  "The landowner"            => [:man]
+  "First night on the moor"  => []
+  "Building a trap"          => []
+  "The witness"              => [:old_man]
+  "The funding committee"    => [:woman, :man, :man]
+  "The boy with the boat"    => [:boy]
+  "The last night"           => []
+  else                       => panic("say who is at {title}")
+}
+
+// Says what's wrong with the people in a picture, if anything is.
+fn miscasting(tab: BrowserTab, picture: Str, title: Str) -> Text? {
+  drawn = company_in(tab, picture).map(appearance).sorted_by(sort => Int(sort))
+  if drawn != cast(title) {
+    return "{title} shows [{drawn.map(sort => sort.name).join(", ")}]"
+  }
+
+  if drawn.is_empty() { return none }
+
+  heights = statures(tab, picture)
+  children = drawn.count(sort => sort is :girl | :boy)
+  if heights.count(height => height < 0.8) != children
+      or heights.count(height => 0.9 < height < 1.2) != drawn.size - children {
+    return "{title} has somebody of the wrong height"
+  }
+
+  none
+}
+
+// The occasion that's on the stage, if there is one.
+fn title_on_stage(game: Game) -> Str? {
+  match game.phase {
+    :your_turn | :your_outcome | :big_day | :ending => game.your_occasion().title
+    :their_turn | :their_outcome => game.their_occasion().title
+    else => none
+  }
+}
+
+// Looks at every occasion of a trip: on the stage before and after, on the phone and in the album.
+fn miscastings(trip: Trip) -> Set<Text> {
+  var week = departure(trip)
+  var faults = Set<Text>()
+  tab = open_blank_tab()
+  loop {
+    game = game_of(week)
+    if title_on_stage(game) is some(title) {
+      show(tab, week)
+      if miscasting(tab, on_stage, title) is some(fault) { faults.add(fault) }
+      if game.phase == :their_outcome {
+        expect company_in(tab, on_phone(tab)) == company_in(tab, on_stage)
+      }
+    }
+
+    if game.phase == :ending { break }
+    play(edit week, plain_move(game))
+  }
+
+  game = game_of(week)
+  for i, scenes in [game.your_scenes, game.their_scenes] {
+    for day, scene in scenes {
+      picture = in_album(i + 1, day + 1)
+      if miscasting(tab, picture, scene.occasion.title) is some(fault) { faults.add(fault) }
+    }
+  }
+
+  faults
+}
+
+test "every picture of Skarvøy shows the people in its words" {
+  set_time_limit(120s)
+  expect miscastings(:skarvoy) == Set<Text>()
+}
+
+test "every picture of Santa Ilda shows the people in its words" {
+  set_time_limit(120s)
+  expect miscastings(:santa_ilda) == Set<Text>()
+}
+
+test "every picture of St Orran shows the people in its words" {
+  set_time_limit(120s)
+  expect miscastings(:st_orran) == Set<Text>()
+}

@@ -1,0 +1,30 @@
+// Reads back what's drawn in the picture of an occasion. A picture is named by a CSS selector.
+import test_tabs { BrowserTab, css }
+import ./figure { Look }
+
+pub const on_stage = ".stage .snapshot"
+
+// The latest photo. It's followed by the outcome, and then by a note if the item came to harm.
+pub fn on_phone(tab: BrowserTab) -> Text {
+  from_end = if tab.count(css(".bubble.note:last-child")) == 1 { 3 } else { 2 }
+  ".bubble:nth-last-child({from_end}) .snapshot"
+}
+
+// Your week is album 1, and the stranger's is album 2. Monday is day 1.
+pub fn in_album(album: Int, day: Int) -> Text {
+  ".album:nth-of-type({album}) figure:nth-of-type({day}) .snapshot"
+}
+
+// The figures in a picture, apart from the traveler.
+pub fn company_in(tab: BrowserTab, picture: Str) -> List<Look> {
+  expect tab.count(css(picture)) == 1
+  Look.all.flat_map(look =>
+    List.filled(tab.count(css("{picture} .company [data-look={look.name}]")), look)
+  )
+}
+
+// The height of each of those figures, as a share of the traveler's.
+pub fn statures(tab: BrowserTab, picture: Str) -> List<F64> {
+  traveler = tab.bounding_box(css("{picture} .traveler [data-look]"))
+  tab.bounding_boxes(css("{picture} .company [data-look]")).map(box => box.height / traveler.height)
+}
