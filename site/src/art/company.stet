@@ -1,24 +1,48 @@
-// Whoever else is at an occasion. Each stands with its feet at the origin, facing left.
+// Whoever else is at an occasion. They stand around the origin, with their feet on it, facing left.
 import ../rules/occasion { Company, Verdict }
 import ./figure { Figure }
+import ./looks { Look }
 import ./pen { Cord }
 
+// Each person, from the back to the front, with how far to the right of the origin they stand.
+table people(company: Company) -> List<(Look, Int)> {
+  :girl          => [(:girl, 0)]
+  :boy           => [(:boy, 0)]
+  :young_woman   => [(:young_woman, 0)]
+  :young_man     => [(:young_man, 0)]
+  :woman         => [(:woman, 0)]
+  :gentleman     => [(:gentleman, 0)]
+  :official      => [(:official, 0)]
+  :skipper       => [(:skipper, 0)]
+  :bishop        => [(:bishop, 0)]
+  :old_woman     => [(:old_woman, 0)]
+  :old_man       => [(:old_man, 0)]
+  :ines          => [(:ines, 0)]
+  :sister        => [(:sister, 0)]
+  :wedding       => [(:bishop, 24), (:bride, -98)]
+  :brothers      => [(:bearded_man, -26), (:young_man, 48)]
+  :family        => [(:gentleman, -48), (:bearded_man, 54), (:woman, 3)]
+  :commissioners => [(:official, -48), (:official, 54), (:official, 3)]
+  :committee     => [(:woman, -48), (:young_man, 54), (:gentleman, 3)]
+  :crowd         => [(:bearded_man, -48), (:woman, 54), (:old_woman, 3)]
+  :nobody or :reindeer or :donkey or :sheep or :swan or :moth => []
+}
+
 pub view Bystander(company: Company, mood: Verdict?) {
+  for i, (look, x) in people(company) key i {
+    // Inês and the bride are happy however it went.
+    face = if look is :ines | :bride { mood.map(_ => Verdict.triumph) } else { mood }
+    <g transform="translate({x} 0) scale({if look.is_child { 0.8 } else { 1.04 }})">
+      <Figure look={look} mood={face}/>
+    </g>
+  }
   match company {
-    :nobody => {}
-    :elder => <g transform="scale(0.85)"><Figure look={:elder} mood={mood}/></g>
-    :official => <g transform="scale(0.95)"><Figure look={:official} mood={mood}/></g>
-    :youth => <g transform="scale(0.8)"><Figure look={:youth} mood={mood}/></g>
-    :crowd => {
-      <g transform="translate(-38 -10) scale(0.72)"><Figure look={:official} mood={mood}/></g>
-      <g transform="translate(52 -8) scale(0.68)"><Figure look={:elder} mood={mood}/></g>
-      <g transform="translate(8 4) scale(0.62)"><Figure look={:youth} mood={mood}/></g>
-    }
     :reindeer => <Reindeer/>
     :donkey => <Donkey/>
     :sheep => <Sheep/>
     :swan => <Swan/>
     :moth => if mood is some(:scrape | :triumph) { <Moth/> }
+    else => {}
   }
 }
 

@@ -1,9 +1,8 @@
 import test_tabs { BrowserTab, css, open_blank_tab }
 import ../screens/saves { departure, game_of, plain_move, play, show }
 import ../rules/game { Game }
-import ../rules/moves { Move }
 import ../story/trips { Trip }
-import ./figure { Look }
+import ./looks { Look }
 import ./reading { company_in, in_album, on_phone, on_stage, statures }
 
 with test_tabs
@@ -13,9 +12,12 @@ type Sort = girl | boy | woman | man | old_woman | old_man | traveler
 // What a player takes each figure for. Look at the drawing before you add a row.
 table appearance(look: Look) -> Sort {
   :you or :ottoline or :dev or :bea => :traveler
-  :elder                            => :old_woman
-  :official                         => :man
-  :youth                            => :girl
+  :girl                             => :girl
+  :boy                              => :boy
+  :young_woman or :woman or :ines or :sister or :bride => :woman
+  :young_man or :bearded_man or :gentleman or :official or :skipper or :bishop => :man
+  :old_woman                        => :old_woman
+  :old_man                          => :old_man
 }
 
 // Who is with the traveler at each occasion, going by its words.
@@ -82,7 +84,7 @@ fn miscasting(tab: BrowserTab, picture: Str, title: Str) -> Text? {
   heights = statures(tab, picture)
   children = drawn.count(sort => sort is :girl | :boy)
   if heights.count(height => height < 0.8) != children
-      or heights.count(height => 0.9 < height < 1.2) != drawn.size - children {
+      or heights.count(height => 0.9 < height < 1.1) != drawn.size - children {
     return "{title} has somebody of the wrong height"
   }
 

@@ -1,37 +1,10 @@
 // A person, with their feet at the origin and their head at (0, -138), and what they have brought.
 import ../rules/belonging { Belonging }
-import ../rules/item { Item, Need, Owner }
+import ../rules/item { Item, Need }
 import ../rules/occasion { Verdict }
+import ./looks { BackHair, Features, Look, Outfit, haircut }
 import ./pen { Cord }
 import ./things { ItemDrawing }
-
-pub table Look | skin: Literal | hair: Literal | shirt: Literal | legs: Literal
-    | has_glasses: Bool {
-  you      | "#e8b48a" | "#6b4a33" | "#e4e0d8" | "#4f6b9d" | false
-  ottoline | "#f7d9c4" | "#d9d2e6" | "#8f2c5a" | "#3a3550" | false
-  dev      | "#b57a4c" | "#2b2433" | "#7fc7d9" | "#6d6577" | false
-  bea      | "#7f5236" | "#a9a5ae" | "#7d9a52" | "#8c7550" | true
-  elder    | "#f0cdb0" | "#fffefb" | "#7b5f9e" | "#4a4466" | true
-  official | "#eab596" | "#8b8794" | "#2f3a5c" | "#2f3a5c" | false
-  youth    | "#d9a070" | "#8a3d22" | "#f0c654" | "#1f9a8b" | false
-}
-
-pub table look_of(owner: Owner) -> Look {
-  :you      => :you
-  :ottoline => :ottoline
-  :dev      => :dev
-  :bea      => :bea
-}
-
-table haircut(look: Look) -> Str {
-  :you      => "M-26-138q-8-30 18-30l6-6 4 6q30-2 24 30-6-8-8-16-18 10-36 2-2 8-8 14z"
-  :ottoline => "M-26-134q-14-24 6-32-2-22 20-22t20 22q20 8 6 32-4-18-26-20-22 2-26 20z"
-  :dev      => "M-26-138q-6-26 12-28 14-16 34-8-2 4 0 8 10 6 6 28-4-12-10-16-16 6-32 0-6 4-10 16z"
-  :bea      => "M-26-140q-10-14 2-20 2-12 16-10 8-6 16 0 14-2 16 10 12 6 2 20-6-16-26-16t-26 16z"
-  :elder    => "M-25-134q-12-8-3-18 0-12 14-12 14-10 28 0 14 0 14 12 9 10-3 18-2-20-25-22-23 2-25 22z"
-  :official => "M-25-132q-8-12 3-22l3 14zM25-132q8-12-3-22l-3 14zM-13-128q6-9 13-4 7-5 13 4z"
-  :youth    => "M-28-122q-10-46 28-46t28 46q-6-12-6-28-22 4-44 0 0 16-6 28z"
-}
 
 // The mood is none until the occasion is over.
 table mouth(mood: Verdict?) -> Str {
@@ -78,7 +51,8 @@ pub view Figure(look: Look, mood: Verdict?, thing: Belonging? = none, need: Need
   layer = thing.map(it => fit_for(it.item, need).layer)
 
   <g data-look={look.name}>
-    <Body look={look} is_holding={layer == some(:held)}/>
+    <BackHair look={look}/>
+    <g class="body"><Body look={look} is_holding={layer == some(:held)}/></g>
     if layer == some(:under) { <Fitted thing={thing} need={need}/> }
     <Head look={look} mood={mood}/>
     if layer is some(:over | :held) { <Fitted thing={thing} need={need}/> }
@@ -105,16 +79,13 @@ view Body(look: Look, is_holding: Bool) {
     path={if is_holding { "M22-102l14 26 16-12" } else { "M22-102 37-52" }}
   />
   <path fill={look.shirt} d="M-10-113-26-107l-9 22 13 4v31h44v-31l13-4-9-22-16-6z"/>
-  if look == :dev {
-    <ellipse cy="-82" rx="11" ry="13" fill="#fffefb"/>
-    <circle cy="-80" r="5" fill="#fbd03b"/>
-  }
-  if look == :official { <path fill="#f0c654" d="M-20-108l42 46v10l-48-50z"/> }
+  <Outfit look={look}/>
 }
 
 pub view Head(look: Look, mood: Verdict?) {
   <circle cy="-138" r="26" fill={look.skin}/>
   <path fill={look.hair} d={haircut(look)}/>
+  <Features look={look}/>
   <path stroke-width="4.5" d="M-9-139h0M9-139h0"/>
   if look.has_glasses {
     <path stroke-width="1.8" d="M-2-139a7.5 7.5 0 1 0 0 .1h4a7.5 7.5 0 1 0 0-.1"/>

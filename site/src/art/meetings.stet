@@ -3,7 +3,8 @@ import ../rules/belonging { Belonging }
 import ../rules/item { Item, Owner }
 import ../rules/occasion { Verdict }
 import ../story/trips { Trip, first_name }
-import ./figure { Figure, look_of }
+import ./figure { Figure }
+import ./looks { look_of }
 import ./pen { Cord, Inked }
 import ./places { Backdrop }
 

@@ -1,6 +1,6 @@
 // Reads back what's drawn in the picture of an occasion. A picture is named by a CSS selector.
 import test_tabs { BrowserTab, css }
-import ./figure { Look }
+import ./looks { Look }
 
 pub const on_stage = ".stage .snapshot"
 
@@ -18,13 +18,14 @@ pub fn in_album(album: Int, day: Int) -> Text {
 // The figures in a picture, apart from the traveler.
 pub fn company_in(tab: BrowserTab, picture: Str) -> List<Look> {
   expect tab.count(css(picture)) == 1
-  Look.all.flat_map(look =>
-    List.filled(tab.count(css("{picture} .company [data-look={look.name}]")), look)
+  Look.all.flat_map(
+    look => List.filled(tab.count(css("{picture} .company [data-look={look.name}]")), look)
   )
 }
 
-// The height of each of those figures, as a share of the traveler's.
+// The height of each of those figures, as a share of the traveler's. It's taken at the shoulder, so
+// that a bun or a miter doesn't count.
 pub fn statures(tab: BrowserTab, picture: Str) -> List<F64> {
-  traveler = tab.bounding_box(css("{picture} .traveler [data-look]"))
-  tab.bounding_boxes(css("{picture} .company [data-look]")).map(box => box.height / traveler.height)
+  traveler = tab.bounding_box(css("{picture} .traveler .body"))
+  tab.bounding_boxes(css("{picture} .company .body")).map(box => box.height / traveler.height)
 }

@@ -4,7 +4,8 @@ import ../rules/item { Owner }
 import ../rules/occasion { Occasion, Verdict }
 import ../story/trips { Trip, first_name }
 import ./company { Bystander }
-import ./figure { Figure, Head, look_of }
+import ./figure { Figure, Head }
+import ./looks { look_of }
 import ./pen { Inked }
 import ./places { Backdrop }
 
@@ -34,7 +35,10 @@ pub view Snapshot(
         if occasion.need == :string and thing is not none and verdict is some(how) {
           <Tether verdict={how}/>
         }
-        <Figure look={look_of(who)} mood={verdict} thing={thing} need={occasion.need}/>
+        // The bride needs your arm, so whatever you carry goes in the other hand.
+        <g transform="scale({if occasion.company == :wedding { -1 } else { 1 }} 1)">
+          <Figure look={look_of(who)} mood={verdict} thing={thing} need={occasion.need}/>
+        </g>
         if verdict is some(how) { <Flourish verdict={how}/> }
       </g>
     </Inked>

@@ -1,5 +1,8 @@
 import test_tabs { css, wait }
-import ../screens/saves { facing, open_at, play_to_the_end, show }
+import ../screens/saves {
+  departure, facing, game_of, open_at, play, play_to_the_end, play_until, show,
+}
+import ../screens/traveling { pick }
 import ./reading { company_in, in_album, on_phone, on_stage, statures }
 
 with test_tabs
@@ -11,15 +14,35 @@ test "Dev proposes to a grown woman who is in nobody else's picture" {
   wait(10s)
   expect tab.texts(css(".stage .stamp")) == ["A triumph"]
   expect tab.count(css("{on_stage} [data-item=ukulele]")) == 1
-  [ines] = company_in(tab, on_stage) else panic("Inês should be alone with Dev")
-  expect company_in(tab, on_phone(tab)) == [ines]
+  expect company_in(tab, on_stage) == [:ines]
+  expect company_in(tab, on_phone(tab)) == [:ines]
 
   play_to_the_end(edit week)
   show(tab, week)
-  expect company_in(tab, in_album(2, 7)) == [ines]
-  expect tab.count(css(".album [data-look={ines.name}]")) == 1
+  expect company_in(tab, in_album(2, 7)) == [:ines]
+  expect tab.count(css(".album [data-look=ines]")) == 1
   expect statures(tab, in_album(2, 7))[0] > 0.9
 
   // The winner of the school race is still a child.
   expect statures(tab, in_album(1, 6))[0] < 0.8
+}
+
+test "your sister is beside you as a bride, however the wedding goes" {
+  (item, stamp) = each(("tie", "Scraped by"), ("watch", "A triumph"), ("floss", "A disaster"))
+  var week = departure(:skarvoy)
+  play(edit week, :forbid(try game_of(week).yours.slot_of(:watch)))
+  play_until(edit week, "Down the aisle")
+  tab = open_at(week)
+  pick(tab, item)
+  expect company_in(tab, on_stage) == [:bride, :bishop]
+  tab.click("Use it")
+  expect tab.texts(css(".stage .stamp")) == [stamp]
+  for picture in [on_stage, in_album(1, 8)] {
+    you = tab.bounding_box(css("{picture} [data-look=you]"))
+    expect tab.bounding_box(css("{picture} [data-look=bride]")).overlaps(you)
+  }
+
+  // She's only in one other picture, which is of her own party.
+  expect company_in(tab, in_album(1, 5)) == [:sister]
+  expect tab.count(css(".album :is([data-look=sister], [data-look=bride])")) == 2
 }

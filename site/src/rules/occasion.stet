@@ -38,11 +38,27 @@ pub data Mishap { harm: Harm, story: Literal }
 
 pub type Place = harbor | parlor | theater | night | hillside | square | chapel | lighthouse
 
+// Who or what is there with the traveler. Minor parts share a case that fits them all.
 pub type Company =
   | nobody
-  | elder
+  | girl
+  | boy
+  | young_woman
+  | young_man
+  | woman
+  | gentleman
   | official
-  | youth
+  | skipper
+  | bishop
+  | old_woman
+  | old_man
+  | ines
+  | sister
+  | wedding
+  | brothers
+  | family
+  | commissioners
+  | committee
   | crowd
   | reindeer
   | donkey

@@ -15,7 +15,7 @@ const yours = [
       story: "The notary shook his fountain pen to get it started. It started.",
     },
     place: :parlor,
-    company: :official,
+    company: :gentleman,
     setup: "The notary has been told to expect a person of substance. You slept in your clothes.",
     triumph: "He stands up when you come in, and reads the whole will in his best voice.",
     scrape: "He asks to see your passport, and later asks to see it again.",
@@ -53,7 +53,7 @@ const yours = [
     bar: 5,
     mishap: Mishap { harm: :stain(:oil), story: "A smudge pot coughed at the wrong moment." },
     place: :night,
-    company: :elder,
+    company: :old_man,
     setup: "A late frost is coming for the almond blossom. Every household sits up all night to feed the fires, and you are now a household.",
     triumph: "Not a blossom is lost. At dawn a neighbor passes you the flask without looking, as he would to anyone.",
     scrape: "You save the half of the orchard that you were jogging around.",
@@ -65,7 +65,6 @@ const yours = [
     need: :string,
     bar: 4,
     place: :chapel,
-    company: :youth,
     setup: "Your aunt rang the noon bell for fifty years. You give it one pull, and the rope comes down on your head. It is 11:52.",
     triumph: "Noon rings out on the dot. All over the valley, people sit down to lunch.",
     scrape: "Noon is at twenty past, and rather faint.",
@@ -77,7 +76,7 @@ const yours = [
     need: :gift,
     bar: 5,
     place: :square,
-    company: :youth,
+    company: :girl,
     setup: "Every year your aunt gave the prize at the school race. The winner is standing in front of you with her hands out.",
     triumph: "She runs a whole extra lap, holding it over her head.",
     scrape: "She says thank you, after a nudge from her mother.",
@@ -107,7 +106,7 @@ const big_day = Occasion {
   need: :gift,
   bar: 5,
   place: :parlor,
-  company: :elder,
+  company: :old_woman,
   setup: "Dona Graça was your aunt’s friend for seventy years. She has the key in her apron, and she would like to see what you have brought of your own.",
   triumph: "She holds it a long while. “Ilda would have chosen just this,” she says. The key is already on the table.",
   scrape: "She sniffs, and hands over the key. The back door’s key.",
@@ -122,7 +121,7 @@ const theirs = [
     need: :dignity,
     bar: 4,
     place: :parlor,
-    company: :official,
+    company: :gentleman,
     setup: "meeting Inês’s dad in an hour. he’s a judge. he thinks i’m in “live events.” i am wearing a t-shirt with a cartoon egg on it",
     triumph: "HE CALLED ME “SENHOR.” he asked my opinion on interest rates!! i said they were interesting",
     scrape: "he shook my hand and then looked at his hand. but i’m allowed back",
@@ -138,7 +137,7 @@ const theirs = [
       story: "A crate of sardines came aboard at chest height.",
     },
     place: :harbor,
-    company: :youth,
+    company: :brothers,
     setup: "her brothers are taking me fishing at 4am to “get to know me.” nobody said the sea would be this cold. it’s SOUTH",
     triumph: "didn’t shiver once. caught a sardine. produced it from Rui’s ear. i think i have brothers now",
     scrape: "survived. they’ve given me a nickname and Inês won’t translate it",
@@ -150,7 +149,7 @@ const theirs = [
     need: :gift,
     bar: 4,
     place: :parlor,
-    company: :elder,
+    company: :woman,
     setup: "lunch with her mom. i bought the perfect present and then cleverly left it on the plane",
     triumph: "she cried and gave me a fourth helping. Inês says even the judge only gets three",
     scrape: "she said “how thoughtful” and put it in a drawer. a nice drawer though",
@@ -166,7 +165,7 @@ const theirs = [
       story: "The watering can was fuller than it looked, and the bed was steeper.",
     },
     place: :hillside,
-    company: :elder,
+    company: :old_man,
     setup: "i leaned on her grandpa’s prize tomatoes and they’ve all sort of lain down. he’s napping. i have 20 minutes",
     triumph: "all standing. he says they’ve never looked better and it must be the weather. greatest trick i’ve ever done",
     scrape: "they’re upright if you tilt your head. he tilted his head",
@@ -197,7 +196,7 @@ const theirs = [
       story: "A small cousin, overcome, let go of a custard tart.",
     },
     place: :square,
-    company: :crowd,
+    company: :family,
     setup: "i’m going to tell them i’m a children’s magician. at the big family dinner. i just want to look like someone who’s fine with it",
     triumph: "told them. silence. then the JUDGE asked if i could do the one with the coin. he’s wanted to learn since he was six",
     scrape: "told them. her mom said “well, it’s indoor work”",
@@ -209,7 +208,7 @@ const theirs = [
     need: :string,
     bar: 4,
     place: :night,
-    company: :youth,
+    company: :ines,
     setup: "ok. tonight’s the night. and the ring went wherever my suitcase went. so i’m going to have to tie something around her finger",
     triumph: "SHE SAID YES. she says she doesn’t want the real ring, she wants this one. i can’t feel my legs",
     scrape: "she said yes!!! it fell off twice but she said yes both times",

@@ -12,7 +12,7 @@ const yours = [
     bar: 4,
     mishap: Mishap { harm: :wound, story: "The ferry met the pier sooner than expected." },
     place: :harbor,
-    company: :official,
+    company: :skipper,
     setup: "The boat to the family’s island takes ninety minutes and has no inside. You are dressed for an airplane.",
     triumph: "You step ashore glowing. The groom’s father, who has never been cold in his life, nods at you.",
     scrape: "You arrive with feeling in most of your fingers, and use them to wave.",
@@ -24,7 +24,7 @@ const yours = [
     need: :gift,
     bar: 4,
     place: :parlor,
-    company: :elder,
+    company: :old_woman,
     setup: "Bestemor is ninety-six and decides things. It is customary to bring her something from your homeland.",
     triumph: "She turns it over for a long time, then moves the king’s portrait to make room for it.",
     scrape: "She says a word that the groom translates, after a pause, as “unusual.”",
@@ -40,7 +40,7 @@ const yours = [
       story: "The rafters had been painted that morning. There was a sign, in Norwegian.",
     },
     place: :chapel,
-    company: :youth,
+    company: :girl,
     setup: "The flower girl has cut out six hundred little flags. Nobody ordered anything to hang them on.",
     triumph: "The flags fly from door to altar. The flower girl promotes you to assistant.",
     scrape: "It reaches halfway. You agree to call that the bride’s side.",
@@ -56,7 +56,7 @@ const yours = [
       story: "The bishop made a point with a forkful of beetroot.",
     },
     place: :parlor,
-    company: :official,
+    company: :bishop,
     setup: "The bishop likes to look over both families before he’ll marry them. You have been in the same T-shirt since Sunday.",
     triumph: "He takes you for minor royalty, and gives you his own chair.",
     scrape: "He says that the church has always found room for all sorts.",
@@ -72,7 +72,7 @@ const yours = [
       story: "When the sky lit up, the maid of honor threw up both hands. One held cocoa.",
     },
     place: :night,
-    company: :crowd,
+    company: :sister,
     setup: "Your sister’s last party is six hours of lying on a frozen lake, looking up.",
     triumph: "At three, the sky turns green. Everyone else has gone in, so it’s just you and your sister, talking.",
     scrape: "You see the lights, though with the shivering you see two of each.",
@@ -111,7 +111,7 @@ const big_day = Occasion {
   need: :dignity,
   bar: 5,
   place: :chapel,
-  company: :crowd,
+  company: :wedding,
   setup: "Your sister takes your arm at the chapel door. For the first time in a week, whatever you have is your own.",
   triumph: "“You look like yourself,” she whispers, and that’s the photograph that goes on the piano.",
   scrape: "“What happened to you?” she whispers. It takes the whole aisle to tell her, and she arrives laughing.",
@@ -126,7 +126,7 @@ const theirs = [
     need: :dignity,
     bar: 4,
     place: :harbor,
-    company: :official,
+    company: :young_man,
     setup: "The Skarvøy Herald is sending a man to photograph my return. I am at present dressed as a passenger.",
     triumph: "Front page, darling, above the herring prices. They have used the word “ageless.”",
     scrape: "Page six. They have used the word “game.”",
@@ -153,7 +153,7 @@ const theirs = [
     need: :gift,
     bar: 4,
     place: :parlor,
-    company: :official,
+    company: :gentleman,
     setup: "I ought to have mentioned that the conductor is my second husband. He is taking my aria at a gallop, out of spite. I need a peace offering.",
     triumph: "He wept. He says I never gave him anything so personal while we were married. The tempo is mine.",
     scrape: "He has come down from a gallop to a trot.",
@@ -196,7 +196,7 @@ const theirs = [
     need: :gift,
     bar: 5,
     place: :parlor,
-    company: :youth,
+    company: :young_woman,
     setup: "My understudy is twenty-three and better than I ever was. I have been a beast to her all week. I should like to give her something.",
     triumph: "She says that she became a singer because of a record of mine. We have both ruined our faces.",
     scrape: "She thanked me nicely, and checked it for pins.",

@@ -12,7 +12,7 @@ const yours = [
     bar: 4,
     mishap: Mishap { harm: :stain(:oil), story: "The engine cleared its throat." },
     place: :harbor,
-    company: :official,
+    company: :skipper,
     setup: "You wrote “thrives in all weathers” on the form. The only seat on the mail boat is on top of the mail.",
     triumph: "You arrive dry, rosy and whistling. The skipper radios ahead that this one might do.",
     scrape: "You arrive able to speak, though not yet in sentences.",
@@ -28,7 +28,7 @@ const yours = [
       story: "The Chairman stamped the form with feeling, and missed.",
     },
     place: :parlor,
-    company: :official,
+    company: :commissioners,
     setup: "Three Commissioners of Lights have come to look you over. Between them they have eleven feet of gold braid.",
     triumph: "One of them salutes by accident, and the others feel that they had better.",
     scrape: "They write “presentable,” and then add a question mark.",
@@ -40,7 +40,7 @@ const yours = [
     need: :gift,
     bar: 5,
     place: :lighthouse,
-    company: :elder,
+    company: :old_woman,
     setup: "Mrs. Isbister has kept the light for forty-one years and doesn’t want to stop. She has not yet said a word to you.",
     triumph: "She says “Well.” Then she talks until midnight, and shows you where to kick the generator.",
     scrape: "She says “Hm.” The skipper tells you that this is a lot.",
@@ -123,7 +123,7 @@ const theirs = [
     need: :dignity,
     bar: 4,
     place: :parlor,
-    company: :official,
+    company: :gentleman,
     setup: "Need the laird’s leave to trap on his moor. He dislikes scientists. Must pass for a person.",
     triumph: "Leave granted. Also sherry. He believes I am a countess. Did not correct him.",
     scrape: "Leave granted for the boggy half.",
@@ -163,7 +163,7 @@ const theirs = [
     need: :gift,
     bar: 4,
     place: :parlor,
-    company: :elder,
+    company: :old_man,
     setup: "A Mr. Flett, 94, saw the moth as a boy. Will not say where. I am told that people respond to presents.",
     triumph: "He drew a map. Then held my hand for some time. Did not hate it.",
     scrape: "He pointed. It narrows things down to the north.",
@@ -179,7 +179,7 @@ const theirs = [
       story: "The Dean said “extinct,” and a mug was put down too hard.",
     },
     place: :parlor,
-    company: :crowd,
+    company: :committee,
     setup: "Video call with the committee. They wish to end the project. Have 10 minutes to look like a sound investment.",
     triumph: "Funded for three years. The Dean said I seemed “different.” Thank you.",
     scrape: "Funded until Monday.",
@@ -191,7 +191,7 @@ const theirs = [
     need: :gift,
     bar: 5,
     place: :harbor,
-    company: :youth,
+    company: :boy,
     setup: "Only place left is the sea stack. Only boat belongs to a child of eleven. He does not accept money.",
     triumph: "Passage secured. He has also asked what a pupa is. Talked for two hours. He may be a colleague.",
     scrape: "Passage secured. I am to row.",
