@@ -52,8 +52,10 @@ view Tether(verdict: Verdict) {
     :disaster => "M62-100q30 40 10 70t20 26 10-14"
   }
 
-  <path stroke-width="5" d={path}/>
-  <path stroke="#f6dfa9" d={path}/>
+  <g class="tether">
+    <path stroke-width="5" d={path}/>
+    <path stroke="#f6dfa9" d={path}/>
+  </g>
 }
 
 view Flourish(verdict: Verdict) {

@@ -46,3 +46,14 @@ test "your sister is beside you as a bride, however the wedding goes" {
   expect company_in(tab, in_album(1, 5)) == [:sister]
   expect tab.count(css(".album :is([data-look=sister], [data-look=bride])")) == 2
 }
+
+test "the rubber chicken is tied to the bell, and to no person" {
+  tab = open_at(facing(:santa_ilda, "The bell rope"))
+  bell = css("{on_stage} [data-thing=bell]")
+  expect tab.count(bell) == 1
+  pick(tab, "chicken")
+  tab.click("Use it without asking")
+  expect tab.texts(css(".stage .stamp")) == ["Scraped by"]
+  expect tab.bounding_box(css("{on_stage} .tether")).overlaps(tab.bounding_box(bell))
+  expect company_in(tab, on_stage).is_empty()
+}
