@@ -37,10 +37,10 @@ pub view Bystander(company: Company, mood: Verdict?) {
     </g>
   }
   match company {
-    :reindeer => <Reindeer/>
-    :donkey => <Donkey/>
-    :sheep => <Sheep/>
-    :swan => <Swan/>
+    :reindeer => <g data-thing="reindeer"><Reindeer/></g>
+    :donkey => <g data-thing="donkey"><Donkey/></g>
+    :sheep => <g data-thing="sheep"><Sheep/></g>
+    :swan => <g data-thing="swan"><Swan/></g>
     :moth => if mood is some(:scrape | :triumph) { <Moth/> }
     else => {}
   }

@@ -83,7 +83,7 @@ view Body(look: Look, is_holding: Bool) {
 }
 
 pub view Head(look: Look, mood: Verdict?) {
-  <circle cy="-138" r="26" fill={look.skin}/>
+  <circle class="face" cy="-138" r="26" fill={look.skin}/>
   <path fill={look.hair} d={haircut(look)}/>
   <Features look={look}/>
   <path stroke-width="4.5" d="M-9-139h0M9-139h0"/>
