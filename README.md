@@ -32,12 +32,14 @@ These are only tested:
 - That a week can always be finished, and that each trip can be won outright without taking a liberty.
 - All that the page shows, including the words of each tag and message, and that damage is drawn.
 - Who is in each picture, and how tall. All 45 occasions are read back against a cast list in `art/company.tests`. That a figure looks like an old man or a bride was checked by eye.
+- Where the string goes. `art/tether.tests` measures all ten occasions that call for it, with every item that could be used.
 - Saving. Only the ticket, the packing list and the moves are saved, and the game is replayed from them through the proved rules.
 
 ## The pictures
 
 - Whoever is drawn fits the words of the occasion. Adults stand about as tall as the traveler, and the only children are the flower girl, the winner of the school race and the boy with the boat.
 - Inês and your sister each have a look of their own. Minor parts share a figure that fits them all.
+- An occasion that calls for string shows the thing that needs tying, before and after. A triumph or a scrape ties the string to it, a disaster leaves it trailing, and with empty hands there is none. It never runs to a person's neck. In "The question" it's a small loop at Inês's hand.
 - An occasion has the same people and things in it on the stage, on the phone and in the album.
 
 ## Where the brief was silent

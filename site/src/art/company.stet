@@ -1,8 +1,10 @@
-// Whoever else is at an occasion. They stand around the origin, with their feet on it, facing left.
+// Whoever and whatever else is at an occasion. They stand around the origin, with their feet on it,
+// facing left.
 import ../rules/occasion { Company, Verdict }
-import ./figure { Figure }
+import ./figure { Figure, Pose }
 import ./looks { Look }
 import ./pen { Cord }
+import ./props { Bell, Flags, Foghorn, Tomatoes, Trap }
 
 // Each person, from the back to the front, with how far to the right of the origin they stand.
 table people(company: Company) -> List<(Look, Int)> {
@@ -17,7 +19,7 @@ table people(company: Company) -> List<(Look, Int)> {
   :bishop        => [(:bishop, 0)]
   :old_woman     => [(:old_woman, 0)]
   :old_man       => [(:old_man, 0)]
-  :ines          => [(:ines, 0)]
+  :ines          => [(:ines, 10)]
   :sister        => [(:sister, 0)]
   :wedding       => [(:bishop, 24), (:bride, -98)]
   :brothers      => [(:bearded_man, -26), (:young_man, 48)]
@@ -25,7 +27,15 @@ table people(company: Company) -> List<(Look, Int)> {
   :commissioners => [(:official, -48), (:official, 54), (:official, 3)]
   :committee     => [(:woman, -48), (:young_man, 54), (:gentleman, 3)]
   :crowd         => [(:bearded_man, -48), (:woman, 54), (:old_woman, 3)]
-  :nobody or :reindeer or :donkey or :sheep or :swan or :moth => []
+  :bunting       => [(:girl, 56)]
+  :tomatoes      => [(:old_man, 56)]
+  :nobody or :reindeer or :donkey or :sheep or :swan or :moth or :bell or :foghorn or :trap => []
+}
+
+table pose(company: Company, mood: Verdict?) -> Pose {
+  :ines     | _    => :offering_a_hand
+  :tomatoes | none => :napping
+  _         | _    => :standing
 }
 
 pub view Bystander(company: Company, mood: Verdict?) {
@@ -33,7 +43,7 @@ pub view Bystander(company: Company, mood: Verdict?) {
     // Inês and the bride are happy however it went.
     face = if look is :ines | :bride { mood.map(_ => Verdict.triumph) } else { mood }
     <g transform="translate({x} 0) scale({if look.is_child { 0.8 } else { 1.04 }})">
-      <Figure look={look} mood={face}/>
+      <Figure look={look} mood={face} pose={pose(company, mood)}/>
     </g>
   }
   match company {
@@ -42,6 +52,11 @@ pub view Bystander(company: Company, mood: Verdict?) {
     :sheep => <g data-thing="sheep"><Sheep/></g>
     :swan => <g data-thing="swan"><Swan/></g>
     :moth => if mood is some(:scrape | :triumph) { <Moth/> }
+    :bunting => <g data-thing="flags"><Flags verdict={mood}/></g>
+    :bell => <g data-thing="bell"><Bell verdict={mood}/></g>
+    :tomatoes => <g data-thing="tomatoes"><Tomatoes verdict={mood}/></g>
+    :foghorn => <g data-thing="foghorn"><Foghorn verdict={mood}/></g>
+    :trap => <g data-thing="trap"><Trap verdict={mood}/></g>
     else => {}
   }
 }

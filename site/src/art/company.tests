@@ -3,7 +3,7 @@ import ../screens/saves { departure, game_of, plain_move, play, show }
 import ../rules/game { Game }
 import ../story/trips { Trip }
 import ./looks { Look }
-import ./reading { company_in, in_album, on_phone, on_stage, statures }
+import ./reading { company_in, in_album, on_phone, on_stage, statures, thing_in, tied_in }
 
 with test_tabs
 
@@ -91,6 +91,10 @@ fn miscasting(tab: BrowserTab, picture: Str, title: Str) -> Text? {
   none
 }
 
+fn things_in(tab: BrowserTab, picture: Str) -> (Text?, Text?) {
+  (thing_in(tab, picture), tied_in(tab, picture))
+}
+
 // The occasion that's on the stage, if there is one.
 fn title_on_stage(game: Game) -> Str? {
   match game.phase {
@@ -104,14 +108,17 @@ fn title_on_stage(game: Game) -> Str? {
 fn miscastings(trip: Trip) -> Set<Text> {
   var week = departure(trip)
   var faults = Set<Text>()
+  var things = Map<Text, (Text?, Text?)>()  // As the stage last showed them.
   tab = open_blank_tab()
   loop {
     game = game_of(week)
     if title_on_stage(game) is some(title) {
       show(tab, week)
       if miscasting(tab, on_stage, title) is some(fault) { faults.add(fault) }
+      things[title] = things_in(tab, on_stage)
       if game.phase == :their_outcome {
         expect company_in(tab, on_phone(tab)) == company_in(tab, on_stage)
+        expect things_in(tab, on_phone(tab)) == things_in(tab, on_stage)
       }
     }
 
@@ -124,6 +131,7 @@ fn miscastings(trip: Trip) -> Set<Text> {
     for day, scene in scenes {
       picture = in_album(i + 1, day + 1)
       if miscasting(tab, picture, scene.occasion.title) is some(fault) { faults.add(fault) }
+      expect things.get(scene.occasion.title) == things_in(tab, picture)
     }
   }
 

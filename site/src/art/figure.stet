@@ -47,14 +47,24 @@ fn fit_for(item: Item, need: Need) -> Fit {
   if need is :warmth | :dignity { worn_fit(item) } else { in_hand }
 }
 
-pub view Figure(look: Look, mood: Verdict?, thing: Belonging? = none, need: Need = :gift) {
+pub type Pose = standing | offering_a_hand | napping
+
+pub view Figure(
+  look: Look,
+  mood: Verdict?,
+  thing: Belonging? = none,
+  need: Need = :gift,
+  pose: Pose = :standing,
+) {
   layer = thing.map(it => fit_for(it.item, need).layer)
 
   <g data-look={look.name}>
     <BackHair look={look}/>
-    <g class="body"><Body look={look} is_holding={layer == some(:held)}/></g>
+    <g class="body">
+      <Body look={look} is_holding={layer == some(:held)} is_offering={pose == :offering_a_hand}/>
+    </g>
     if layer == some(:under) { <Fitted thing={thing} need={need}/> }
-    <Head look={look} mood={mood}/>
+    <Head look={look} mood={mood} is_asleep={pose == :napping}/>
     if layer is some(:over | :held) { <Fitted thing={thing} need={need}/> }
   </g>
 }
@@ -68,11 +78,19 @@ view Fitted(thing: Belonging?, need: Need) {
   </g>
 }
 
-view Body(look: Look, is_holding: Bool) {
+view Body(look: Look, is_holding: Bool, is_offering: Bool) {
   <ellipse rx="38" ry="6" fill="rgb(43 36 51 / 0.2)" stroke="none"/>
   <Cord color={look.legs} width={15} path="M-10-56v46M10-56v46"/>
   <path fill="#3d2a22" d="M-2 0v-10h-14q-10 2-10 10zM2 0v-10h14q10 2 10 10z"/>
-  <Cord color={look.skin} width={8} path="M-22-102-37-52"/>
+  if is_offering {
+    <Cord color={look.skin} width={8} path="M-22-102l-14 26-14-10"/>
+    <g data-thing="hand">
+      <Cord color={look.skin} width={4} path="M-52-87l-16-8"/>
+      <circle fill={look.skin} cx="-50" cy="-86" r="7"/>
+    </g>
+  } else {
+    <Cord color={look.skin} width={8} path="M-22-102-37-52"/>
+  }
   <Cord
     color={look.skin}
     width={8}
@@ -82,11 +100,15 @@ view Body(look: Look, is_holding: Bool) {
   <Outfit look={look}/>
 }
 
-pub view Head(look: Look, mood: Verdict?) {
+pub view Head(look: Look, mood: Verdict?, is_asleep: Bool = false) {
   <circle class="face" cy="-138" r="26" fill={look.skin}/>
   <path fill={look.hair} d={haircut(look)}/>
   <Features look={look}/>
-  <path stroke-width="4.5" d="M-9-139h0M9-139h0"/>
+  if is_asleep {
+    <path d="M-13-139q4 4 8 0M5-139q4 4 8 0M-34-172h8l-8 9h8M-52-188h11l-11 12h11"/>
+  } else {
+    <path stroke-width="4.5" d="M-9-139h0M9-139h0"/>
+  }
   if look.has_glasses {
     <path stroke-width="1.8" d="M-2-139a7.5 7.5 0 1 0 0 .1h4a7.5 7.5 0 1 0 0-.1"/>
   }

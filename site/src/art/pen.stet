@@ -19,3 +19,8 @@ pub view Cord(color: Literal, width: Int, path: Str) {
   <path stroke-width={width + 4} d={path}/>
   <path stroke={color} stroke-width={width} d={path}/>
 }
+
+pub view Twine(path: Str) {
+  <path stroke-width="5.4" d={path}/>
+  <path stroke="#f6dfa9" stroke-width="2.6" d={path}/>
+}

@@ -29,3 +29,16 @@ pub fn statures(tab: BrowserTab, picture: Str) -> List<F64> {
   traveler = tab.bounding_box(css("{picture} .traveler .body"))
   tab.bounding_boxes(css("{picture} .company .body")).map(box => box.height / traveler.height)
 }
+
+// The name of the animal or the thing that's there to be tied, if there is one.
+pub fn thing_in(tab: BrowserTab, picture: Str) -> Text? {
+  target = css("{picture} [data-thing]")
+  if tab.count(target) == 0 { none } else { tab.attribute(target, "data-thing") }
+}
+
+// The name of the thing that the string reaches, if there's a string and it does.
+pub fn tied_in(tab: BrowserTab, picture: Str) -> Text? {
+  if tab.count(css("{picture} .tether")) == 0 { return none }
+  string = tab.bounding_box(css("{picture} .tether"))
+  if string.overlaps(tab.bounding_box(css("{picture} [data-thing]"))) { thing_in(tab, picture) } else { none }
+}

@@ -8,6 +8,7 @@ import ./figure { Figure, Head }
 import ./looks { look_of }
 import ./pen { Inked }
 import ./places { Backdrop }
+import ./tether { Tether }
 
 // The verdict is none while the item is only being tried on.
 pub view Snapshot(
@@ -30,11 +31,11 @@ pub view Snapshot(
       <Backdrop place={occasion.place} trip={trip}/>
       <g class="company" transform="translate(300 262)">
         <Bystander company={occasion.company} mood={verdict}/>
+        if occasion.need == :string and thing is not none and verdict is some(how) {
+          <Tether company={occasion.company} verdict={how}/>
+        }
       </g>
       <g class="traveler" transform="translate(128 264) scale(1.08)">
-        if occasion.need == :string and thing is not none and verdict is some(how) {
-          <Tether verdict={how}/>
-        }
         // The bride needs your arm, so whatever you carry goes in the other hand.
         <g transform="scale({if occasion.company == :wedding { -1 } else { 1 }} 1)">
           <Figure look={look_of(who)} mood={verdict} thing={thing} need={occasion.need}/>
@@ -43,19 +44,6 @@ pub view Snapshot(
       </g>
     </Inked>
   </svg>
-}
-
-view Tether(verdict: Verdict) {
-  path = match verdict {
-    :triumph => "M62-100 140-78"
-    :scrape => "M62-100q40 70 78 22"
-    :disaster => "M62-100q30 40 10 70t20 26 10-14"
-  }
-
-  <g class="tether">
-    <path stroke-width="5" d={path}/>
-    <path stroke="#f6dfa9" d={path}/>
-  </g>
 }
 
 view Flourish(verdict: Verdict) {

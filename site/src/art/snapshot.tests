@@ -3,7 +3,8 @@ import ../screens/saves {
   departure, facing, game_of, open_at, play, play_to_the_end, play_until, show,
 }
 import ../screens/traveling { pick }
-import ./reading { company_in, in_album, on_phone, on_stage, statures }
+import ../story/trips { Trip }
+import ./reading { company_in, in_album, on_phone, on_stage, statures, thing_in, tied_in }
 
 with test_tabs
 
@@ -16,10 +17,11 @@ test "Dev proposes to a grown woman who is in nobody else's picture" {
   expect tab.count(css("{on_stage} [data-item=ukulele]")) == 1
   expect company_in(tab, on_stage) == [:ines]
   expect company_in(tab, on_phone(tab)) == [:ines]
+  expect tied_in(tab, on_stage) == "hand" and tied_in(tab, on_phone(tab)) == "hand"
 
   play_to_the_end(edit week)
   show(tab, week)
-  expect company_in(tab, in_album(2, 7)) == [:ines]
+  expect company_in(tab, in_album(2, 7)) == [:ines] and tied_in(tab, in_album(2, 7)) == "hand"
   expect tab.count(css(".album [data-look=ines]")) == 1
   expect statures(tab, in_album(2, 7))[0] > 0.9
 
@@ -56,4 +58,29 @@ test "the rubber chicken is tied to the bell, and to no person" {
   expect tab.texts(css(".stage .stamp")) == ["Scraped by"]
   expect tab.bounding_box(css("{on_stage} .tether")).overlaps(tab.bounding_box(bell))
   expect company_in(tab, on_stage).is_empty()
+}
+
+test "with empty hands the bell is there, and there is no string" {
+  tab = open_at(facing(:santa_ilda, "The bell rope"))
+  tab.click("Go empty-handed")
+  expect thing_in(tab, on_stage) == "bell" and tab.count(css("{on_stage} .tether")) == 0
+}
+
+test "the kite's line runs to the tomato plants, and to the moth trap" {
+  (trip, title, thing) = each(
+    (Trip.santa_ilda, "Grandpa’s tomatoes", "tomatoes"),
+    (Trip.st_orran, "Building a trap", "trap"),
+  )
+  tab = open_at(facing(trip, title))
+  tab.click("Yes, take it")
+  expect tab.texts(css(".stage .stamp")) == ["A triumph"]
+  expect tab.count(css("{on_stage} [data-item=kite]")) == 1
+  expect tied_in(tab, on_stage) == thing
+}
+
+test "the moth net is tied to the foghorn" {
+  tab = open_at(facing(:st_orran, "The foghorn"))
+  pick(tab, "net")
+  tab.click("Use it without asking")
+  expect tied_in(tab, on_stage) == "foghorn"
 }

@@ -65,6 +65,11 @@ pub type Company =
   | sheep
   | swan
   | moth
+  | bunting
+  | bell
+  | tomatoes
+  | foghorn
+  | trap
 
 pub type Bar = Int where 3 <= it <= 6
 

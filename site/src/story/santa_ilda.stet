@@ -65,6 +65,7 @@ const yours = [
     need: :string,
     bar: 4,
     place: :chapel,
+    company: :bell,
     setup: "Your aunt rang the noon bell for fifty years. You give it one pull, and the rope comes down on your head. It is 11:52.",
     triumph: "Noon rings out on the dot. All over the valley, people sit down to lunch.",
     scrape: "Noon is at twenty past, and rather faint.",
@@ -165,7 +166,7 @@ const theirs = [
       story: "The watering can was fuller than it looked, and the bed was steeper.",
     },
     place: :hillside,
-    company: :old_man,
+    company: :tomatoes,
     setup: "i leaned on her grandpa’s prize tomatoes and they’ve all sort of lain down. he’s napping. i have 20 minutes",
     triumph: "all standing. he says they’ve never looked better and it must be the weather. greatest trick i’ve ever done",
     scrape: "they’re upright if you tilt your head. he tilted his head",

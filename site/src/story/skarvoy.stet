@@ -40,7 +40,7 @@ const yours = [
       story: "The rafters had been painted that morning. There was a sign, in Norwegian.",
     },
     place: :chapel,
-    company: :girl,
+    company: :bunting,
     setup: "The flower girl has cut out six hundred little flags. Nobody ordered anything to hang them on.",
     triumph: "The flags fly from door to altar. The flower girl promotes you to assistant.",
     scrape: "It reaches halfway. You agree to call that the bride’s side.",

@@ -53,6 +53,7 @@ const yours = [
     bar: 4,
     mishap: Mishap { harm: :wound, story: "The foghorn’s lever has a kick like a horse." },
     place: :lighthouse,
+    company: :foghorn,
     setup: "Fog is coming in, a tanker is coming with it, and the foghorn’s cord has just come off in your hand.",
     triumph: "The horn speaks. The tanker turns. Puffins fall off ledges for a mile around.",
     scrape: "You get a sort of moo out of it. The tanker stops, from curiosity.",
@@ -152,6 +153,7 @@ const theirs = [
       story: "The wind reached force eight. The apparatus reached the next field.",
     },
     place: :hillside,
+    company: :trap,
     setup: "Have built a moth trap from a lampshade and a lobster pot. It lacks only something to hold it together.",
     triumph: "Trap holds. Outperforms the commercial model. May publish.",
     scrape: "Trap holds if not looked at.",
