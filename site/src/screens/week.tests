@@ -1,4 +1,5 @@
 import test_tabs { css }
+import ./saves { departure, facing, game_of, open_at, play, play_until, show }
 import ./traveling { arrive_in, monday_in, pick, ratings, reply }
 
 with test_tabs
@@ -91,4 +92,29 @@ test "the calendar, the scene and the phone each give the right figures for the 
   pick(tab, "tiara")
   tab.click("Ask to use it")
   expect tab.is_visible("Ottoline says no, and always will.")
+}
+
+test "the stranger's request warns that a packed thing would come back worn" {
+  tab = open_at(facing(:skarvoy, "Meeting the press"))
+  expect tab.texts(css(".request")) == [
+    "Ottoline wants your good suit. 5 against 4: a triumph. It would come back worn, which takes one off dignity and gifts.",
+  ]
+  show(tab, facing(:skarvoy, "Rehearsal in the cannery"))
+  expect tab.texts(css(".request")) == [
+    "Ottoline wants your wool overcoat. 5 against 4: a triumph. It would come back with an oil stain.",
+  ]
+}
+
+test "the tag warns of wear too, unless the thing is already worn" {
+  var week = facing(:santa_ilda, "The donkey comes with it")
+  play(edit week, :improvise(try game_of(week).theirs.slot_of(:hankies)))
+  play_until(edit week, "The bell rope")
+  tab = open_at(week)
+  pick(tab, "chicken")
+  expect tab.texts(css(".forecast")) == [
+    "3 against 4: enough to scrape by. It would come back worn, which takes one off dignity and gifts.",
+  ]
+  pick(tab, "hankies")
+  expect tab.texts(css(".forecast"))
+    == ["2 against 4: enough to scrape by. It would come back unharmed."]
 }

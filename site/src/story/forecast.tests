@@ -3,7 +3,7 @@ import ../rules/samples { calling_for }
 test "a forecast gives the verdict, and what would become of the item" {
   scarf = Belonging(:scarf)
   expect forecast(scarf, calling_for(:warmth))
-    == "4 against 4: a triumph. It would come back unharmed."
+    == "4 against 4: a triumph. It would come back worn, which takes one off dignity and gifts."
   expect forecast(scarf, calling_for(:dignity, harm: some(:wound)))
     == "2 against 4: enough to scrape by. It would come back with a hole."
   expect forecast(scarf, calling_for(:gift, bar: 6))
