@@ -40,5 +40,9 @@ pub fn thing_in(tab: BrowserTab, picture: Str) -> Text? {
 pub fn tied_in(tab: BrowserTab, picture: Str) -> Text? {
   if tab.count(css("{picture} .tether")) == 0 { return none }
   string = tab.bounding_box(css("{picture} .tether"))
-  if string.overlaps(tab.bounding_box(css("{picture} [data-thing]"))) { thing_in(tab, picture) } else { none }
+  if string.overlaps(tab.bounding_box(css("{picture} [data-thing]"))) {
+    thing_in(tab, picture)
+  } else {
+    none
+  }
 }

@@ -27,8 +27,9 @@ test "messages arrive one at a time, and are all there after a reload" {
 
 test "a no forbids the item, and the stranger asks for the next best" {
   tab = asked_for_the_suit()
-  expect request(tab)
-    == ["Ottoline wants your good suit. 5 against 4: a triumph. It would come back worn, which takes one off dignity and gifts."]
+  expect request(tab) == [
+    "Ottoline wants your good suit. 5 against 4: a triumph. It would come back worn, which takes one off dignity and gifts.",
+  ]
   tab.double_click("No, not that")
   expect tab.count(css(".ban")) == 1 and tab.count(css("[data-pocket=suit] .ban")) == 1
   expect tab.texts(css(".tag h3")) == ["Wind-up watch"]

@@ -25,6 +25,34 @@ fn cost(thing: Belonging, occasion: Occasion) -> Text {
   }
 }
 
+// Holds a forecast to account, by really taking the item out and comparing its ratings before and
+// after. It's here for its claims.
+pub fn as_it_would_return(thing: Belonging, occasion: Occasion) -> Belonging {
+  proved require thing.rating(occasion.need) > 0
+  spec told = forecast(thing, occasion)
+  spec is_unmarked = not result.is_gone() and occasion.mishap is none
+
+  claim if told.ends_with("unharmed.") {
+    every need: Need { result.rating(need) == thing.rating(need) }
+  }
+
+  claim if is_unmarked and thing.status() == :worn {
+    told.ends_with("It would come back unharmed.")
+  }
+
+  claim if is_unmarked and thing.status() == :packed {
+    told.ends_with("It would come back worn, which takes one off dignity and gifts.")
+      and every need: Need {
+        result.rating(need)
+          == max(0, thing.rating(need) - (if need is :dignity | :gift { 1 } else { 0 }))
+      }
+  }
+
+  var used = thing
+  _ = used.take_to(occasion)
+  used
+}
+
 // The sum behind a rating, or none if the item rates just as it did when it was packed.
 pub fn reckoning(thing: Belonging, need: Need) -> Text? {
   if thing.is_gone() or thing.item.merit(need) == 0 { return none }
