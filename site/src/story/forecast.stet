@@ -21,6 +21,8 @@ fn cost(thing: Belonging, occasion: Occasion) -> Text {
     (:given_away, _) => "It would be gone for good."
     (:used_up, _) => "It would be used up."
     (_, some(mishap)) => "It would come back with {tags.a_harm(mishap.harm, thing.item)}."
+    (_, none) if thing.status() == :packed =>
+      "It would come back worn, which takes one off dignity and gifts."
     (_, none) => "It would come back unharmed."
   }
 }

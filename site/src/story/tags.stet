@@ -85,7 +85,7 @@ table repair_story(mender: Owner, harm: Harm, day: Day) -> Str {
   :bea      | _      | _          => "Bea left it overnight with some beetles, who ate the worst of it."
 }
 
-// What a scene did to its item, or none if it came back as it went.
+// What a scene did to its item, or none if it came back with no new mark.
 pub fn aftermath(scene: Scene) -> Text? {
   thing = try scene.thing
   if thing.is_gone() { return "The {thing.item.noun} won’t be coming back." }
