@@ -4,7 +4,9 @@ import ../screens/saves {
 }
 import ../screens/traveling { pick }
 import ../story/trips { Trip }
-import ./reading { company_in, in_album, on_phone, on_stage, statures, thing_in, tied_in }
+import ./reading {
+  company_in, in_album, is_cropped, on_phone, on_stage, statures, thing_in, tied_in,
+}
 
 with test_tabs
 
@@ -83,4 +85,11 @@ test "the moth net is tied to the foghorn" {
   pick(tab, "net")
   tab.click("Use it without asking")
   expect tied_in(tab, on_stage) == "foghorn"
+}
+
+test "Grandpa is on the stage in a small laptop's window" {
+  tab = open_at(facing(:santa_ilda, "Grandpa’s tomatoes"))
+  tab.resize(1000, 800)
+  expect company_in(tab, on_stage) == [:old_man]
+  expect not is_cropped(tab, on_stage)
 }
