@@ -1,6 +1,6 @@
-import test_tabs { css, wait }
+import test_tabs { css, open_blank_tab, wait }
 import ../screens/saves {
-  departure, facing, game_of, open_at, play, play_to_the_end, play_until, show,
+  departure, facing, game_of, open_at, plain_move, play, play_to_the_end, play_until, show,
 }
 import ../screens/traveling { pick }
 import ../story/trips { Trip }
@@ -92,4 +92,27 @@ test "Grandpa is on the stage in a small laptop's window" {
   tab.resize(1000, 800)
   expect company_in(tab, on_stage) == [:old_man]
   expect not is_cropped(tab, on_stage)
+}
+
+// The widths are those on either side of each change of layout.
+test "no window crops anybody or anything out of the stage" {
+  set_time_limit(120s)
+  var week = departure(each(Trip.skarvoy, :santa_ilda, :st_orran))
+  _ = week.moves.pop()  // Back to Sunday night, at the hotel.
+  var cropped = Set<Text>()
+  tab = open_blank_tab()
+  while game_of(week).phase != :ending {
+    game = game_of(week)
+    if game.phase is not :your_outcome | :their_outcome {
+      show(tab, week)
+      for width in [320, 640, 641, 980, 981, 1440] {
+        tab.resize(width, 800)
+        if is_cropped(tab, on_stage) { cropped.add("{tab.texts(css(".stage h2"))[0]} at {width}") }
+      }
+    }
+
+    play(edit week, plain_move(game))
+  }
+
+  expect cropped == Set<Text>()
 }

@@ -25,6 +25,7 @@ pub fn play(edit week: Journey, move: Move) {
 // You go empty-handed, and say yes to whatever the stranger asks for.
 pub fn plain_move(game: Game) -> Move {
   match game.phase {
+    :ground_rules => :begin_week
     :your_turn | :big_day => :go_without
     :your_outcome => :tell_all
     :their_turn => if game.wanted() is some(slot) { :lend(slot) } else { :wish_luck }
