@@ -37,6 +37,7 @@ These are only tested:
 - All that the page shows, including the words of each tag and message, and that damage is drawn.
 - Who is in each picture, and how tall. All 45 occasions are read back against a cast list in `art/company.tests`. That a figure looks like an old man or a bride was checked by eye.
 - Where the string goes. `art/tether.tests` measures all ten occasions that call for it, with every item that could be used.
+- That nobody is cropped out of the stage, at six widths of window.
 - Saving. Only the ticket, the packing list and the moves are saved, and the game is replayed from them through the proved rules.
 
 ## The pictures
@@ -44,7 +45,7 @@ These are only tested:
 - Whoever is drawn fits the words of the occasion. Adults stand about as tall as the traveler, and the only children are the flower girl, the winner of the school race and the boy with the boat.
 - Inês and your sister each have a look of their own. Minor parts share a figure that fits them all.
 - An occasion that calls for string shows the thing that needs tying, before and after. A triumph or a scrape ties the string to it, a disaster leaves it trailing, and with empty hands there is none. It never runs to a person's neck. In "The question" it's a small loop at Inês's hand.
-- An occasion has the same people and things in it on the stage, on the phone and in the album.
+- An occasion has the same people and things in it on the stage, on the phone and in the album, and no window crops one out.
 
 ## Where the brief was silent
 

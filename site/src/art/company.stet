@@ -28,7 +28,7 @@ table people(company: Company) -> List<(Look, Int)> {
   :committee     => [(:woman, -48), (:young_man, 54), (:gentleman, 3)]
   :crowd         => [(:bearded_man, -48), (:woman, 54), (:old_woman, 3)]
   :bunting       => [(:girl, 56)]
-  :tomatoes      => [(:old_man, 56)]
+  :tomatoes      => [(:old_man, 54)]
   :nobody or :reindeer or :donkey or :sheep or :swan or :moth or :bell or :foghorn or :trap => []
 }
 

@@ -13,13 +13,13 @@ pub view Mixup(stranger: Owner, theirs: Item, yours: Item) {
   <svg
     class="snapshot"
     viewBox="0 0 400 280"
-    preserveAspectRatio="xMidYMax slice"
+    preserveAspectRatio="xMidYMax meet"
     role="img"
     aria-label="You hold up the {theirs.noun}, and {first_name(stranger)} holds up your {yours.noun}"
   >
     <Inked>
-      <path fill="#dbe8e4" d="M-5-5h410v290H-5z"/>
-      <path fill="#f5d2a6" d="M214-5h191v290H186l18-130-20-24z"/>
+      <path fill="#dbe8e4" d="M-5-400h410v685H-5z"/>
+      <path fill="#f5d2a6" d="M214-5v-395h191v685H186l18-130-20-24z"/>
       <g transform="translate(140 150) scale(0.45)"><BrownSuitcase/></g>
       <g transform="translate(254 150) scale(0.45)"><BrownSuitcase/></g>
       <g transform="translate(66 262) scale(1.08)">
@@ -40,7 +40,7 @@ pub view Handover(trip: Trip, mood: Verdict?) {
   <svg
     class="snapshot"
     viewBox="0 0 400 280"
-    preserveAspectRatio="xMidYMax slice"
+    preserveAspectRatio="xMidYMax meet"
     role="img"
     aria-label="You meet {first_name(trip.stranger)}, with two brown suitcases between you"
   >

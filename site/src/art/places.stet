@@ -1,4 +1,5 @@
-// The backdrops, each 400 by 280. People stand on the line y = 262.
+// The backdrops, each 400 by 280. People stand on the line y = 262. The sky and the walls go on up
+// to y = -400, since the stage is as tall as the words beside it.
 import ../rules/occasion { Place }
 import ../story/trips { Trip }
 import ./pen { Cord }
@@ -15,7 +16,7 @@ table climate_of(trip: Trip) -> Climate {
 pub view Backdrop(place: Place, trip: Trip) {
   climate = climate_of(trip)
 
-  <rect x="-5" y="-5" width="410" height="290" fill={climate.sky}/>
+  <rect x="-5" y="-400" width="410" height="685" fill={climate.sky}/>
   match place {
     :harbor => <Harbor climate={climate}/>
     :parlor => <Parlor climate={climate}/>
@@ -54,7 +55,7 @@ view Harbor(climate: Climate) {
 }
 
 view Parlor(climate: Climate) {
-  <rect fill={climate.wall} x="-5" y="-5" width="410" height="235" rx="0"/>
+  <rect fill={climate.wall} x="-5" y="-400" width="410" height="630" rx="0"/>
   <rect fill="#fffaf0" x="-5" y="176" width="410" height="54" rx="0"/>
   <rect fill="#b98350" x="-5" y="228" width="410" height="60" rx="0"/>
   <ellipse fill="#c8483c" cx="210" cy="260" rx="160" ry="15"/>
@@ -83,12 +84,12 @@ view Theater() {
     stroke-width="2.4"
     d="M24 20q0 70-14 120M48 20q-2 70-30 124M376 20q0 70 14 120M352 20q2 70 30 124"
   />
-  <path fill="#c8343c" d="M-5-5h410v22q-41 30-82 0-41 30-82 0-41 30-82 0-41 30-82 0-41 30-82 0z"/>
+  <path fill="#c8343c" d="M-5-400h410v417q-41 30-82 0-41 30-82 0-41 30-82 0-41 30-82 0-41 30-82 0z"/>
   <Cord color="#f0c654" width={4} path="M0 152l24-2M400 152l-24-2"/>
 }
 
 view Night(climate: Climate) {
-  <rect fill="#23264d" x="-5" y="-5" width="410" height="290" rx="0"/>
+  <rect fill="#23264d" x="-5" y="-400" width="410" height="685" rx="0"/>
   <path stroke={climate.glow} stroke-width="34" opacity="0.35" d="M-10 96Q60 30 150 66t260-10"/>
   <path
     stroke="#fff7d6"
@@ -138,7 +139,7 @@ view Square(climate: Climate) {
 }
 
 view Chapel(climate: Climate) {
-  <rect fill="#efe6d8" x="-5" y="-5" width="410" height="240" rx="0"/>
+  <rect fill="#efe6d8" x="-5" y="-400" width="410" height="635" rx="0"/>
   <rect fill="#c9bba4" x="-5" y="228" width="410" height="60" rx="0"/>
   <path fill="#b4262f" d="M170 228h80l110 60H50z"/>
   <path fill="#3f6fb5" d="M180 160V70q30-60 60 0v90z"/>
@@ -146,7 +147,7 @@ view Chapel(climate: Climate) {
   <circle fill="#d9503f" cx="210" cy="106" r="9"/>
   <path fill={climate.sky} d="M28 150V84q20-42 40 0v66zM340 150V84q20-42 40 0v66z"/>
   <path d="M48 64v86M28 110h40M360 64v86M340 110h40M210 40v32M210 140v20"/>
-  <Cord color="#8c5c33" width={7} path="M-5 50 130-8M405 50 280-8"/>
+  <Cord color="#8c5c33" width={7} path="M-5 50 205-42 405 50"/>
   <path fill="#8c5c33" d="M-5 196h56v52H-5zM405 196h-46v52h46z"/>
 }
 

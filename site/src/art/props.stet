@@ -20,7 +20,7 @@ pub view Flags(verdict: Verdict?) {
     (x, y, turn) = if is_flying {
       (across - 97, -195 - across * across / 760, -2 * i)
     } else {
-      (i * 10 - 44, i.floor_mod(2) * 12 - 10, i * 50)
+      (i * 10 - 44, i.floor_mod(2) * 10 - 14, i * 50)
     }
 
     <path
@@ -32,7 +32,7 @@ pub view Flags(verdict: Verdict?) {
 }
 
 pub view Bell(verdict: Verdict?) {
-  <Cord color="#8c5c33" width={7} path="M-42-258v42M26-258v42M-52-216h88"/>
+  <Cord color="#8c5c33" width={7} path="M-8-260v44M-36-216h56"/>
   <Cord color="#6d6577" width={4} path="M-8-150v18"/>
   <circle fill="#6d6577" cx="-8" cy="-134" r="7"/>
   <path fill="#e0ab35" d="M-8-212q22 0 24 30 1 22 14 32v6h-76v-6q13-10 14-32 2-30 24-30z"/>
@@ -55,7 +55,7 @@ pub view Tomatoes(verdict: Verdict?) {
   pivot = if is_tied(verdict) { -60 } else { 0 }
 
   for x in [-16, -54] {
-    <g transform="translate({x} 0) rotate({droop(verdict)} 0 {pivot})">
+    <g transform="translate({x} -4) rotate({droop(verdict)} 0 {pivot})">
       <Cord color="#5f8a52" width={4} path="M0 0v-92"/>
       <path
         fill="#5f8a52"

@@ -23,7 +23,7 @@ pub view Snapshot(
   <svg
     class="snapshot"
     viewBox="0 0 400 280"
-    preserveAspectRatio="xMidYMax slice"
+    preserveAspectRatio="xMidYMax meet"
     role="img"
     aria-label="{first_name(who)}, {carrying}"
   >

@@ -94,10 +94,9 @@ test "Grandpa is on the stage in a small laptop's window" {
   expect not is_cropped(tab, on_stage)
 }
 
-// The widths are those on either side of each change of layout.
-test "no window crops anybody or anything out of the stage" {
-  set_time_limit(120s)
-  var week = departure(each(Trip.skarvoy, :santa_ilda, :st_orran))
+// Tries each scene of a trip at the widths on either side of each change of layout.
+fn cropped_scenes(trip: Trip) -> Set<Text> {
+  var week = departure(trip)
   _ = week.moves.pop()  // Back to Sunday night, at the hotel.
   var cropped = Set<Text>()
   tab = open_blank_tab()
@@ -114,5 +113,20 @@ test "no window crops anybody or anything out of the stage" {
     play(edit week, plain_move(game))
   }
 
-  expect cropped == Set<Text>()
+  cropped
+}
+
+test "no window crops anybody or anything out of Skarvøy" {
+  set_time_limit(120s)
+  expect cropped_scenes(:skarvoy) == Set<Text>()
+}
+
+test "no window crops anybody or anything out of Santa Ilda" {
+  set_time_limit(120s)
+  expect cropped_scenes(:santa_ilda) == Set<Text>()
+}
+
+test "no window crops anybody or anything out of St Orran" {
+  set_time_limit(120s)
+  expect cropped_scenes(:st_orran) == Set<Text>()
 }

@@ -24,6 +24,5 @@
 
 @media (max-width: 640px) {
   .stage { grid-template-columns: minmax(0, 1fr); }
-  .stage > :global(.snapshot) { max-height: 24rem; }
   .words { padding: 1rem; border-top: 2px solid var(--ink); border-left: 0; }
 }
