@@ -38,7 +38,7 @@ pub table haircut(look: Look) -> Str {
   :ottoline                       => "M-26-134q-14-24 6-32-2-22 20-22t20 22q20 8 6 32-4-18-26-20-22 2-26 20z"
   :dev                            => "M-26-138q-6-26 12-28 14-16 34-8-2 4 0 8 10 6 6 28-4-12-10-16-16 6-32 0-6 4-10 16z"
   :bea                            => "M-26-140q-10-14 2-20 2-12 16-10 8-6 16 0 14-2 16 10 12 6 2 20-6-16-26-16t-26 16z"
-  :ines                           => "M-27-132q-6-36 27-36t27 36q-4-16-16-24-16 16-38 24z"
+  :ines                           => "M-27-132q-6-36 27-36t27 36q-4-16-14-24-10 8-32 9-5 5-8 15z"
   :sister or :bride               => "M-27-132q-6-36 27-36t27 36q-20-8-27-26-7 18-27 26z"
   :girl                           => "M-28-122q-10-46 28-46t28 46q-6-12-6-28-22 4-44 0 0 16-6 28z"
   :boy                            => "M-26-140l-4-18 8 1 2-13 9 6 9-10 7 9 11-5 2 12 11 1-3 17q-6-12-26-12t-26 12z"
@@ -68,7 +68,8 @@ pub view Outfit(look: Look) {
       <ellipse cy="-82" rx="11" ry="13" fill="#fffefb"/>
       <circle cy="-80" r="5" fill="#fbd03b"/>
     }
-    :ines | :young_woman | :woman | :old_woman => {
+    :ines => <path fill={look.shirt} d="M-22-66h44l14 46q-36 10-72 0z"/>
+    :young_woman | :woman | :old_woman => {
       <path fill={look.shirt} d="M-22-66h44l10 46h-64z"/>
       <path stroke="#fffaf0" stroke-width="4" stroke-dasharray="0 5" d="M-13-110q13 20 26 0"/>
     }
