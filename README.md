@@ -26,7 +26,7 @@ These are proved for any move in any game, in `site/src/rules/`:
 
 An item's status and marks are read off the list of occasions that it went to, so a stain, a repair or a loss can't be recorded without its occasion.
 
-This is proved for any item at any occasion, in `site/src/story/forecast.stet`:
+This is proved for any item at any occasion where it could be used, in `site/src/story/forecast.stet`:
 
 - **A forecast never ends in "unharmed" if the outing would change one of the item's ratings.** Where an item would come back with no mark, one that's still packed is said to come back "worn, which takes one off dignity and gifts", and loses just that, down to 0. One that's already worn is said to come back unharmed. The other forecasts, and that the page shows the right item's, are only tested.
 

@@ -84,7 +84,10 @@ view Theater() {
     stroke-width="2.4"
     d="M24 20q0 70-14 120M48 20q-2 70-30 124M376 20q0 70 14 120M352 20q2 70 30 124"
   />
-  <path fill="#c8343c" d="M-5-400h410v417q-41 30-82 0-41 30-82 0-41 30-82 0-41 30-82 0-41 30-82 0z"/>
+  <path
+    fill="#c8343c"
+    d="M-5-400h410v417q-41 30-82 0-41 30-82 0-41 30-82 0-41 30-82 0-41 30-82 0z"
+  />
   <Cord color="#f0c654" width={4} path="M0 152l24-2M400 152l-24-2"/>
 }
 

@@ -50,8 +50,8 @@ pub fn tied_in(tab: BrowserTab, picture: Str) -> Text? {
 // Whether any person or thing is cut off by the picture's edge.
 pub fn is_cropped(tab: BrowserTab, picture: Str) -> Bool {
   frame = tab.bounding_box(css(picture))
-  tab.bounding_boxes(css("{picture} :is([data-look], [data-thing])")).any(box =>
-    box.x < frame.x
+  tab.bounding_boxes(css("{picture} :is([data-look], [data-thing])")).any(
+    box => box.x < frame.x
       or box.y < frame.y
       or box.x + box.width > frame.x + frame.width
       or box.y + box.height > frame.y + frame.height
