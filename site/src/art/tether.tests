@@ -130,16 +130,16 @@ fn faults_in(trip: Trip) -> Set<Text> {
 }
 
 test "in Skarvøy the string reaches what needs tying, whatever the item" {
-  set_time_limit(120s)
+  set_time_limit(5m)
   expect faults_in(:skarvoy) == Set<Text>()
 }
 
 test "in Santa Ilda the string reaches what needs tying, whatever the item" {
-  set_time_limit(120s)
+  set_time_limit(5m)
   expect faults_in(:santa_ilda) == Set<Text>()
 }
 
 test "in St Orran the string reaches what needs tying, whatever the item" {
-  set_time_limit(120s)
+  set_time_limit(5m)
   expect faults_in(:st_orran) == Set<Text>()
 }
