@@ -48,6 +48,10 @@ pub type Game {
   pub readonly their_scenes: List<Scene> = [],
   pub readonly log: List<Event> = [],
 }
+  // No picture of the stranger's week shows them with something that was forbidden at the time.
+  claim every scene in @their_scenes {
+    if scene.thing is some(thing) { not thing.is_forbidden }
+  }
 
 pub fn Game.new(take schedule: Schedule, take yours: Suitcase, take theirs: Suitcase) -> Game {
   Game { schedule, yours, theirs }
@@ -161,6 +165,19 @@ pub fn Game.play(edit self, move: Move) -> Bool {
     )
   }
 
+  // With empty hands, the scene has no item in it, and is a disaster.
+  claim if result and move == :go_without {
+    is_empty_handed(@your_scenes.last(), old @your_occasion())
+  }
+
+  claim if result and move == :wish_luck {
+    is_empty_handed(@their_scenes.last(), old @their_occasion())
+  }
+
+  // Facing an occasion adds one scene, no other move adds any, and none is ever rewritten.
+  claim grows(old @your_scenes, @your_scenes, result and move is :improvise(_) | :go_without)
+  claim grows(old @their_scenes, @their_scenes, result and move is :lend(_) | :wish_luck)
+
   // They only go empty-handed when nothing that they're allowed would help.
   claim if result and move == :wish_luck {
     every thing in @yours.things {
@@ -197,6 +214,18 @@ spec fn was_taken(before: Belonging, after: Belonging, occasion: Occasion, shown
     and scene.thing == after
     and after.outings.size == before.outings.size + 1
     and after.outings.last()?.occasion == occasion
+}
+
+spec fn is_empty_handed(shown: Scene?, occasion: Occasion) -> Bool {
+  shown is some(scene)
+    and scene.occasion == occasion
+    and scene.thing is none
+    and scene.verdict == :disaster
+}
+
+spec fn grows(before: [Scene], after: [Scene], has_new_scene: Bool) -> Bool {
+  after.size == before.size + (if has_new_scene { 1 } else { 0 })
+    and every i in 0..before.size { after[i] == before[i] }
 }
 
 spec fn is_best(bag: Suitcase, slot: Int, need: Need) -> Bool {
@@ -310,7 +339,9 @@ fn Game.explain(edit self, slot: Slot, words: Str) {
 
 // The stranger warms to you for a triumph, and for the loan of something dear.
 fn Game.send_them_off(edit self, choice: Slot?) {
-  proved require if choice is some(slot) { not @yours.things[slot].is_gone() }
+  proved require if choice is some(slot) {
+    not @yours.things[slot].is_gone() and not @yours.things[slot].is_forbidden
+  }
 
   today = @their_occasion()
   scene = live_through(edit @yours, choice, today)
