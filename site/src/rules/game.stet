@@ -54,6 +54,8 @@ pub type Game {
   }
 
 pub fn Game.new(take schedule: Schedule, take yours: Suitcase, take theirs: Suitcase) -> Game {
+  claim result.schedule == schedule and result.yours == yours and result.theirs == theirs
+
   Game { schedule, yours, theirs }
 }
 
@@ -130,6 +132,29 @@ pub fn Game.play(edit self, move: Move) -> Bool {
     if old @yours.things[slot].is_forbidden and move != :allow(slot) {
       @yours.things[slot].is_forbidden
     }
+  }
+
+  // Only you can set a ban, and you can lift any that you've set, so "the best that you allow" is
+  // up to you alone.
+  claim every slot in 0..capacity {
+    if @yours.things[slot].is_forbidden and move != :forbid(slot) {
+      old @yours.things[slot].is_forbidden
+    }
+  }
+
+  claim if move is :allow(slot)
+      and old @phase.is_swapped
+      and not old @yours.things[slot].is_gone() {
+    not @yours.things[slot].is_forbidden
+  }
+
+  // A story adds to a rating, so it could make up for damage. One is only told by your move.
+  claim every slot in 0..capacity {
+    @yours.things[slot].is_explained
+        == (old @yours.things[slot].is_explained
+          or (result and move is :explain(told, _) and told == slot))
+      and @theirs.things[slot].is_explained
+        == (old @theirs.things[slot].is_explained or (result and move == :ask_about(slot)))
   }
 
   // Whatever the stranger takes out is the best that they're allowed, and you've said yes to it.

@@ -123,7 +123,11 @@ table fate_of(material: Material, need: Need) -> Status {
   _               | _       => :worn
 }
 
-pub fn owned_by(owner: Owner) -> List<Item> { Item.all.filter(item => item.owner == owner) }
+pub fn owned_by(owner: Owner) -> List<Item> {
+  claim result.all_distinct(item => item)
+
+  Item.all.filter(item => item.owner == owner)
+}
 
 expect Item.scarf.fate(:warmth) == :worn
 expect Item.scarf.fate(:string) == :used_up

@@ -34,8 +34,19 @@ spec fn is_same_outing(before: Outing, after: Outing) -> Bool {
     and (if before.mark is some(mark) and mark.mended_on is not none { after.mark == before.mark })
 }
 
+// The suitcase holds just these items, and nothing has been done or said about any of them.
+pub spec fn is_freshly_packed(bag: Suitcase, items: [Item]) -> Bool {
+  items.size == capacity and every slot, thing in bag.things {
+    thing.item == items[slot]
+      and thing.outings.is_empty()
+      and not thing.is_forbidden
+      and not thing.is_explained
+  }
+}
+
 // Returns none unless there are twelve different items.
 pub fn Suitcase.pack(items: [Item]) -> Suitcase? {
+  claim (result is not none) == (items.size == capacity and items.all_distinct(item => item))
   claim if result is some(packed) {
     every slot in 0..capacity { packed.things[slot] == Belonging(items[slot]) }
   }

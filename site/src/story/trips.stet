@@ -2,7 +2,7 @@
 import json { Json }
 import ../rules/game { Game, Schedule }
 import ../rules/item { Item, Owner, owned_by }
-import ../rules/suitcase { Suitcase }
+import ../rules/suitcase { Suitcase, capacity, is_freshly_packed }
 import ./santa_ilda
 import ./skarvoy
 import ./st_orran
@@ -43,6 +43,22 @@ pub table first_name(owner: Owner) -> Str {
 
 // Returns none unless these are twelve different things from your own wardrobe.
 pub fn set_off(trip: Trip, packed: [Item]) -> Game? {
+  claim (result is not none)
+    == (packed.size == capacity
+      and packed.all_distinct(item => item)
+      and every thing in packed { thing.owner == :you })
+
+  // A week starts with no bans, no stories and no damage.
+  claim if result is some(game) {
+    is_freshly_packed(game.yours, packed)
+      and is_freshly_packed(game.theirs, owned_by(trip.stranger))
+      and game.schedule == schedule(trip)
+      and game.phase == :carousel
+  }
+
+  proof owns_a_dozen(trip)
   if packed.any(thing => thing.owner != :you) { return none }
   Game(schedule(trip), try Suitcase.pack(packed), try Suitcase.pack(owned_by(trip.stranger)))
 }
+
+proof fn owns_a_dozen(trip: Trip) { claim owned_by(trip.stranger).size == capacity }
