@@ -11,11 +11,14 @@ pub const week_length = 7
 pub const texts_a_day = 2
 pub const repairs_in_kit = 2
 
+// Both weeks run from Monday to Sunday, so the stranger has just one Wednesday and one Saturday.
 pub data Schedule {
   yours: [Occasion; week_length],
   theirs: [Occasion; week_length],
   big_day: Occasion,
 }
+  where big_day.day == :big_day
+    and every i in 0..week_length { Int(yours[i].day) == i and Int(theirs[i].day) == i }
 
 // The four phases from your_turn to their_outcome repeat for each day of the week.
 pub table Phase | is_swapped: Bool {
@@ -55,6 +58,7 @@ pub type Game {
 
 pub fn Game.new(take schedule: Schedule, take yours: Suitcase, take theirs: Suitcase) -> Game {
   claim result.schedule == schedule and result.yours == yours and result.theirs == theirs
+  claim result.repairs_left == 2
 
   Game { schedule, yours, theirs }
 }
@@ -157,6 +161,40 @@ pub fn Game.play(edit self, move: Move) -> Bool {
         == (old @theirs.things[slot].is_explained or (result and move == :ask_about(slot)))
   }
 
+  // You mend one mark at a time, on the item that you choose, and each takes one from your kit.
+  // That's one of their things in the week, and one of your own on the big day.
+  spec you_mend = result and move is :mend(_)
+  claim @repairs_left == old @repairs_left - one_if(you_mend)
+  claim every slot in 0..capacity {
+    repairs(@theirs.things[slot])
+      == repairs(old @theirs.things[slot])
+        + one_if(you_mend and move == :mend(slot) and old @phase != :big_day)
+  }
+
+  // The only other repairs are the stranger's. They mend one mark of yours on Wednesday night and
+  // one on Saturday night, if there's any that they may touch.
+  spec is_mending_night = result and move == :say_goodnight and old @weekday is 2 | 5
+  claim if not is_mending_night {
+    every slot in 0..capacity {
+      repairs(@yours.things[slot])
+        == repairs(old @yours.things[slot])
+          + one_if(you_mend and move == :mend(slot) and old @phase == :big_day)
+    }
+  }
+
+  claim if is_mending_night {
+    @yours.things.sum(repairs)
+      == old @yours.things.sum(repairs) + one_if(any thing in old @yours.things {
+        could_be_mended(thing) and not thing.is_forbidden
+      })
+  }
+
+  // A repair bears the day that it was made, which is how its tag knows who made it.
+  claim every slot in 0..capacity {
+    is_dated(old @yours.things[slot], @yours.things[slot], old @your_occasion().day)
+      and is_dated(old @theirs.things[slot], @theirs.things[slot], old @your_occasion().day)
+  }
+
   // Whatever the stranger takes out is the best that they're allowed, and you've said yes to it.
   claim every slot in 0..capacity {
     if old @phase != :big_day
@@ -249,8 +287,28 @@ spec fn is_empty_handed(shown: Scene?, occasion: Occasion) -> Bool {
 }
 
 spec fn grows(before: [Scene], after: [Scene], has_new_scene: Bool) -> Bool {
-  after.size == before.size + (if has_new_scene { 1 } else { 0 })
+  after.size == before.size + one_if(has_new_scene)
     and every i in 0..before.size { after[i] == before[i] }
+}
+
+spec fn one_if(condition: Bool) -> Int {
+  if condition { 1 } else { 0 }
+}
+
+spec fn repairs(thing: Belonging) -> Int {
+  thing.outings.count(outing => outing.mark is some(mark) and mark.mended_on is not none)
+}
+
+spec fn is_dated(before: Belonging, after: Belonging, today: Day) -> Bool {
+  every i, outing in before.outings {
+    after.outings[i].mark?.mended_on == outing.mark?.mended_on
+      or after.outings[i].mark?.mended_on == today
+  }
+}
+
+spec fn could_be_mended(thing: Belonging) -> Bool {
+  not thing.is_gone()
+    and any outing in thing.outings { outing.mark is some(mark) and mark.mended_on is none }
 }
 
 spec fn is_best(bag: Suitcase, slot: Int, need: Need) -> Bool {
