@@ -18,11 +18,17 @@ pub type Belonging {
 pub fn Belonging.new(item: Item) -> Belonging { Belonging { item } }
 
 pub fn Belonging.status(self) -> Status {
+  claim (result == :packed) == @outings.is_empty()
+
   latest = @outings.last() else return :packed
   @item.fate(latest.occasion.need)
 }
 
-pub fn Belonging.is_gone(self) -> Bool { @status().is_gone }
+pub fn Belonging.is_gone(self) -> Bool {
+  claim result == (@status() is :used_up | :given_away)
+
+  @status().is_gone
+}
 
 pub fn Belonging.marks(self) -> List<Mark> { @outings.filter_map(outing => outing.mark) }
 
@@ -44,6 +50,29 @@ pub fn Belonging.rating(self, need: Need) -> Int {
 
   if @is_gone() or @item.merit(need) == 0 { return 0 }
   max(0, @item.merit(need) + @story_bonus() - @wear(need) - @damage(need))
+}
+
+// The numbers are those of "How it works", at the top of the page.
+pub proof fn rates_as_explained(thing: Belonging, need: Need) {
+  spec merit = thing.item.merit(need)
+  spec story = if thing.is_explained { 1 } else { 0 }
+  claim if not thing.is_gone() and merit > 0 {
+    thing.rating(need) == max(0, merit + story - loss(thing.outings, need))
+  }
+}
+
+// An open tear takes two off everything. Off dignity and gifts, an open stain takes two, a mended
+// mark takes one, and so does having been worn at all.
+spec fn loss(outings: [Outing], need: Need) -> Int {
+  tears = outings.count(
+    it => it.mark is some(Mark { mishap: Mishap { harm: :wound, .. }, mended_on: none })
+  )
+  stains = outings.count(
+    it => it.mark is some(Mark { mishap: Mishap { harm: :stain(_), .. }, mended_on: none })
+  )
+  repairs = outings.count(it => it.mark?.mended_on is not none)
+  if need is :warmth | :string { return 2 * tears }
+  2 * tears + 2 * stains + repairs + min(1, outings.size)
 }
 
 // People carry a thing differently once they know what it is.
@@ -81,6 +110,9 @@ pub fn Belonging.take_to(edit self, occasion: Occasion) -> Verdict {
   claim @outings.last() is some(latest)
     and latest.occasion == occasion
     and (if not @is_gone() { latest.mark?.mishap == occasion.mishap })
+
+  // However it goes, an outing never does an item any good.
+  claim every need: Need { @rating(need) <= old @rating(need) }
 
   verdict = occasion.verdict(@rating(occasion.need))
   comes_back = @item.fate(occasion.need) == :worn

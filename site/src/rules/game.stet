@@ -203,13 +203,29 @@ pub fn Game.play(edit self, move: Move) -> Bool {
     }
   }
 
-  // Nothing of theirs is taken out unless you choose it.
+  // Nothing of theirs is taken out unless you choose it, and on the big day it's out of your reach.
   claim every slot in 0..capacity {
     @theirs.things[slot].outings.size == old @theirs.things[slot].outings.size
       or move == :improvise(slot)
   }
 
+  claim if old @phase == :big_day { @theirs == old @theirs }
+
+  // The big day touches only the item that you choose to use or to mend.
+  claim every slot in 0..capacity {
+    if old @phase == :big_day and move != :improvise(slot) and move != :mend(slot) {
+      @yours.things[slot] == old @yours.things[slot]
+    }
+  }
+
+  claim every slot in 0..capacity {
+    if move == :mend(slot) {
+      @yours.things[slot].outings.size == old @yours.things[slot].outings.size
+    }
+  }
+
   // A scene is judged on the item as it is by then, with all its damage, and goes into its history.
+  // If the item comes back, it has the occasion's mishap, unmended.
   claim if result and move is :lend(slot) {
     was_taken(
       old @yours.things[slot],
@@ -221,7 +237,7 @@ pub fn Game.play(edit self, move: Move) -> Bool {
 
   claim if result and move is :improvise(slot) {
     was_taken(
-      old @at_hand(slot),
+      if old @phase == :big_day { old @yours.things[slot] } else { old @theirs.things[slot] },
       if old @phase == :big_day { @yours.things[slot] } else { @theirs.things[slot] },
       old @your_occasion(),
       @your_scenes.last(),
@@ -273,10 +289,16 @@ pub fn Game.play(edit self, move: Move) -> Bool {
 
 spec fn was_taken(before: Belonging, after: Belonging, occasion: Occasion, shown: Scene?) -> Bool {
   shown is some(scene)
+    and before.rating(occasion.need) > 0
+    and scene.occasion == occasion
     and scene.verdict == occasion.verdict(before.rating(occasion.need))
     and scene.thing == after
     and after.outings.size == before.outings.size + 1
-    and after.outings.last()?.occasion == occasion
+    and after.outings.last() is some(outing)
+    and outing.occasion == occasion
+    and outing.verdict == scene.verdict
+    and outing.mark?.mishap == (if after.is_gone() { none } else { occasion.mishap })
+    and outing.mark?.mended_on is none
 }
 
 spec fn is_empty_handed(shown: Scene?, occasion: Occasion) -> Bool {
