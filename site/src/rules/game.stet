@@ -51,6 +51,7 @@ pub type Game {
   pub readonly their_scenes: List<Scene> = [],
   pub readonly log: List<Event> = [],
 }
+  claim if @phase is :carousel | :ground_rules { @weekday == 0 }
   // No picture of the stranger's week shows them with something that was forbidden at the time.
   claim every scene in @their_scenes {
     if scene.thing is some(thing) { not thing.is_forbidden }
@@ -59,6 +60,8 @@ pub type Game {
 pub fn Game.new(take schedule: Schedule, take yours: Suitcase, take theirs: Suitcase) -> Game {
   claim result.schedule == schedule and result.yours == yours and result.theirs == theirs
   claim result.repairs_left == 2
+    and result.your_scenes.is_empty()
+    and result.their_scenes.is_empty()
 
   Game { schedule, yours, theirs }
 }
@@ -115,6 +118,12 @@ pub fn Game.play(edit self, move: Move) -> Bool {
   claim result == old @allows(move)
   claim if not result { identical(self, old self) }
 
+  // The turns come in order, and none is skipped or repeated. So the big day, which several claims
+  // here make an exception of, comes once, after the exchange.
+  claim turn(self) == turn(old self) + one_if(result and ends_turn(move))
+  claim @schedule == old @schedule
+  claim if old @phase == :ending { not result }
+
   // Every item stays in its own suitcase, with all its damage, and what's gone stays gone.
   claim carries_on(old @yours, @yours) and carries_on(old @theirs, @theirs)
 
@@ -126,9 +135,8 @@ pub fn Game.play(edit self, move: Move) -> Bool {
   }
 
   // You can forbid anything that the stranger still has, and only you can lift the ban.
-  claim if move is :forbid(slot)
-      and old @phase.is_swapped
-      and not old @yours.things[slot].is_gone() {
+  spec is_in_their_hands = old @phase is not :carousel | :exchange | :big_day | :ending
+  claim if move is :forbid(slot) and is_in_their_hands and not old @yours.things[slot].is_gone() {
     @yours.things[slot].is_forbidden
   }
 
@@ -146,9 +154,7 @@ pub fn Game.play(edit self, move: Move) -> Bool {
     }
   }
 
-  claim if move is :allow(slot)
-      and old @phase.is_swapped
-      and not old @yours.things[slot].is_gone() {
+  claim if move is :allow(slot) and is_in_their_hands and not old @yours.things[slot].is_gone() {
     not @yours.things[slot].is_forbidden
   }
 
@@ -287,6 +293,48 @@ pub fn Game.play(edit self, move: Move) -> Bool {
   true
 }
 
+// Short of the ending, there's always a move that ends the turn, so any week can be finished.
+pub proof fn is_never_stuck(game: Game) {
+  claim if game.phase != :ending { game.allows(way_on(game)) and ends_turn(way_on(game)) }
+}
+
+spec fn way_on(game: Game) -> Move {
+  match game.phase {
+    :carousel => :take_last_bag
+    :ground_rules => :begin_week
+    :your_turn | :big_day => :go_without
+    :your_outcome => :tell_all
+    :their_turn => if game.wanted() is some(slot) { :lend(slot) } else { :wish_luck }
+    :their_outcome => :say_goodnight
+    :exchange | :ending => :part_ways
+  }
+}
+
+// How many turns have gone by. There are two before the week, four in each day and two after.
+spec fn turn(game: Game) -> Int {
+  morning = 2 + 4 * game.weekday
+  match game.phase {
+    :carousel => 0
+    :ground_rules => 1
+    :your_turn => morning
+    :your_outcome => morning + 1
+    :their_turn => morning + 2
+    :their_outcome => morning + 3
+    :exchange => 30
+    :big_day => 31
+    :ending => 32
+  }
+}
+
+spec fn ends_turn(move: Move) -> Bool {
+  move is not :ask_about(_)
+    | :ask_permission(_)
+    | :mend(_)
+    | :forbid(_)
+    | :allow(_)
+    | :explain(_, _)
+}
+
 spec fn was_taken(before: Belonging, after: Belonging, occasion: Occasion, shown: Scene?) -> Bool {
   shown is some(scene)
     and before.rating(occasion.need) > 0
@@ -340,6 +388,8 @@ spec fn is_best(bag: Suitcase, slot: Int, need: Need) -> Bool {
 }
 
 fn Game.open_the_wrong_bag(edit self) {
+  proved require @phase == :carousel
+
   @phase = :ground_rules
   @log.push(:introduced)
 }
@@ -465,6 +515,8 @@ fn Game.send_them_off(edit self, choice: Slot?) {
 }
 
 fn Game.end_day(edit self) {
+  proved require @phase == :their_outcome
+
   today = @their_occasion().day
   if today is :wednesday | :saturday { @let_them_mend(today) }
   if @weekday == week_length - 1 { return @exchange_bags() }

@@ -101,6 +101,19 @@ pub fn Suitcase.best_for(self, need: Need) -> Slot? {
     }
   }
 
+  claim every slot, thing in @things {
+    if result is some(best)
+        and slot != best
+        and not thing.is_forbidden
+        and thing.rating(need) == @things[best].rating(need) {
+      if survives(thing, need) == survives(@things[best], need) {
+        best < slot
+      } else {
+        survives(@things[best], need)
+      }
+    }
+  }
+
   var best: Slot? = none
   var best_appeal = 0
   for slot in 0..capacity {
@@ -114,6 +127,8 @@ pub fn Suitcase.best_for(self, need: Need) -> Slot? {
 
   best
 }
+
+spec fn survives(thing: Belonging, need: Need) -> Bool { thing.item.fate(need) == :worn }
 
 // The rating is doubled, so that the point for surviving can only ever break a tie.
 fn appeal(thing: Belonging, need: Need) -> Int {
