@@ -24,10 +24,25 @@ pub fn Journey.game(self) -> Game? {
   game
 }
 
-// Returns false once the game has begun. A damaged save may say that it was checked in although it
-// can't be played, and that's forgotten here, or its old moves would resume at the twelfth item.
+// What's in the suitcase while you pack. A damaged save may list an item twice, a stranger's item
+// or a thirteenth, and those are left out.
+pub fn Journey.packing_list(self) -> List<Item> { topped_up([], @packed) }
+
+// Adds each of the spares that's yours and isn't there yet, for as long as there's room.
+fn topped_up(take list: List<Item>, spares: [Item]) -> List<Item> {
+  var fuller = list
+  for spare in spares {
+    if fuller.size < capacity and spare.owner == :you and not fuller.has(spare) { fuller.push(spare) }
+  }
+
+  fuller
+}
+
+// Returns false once the game has begun. Until then, whatever a damaged save has too much of is
+// forgotten here, or its old moves would resume at check-in.
 fn Journey.open_for_packing(edit self) -> Bool {
   if @game() is not none { return false }
+  @packed = @packing_list()
   @is_checked_in = false
   @moves.clear()
   true
@@ -49,14 +64,11 @@ pub fn Journey.toggle(edit self, thing: Item) -> Bool {
 
 // Packs from the front of `spares` until the suitcase is full.
 pub fn Journey.fill_up(edit self, spares: [Item]) {
-  if not @open_for_packing() { return }
-  for spare in spares {
-    if @packed.size < capacity and not @packed.has(spare) { @packed.push(spare) }
-  }
+  if @open_for_packing() { @packed = topped_up(@packed, spares) }
 }
 
 pub fn Journey.check_in(edit self) {
-  if trips.set_off(@trip, @packed) is not none { @is_checked_in = true }
+  if @open_for_packing() { @is_checked_in = @packed.size == capacity }
 }
 
 // A move that the game doesn't allow is dropped. It may come from a tab that's out of date.

@@ -9,7 +9,7 @@ import ./story/trips { Trip }
 live saved = storage.slot("suitcase", Journey {})
 
 pub live trip = @saved.value.trip
-pub live packed = @saved.value.packed
+pub live packed = @saved.value.packing_list()
 pub live game = @saved.value.game()
 
 pub fn choose_trip(chosen: Trip) { @saved.change(it => it.choose_trip(chosen)) }
