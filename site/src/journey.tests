@@ -1,4 +1,6 @@
+import ./rules/item { owned_by }
 import ./rules/moves { Scene }
+import ./screens/saves { plain_move }
 
 // One letter for each verdict: a triumph, a scrape or a disaster.
 fn verdicts(scenes: [Scene]) -> Text {
@@ -24,4 +26,31 @@ test "a week that an earlier version saved replays to the same result" {
   expect verdicts(game.your_scenes) == "tstsssts"
   expect verdicts(game.their_scenes) == "tttttts"
   expect game.goodwill == 6
+}
+
+test "whatever was saved, the suitcase can be filled up and checked in" (saved: Journey) {
+  var journey = saved
+  journey.fill_up(owned_by(:you))
+  journey.check_in()
+  game = try journey.game()
+  expect game.yours.things.map(thing => thing.item).starts_with(saved.packing_list())
+}
+
+test "a week that's saved and loaded after every turn goes as one that never was" (
+  trip: Trip,
+  turns: List<List<Move>>,
+) {
+  var journey = saves.arrival(trip)
+  var game = try trips.set_off(trip, saves.packing_list)
+  expect game.play(:take_last_bag)
+  for tried in turns {
+    if game.phase == :ending { break }
+    for move in [plain_move(game)] + tried {
+      _ = game.play(move)
+      journey.play(move)
+    }
+
+    journey = json.decode<Journey>(json.encode(journey))
+    expect journey.game() == game
+  }
 }

@@ -6,7 +6,7 @@ import ./rules/item { Item, owned_by }
 import ./rules/moves { Move }
 import ./story/trips { Trip }
 
-live saved = storage.slot("suitcase", Journey {})
+live saved = storage.slot("suitcase", Journey())
 
 pub live trip = @saved.value.trip
 pub live packed = @saved.value.packing_list()
@@ -27,9 +27,9 @@ pub fn check_in() { @saved.change(it => it.check_in()) }
 
 pub fn play(move: Move) { @saved.change(it => it.play(move)) }
 
-pub fn start_over() { @saved.change(it => it = Journey { trip: it.trip }) }
+pub fn start_over() { @saved.change(it => it = Journey(trip: it.trip)) }
 
 // Offers the next ticket along, so that there's a new stranger to meet.
 pub fn travel_again() {
-  @saved.change(it => it = Journey { trip: Trip.all[(Int(it.trip) + 1) % Trip.all.size] })
+  @saved.change(it => it = Journey(trip: Trip.all[(Int(it.trip) + 1) % Trip.all.size]))
 }

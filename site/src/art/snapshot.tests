@@ -1,6 +1,6 @@
 import test_tabs { css, open_blank_tab, wait }
 import ../screens/saves {
-  departure, facing, game_of, open_at, plain_move, play, play_to_the_end, play_until, show,
+  arrival, departure, facing, game_of, open_at, plain_move, play, play_to_the_end, play_until, show,
 }
 import ../screens/traveling { pick }
 import ../story/trips { Trip }
@@ -96,8 +96,7 @@ test "Grandpa is on the stage in a small laptop's window" {
 
 // Tries each scene of a trip at the widths on either side of each change of layout.
 fn cropped_scenes(trip: Trip) -> Set<Text> {
-  var week = departure(trip)
-  _ = week.moves.pop()  // Back to Sunday night, at the hotel.
+  var week = arrival(trip)
   var cropped = Set<Text>()
   tab = open_blank_tab()
   while game_of(week).phase != :ending {

@@ -11,8 +11,19 @@ pub const packing_list: List<Item> = [
   :overcoat, :suit, :jumper, :scarf, :tie, :watch, :whisky, :bear, :kite, :floss, :novel, :ukulele,
 ]
 
+// Sunday night, at the hotel.
+pub fn arrival(trip: Trip, packed: [Item] = packing_list) -> Journey {
+  var week = Journey(trip: trip)
+  week.fill_up(packed)
+  week.check_in()
+  play(edit week, :take_last_bag)
+  week
+}
+
 pub fn departure(trip: Trip, packed: [Item] = packing_list) -> Journey {
-  Journey { trip, packed, is_checked_in: true, moves: [:take_last_bag, :begin_week] }
+  var week = arrival(trip, packed: packed)
+  play(edit week, :begin_week)
+  week
 }
 
 pub fn game_of(week: Journey) -> Game { week.game() else panic("the week can't be played") }
