@@ -10,6 +10,9 @@ import ./screens/packing { Packing }
 import ./screens/week { Week }
 import ./session
 
+// A week is only thrown away once you've said that it may be.
+claim before session.start_over() { dialog.confirm returned true }
+
 view Page() {
   if session.game is some(game) {
     if game.phase != :carousel { <Masthead game={game}/> }

@@ -50,6 +50,9 @@ pub fn as_it_would_return(thing: Belonging, occasion: Occasion) -> Belonging {
       }
   }
 
+  claim if result.status() == :given_away { told.ends_with("It would be gone for good.") }
+  claim if result.status() == :used_up { told.ends_with("It would be used up.") }
+
   var used = thing
   _ = used.take_to(occasion)
   used

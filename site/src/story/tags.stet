@@ -11,6 +11,17 @@ pub data Chapter { heading: Text, story: Text }
 
 // One chapter for each outing, each mark and each repair, with a mark's repair right after it.
 pub fn chapters(thing: Belonging, trip: Trip) -> List<Chapter> {
+  // Nothing that happened to the item is left off its tag, and each mark has its own story.
+  claim result.size
+    == thing.outings.size
+      + thing.outings.count(outing => outing.mark is not none)
+      + thing.outings.count(outing => outing.mark?.mended_on is not none)
+  claim every outing in thing.outings {
+    if outing.mark is some(mark) {
+      any chapter in result { chapter.story == mark.mishap.story }
+    }
+  }
+
   var told = List<Chapter>()
   for outing in thing.outings {
     told.push(outing_chapter(thing.item, outing, trip))
