@@ -1,6 +1,7 @@
 // Reads back what's drawn in the picture of an occasion. A picture is named by a CSS selector.
 import test_tabs { BrowserTab, css }
 import ./looks { Look }
+import ./path_data { is_well_formed }
 
 pub const on_stage = ".stage .snapshot"
 
@@ -56,4 +57,22 @@ pub fn is_cropped(tab: BrowserTab, picture: Str) -> Bool {
       or box.x + box.width > frame.x + frame.width
       or box.y + box.height > frame.y + frame.height
   )
+}
+
+// The text of each malformed path in a part of a picture. An attribute can only be read from one
+// element at a time, so this goes down through the children.
+pub fn malformed_paths_in(tab: BrowserTab, part: Str) -> List<Text> {
+  children = tab.count(css("{part} > *"))
+  expect children > 0
+  var malformed = List<Text>()
+  for position in 1..=children {
+    child = "{part} > :nth-child({position})"
+    if tab.attribute(css(child), "d") is some(path) {
+      if not is_well_formed(path) { malformed.push(path) }
+    } else if tab.count(css("{child} path")) > 0 {
+      malformed += malformed_paths_in(tab, child)
+    }
+  }
+
+  malformed
 }

@@ -5,7 +5,7 @@ import ../rules/occasion { Verdict }
 import ../rules/suitcase { capacity }
 import ../screens/saves { departure, facing, game_of, play, play_until, show }
 import ../story/trips { Trip }
-import ./reading { on_stage }
+import ./reading { malformed_paths_in, on_stage }
 
 with test_tabs
 
@@ -51,6 +51,10 @@ fn fault_in(tab: BrowserTab, title: Str, verdict: Verdict?) -> Str? {
 
   [thing] = boxes(tab, "[data-thing={loose_thing(title)}]") else return "has nothing to tie"
   if verdict is none and not strings.is_empty() { return "has a string too many" }
+  if not strings.is_empty() and malformed_paths_in(tab, "{on_stage} .tether") != [] {
+    return "has a string whose path is malformed"
+  }
+
   if verdict is none or verdict == :disaster { return none }
 
   // Everything that needs tying is to the right of the traveler.
