@@ -178,7 +178,7 @@ pub fn Game.play(edit self, move: Move) -> Bool {
   }
 
   // The only other repairs are the stranger's. They mend one mark of yours on Wednesday night and
-  // one on Saturday night, if there's any that they may touch.
+  // one on Saturday night, if there's any that they may touch. Monday is weekday 0.
   spec is_mending_night = result and move == :say_goodnight and old @weekday is 2 | 5
   claim if not is_mending_night {
     every slot in 0..capacity {
@@ -209,6 +209,11 @@ pub fn Game.play(edit self, move: Move) -> Bool {
     }
   }
 
+  // In a tie, it's the one that `best_for` claims to choose.
+  claim if result and move is :lend(slot) {
+    old @yours.best_for(old @their_occasion().need) == slot
+  }
+
   // Nothing of theirs is taken out unless you choose it, and on the big day it's out of your reach.
   claim every slot in 0..capacity {
     @theirs.things[slot].outings.size == old @theirs.things[slot].outings.size
@@ -224,6 +229,7 @@ pub fn Game.play(edit self, move: Move) -> Bool {
     }
   }
 
+  // And mending that item doesn't take it out.
   claim every slot in 0..capacity {
     if move == :mend(slot) {
       @yours.things[slot].outings.size == old @yours.things[slot].outings.size

@@ -90,6 +90,7 @@ pub data Occasion {
 // How the occasion goes with an item of this rating. Empty hands have a rating of 0.
 pub fn Occasion.verdict(self, rating: Int) -> Verdict {
   claim (result == :triumph) == (rating >= @bar)
+  claim (result == :scrape) == (1 <= @bar - rating <= 2)
   claim if rating <= 0 { result == :disaster }
 
   if rating >= @bar { :triumph } else if rating >= @bar - 2 { :scrape } else { :disaster }
