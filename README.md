@@ -17,28 +17,53 @@ After Sunday the suitcases are exchanged, with a tag on everything that was used
 
 ## The rules that it keeps
 
-These are proved for any move in any game, in `site/src/rules/`:
+### Proved
 
-- **Every item is accounted for.** Each suitcase always lists the same twelve different items, and each is packed, worn, used up or given away. What's used up or given away stays so.
-- **The stranger takes the best available item.** Nothing that you allow rates higher for their need, and they take it only when you say yes. They go empty-handed only when nothing that you allow is of any use.
-- **The stranger never uses what you've forbidden,** or even mends it. You can forbid anything that they still have, and only you can lift the ban.
+For any move in any game, in `site/src/rules/`. The claims are on `Game.play` and what it calls.
+
+- **Every item is accounted for.** Each suitcase always lists the same twelve different items, and each is packed, worn, used up or given away. What's used up or given away stays so. Nothing goes out unless you choose it or lend it.
+- **The stranger takes the best available item.** Nothing that you allow rates higher for their need, and they take it only when you say yes. In a tie they take one that will survive, and then the one that was packed first. They go empty-handed only when nothing that you allow is of any use.
+- **The stranger never uses what you've forbidden,** or even mends it. You can forbid or allow anything that they still have, and only you can set or lift a ban.
 - **Damage carries into every later scene.** An item that comes back from an occasion takes that occasion's mishap. A mark is never removed or changed, except to be mended. A marked item always rates lower for dignity and as a gift than when it was packed, and lower for everything while it has an open tear, unless that rating was already 0. Each scene is judged on the item's rating at that moment.
+- **Nothing is mended for free.** You mend one mark at a time, on the item that you choose, and each takes one of the two repairs in your kit. The stranger mends one mark of yours on Wednesday night and one on Saturday night, if there's any that they may touch. There are no other repairs, and each bears its day.
+- **Ratings and verdicts have the numbers in "How it works".** A story adds one to whatever the item can do at all, and only once you ask for it or tell it. An outing never raises a rating.
+- **A scene shows what happened.** It has the item that was used, or with empty hands it has no item and is a disaster. No scene is rewritten later.
+- **The big day touches only what you choose** to use or to mend, and nothing of the stranger's.
+- **A week can always be finished.** The turns come in order, and until the ending there's always a move that leads to the next.
 
 An item's status and marks are read off the list of occasions that it went to, so a stain, a repair or a loss can't be recorded without its occasion.
 
-This is proved for any item at any occasion where it could be used, in `site/src/story/forecast.stet`:
+For any save that can be read, however it was damaged, in `site/src/journey.stet` and `site/src/story/trips.stet`:
 
-- **A forecast never ends in "unharmed" if the outing would change one of the item's ratings.** Where an item would come back with no mark, one that's still packed is said to come back "worn, which takes one off dignity and gifts", and loses just that, down to 0. One that's already worn is said to come back unharmed. The other forecasts, and that the page shows the right item's, are only tested.
+- **A full suitcase always checks in.** The packing list has up to twelve different things of your own. At twelve, checking in starts the trip with just those, and with no moves, bans, stories or damage.
+- **A trip that's under way changes only by a move,** unless you throw it away for a new one. A move is added to the save just when the game allows it, and the game is those moves, replayed in order. Your suitcase lists what you packed, and has no ban that isn't among your moves.
 
-These are only tested:
+For the words, in `site/src/story/`:
 
-- The exact numbers: ratings, what each mark costs, which uses destroy an item, how a tie is broken, goodwill and permission.
-- That a week can always be finished, and that each trip can be won outright without taking a liberty.
-- All that the page shows, including the words of each tag and message, and that damage is drawn.
+- **A forecast never ends in "unharmed" if the outing would change one of the item's ratings.** This is for any item at any occasion where it could be used. Where an item would come back with no mark, one that's still packed is said to come back "worn, which takes one off dignity and gifts", and loses just that, down to 0. One that's already worn is said to come back unharmed. One that would be used up or given away is said to be.
+- **A tag leaves nothing out.** It has as many chapters as the item has outings, marks and repairs, and tells the story of each mark.
+
+One claim is about the page itself, in `site/src/app.stet`, and rests on Stet's experimental model of pages: "Start over" throws the week away only after a yes in a dialog.
+
+### Where the proofs stop
+
+- They end at the values. No claim says what a view draws, or which move a button sends.
+- They take the tables as given: each item's merits, which uses destroy it, and each occasion's need, number and mishap.
+- They take today's occasion from `your_occasion` and `their_occasion`. That those follow the schedule is tested.
+- They don't cover the game's log, from which the phone's messages and photos are made.
+- They don't cover writing the save as JSON, or the browser's storage. The replay and its claim share `after_move`, which just calls `play`.
+- They say nothing of a call that panics. Indexes and sums that aren't proved safe are checked at run time, and so is that an item has words for the use that it's put to.
+
+### Only tested
+
+- Goodwill, permission, secrets, the two questions a day, just which moves are allowed, and what goes in the log. `rules/model.tests` plays whole trips at random, and compares all of those with a plain model after every move.
+- Which uses destroy an item, and that each trip can be won outright without taking a liberty.
+- All that the page shows, including the words of each tag and message, the rest of each forecast, and that damage is drawn.
 - Who is in each picture, and how tall. All 45 occasions are read back against a cast list in `art/company.tests`. That a figure looks like an old man or a bride was checked by eye.
 - Where the string goes. `art/tether.tests` measures all ten occasions that call for it, with every item that could be used.
 - That nobody is cropped out of the stage, at six widths of window.
-- Saving. Only the ticket, the packing list and the moves are saved, and the game is replayed from them through the proved rules.
+- That every SVG path is well formed. `art/paths.tests` checks each one in the source, and again as it's drawn at the carousel and at each trip's ending. It doesn't check other attributes, or that a shape is the right one.
+- That a week reads back from its JSON as it was, and that two tabs play the same week.
 
 ## The pictures
 
@@ -55,6 +80,7 @@ These are only tested:
 - In a tie, the stranger takes an item that will survive, and then the one that was packed first.
 - They mend one mark on Wednesday night and one on Saturday night, if there's any that they may touch.
 - A change to the rules' numbers changes how a saved week replays, and a saved move that's no longer allowed is skipped.
+- If a save can't be played, you're back at packing, with what can be kept of its list. An item's second mention, a stranger's item and anything past twelve are left out, and its moves are dropped.
 
 ## The code
 
