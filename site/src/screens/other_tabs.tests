@@ -1,17 +1,19 @@
 import json
 import test_tabs { BrowserTab, css, open_tab }
 import ../journey { Journey }
-import ./saves { departure, facing, game_of, open_at, play, play_to_the_end, play_until }
+import ../rules/game { Phase }
+import ../story/trips { Trip }
+import ./saves {
+  departure, facing, first_turn, game_of, open_at, packing_list, play, play_to_the_end, play_until,
+  saved_in, show,
+}
+import ./traveling { buttons, pick_the_first }
 
 with test_tabs
 
 // A tab that's frozen, or in the back/forward cache, doesn't hear of what another one saves.
 fn save_elsewhere(tab: BrowserTab, week: Journey) {
   tab.store(:local, "suitcase", json.encode(week), is_heard: false)
-}
-
-fn saved_in(tab: BrowserTab) -> Journey? {
-  json.try_decode<Journey>(try tab.stored(:local, "suitcase"))
 }
 
 test "a yes to starting over doesn't throw away a week that was begun after the question" {
@@ -50,4 +52,40 @@ test "a yes to Monday's loan of the watch doesn't give it away on Wednesday" {
   tab.click("Yes, take it")
   expect saved_in(tab) == week
   expect tab.has_text(css(".request"), "wind-up watch. 5 against 4: a triumph. It would be gone")
+}
+
+// Presses each button of a tab that shows one journey while another is saved.
+fn buttons_that_change_the_save(shown: Journey, saved: Journey) -> List<Text> {
+  tab = open_at(shown)
+  pick_the_first(tab)
+  var culprits = List<Text>()
+  for button in buttons(tab) {
+    show(tab, shown)
+    pick_the_first(tab)
+    save_elsewhere(tab, saved)
+    tab.click(button)
+    if tab.count(css("dialog .danger")) == 1 { tab.click(css("dialog .danger")) }
+    if saved_in(tab) != saved { culprits.push(button) }
+  }
+
+  culprits
+}
+
+test "at no turn does any button change a week that its tab doesn't show" {
+  set_time_limit(120s)
+  phase = Phase.all[each(0..Phase.all.size)]
+  shown = first_turn(:skarvoy, phase)
+  expect buttons_that_change_the_save(shown, first_turn(:st_orran, phase)) == []
+}
+
+fn packing(trip: Trip, count: Size) -> Journey {
+  var journey = Journey(trip: trip)
+  journey.fill_up(packing_list[..count])
+  journey
+}
+
+test "no button changes a packing list that its tab doesn't show" {
+  set_time_limit(120s)
+  count = each(3, 12)
+  expect buttons_that_change_the_save(packing(:skarvoy, count), packing(:st_orran, count)) == []
 }

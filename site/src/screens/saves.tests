@@ -2,7 +2,7 @@
 import json
 import test_tabs { BrowserTab, open_blank_tab }
 import ../journey { Journey }
-import ../rules/game { Game }
+import ../rules/game { Game, Phase }
 import ../rules/item { Item }
 import ../rules/moves { Move }
 import ../story/trips { Trip }
@@ -36,6 +36,7 @@ pub fn play(edit week: Journey, move: Move) {
 // You go empty-handed, and say yes to whatever the stranger asks for.
 pub fn plain_move(game: Game) -> Move {
   match game.phase {
+    :carousel => :take_last_bag
     :ground_rules => :begin_week
     :your_turn | :big_day => :go_without
     :your_outcome => :tell_all
@@ -66,6 +67,24 @@ pub fn facing(trip: Trip, title: Str) -> Journey {
   week
 }
 
+// The first turn of this kind. You take whatever is best on Monday, so that there's something to
+// mend and to own up to.
+pub fn first_turn(trip: Trip, phase: Phase) -> Journey {
+  var week = Journey(trip: trip)
+  week.fill_up(packing_list)
+  week.check_in()
+  loop {
+    game = game_of(week)
+    if game.phase == phase { return week }
+    best = game.theirs.best_for(game.your_occasion().need)
+    if game.phase == :your_turn and game.weekday == 0 and best is some(slot) {
+      play(edit week, :improvise(slot))
+    } else {
+      play(edit week, plain_move(game))
+    }
+  }
+}
+
 // Loads the page afresh, so that every message is already on the phone.
 pub fn show(tab: BrowserTab, week: Journey) {
   tab.store(:local, "suitcase", json.encode(week), is_heard: false)
@@ -76,4 +95,8 @@ pub fn open_at(week: Journey) -> BrowserTab {
   tab = open_blank_tab()
   show(tab, week)
   tab
+}
+
+pub fn saved_in(tab: BrowserTab) -> Journey? {
+  json.try_decode<Journey>(try tab.stored(:local, "suitcase"))
 }

@@ -20,6 +20,19 @@ pub fn monday_in(town: Str) -> BrowserTab {
 
 pub fn pick(tab: BrowserTab, name: Str) { tab.click(css("[data-pocket={name}]")) }
 
+// Opens the first item's tag, if there's a suitcase to pick from.
+pub fn pick_the_first(tab: BrowserTab) {
+  first = css("[data-pocket]:first-child")
+  if tab.count(first) == 1 { tab.click(first) }
+}
+
+// A target for each button that can be pressed. The first of a row of items stands for them all.
+pub fn buttons(tab: BrowserTab) -> List<Text> {
+  labels = tab.texts(css("button:enabled:not(.pocket, .shelved)"))
+  items = [css(".pocket:first-child"), css(".shelved:first-child")]
+  labels.map(label => css("button", text: label)) + items.filter(item => tab.count(item) == 1)
+}
+
 // The number beside each item that's still in the open suitcase.
 pub fn ratings(tab: BrowserTab) -> Text {
   tab.texts(css(".pocket .score")).map(score => score[score.size - 1..].utf8_lossy()).join(" ")
