@@ -64,6 +64,7 @@ One claim is about the page itself, in `site/src/app.stet`, and rests on Stet's 
 - That nobody is cropped out of the stage, at six widths of window.
 - That every SVG path is well formed. `art/paths.tests` checks each one in the source, and again as it's drawn at the carousel and at each trip's ending. It doesn't check other attributes, or that a shape is the right one.
 - That a week reads back from its JSON as it was, and that two tabs play the same week.
+- That a press only changes the journey that its tab shows. `screens/other_tabs.tests` presses the buttons of every kind of turn in a tab that's out of date.
 
 ## The pictures
 
@@ -80,6 +81,7 @@ One claim is about the page itself, in `site/src/app.stet`, and rests on Stet's 
 - In a tie, the stranger takes an item that will survive, and then the one that was packed first.
 - They mend one mark on Wednesday night and one on Saturday night, if there's any that they may touch.
 - A change to the rules' numbers changes how a saved week replays, and a saved move that's no longer allowed is skipped.
+- If another tab has moved on, a press in a tab that missed it doesn't count, and nor does a yes to "Start over?" that was asked before then. The tab says so, and catches up.
 - If a save can't be played, you're back at packing, with what can be kept of its list. An item's second mention, a stranger's item and anything past twelve are left out, and its moves are dropped.
 
 ## The code

@@ -11,7 +11,7 @@ import ./screens/week { Week }
 import ./session
 
 // A week is only thrown away once you've said that it may be.
-claim before session.start_over() { dialog.confirm returned true }
+claim before session.start_over(_) { dialog.confirm returned true }
 
 view Page() {
   if session.game is some(game) {
@@ -20,7 +20,7 @@ view Page() {
       :carousel => <Carousel/>
       :exchange => <Exchange game={game}/>
       :ending => <Ending game={game}/>
-      else => <Week game={game}/>
+      else => <Week key={session.trip} game={game}/>
     }
   } else {
     <Packing/>

@@ -13,7 +13,7 @@ pub type Journey {
   is_checked_in: Bool = false,
   moves: List<Move> = [],
 }
-  // Once the trip has begun, only a move can change it, even from a tab that's out of date.
+  // Once the trip has begun, only a move can change it.
   claim every method except [play] {
     if is_under_way(old self) { identical(self, old self) }
   }
@@ -166,7 +166,7 @@ pub fn Journey.check_in(edit self) {
   if @open_for_packing() { @is_checked_in = @packed.size == capacity }
 }
 
-// A move that the game doesn't allow is dropped. It may come from a tab that's out of date.
+// A move that the game doesn't allow is dropped.
 pub fn Journey.play(edit self, move: Move) {
   // A move is saved just when it's allowed, so a reload neither loses one nor adds one.
   spec is_allowed = old @game() is some(game) and game.allows(move)

@@ -11,6 +11,7 @@ pub view Masthead(game: Game) {
   action start_over() {
     skip if running
 
+    seen = session.shown
     detail = "This week will be forgotten, and you’ll be back at your wardrobe."
     if await dialog.confirm(
       "Start over?",
@@ -18,7 +19,7 @@ pub view Masthead(game: Game) {
       accept: "Unpack everything",
       is_destructive: true,
     ) {
-      session.start_over()
+      session.start_over(seen)
     }
   }
 

@@ -7,7 +7,7 @@ import ./saves {
   departure, facing, first_turn, game_of, open_at, packing_list, play, play_to_the_end, play_until,
   saved_in, show,
 }
-import ./traveling { buttons, pick_the_first }
+import ./traveling { buttons, pick_the_first, reply }
 
 with test_tabs
 
@@ -27,6 +27,7 @@ test "a yes to starting over doesn't throw away a week that was begun after the 
   other.click("Take the last suitcase")
   tab.click("Unpack everything")
   expect other.is_visible("This is not your suitcase.")
+  expect tab.is_visible("Another tab had moved on, so that didn’t count.")
 }
 
 test "an old ending doesn't throw away the week that's now under way" {
@@ -88,4 +89,21 @@ test "no button changes a packing list that its tab doesn't show" {
   set_time_limit(120s)
   count = each(3, 12)
   expect buttons_that_change_the_save(packing(:skarvoy, count), packing(:st_orran, count)) == []
+}
+
+test "a tab that catches up with another trip opens the new stranger's suitcase" {
+  tab = open_at(departure(:skarvoy))
+  save_elsewhere(tab, departure(:santa_ilda))
+  tab.click("Go empty-handed")
+  expect tab.texts(css("[role=tab][aria-selected=true]")) == ["Dev’s suitcase"]
+}
+
+test "a save that failed isn't taken for another tab's, and the week goes on" {
+  tab = open_at(departure(:skarvoy))
+  tab.set_storage_full(true)
+  tab.click("Go empty-handed")
+  reply(tab, "Tell Ottoline how it went")
+  tab.set_storage_full(false)
+  reply(tab, "Yes, take it")
+  expect game_of(try saved_in(tab)).phase == :their_outcome
 }
