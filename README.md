@@ -43,7 +43,9 @@ For the words, in `site/src/story/`:
 - **A forecast never ends in "unharmed" if the outing would change one of the item's ratings.** This is for any item at any occasion where it could be used. Where an item would come back with no mark, one that's still packed is said to come back "worn, which takes one off dignity and gifts", and loses just that, down to 0. One that's already worn is said to come back unharmed. One that would be used up or given away is said to be.
 - **A tag leaves nothing out.** It has as many chapters as the item has outings, marks and repairs, and tells the story of each mark.
 
-One claim is about the page itself, in `site/src/app.stet`, and rests on Stet's experimental model of pages: "Start over" throws the week away only after a yes in a dialog.
+For the page itself, in `site/src/app.stet`, which rests on Stet's experimental model of pages:
+
+- **A week that hasn't reached its ending is only thrown away after a yes in a dialog,** whichever button does it. "Start over" asks at the ending too. That the week on the screen is the one that's saved is checked at every save.
 
 ### Where the proofs stop
 

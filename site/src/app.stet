@@ -2,6 +2,7 @@
 // and the views in screens/.
 import widgets/dialog
 import widgets/toasts
+import ./journey { loses_a_week }
 import ./screens/carousel { Carousel }
 import ./screens/ending { Ending }
 import ./screens/exchange { Exchange }
@@ -10,8 +11,15 @@ import ./screens/packing { Packing }
 import ./screens/week { Week }
 import ./session
 
-// A week is only thrown away once you've said that it may be.
+// "Start over" only throws a week away once you've said that it may.
 claim before session.start_over(_) { dialog.confirm returned true }
+
+// No other button, now or later, can lose a week that isn't over.
+claim before session.save(seen, changed) {
+  not loses_a_week(seen, changed) or dialog.confirm returned true
+}
+
+claim never uses Storage.set except [session.save]
 
 view Page() {
   if session.game is some(game) {

@@ -54,6 +54,16 @@ spec fn is_under_way(journey: Journey) -> Bool {
   journey.is_checked_in and could_be_packed(journey.packed) and journey.packed.size == capacity
 }
 
+// Going from one journey to the other would lose some of a week that hasn't reached its ending.
+pub spec fn loses_a_week(before: Journey, after: Journey) -> Bool {
+  before.game() is some(game)
+    and game.phase != :ending
+    and not (after.trip == before.trip
+      and after.packed == before.packed
+      and after.is_checked_in
+      and after.moves.starts_with(before.moves))
+}
+
 spec fn could_be_packed(list: [Item]) -> Bool {
   list.size <= capacity
     and list.all_distinct(thing => thing)
