@@ -129,3 +129,13 @@ test "no window crops anybody or anything out of St Orran" {
   set_time_limit(120s)
   expect cropped_scenes(:st_orran) == Set<Text>()
 }
+
+test "Ottoline puts down the overcoat once you forbid it" {
+  tab = open_at(arrival(:skarvoy))
+  expect tab.count(css("{on_stage} [data-look=ottoline] [data-item=overcoat]")) == 1
+  tab.click("Forbid something first")
+  pick(tab, "overcoat")
+  tab.click("Forbid it")
+  expect tab.name_of(css(on_stage))
+    == "You hold up the horned helmet, and Ottoline holds up your good suit"
+}
