@@ -1,6 +1,9 @@
 import test_tabs { css, open_blank_tab, wait }
+import ../rules/game { Phase }
+import ../rules/suitcase { capacity }
 import ../screens/saves {
-  arrival, departure, facing, game_of, open_at, plain_move, play, play_to_the_end, play_until, show,
+  arrival, departure, facing, first_turn, packing_list, game_of, open_at, plain_move, play,
+  play_to_the_end, play_until, show,
 }
 import ../screens/traveling { pick }
 import ../story/trips { Trip }
@@ -138,4 +141,19 @@ test "Ottoline puts down the overcoat once you forbid it" {
   tab.click("Forbid it")
   expect tab.name_of(css(on_stage))
     == "You hold up the horned helmet, and Ottoline holds up your good suit"
+}
+
+// The picture of how their day went is left out, since a ban at that point comes after it.
+test "whatever you forbid, and whenever, the stage shows only things that you allow" {
+  set_time_limit(120s)
+  phase = each(Phase.ground_rules, :your_turn, :your_outcome, :their_turn)
+  var week = first_turn(:santa_ilda, phase)
+  tab = open_blank_tab()
+  for slot in 0..capacity {
+    play(edit week, :forbid(slot))
+    show(tab, week)
+    drawn = packing_list.filter(thing => tab.count(css(".stage [data-item={thing.name}]")) > 0)
+    expect drawn.filter(thing => packing_list[..=slot].has(thing)) == []
+    if phase == :ground_rules { expect drawn.is_empty() == (slot == capacity - 1) }
+  }
 }
