@@ -8,14 +8,17 @@ import ./looks { look_of }
 import ./pen { Cord, Inked }
 import ./places { Backdrop }
 
-// Two hotel rooms, where each traveler is holding up something of the other's.
-pub view Mixup(stranger: Owner, theirs: Item, yours: Item) {
+// Two hotel rooms, where each traveler is holding up something of the other's. `yours` is none if
+// you've forbidden everything.
+pub view Mixup(stranger: Owner, theirs: Item, yours: Item?) {
+  holding = if yours is some(item) { "holds up your {item.noun}" } else { "is empty-handed" }
+
   <svg
     class="snapshot"
     viewBox="0 0 400 280"
     preserveAspectRatio="xMidYMax meet"
     role="img"
-    aria-label="You hold up the {theirs.noun}, and {first_name(stranger)} holds up your {yours.noun}"
+    aria-label="You hold up the {theirs.noun}, and {first_name(stranger)} {holding}"
   >
     <Inked>
       <path fill="#dbe8e4" d="M-5-400h410v685H-5z"/>
@@ -26,7 +29,7 @@ pub view Mixup(stranger: Owner, theirs: Item, yours: Item) {
         <Figure look={:you} mood={:scrape} thing={Belonging(theirs)}/>
       </g>
       <g transform="translate(334 262) scale(-1.08 1.08)">
-        <Figure look={look_of(stranger)} mood={:scrape} thing={Belonging(yours)}/>
+        <Figure look={look_of(stranger)} mood={:scrape} thing={yours.map(item => Belonging(item))}/>
       </g>
       <g stroke="none" fill="#b93a2b" font-size="48" font-weight="700" font-family="serif">
         <text x="112" y="78">"?"</text>

@@ -23,7 +23,7 @@ pub view Stage(game: Game, fitting: Belonging? = none, on.see_yours) {
     match game.phase {
       :ground_rules => <Discovery
         stranger={stranger}
-        yours={game.yours.things[0].item}
+        yours={game.yours.things.first_where(thing => not thing.is_forbidden)?.item}
         on.see_yours={on.see_yours()}
       />
       :your_outcome | :ending => if game.your_scenes.last() is some(scene) {
@@ -49,7 +49,7 @@ pub fn show_stage() {
   Window.scroll_to("stage")
 }
 
-view Discovery(stranger: Owner, yours: Item, on.see_yours) {
+view Discovery(stranger: Owner, yours: Item?, on.see_yours) {
   name = first_name(stranger)
   big_day = trips.schedule(session.trip).big_day
 
