@@ -1,3 +1,5 @@
+import random
+import ../rules/suitcase { capacity }
 import ../screens/saves { departure, game_of, plain_move, play, play_until }
 
 test terms {
@@ -23,4 +25,34 @@ test "Ottoline can't touch the mending on a cape that you went on to give away" 
   play(edit week, :improvise(cape))
   while game_of(week).phase != :exchange { play(edit week, plain_move(game_of(week))) }
   expect meeting(game_of(week), :ottoline)[1] == "Ottoline reads about your mending on a tag. (+1)"
+}
+
+// You favor what's already worn, so that a mended thing often goes out again and is lost.
+test "every repair is thanked, and the stranger only touches one that's in the suitcase" (
+  trip: Trip,
+  seed: u32,
+) {
+  var dice = random.new(seed)
+  var game = game_of(departure(trip))
+  while game.phase != :exchange {
+    slot = dice.below(capacity)
+    for other, thing in copy game.theirs.things {
+      if thing.status() == :worn and dice.below(2) == 0 {
+        _ = game.play(:mend(other))
+        _ = game.play(:improvise(other))
+      }
+    }
+
+    if not game.play(:improvise(slot)) { expect game.play(plain_move(game)) }
+  }
+
+  // Each repair, by whether its item came back.
+  came_back = game.theirs.things.flat_map(
+    thing => thing.marks().filter(mark => mark.mended_on is not none).map(_ => not thing.is_gone())
+  )
+  thanks = meeting(game, trip.stranger).filter(line => line.contains("your mending"))
+  expect thanks.size == min(1, came_back.size)
+  for line in thanks {
+    expect line.ends_with("(+{came_back.size})") and line.contains("thumb") == came_back.has(true)
+  }
 }
