@@ -83,6 +83,7 @@ For the page itself, in `site/src/app.stet`, which rests on Stet's experimental 
 - "Worn" covers anything that has been used and has come back, even a phone charger.
 - In a tie, the stranger takes an item that will survive, and then the one that was packed first.
 - They mend one mark on Wednesday night and one on Saturday night, if there's any that they may touch.
+- A repair earns its goodwill even if the item is later used up or given away.
 - A change to the rules' numbers changes how a saved week replays, and a saved move that's no longer allowed is skipped.
 - If another tab has moved on, a press in a tab that missed it doesn't count, and nor does a yes to "Start over?" that was asked before then. The tab says so, and catches up.
 - If a save can't be played, you're back at packing, with what can be kept of its list. An item's second mention, a stranger's item and anything past twelve are left out, and its moves are dropped.

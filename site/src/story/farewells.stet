@@ -1,4 +1,5 @@
 // How things stand between you at the end of the week.
+import ../rules/belonging { Belonging }
 import ../rules/game { Game, repairs_in_kit }
 import ../rules/item { Owner }
 import ../rules/manners { Goodwill }
@@ -25,12 +26,18 @@ pub fn meeting(game: Game, stranger: Owner) -> List<Text> {
   }
 
   repairs = repairs_in_kit - game.repairs_left
-  if repairs > 0 {
+  if game.theirs.things.any(shows_mending) {
     lines.push("{name} runs a thumb over your mending. (+{repairs})")
+  } else if repairs > 0 {
+    lines.push("{name} reads about your mending on a tag. (+{repairs})")
   }
 
   lines.push(parting(terms(game.goodwill)))
   lines
+}
+
+fn shows_mending(thing: Belonging) -> Bool {
+  not thing.is_gone() and thing.marks().any(mark => mark.mended_on is not none)
 }
 
 table greeting(stranger: Owner) -> Str {
