@@ -1,13 +1,13 @@
 import json
-import test_tabs { BrowserTab, css, open_tab }
+import test_tabs { BrowserTab, css, open_blank_tab, open_tab }
 import ../journey { Journey }
 import ../rules/game { Phase }
 import ../story/trips { Trip }
 import ./saves {
   departure, facing, first_turn, game_of, open_at, packing_list, play, play_to_the_end, play_until,
-  saved_in, show,
+  saved_in,
 }
-import ./traveling { buttons, pick_the_first, reply }
+import ./traveling { buttons, reply, show_with_a_tag }
 
 with test_tabs
 
@@ -57,12 +57,11 @@ test "a yes to Monday's loan of the watch doesn't give it away on Wednesday" {
 
 // Presses each button of a tab that shows one journey while another is saved.
 fn buttons_that_change_the_save(shown: Journey, saved: Journey) -> List<Text> {
-  tab = open_at(shown)
-  pick_the_first(tab)
+  tab = open_blank_tab()
+  show_with_a_tag(tab, shown)
   var culprits = List<Text>()
   for button in buttons(tab) {
-    show(tab, shown)
-    pick_the_first(tab)
+    show_with_a_tag(tab, shown)
     save_elsewhere(tab, saved)
     tab.click(button)
     if tab.count(css("dialog .danger")) == 1 { tab.click(css("dialog .danger")) }

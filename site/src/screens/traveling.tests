@@ -1,6 +1,8 @@
 // Steps that the page tests share.
 import test_tabs { BrowserTab, css, open_tab, wait }
+import ../journey { Journey }
 import ../rules/samples { dozen }
+import ./saves { show }
 
 // Packs the sample dozen, and takes the wrong suitcase.
 pub fn arrive_in(town: Str) -> BrowserTab {
@@ -20,8 +22,9 @@ pub fn monday_in(town: Str) -> BrowserTab {
 
 pub fn pick(tab: BrowserTab, name: Str) { tab.click(css("[data-pocket={name}]")) }
 
-// Opens the first item's tag, if there's a suitcase to pick from.
-pub fn pick_the_first(tab: BrowserTab) {
+// Loads the page afresh, and opens the first item's tag if there's a suitcase to pick from.
+pub fn show_with_a_tag(tab: BrowserTab, week: Journey) {
+  show(tab, week)
   first = css("[data-pocket]:first-child")
   if tab.count(first) == 1 { tab.click(first) }
 }
