@@ -66,6 +66,7 @@ For the page itself, in `site/src/app.stet`, which rests on Stet's experimental 
 - That nobody is cropped out of the stage, at six widths of window.
 - That every SVG path is well formed. `art/paths.tests` checks each one in the source, and again as it's drawn at the carousel and at each trip's ending. It doesn't check other attributes, or that a shape is the right one.
 - That a week reads back from its JSON as it was, and that two tabs play the same week.
+- That a double click makes no move that one click wouldn't, at two widths of window.
 - That a press only changes the journey that its tab shows. `screens/other_tabs.tests` presses the buttons of every kind of turn in a tab that's out of date.
 
 ## The pictures

@@ -20,7 +20,8 @@ pub view Tag(game: Game, owner: Owner, slot: Slot?, need: Need?, on.rule) {
       <header>
         <h3>{thing.item.label()}</h3>
         if is_at_hand and game.allows(:mend(at)) {
-          <button class="small" on.click={session.play(:mend(at))}>
+          // With two marks the button stays put, so a double click would use both repairs.
+          <button class="small" on.click={if event.click_count < 2 { session.play(:mend(at)) }}>
             "Mend ({game.repairs_left} left)"
           </button>
         }
