@@ -90,6 +90,15 @@ test "the moth net is tied to the foghorn" {
   expect tied_in(tab, on_stage) == "foghorn"
 }
 
+test "Bea's committee is on her laptop, and not in the room" {
+  tab = open_at(facing(:st_orran, "The funding committee"))
+  expect thing_in(tab, on_stage) == "laptop"
+  screen = tab.bounding_box(css("{on_stage} .screen"))
+  faces = tab.bounding_boxes(css("{on_stage} .company [data-look]"))
+  expect faces.size == 3
+    and faces.all(face => face.overlaps(screen) and face.height < screen.height)
+}
+
 test "Grandpa is on the stage in a small laptop's window" {
   tab = open_at(facing(:santa_ilda, "Grandpa’s tomatoes"))
   tab.resize(1000, 800)
