@@ -1,6 +1,7 @@
 import test_tabs { BrowserTab, css, open_blank_tab }
 import ../screens/saves { departure, game_of, plain_move, play, show }
 import ../rules/game { Game }
+import ../rules/occasion { Occasion }
 import ../story/trips { Trip }
 import ./looks { Look }
 import ./reading { company_in, in_album, on_phone, on_stage, statures, thing_in, tied_in }
@@ -73,13 +74,19 @@ table cast(title: Str) -> List<Sort> {
 }
 
 // Says what's wrong with the people in a picture, if anything is.
-fn miscasting(tab: BrowserTab, picture: Str, title: Str) -> Text? {
+fn miscasting(tab: BrowserTab, picture: Str, occasion: Occasion) -> Text? {
+  title = occasion.title
   drawn = company_in(tab, picture).map(appearance).sorted_by(sort => Int(sort))
   if drawn != cast(title) {
     return "{title} shows [{drawn.map(sort => sort.name).join(", ")}]"
   }
 
-  if drawn.is_empty() { return none }
+  is_a_call = occasion.setup.lower_ascii().contains("video call")
+  if tab.count(css("{picture} .screen [data-look]")) != (if is_a_call { drawn.size } else { 0 }) {
+    return "{title} has somebody on the wrong side of a screen"
+  }
+
+  if drawn.is_empty() or is_a_call { return none }
 
   heights = statures(tab, picture)
   children = drawn.count(sort => sort is :girl | :boy)
@@ -96,10 +103,10 @@ fn things_in(tab: BrowserTab, picture: Str) -> (Text?, Text?) {
 }
 
 // The occasion that's on the stage, if there is one.
-fn title_on_stage(game: Game) -> Str? {
+fn occasion_on_stage(game: Game) -> Occasion? {
   match game.phase {
-    :your_turn | :your_outcome | :big_day | :ending => game.your_occasion().title
-    :their_turn | :their_outcome => game.their_occasion().title
+    :your_turn | :your_outcome | :big_day | :ending => game.your_occasion()
+    :their_turn | :their_outcome => game.their_occasion()
     else => none
   }
 }
@@ -112,10 +119,10 @@ fn miscastings(trip: Trip) -> Set<Text> {
   tab = open_blank_tab()
   loop {
     game = game_of(week)
-    if title_on_stage(game) is some(title) {
+    if occasion_on_stage(game) is some(occasion) {
       show(tab, week)
-      if miscasting(tab, on_stage, title) is some(fault) { faults.add(fault) }
-      things[title] = things_in(tab, on_stage)
+      if miscasting(tab, on_stage, occasion) is some(fault) { faults.add(fault) }
+      things[occasion.title] = things_in(tab, on_stage)
       if game.phase == :their_outcome {
         expect company_in(tab, on_phone(tab)) == company_in(tab, on_stage)
         expect things_in(tab, on_phone(tab)) == things_in(tab, on_stage)
@@ -130,7 +137,7 @@ fn miscastings(trip: Trip) -> Set<Text> {
   for i, scenes in [game.your_scenes, game.their_scenes] {
     for day, scene in scenes {
       picture = in_album(i + 1, day + 1)
-      if miscasting(tab, picture, scene.occasion.title) is some(fault) { faults.add(fault) }
+      if miscasting(tab, picture, scene.occasion) is some(fault) { faults.add(fault) }
       expect things.get(scene.occasion.title) == things_in(tab, picture)
     }
   }
