@@ -71,7 +71,7 @@ For the page itself, in `site/src/app.stet`, which rests on Stet's experimental 
 
 ## The pictures
 
-- Whoever is drawn fits the words of the occasion. Adults stand about as tall as the traveler, and the only children are the flower girl, the winner of the school race and the boy with the boat.
+- Whoever is drawn fits the words of the occasion. Adults stand about as tall as the traveler, and the only children are the flower girl, the winner of the school race and the boy with the boat. Bea's committee is on her laptop.
 - Inês and your sister each have a look of their own. Minor parts share a figure that fits them all.
 - An occasion that calls for string shows the thing that needs tying, before and after. A triumph or a scrape ties the string to it, a disaster leaves it trailing, and with empty hands there is none. It never runs to a person's neck. In "The question" it's a small loop at Inês's hand.
 - On the first night the stranger holds up the first thing that you packed and haven't forbidden.

@@ -1,7 +1,7 @@
 // Whoever and whatever else is at an occasion. They stand around the origin, with their feet on it,
 // facing left.
 import ../rules/occasion { Company, Verdict }
-import ./figure { Figure, Pose }
+import ./figure { Figure, Head, Pose }
 import ./looks { Look }
 import ./pen { Cord }
 import ./props { Bell, Flags, Foghorn, Tomatoes, Trap }
@@ -25,10 +25,10 @@ table people(company: Company) -> List<(Look, Int)> {
   :brothers      => [(:bearded_man, -26), (:young_man, 48)]
   :family        => [(:gentleman, -48), (:bearded_man, 54), (:woman, 3)]
   :commissioners => [(:official, -48), (:official, 54), (:official, 3)]
-  :committee     => [(:woman, -48), (:young_man, 54), (:gentleman, 3)]
   :crowd         => [(:bearded_man, -48), (:woman, 54), (:old_woman, 3)]
   :bunting       => [(:girl, 56)]
   :tomatoes      => [(:old_man, 54)]
+  :committee     => []  // They're on a call, so the laptop draws them.
   :nobody or :reindeer or :donkey or :sheep or :swan or :moth or :bell or :foghorn or :trap => []
 }
 
@@ -47,6 +47,7 @@ pub view Bystander(company: Company, mood: Verdict?) {
     </g>
   }
   match company {
+    :committee => <g data-thing="laptop"><VideoCall mood={mood}/></g>
     :reindeer => <g data-thing="reindeer"><Reindeer/></g>
     :donkey => <g data-thing="donkey"><Donkey/></g>
     :sheep => <g data-thing="sheep"><Sheep/></g>
@@ -59,6 +60,24 @@ pub view Bystander(company: Company, mood: Verdict?) {
     :trap => <g data-thing="trap"><Trap verdict={mood}/></g>
     else => {}
   }
+}
+
+view VideoCall(mood: Verdict?) {
+  <Cord color="#8c5c33" width={7} path="M-58-58V-4M58-58v54"/>
+  <rect fill="#a9743f" x="-76" y="-68" width="152" height="11" rx="3"/>
+  <rect fill="#3a3550" x="-64" y="-158" width="128" height="82" rx="6"/>
+  <path fill="#b9c0cc" d="M-64-77H64l7 9H-71z"/>
+  <g class="screen">
+    for i, look in [Look.woman, :gentleman, :young_man] key i {
+      <g transform="translate({i * 40 - 40} -84)">
+        <rect fill="#dbe8e4" stroke="none" x="-19" y="-66" width="38" height="66" rx="3"/>
+        <g data-look={look.name} transform="translate(0 49) scale(0.58)">
+          <path fill={look.shirt} d="M-29-86q0-27 29-27t29 27z"/>
+          <Head look={look} mood={mood}/>
+        </g>
+      </g>
+    }
+  </g>
 }
 
 view Reindeer() {
