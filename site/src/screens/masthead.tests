@@ -1,5 +1,7 @@
-import test_tabs { css }
-import ./saves { departure, open_at }
+import test_tabs { css, open_blank_tab }
+import ../rules/game { Phase }
+import ./saves { departure, first_turn, open_at }
+import ./traveling { show_with_a_tag }
 
 with test_tabs
 
@@ -8,4 +10,14 @@ test "with a keyboard alone, you can read what each day holds and what each sign
   tab.press_in("How it works", "enter")
   expect tab.has_text(css("dialog"), "The reindeer is loose")
   expect tab.texts(css("dialog .legend li"))[..4] == ["Warmth", "Dignity", "Gift", "String"]
+}
+
+test "at every turn, whatever a mouse learns by hovering is also printed in How it works" {
+  set_time_limit(120s)
+  tab = open_blank_tab()
+  show_with_a_tag(tab, first_turn(:santa_ilda, Phase.all[each(1..Phase.all.size)]))
+  tab.press_in("How it works", "enter")
+  printed = tab.texts(css("dialog :is(li, span):not(.sr-only, .score)"))
+  others = printed.map(words => ":not([title=\"{words}\"])").join("")
+  expect tab.count(css("[title]{others}")) == 0
 }
