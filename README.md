@@ -13,7 +13,7 @@ Choose one of three flights, each with its own week and its own stranger, and pa
 1. **You face an occasion** that calls for warmth, dignity, a gift or a length of string. Pick something from their suitcase to try it on. You have two questions a day, to ask for an item's story or for permission. If you take a liberty, you can own up or keep quiet.
 2. **They face one too,** and ask for the best thing in yours. Say yes, tell them its story, or forbid it and hear their next idea.
 
-After Sunday the suitcases are exchanged, with a tag on everything that was used. Then you face your big day with whatever came back, so it's wise to keep something safe. "How it works", at the top of the page, gives the numbers. The game is saved in the browser after every move.
+After Sunday the suitcases are exchanged, with a tag on everything that was used. Then you face your big day with whatever came back, so it's wise to keep something safe. "How it works", at the top of the page, gives the numbers and your week's plan. The game is saved in the browser after every move.
 
 ## The rules that it keeps
 
@@ -99,4 +99,4 @@ For the page itself, in `site/src/app.stet`, which rests on Stet's experimental 
 | `screens/` | The views, each with its own style sheet, and the page tests |
 | `journey.stet`, `session.stet` | What's saved, and the page's state |
 
-The page uses Stet's look, icons, tabs, dialogs and toasts. It leaves out extra/data_table, since the final account is a set of illustrated tags with nothing to sort or filter. It leaves out extra/sortable, since packing is one tap for each item, and tooltips, since the luggage tag has to show the same facts on a touch screen.
+The page uses Stet's look, icons, tabs, dialogs and toasts. It leaves out extra/data_table, since the final account is a set of illustrated tags with nothing to sort or filter. It leaves out extra/sortable, since packing is one tap for each item, and tooltips, since the luggage tag and "How it works" have to show the same facts on a touch screen.

@@ -20,6 +20,8 @@ h1 { font-size: 1.25rem; }
 .result.verdict-triumph :global(svg) { fill: #fbd03b; }
 
 .help { display: grid; gap: 0.5rem; margin: 0.8rem 0; padding: 0; list-style: none; }
+.plan { margin-bottom: 1rem; }
+.plan :global(section.itinerary) { padding: 0; border: 0; box-shadow: none; }
 
 @media (max-width: 860px) {
   .masthead { gap: 0.2rem; padding: 0.5rem 0.75rem; }

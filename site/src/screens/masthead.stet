@@ -4,6 +4,7 @@ import widgets/dialog
 import ../rules/game { Game, repairs_in_kit, texts_a_day }
 import ../session
 import ./badges { Score }
+import ./itinerary { Itinerary, Legend }
 
 pub view Masthead(game: Game) {
   var is_helping = false
@@ -91,6 +92,7 @@ view Help(on.close) {
         <strong>"They always ask for your best, "</strong>"and never touch what you’ve forbidden."
       </li>
     </ul>
+    <div class="plan"><Legend dear_to="its owner"/><Itinerary trip={session.trip}/></div>
     <button class="primary" on.click={on.close()}>"Back to the week"</button>
   </dialog.Dialog>
 }

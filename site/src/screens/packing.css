@@ -41,9 +41,6 @@ header p { margin-top: 0.3rem; max-width: 26rem; color: var(--faded); }
 .ticket[aria-pressed="true"] { border-color: var(--ink); rotate: -2deg; box-shadow: var(--drop); }
 .ticket[aria-pressed="true"] .stub { background: var(--red); color: white; }
 
-.legend { display: flex; flex-wrap: wrap; gap: 0.2rem 1.1rem; margin: 0 0 0.6rem; padding: 0; font-size: 0.85rem; }
-.legend li { display: flex; gap: 0.3rem; align-items: center; margin: 0; }
-
 .shelves { display: grid; grid-template-columns: repeat(6, minmax(0, 1fr)); gap: 0.5rem; }
 
 .shelved {
@@ -70,13 +67,6 @@ header p { margin-top: 0.3rem; max-width: 26rem; color: var(--faded); }
 .to-pack .pocket :global(.thing) { width: 68%; animation: drop-in 0.3s ease-out; }
 .to-pack footer { display: flex; gap: 0.5rem; align-items: center; justify-content: space-between; margin-top: 0.9rem; }
 .to-pack footer p { flex: 1; font: 700 0.95rem var(--typed); }
-
-.itinerary { padding: 0.9rem 1.1rem; font-size: 0.87rem; }
-.itinerary h2 { font-size: 1.1rem; }
-.itinerary p { margin: 0.2rem 0 0.5rem; color: var(--faded); line-height: 1.35; }
-.itinerary ol { margin: 0; padding: 0; }
-.itinerary li { display: grid; grid-template-columns: 5.6rem 1fr auto; align-items: center; margin: 0; border-top: 1px dotted var(--rule); }
-.itinerary li:last-child { font-weight: 700; }
 
 @media (max-width: 1100px) {
   .shelves { grid-template-columns: repeat(4, minmax(0, 1fr)); }

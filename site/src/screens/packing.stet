@@ -6,7 +6,8 @@ import ../rules/item { Item, Need, owned_by }
 import ../rules/suitcase { capacity }
 import ../session
 import ../story/trips { Trip }
-import ./badges { NeedIcon, Score }
+import ./badges { Score }
+import ./itinerary { Itinerary, Legend }
 
 pub view Packing() {
   // Coming from the foot of the ending, the window would otherwise stay scrolled down.
@@ -52,10 +53,7 @@ fn toggle(thing: Item) {
 
 view Wardrobe() {
   <section class="wardrobe" aria-label="Your wardrobe">
-    <ul class="legend">
-      for need in Need.all { <li><NeedIcon need={need}/>{need.label}</li> }
-      <li><span class="dear"><Icon name={icons.heart}/></span>"Dear to you"</li>
-    </ul>
+    <Legend dear_to="you"/>
     <div class="shelves">
       for thing in owned_by(:you) { <Shelved thing={thing}/> }
     </div>
@@ -107,23 +105,5 @@ view OpenCase() {
         "Check it in"
       </button>
     </footer>
-  </section>
-}
-
-view Itinerary(trip: Trip) {
-  live plan = trips.schedule(trip)
-
-  <section class="itinerary paper" aria-label="Your week">
-    <h2>"Your week in {trip.town}"</h2>
-    <p>{trips.premise(trip)}</p>
-    <ol>
-      for occasion in @plan.yours[..] + [@plan.big_day] key occasion.day {
-        <li>
-          <small>{occasion.day.label}</small>
-          <span>{occasion.title}</span>
-          <Score need={occasion.need} number={occasion.bar}/>
-        </li>
-      }
-    </ol>
   </section>
 }
