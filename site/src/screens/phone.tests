@@ -85,6 +85,15 @@ test "a half-written story isn't sent about some other item" {
   expect tab.value(css("textarea")).starts_with("It was my dad’s.")
 }
 
+test "a half-written story is still there after a reload" {
+  tab = asked_for_the_suit()
+  tab.click("Tell its story (+1)")
+  tab.type(css("textarea"), "The suit is")
+  tab.reload()
+  tab.click("Tell its story (+1)")
+  expect tab.value(css("textarea")) == "The suit is"
+}
+
 test "owning up costs what the phone says it will" {
   tab = monday_in("Skarvøy")
   pick(tab, "cape")
