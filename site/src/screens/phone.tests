@@ -1,4 +1,6 @@
+import json
 import test_tabs { BrowserTab, css, open_tab, wait }
+import ./saves { facing, open_at, saved_in }
 import ./traveling { arrive_in, latest_message, monday_in, pick, reply }
 
 with test_tabs
@@ -92,6 +94,52 @@ test "a half-written story is still there after a reload" {
   tab.reload()
   tab.click("Tell its story (+1)")
   expect tab.value(css("textarea")) == "The suit is"
+}
+
+type Interruption = reload | new_tab | change_of_mind | look_away | read_the_help | missed_save
+
+// Leaves Ottoline asking for the suit again, and returns the tab to go on in.
+fn interrupt(tab: BrowserTab, how: Interruption) -> BrowserTab {
+  match how {
+    :reload => tab.reload()
+    :new_tab => {
+      tab.close()
+      return open_tab("/")
+    }
+    :change_of_mind => {
+      tab.click("Your suitcase")
+      pick(tab, "suit")
+      tab.click("Forbid it")
+      tab.click("Allow it")
+    }
+    :look_away => tab.click("Ottoline’s suitcase")
+    :read_the_help => {
+      tab.click("How it works")
+      tab.press("escape")
+    }
+    :missed_save => {
+      var week = saved_in(tab) else panic("the week was saved")
+      week.play(:forbid(0))
+      week.play(:allow(0))
+      tab.store(:local, "suitcase", json.encode(week), is_heard: false)
+      reply(tab, "Send")
+    }
+  }
+
+  tab
+}
+
+test "whatever two things interrupt a story, its words are kept until it's sent" {
+  set_time_limit(120s)
+  var tab = open_at(facing(:skarvoy, "Meeting the press"))
+  tab.click("Tell its story (+1)")
+  tab.type(css("textarea"), "It’s my own.")
+  for _ in 0..2 {
+    tab = interrupt(tab, Interruption.all[each(0..Interruption.all.size)])
+    wait(10s)
+    if tab.count(css("textarea")) == 0 { tab.click("Tell its story (+1)") }
+    expect tab.value(css("textarea")) == "It’s my own."
+  }
 }
 
 test "owning up costs what the phone says it will" {
