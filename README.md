@@ -87,6 +87,7 @@ For the page itself, in `site/src/app.stet`, which rests on Stet's experimental 
 - A repair earns its goodwill even if the item is later used up or given away.
 - A change to the rules' numbers changes how a saved week replays, and a saved move that's no longer allowed is skipped.
 - If another tab has moved on, a press in a tab that missed it doesn't count, and nor does a yes to "Start over?" that was asked before then. The tab says so, and catches up.
+- A story that you've begun to write is kept with its item, even into another trip, until you send it or press "Never mind".
 - If a save can't be played, you're back at packing, with what can be kept of its list. An item's second mention, a stranger's item and anything past twelve are left out, and its moves are dropped.
 
 ## The code
@@ -98,5 +99,6 @@ For the page itself, in `site/src/app.stet`, which rests on Stet's experimental 
 | `art/` | The SVG drawings |
 | `screens/` | The views, each with its own style sheet, and the page tests |
 | `journey.stet`, `session.stet` | What's saved, and the page's state |
+| `drafts.stet` | The stories that haven't been sent |
 
 The page uses Stet's look, icons, tabs, dialogs and toasts. It leaves out extra/data_table, since the final account is a set of illustrated tags with nothing to sort or filter. It leaves out extra/sortable, since packing is one tap for each item, and tooltips, since the luggage tag and "How it works" have to show the same facts on a touch screen.

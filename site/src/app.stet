@@ -2,6 +2,7 @@
 // and the views in screens/.
 import widgets/dialog
 import widgets/toasts
+import ./drafts
 import ./journey { loses_a_week }
 import ./screens/carousel { Carousel }
 import ./screens/ending { Ending }
@@ -19,7 +20,7 @@ claim before session.save(seen, changed) {
   not loses_a_week(seen, changed) or dialog.confirm returned true
 }
 
-claim never uses Storage.set except [session.save]
+claim never uses Storage.set except [session.save, drafts.keep]
 
 view Page() {
   if session.game is some(game) {

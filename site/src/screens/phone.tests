@@ -1,6 +1,6 @@
 import json
 import test_tabs { BrowserTab, css, open_tab, wait }
-import ./saves { facing, open_at, saved_in }
+import ./saves { facing, open_at, saved_in, show }
 import ./traveling { arrive_in, latest_message, monday_in, pick, reply }
 
 with test_tabs
@@ -140,6 +140,17 @@ test "whatever two things interrupt a story, its words are kept until it's sent"
     if tab.count(css("textarea")) == 0 { tab.click("Tell its story (+1)") }
     expect tab.value(css("textarea")) == "It’s my own."
   }
+}
+
+test "a draft is forgotten once it's sent or given up" {
+  week = facing(:skarvoy, "Meeting the press")
+  tab = open_at(week)
+  tab.click("Tell its story (+1)")
+  tab.type(css("textarea"), "It’s my own.")
+  tab.click(each("Send", "Never mind"))
+  show(tab, week)
+  tab.click("Tell its story (+1)")
+  expect tab.value(css("textarea")).starts_with("Bought for a funeral.")
 }
 
 test "owning up costs what the phone says it will" {

@@ -1,4 +1,5 @@
 // What you can say next, at the bottom of the phone.
+import ../drafts
 import ../rules/game { Game, week_length }
 import ../rules/item { Item }
 import ../rules/manners { Offense }
@@ -73,8 +74,21 @@ view Report(name: Str, offense: Offense?) {
 view Answer(slot: Slot, thing: Item, is_explained: Bool) {
   var is_writing = false
 
+  // In a tab that's out of date the story isn't sent, so its draft has to stay.
+  fn tell(words: Text) {
+    send(:explain(slot, words))
+    if session.game is some(game) and game.yours.things[slot].is_explained {
+      drafts.keep(thing, none)
+    }
+  }
+
+  fn give_up() {
+    @is_writing = false
+    drafts.keep(thing, none)
+  }
+
   if @is_writing and not is_explained {
-    <StoryForm thing={thing} on.send={send(:explain(slot, value))} on.cancel={@is_writing = false}/>
+    <StoryForm thing={thing} on.send={tell(value)} on.cancel={give_up()}/>
   } else {
     if not is_explained {
       <button class="wide" on.click={@is_writing = true}>"Tell its story (+1)"</button>
@@ -85,12 +99,17 @@ view Answer(slot: Slot, thing: Item, is_explained: Bool) {
 }
 
 view StoryForm(thing: Item, on.send: Text, on.cancel) {
-  var words: Text = provenance(thing)
+  var words: Text = drafts.about(thing) else provenance(thing)
 
   <form on.submit={on.send(@words)}>
     <label class="wide">
       "The story of your {thing.noun}"
-      <textarea autofocus maxlength={longest_story} value={edit @words}></textarea>
+      <textarea
+        autofocus
+        maxlength={longest_story}
+        value={edit @words}
+        on.input={drafts.keep(thing, value)}
+      ></textarea>
       <small>"Send this, or write your own."</small>
     </label>
     <button class="primary" disabled={@words.is_blank()}>"Send"</button>
