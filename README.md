@@ -23,11 +23,11 @@ For any move in any game, in `site/src/rules/`. The claims are on `Game.play` an
 
 - **Every item is accounted for.** Each suitcase always lists the same twelve different items, and each is packed, worn, used up or given away. What's used up or given away stays so. Nothing goes out unless you choose it or lend it.
 - **The stranger takes the best available item.** Nothing that you allow rates higher for their need, and they take it only when you say yes. In a tie they take one that will survive, and then the one that was packed first. They go empty-handed only when nothing that you allow is of any use.
-- **The stranger never uses what you've forbidden,** or even mends it. You can forbid or allow anything that they still have, and only you can set or lift a ban.
+- **The stranger never uses what you've forbidden,** or even mends it. You can forbid or allow anything that they still have, and only you can set or lift a ban. They never text to ask for something that's forbidden, and each photo that they send is of the scene that they've just had.
 - **Damage carries into every later scene.** An item that comes back from an occasion takes that occasion's mishap. A mark is never removed or changed, except to be mended. A marked item always rates lower for dignity and as a gift than when it was packed, and lower for everything while it has an open tear, unless that rating was already 0. Each scene is judged on the item's rating at that moment.
 - **Nothing is mended for free.** You mend one mark at a time, on the item that you choose, and each takes one of the two repairs in your kit. The stranger mends one mark of yours on Wednesday night and one on Saturday night, if there's any that they may touch. There are no other repairs, and each bears its day.
 - **Ratings and verdicts have the numbers in "How it works".** A story adds one to whatever the item can do at all, and only once you ask for it or tell it. An outing never raises a rating.
-- **A scene shows what happened.** It has the item that was used, or with empty hands it has no item and is a disaster. No scene is rewritten later.
+- **A scene shows what happened.** It's that traveler's own occasion for that day. It has the item that was used, or with empty hands it has no item and is a disaster. No scene is rewritten later.
 - **The big day touches only what you choose** to use or to mend, and nothing of the stranger's.
 - **A week can always be finished.** The turns come in order, and until the ending there's always a move that leads to the next.
 
@@ -41,7 +41,8 @@ For any save that can be read, however it was damaged, in `site/src/journey.stet
 For the words, in `site/src/story/`:
 
 - **A forecast never ends in "unharmed" if the outing would change one of the item's ratings.** This is for any item at any occasion where it could be used. Where an item would come back with no mark, one that's still packed is said to come back "worn, which takes one off dignity and gifts", and loses just that, down to 0. One that's already worn is said to come back unharmed. One that would be used up or given away is said to be.
-- **A tag leaves nothing out.** It has as many chapters as the item has outings, marks and repairs, and tells the story of each mark.
+- **A forecast gives the right verdict.** It starts with the item's rating, the occasion's number and the verdict that the outing would get.
+- **A tag leaves nothing out.** It has as many chapters as the item has outings, marks and repairs, tells the story of each mark, and names each occasion that the item went to. No outing or repair is left without words.
 
 For the page itself, in `site/src/app.stet`, which rests on Stet's experimental model of pages:
 
@@ -51,8 +52,7 @@ For the page itself, in `site/src/app.stet`, which rests on Stet's experimental 
 
 - They end at the values. No claim says what a view draws, or which move a button sends.
 - They take the tables as given: each item's merits, which uses destroy it, and each occasion's need, number and mishap.
-- They take today's occasion from `your_occasion` and `their_occasion`. That those follow the schedule is tested.
-- They don't cover the game's log, from which the phone's messages and photos are made.
+- Of the game's log, from which the phone's messages are made, they cover only the stranger's requests and photos, and don't say that one is ever sent.
 - They don't cover writing the save as JSON, or the browser's storage. The replay and its claim share `after_move`, which just calls `play`.
 - They say nothing of a call that panics. Indexes and sums that aren't proved safe are checked at run time, and so is that an item has words for the use that it's put to.
 

@@ -269,6 +269,27 @@ pub fn Game.play(edit self, move: Move) -> Bool {
   claim grows(old @your_scenes, @your_scenes, result and move is :improvise(_) | :go_without)
   claim grows(old @their_scenes, @their_scenes, result and move is :lend(_) | :wish_luck)
 
+  // Each of you faces your own occasion for that day of the week, and not the other's.
+  claim if result and move is :improvise(_) | :go_without {
+    @your_scenes.last()?.occasion
+      == (if old @phase == :big_day { @schedule.big_day } else { @schedule.yours[old @weekday] })
+  }
+
+  claim if result and move is :lend(_) | :wish_luck {
+    @their_scenes.last()?.occasion == @schedule.theirs[old @weekday]
+  }
+
+  // The phone's log only grows. They never ask there for something forbidden, and the photo that
+  // they send is of the scene that they've just had.
+  claim @log.starts_with(old @log)
+  claim every i in old @log.size..@log.size {
+    match @log[i] {
+      :they_propose(some(thing), _) => @yours.things.has(thing) and not thing.is_forbidden
+      :they_report(scene) => @their_scenes.last() == scene
+      else => true
+    }
+  }
+
   // They only go empty-handed when nothing that they're allowed would help.
   claim if result and move == :wish_luck {
     every thing in @yours.things {

@@ -53,6 +53,14 @@ pub fn as_it_would_return(thing: Belonging, occasion: Occasion) -> Belonging {
   claim if result.status() == :given_away { told.ends_with("It would be gone for good.") }
   claim if result.status() == :used_up { told.ends_with("It would be used up.") }
 
+  // The verdict that's foretold is the one that goes on the tag.
+  spec odds = "{thing.rating(occasion.need)} against {occasion.bar}"
+  claim result.outings.last() is some(outing) and match outing.verdict {
+    :triumph => told.starts_with("{odds}: a triumph.")
+    :scrape => told.starts_with("{odds}: enough to scrape by.")
+    :disaster => told.starts_with("{odds}: a disaster.")
+  }
+
   var used = thing
   _ = used.take_to(occasion)
   used

@@ -22,6 +22,16 @@ pub fn chapters(thing: Belonging, trip: Trip) -> List<Chapter> {
     }
   }
 
+  // A missing thing's tag says where it went, and no repair is left without words.
+  claim every outing in thing.outings {
+    any chapter in result { chapter.story.starts_with(outing.occasion.title) }
+  }
+
+  claim every chapter in result {
+    not chapter.story.is_empty()
+      or any outing in thing.outings { outing.mark?.mishap.story == chapter.story }
+  }
+
   var told = List<Chapter>()
   for outing in thing.outings {
     told.push(outing_chapter(thing.item, outing, trip))
