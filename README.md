@@ -6,6 +6,17 @@ Pack twelve things, lose the bag, and spend a week trading messages with the str
     stet prove --thorough             # proves the claims
     stet test --thorough --scripts    # runs the tests, some of them in Chromium
 
+## Questions for the owner
+
+The brief doesn't settle these, so each stays as it's described here until you do.
+
+1. **Should "Lose another suitcase" ask first?** It throws away the finished week at one press, with its album and the stories that you wrote.
+2. **Should you choose which mark to mend?** Mend takes the oldest, and doesn't say so. On waders with an old oil stain and a new tear, it spends a repair and leaves their warmth as it was.
+3. **Should a no last beyond the day?** Ottoline "says no, and always will" to giving away her tiara, but on a later day taking it counts as not having asked, which costs one less.
+4. **Should the page say when a save is damaged?** It goes back to packing without a word, as described under "Where the brief was silent".
+5. **Should a story that you told get a tag, if its item never went out?** At the exchange and the ending such an item is only listed as "Never unpacked", without your words.
+6. **Should each occasion have its own backdrop?** Eight are shared, so the night of "The first watch" is drawn by day, and "The power cut" has no lighthouse.
+
 ## How to play
 
 Choose one of three flights, each with its own week and its own stranger, and pack. Then, each day:
@@ -53,7 +64,7 @@ For the page itself, in `site/src/app.stet`, which rests on Stet's experimental 
 - They end at the values. No claim says what a view draws, or which move a button sends.
 - They take the tables as given: each item's merits, which uses destroy it, and each occasion's need, number and mishap.
 - Of the game's log, from which the phone's messages are made, they cover only the stranger's requests and photos, and don't say that one is ever sent.
-- They don't cover writing the save as JSON, or the browser's storage. The replay and its claim share `after_move`, which just calls `play`.
+- They don't cover writing the save as JSON, or the browser's storage. Only `session.save` and `drafts.keep` can write there, and what they write is tested. The replay and its claim share `after_move`, which just calls `play`.
 - They say nothing of a call that panics. Indexes and sums that aren't proved safe are checked at run time, and so is that an item has words for the use that it's put to.
 
 ### Only tested
@@ -66,6 +77,7 @@ For the page itself, in `site/src/app.stet`, which rests on Stet's experimental 
 - That nobody is cropped out of the stage, at six widths of window.
 - That every SVG path is well formed. `art/paths.tests` checks each one in the source, and again as it's drawn at the carousel and at each trip's ending. It doesn't check other attributes, or that a shape is the right one.
 - That a week reads back from its JSON as it was, and that two tabs play the same week.
+- That the stage never shows the stranger about to use what you've forbidden, that an unsent story is kept, and that every hover title is also printed in "How it works".
 - That a double click makes no move that one click wouldn't, at two widths of window.
 - That a press only changes the journey that its tab shows. `screens/other_tabs.tests` presses the buttons of every kind of turn in a tab that's out of date.
 
@@ -89,6 +101,7 @@ For the page itself, in `site/src/app.stet`, which rests on Stet's experimental 
 - If another tab has moved on, a press in a tab that missed it doesn't count, and nor does a yes to "Start over?" that was asked before then. The tab says so, and catches up.
 - A story that you've begun to write is kept with its item, even into another trip, until you send it or press "Never mind".
 - If a save can't be played, you're back at packing, with what can be kept of its list. An item's second mention, a stranger's item and anything past twelve are left out, and its moves are dropped.
+- If a save can't be read at all, as when it has an item or a move that the page doesn't know, you're back at packing with an empty suitcase. Its text is kept in the browser under "suitcase.unread".
 
 ## The code
 
