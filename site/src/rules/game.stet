@@ -1,7 +1,7 @@
 // A week with the wrong suitcase. `play` is the only way to change a game, and its claims are the
 // rules that the page keeps.
 import ./belonging { Belonging }
-import ./item { Need }
+import ./item { Item, Need }
 import ./manners { Goodwill, Offense, Permission }
 import ./moves { Event, Move, Scene, Secret }
 import ./occasion { Day, Occasion }
@@ -290,6 +290,23 @@ pub fn Game.play(edit self, move: Move) -> Bool {
     }
   }
 
+  // Each answer that you get goes in the log, and there are no others there.
+  claim if result and move is :ask_permission(slot) {
+    @log.size == old @log.size + 1
+      and @log.last() is some(:asked_permission(about, need, _))
+      and about == @theirs.things[slot].item
+      and need == @your_occasion().need
+  } else {
+    every i in old @log.size..@log.size { @log[i] is not :asked_permission(_, _, _) }
+  }
+
+  // Going against a no costs two if you own up and four if you're found out, however old the no
+  // is. Nothing else costs that.
+  claim if result and move is :improvise(slot) and old @phase == :your_turn {
+    (@offense is some(wrong) and wrong.if_told == 2 and wrong.if_hidden == 4)
+      == a_no_stands(old @log, @theirs.things[slot].item, @your_occasion().need)
+  }
+
   // They only go empty-handed when nothing that they're allowed would help.
   claim if result and move == :wish_luck {
     every thing in @yours.things {
@@ -361,6 +378,23 @@ spec fn ends_turn(move: Move) -> Bool {
     | :allow(_)
     | :explain(_, _)
 }
+
+// There's a no that covers this use, and no yes has lifted it since. A no to a loan covers every
+// use, and a yes to parting lifts every no. Any other answer is about its own kind of use.
+spec fn a_no_stands(log: [Event], thing: Item, need: Need) -> Bool {
+  any i in 0..log.size {
+    log[i] is :asked_permission(refused, refused_for, false)
+      and refused == thing
+      and (is_loan(thing, refused_for) or not is_loan(thing, need))
+      and not any later in i + 1..log.size {
+        log[later] is :asked_permission(granted, granted_for, true)
+          and granted == thing
+          and (is_loan(thing, need) or not is_loan(thing, granted_for))
+      }
+  }
+}
+
+spec fn is_loan(thing: Item, need: Need) -> Bool { thing.fate(need) == :worn }
 
 spec fn was_taken(before: Belonging, after: Belonging, occasion: Occasion, shown: Scene?) -> Bool {
   shown is some(scene)

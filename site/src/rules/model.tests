@@ -8,13 +8,15 @@ import ./game { Game }
 import ./item { Item, Need, owned_by }
 import ./moves { Event, Move }
 import ./occasion { Day }
-import ./suitcase { capacity }
+import ./suitcase { Slot, capacity }
 
 type Model {
   goodwill: Int = 4,
   questions: Int = 2,
   kit: Int = 2,
   answers: Map<Item, Bool> = Map(),  // Today's.
+  wont_lend: Set<Item> = Set(),
+  wont_part_with: Set<Item> = Set(),
   guilt: Int? = none,  // What owning up to today would cost. Hiding it costs two more.
   secrets: List<(Day, Item, Int)> = [],
 }
@@ -63,11 +65,24 @@ fn Model.would_agree(self, thing: Item, need: Need) -> Bool {
   }
 }
 
-fn Model.guilt_for(self, thing: Item, is_harmed: Bool) -> Int? {
+fn Model.hear(edit self, thing: Item, need: Need, is_granted: Bool) {
+  is_loan = thing.fate(need) == :worn
+  @answers[thing] = is_granted
+  if is_granted {
+    _ = @wont_lend.swap_remove(thing)
+    if not is_loan { _ = @wont_part_with.swap_remove(thing) }
+  } else {
+    @wont_part_with.add(thing)
+    if is_loan { @wont_lend.add(thing) }
+  }
+}
+
+fn Model.guilt_for(self, thing: Item, need: Need, is_harmed: Bool) -> Int? {
   if @answers.get(thing) is some(is_granted) {
     return if is_granted { none } else { 2 }
   }
 
+  if (if thing.fate(need) == :worn { @wont_lend } else { @wont_part_with }).has(thing) { return 2 }
   if thing.attachment != :ordinary { 1 } else if is_harmed { 0 } else { none }
 }
 
@@ -90,7 +105,7 @@ fn Model.follow(edit self, before: Game, move: Move, after: Game) -> List<Event>
     :ask_permission(slot) => {
       is_granted = @would_agree(theirs[slot].item, today.need)
       @questions -= 1
-      @answers[theirs[slot].item] = is_granted
+      @hear(theirs[slot].item, today.need, is_granted)
       [:asked_permission(theirs[slot].item, today.need, is_granted)]
     }
     :mend(slot) => {
@@ -99,7 +114,10 @@ fn Model.follow(edit self, before: Game, move: Move, after: Game) -> List<Event>
     }
     :improvise(slot) => {
       is_harmed = theirs[slot].is_gone() or today.mishap is not none
-      if before.phase != :big_day { @guilt = @guilt_for(theirs[slot].item, is_harmed) }
+      if before.phase != :big_day {
+        @guilt = @guilt_for(theirs[slot].item, today.need, is_harmed)
+      }
+
       []
     }
     :go_without => []
@@ -167,11 +185,13 @@ fn every_move() -> List<List<Move>> {
 }
 
 // A generated list of moves seldom gets past Monday, so this draws each from those that are
-// allowed, up to the ending. A grudging traveler starts by forbidding everything.
+// allowed, up to the ending. A grudging traveler starts by forbidding everything. One who has a
+// favorite of the stranger's keeps asking for it and using it, so that its answers pile up.
 test "a whole trip, played at random, agrees with a plain model" (
   trip: Trip,
   seed: u32,
   is_grudging: Bool,
+  favorite: Slot?,
 ) {
   set_time_limit(120s)
   var dice = random.new(seed)
@@ -190,7 +210,9 @@ test "a whole trip, played at random, agrees with a plain model" (
     expect kinds.map(kind => kind.filter(move => game.allows(move))) == allowed
     on_offer = allowed.filter(kind => not kind.is_empty())
     kind = on_offer[dice.below(on_offer.size)]
-    move = kind[dice.below(kind.size)]
+    favored =
+      kind.first_where(it => it is :ask_permission(slot) | :improvise(slot) and favorite == slot)
+    move = favored else kind[dice.below(kind.size)]
 
     before = copy game
     expect game.play(move)
