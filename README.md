@@ -12,7 +12,6 @@ The brief doesn't settle these, so each stays as it's described here until you d
 
 1. **Should "Lose another suitcase" ask first?** It throws away the finished week at one press, with its album and the stories that you wrote.
 2. **Should you choose which mark to mend?** Mend takes the oldest, and doesn't say so. On waders with an old oil stain and a new tear, it spends a repair and leaves their warmth as it was.
-3. **Should a no last beyond the day?** Ottoline "says no, and always will" to giving away her tiara, but on a later day taking it counts as not having asked, which costs one less.
 4. **Should the page say when a save is damaged?** It goes back to packing without a word, as described under "Where the brief was silent".
 5. **Should a story that you told get a tag, if its item never went out?** At the exchange and the ending such an item is only listed as "Never unpacked", without your words.
 6. **Should each occasion have its own backdrop?** Eight are shared, so the night of "The first watch" is drawn by day, and "The power cut" has no lighthouse.
@@ -26,6 +25,12 @@ Choose one of three flights, each with its own week and its own stranger, and pa
 
 After Sunday the suitcases are exchanged, with a tag on everything that was used. Then you face your big day with whatever came back, so it's wise to keep something safe. "How it works", at the top of the page, gives the numbers and your week's plan. The game is saved in the browser after every move.
 
+## House rules
+
+- **A no stands until a yes lifts it.** A no to a loan covers every use of that item. A no to parting with it, by giving it away or using it up, covers only parting with it.
+  - While a no covers today's use, the tag says so and offers "Use it anyway". That costs 2 goodwill if you own up, or 4 if you're found out.
+  - You may ask again on a later day, for one question, and goodwill decides. A yes to a loan lifts the no for loans only, and a yes to parting lifts it altogether. A yes gives leave for that day alone.
+
 ## The rules that it keeps
 
 ### Proved
@@ -37,6 +42,7 @@ For any move in any game, in `site/src/rules/`. The claims are on `Game.play` an
 - **The stranger never uses what you've forbidden,** or even mends it. You can forbid or allow anything that they still have, and only you can set or lift a ban. They never text to ask for something that's forbidden, and each photo that they send is of the scene that they've just had.
 - **Damage carries into every later scene.** An item that comes back from an occasion takes that occasion's mishap. A mark is never removed or changed, except to be mended. A marked item always rates lower for dignity and as a gift than when it was packed, and lower for everything while it has an open tear, unless that rating was already 0. Each scene is judged on the item's rating at that moment.
 - **Nothing is mended for free.** You mend one mark at a time, on the item that you choose, and each takes one of the two repairs in your kit. The stranger mends one mark of yours on Wednesday night and one on Saturday night, if there's any that they may touch. There are no other repairs, and each bears its day.
+- **Going against a no is charged the same, however old the no is.** Using an item while a no covers that use is charged at 2 if you own up or 4 if you're found out, and no other use is. Each answer goes in the log, which is where a standing no is read from. Taking the charge off goodwill is only tested.
 - **Ratings and verdicts have the numbers in "How it works".** A story adds one to whatever the item can do at all, and only once you ask for it or tell it. An outing never raises a rating.
 - **A scene shows what happened.** It's that traveler's own occasion for that day. It has the item that was used, or with empty hands it has no item and is a disaster. No scene is rewritten later.
 - **The big day touches only what you choose** to use or to mend, and nothing of the stranger's.
@@ -63,13 +69,13 @@ For the page itself, in `site/src/app.stet`, which rests on Stet's experimental 
 
 - They end at the values. No claim says what a view draws, or which move a button sends.
 - They take the tables as given: each item's merits, which uses destroy it, and each occasion's need, number and mishap.
-- Of the game's log, from which the phone's messages are made, they cover only the stranger's requests and photos, and don't say that one is ever sent.
+- Of the game's log, from which the phone's messages are made, they cover only the answers to your requests, and the stranger's requests and photos. They don't say that a request or a photo is ever sent.
 - They don't cover writing the save as JSON, or the browser's storage. Only `session.save` and `drafts.keep` can write there, and what they write is tested. The replay and its claim share `after_move`, which just calls `play`.
 - They say nothing of a call that panics. Indexes and sums that aren't proved safe are checked at run time, and so is that an item has words for the use that it's put to.
 
 ### Only tested
 
-- Goodwill, permission, secrets, the two questions a day, just which moves are allowed, and what goes in the log. `rules/model.tests` plays whole trips at random, and compares all of those with a plain model after every move.
+- Goodwill, whether the stranger says yes, that a yes lasts a day, secrets, the two questions a day, just which moves are allowed, and what goes in the log. `rules/model.tests` plays whole trips at random, and compares all of those with a plain model after every move.
 - Which uses destroy an item, and that each trip can be won outright without taking a liberty.
 - All that the page shows, including the words of each tag and message, the rest of each forecast, and that damage is drawn.
 - Who is in each picture, and how tall. All 45 occasions are read back against a cast list in `art/company.tests`. That a figure looks like an old man or a bride was checked by eye.
@@ -97,7 +103,7 @@ For the page itself, in `site/src/app.stet`, which rests on Stet's experimental 
 - In a tie, the stranger takes an item that will survive, and then the one that was packed first.
 - They mend one mark on Wednesday night and one on Saturday night, if there's any that they may touch.
 - A repair earns its goodwill even if the item is later used up or given away.
-- A change to the rules' numbers changes how a saved week replays, and a saved move that's no longer allowed is skipped.
+- A change to the rules changes how a saved week replays, so a no lasts in an older save too, and a saved move that's no longer allowed is skipped.
 - If another tab has moved on, a press in a tab that missed it doesn't count, and nor does a yes to "Start over?" that was asked before then. The tab says so, and catches up.
 - A story that you've begun to write is kept with its item, even into another trip, until you send it or press "Never mind".
 - If a save can't be played, you're back at packing, with what can be kept of its list. An item's second mention, a stranger's item and anything past twelve are left out, and its moves are dropped.

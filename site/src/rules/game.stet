@@ -44,7 +44,7 @@ pub type Game {
   pub readonly goodwill: Goodwill = manners.first_goodwill,
   pub readonly texts_left: Size = texts_a_day,
   pub readonly repairs_left: Size = repairs_in_kit,
-  pub readonly permissions: [Permission; capacity] = [Permission.unasked; capacity],
+  pub readonly answers: [Permission; capacity] = [Permission.unasked; capacity],  // Today's.
   pub readonly offense: Offense? = none,  // Today's, until it's told or hidden.
   pub readonly secrets: List<Secret> = [],
   pub readonly your_scenes: List<Scene> = [],
@@ -80,6 +80,28 @@ pub fn Game.at_hand(self, slot: Slot) -> Belonging {
 // The item of yours that the stranger wants for today.
 pub fn Game.wanted(self) -> Slot? { @yours.best_for(@their_occasion().need) }
 
+// Where you stand on using one of their things for today's need. A yes is for the day, and a no
+// lasts until a yes lifts it.
+pub fn Game.permission(self, slot: Slot) -> Permission {
+  if is_refused(@log, @theirs.things[slot].item, @your_occasion().need) { return :refused }
+  if @answers[slot] == :granted { :granted } else { :unasked }
+}
+
+// The latest answer that bears on a use is the one that counts.
+fn is_refused(log: [Event], thing: Item, need: Need) -> Bool {
+  claim result == a_no_stands(log, thing, need)
+
+  for event in reverse log {
+    if event is :asked_permission(about, asked_for, is_granted)
+        and about == thing
+        and manners.bears_on(is_granted, thing.fate(asked_for).is_gone, thing.fate(need).is_gone) {
+      return not is_granted
+    }
+  }
+
+  false
+}
+
 pub fn Game.allows(self, move: Move) -> Bool {
   is_choosing = @phase is :your_turn | :big_day
   can_text = @phase == :your_turn and @texts_left > 0
@@ -89,7 +111,7 @@ pub fn Game.allows(self, move: Move) -> Bool {
     :begin_week => @phase == :ground_rules
     :ask_about(slot) => can_text and not @at_hand(slot).is_explained
     :ask_permission(slot) =>
-      can_text and @permissions[slot] == :unasked and @at_hand(slot).rating(need) > 0
+      can_text and @answers[slot] == :unasked and @at_hand(slot).rating(need) > 0
     :mend(slot) =>
       (@phase.is_swapped or is_choosing) and @repairs_left > 0 and @at_hand(slot).needs_mending()
     :improvise(slot) => is_choosing and @at_hand(slot).rating(need) > 0
@@ -458,7 +480,7 @@ fn Game.open_the_wrong_bag(edit self) {
 fn Game.begin_day(edit self) {
   @phase = :your_turn
   @texts_left = texts_a_day
-  @permissions = [Permission.unasked; capacity]
+  @answers = [Permission.unasked; capacity]
   @log.push(:day_began(@your_occasion().day))
 }
 
@@ -473,7 +495,7 @@ fn Game.ask_permission(edit self, slot: Slot) {
   need = @your_occasion().need
   is_granted = manners.would_permit(asked_for, need, @goodwill)
   @texts_left -= 1
-  @permissions[slot] = if is_granted { :granted } else { :refused }
+  @answers[slot] = if is_granted { :granted } else { :refused }
   @log.push(:asked_permission(asked_for, need, is_granted))
 }
 
@@ -503,7 +525,7 @@ fn Game.face_today(edit self, choice: Slot?) {
   slot = choice else return
   thing = @theirs.things[slot]
   is_harmed = thing.is_gone() or today.mishap is not none
-  @offense = manners.offense(@permissions[slot], thing.item.attachment, is_harmed)
+  @offense = manners.offense(@permission(slot), thing.item.attachment, is_harmed)
 }
 
 fn Game.face_big_day(edit self, choice: Slot?) {

@@ -49,12 +49,12 @@ fn skip_to(edit game: Game, weekday: Weekday, phase: Phase) {
 test "there are two texts a day, and a permission lasts for that day" {
   var game = monday()
   play_all(edit game, [:ask_permission(helmet), :ask_permission(cape)])
-  expect game.permissions[helmet] == :granted and game.permissions[cape] == :refused
+  expect game.permission(helmet) == :granted and game.permission(cape) == :refused
   expect not game.play(:ask_about(tiara))
   skip_to(edit game, 1, :your_turn)
-  expect game.texts_left == 2 and game.permissions[helmet] == :unasked
+  expect game.texts_left == 2 and game.permission(helmet) == :unasked
   play_all(edit game, [:ask_permission(cape)])
-  expect game.permissions[cape] == :granted
+  expect game.permission(cape) == :granted
 }
 
 test "a no sends the stranger to the next best, and lifting it brings them back" {

@@ -30,6 +30,14 @@ pub fn would_permit(item: Item, need: Need, goodwill: Goodwill) -> Bool {
 
 pub type Permission = unasked | granted | refused
 
+// Whether an answer about one use of an item settles another. A no to parting with it doesn't
+// cover a loan, and a yes to a loan doesn't lift a no to parting.
+pub table bears_on(is_granted: Bool, was_asked_for_good: Bool, is_used_for_good: Bool) -> Bool {
+  false | true  | false => false
+  true  | false | true  => false
+  _     | _     | _     => true
+}
+
 // Owning up always costs less than being found out, but it has to be paid at once.
 pub table Offense | if_told: Int | if_hidden: Int {
   liberty         | 0            | 2

@@ -89,6 +89,10 @@ view Help(on.close) {
         "It rises when they triumph or you lend something dear, and falls when they have a disaster or you take what matters without leave. Secrets come out at the exchange, where repairs are thanked."
       </li>
       <li>
+        <strong>"A no stands until a yes lifts it. "</strong>
+        "A no to a loan covers every use, and a no to giving a thing away or using it up covers only parting with it. Going against a no costs two if you own up, or four if you’re found out. You can ask again another day. A yes to a loan lifts the no for loans only, and any yes gives leave for just that day."
+      </li>
+      <li>
         <strong>"They always ask for your best, "</strong>"and never touch what you’ve forbidden."
       </li>
     </ul>

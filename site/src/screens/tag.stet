@@ -88,13 +88,15 @@ view Provenance(thing: Belonging, words: Text?) {
 view Choices(game: Game, slot: Slot) {
   thing = game.at_hand(slot)
   is_theirs = game.phase.is_swapped
-  permission = if is_theirs { game.permissions[slot] } else { Permission.granted }
+  permission = if is_theirs { game.permission(slot) } else { Permission.granted }
 
   if not thing.is_gone() {
     <p class="forecast">{forecast.forecast(thing, game.your_occasion())}</p>
-  }
-  if is_theirs and permission != :unasked {
-    <p class="answer" class.granted={permission == :granted} role="status">{answer(game, slot)}</p>
+    if is_theirs and permission != :unasked {
+      <p class="answer" class.granted={permission == :granted} role="status">
+        {answer(game, slot)}
+      </p>
+    }
   }
   <div class="choices">
     if is_theirs {
@@ -118,10 +120,16 @@ view Choices(game: Game, slot: Slot) {
 fn answer(game: Game, slot: Slot) -> Text {
   thing = game.at_hand(slot).item
   name = first_name(thing.owner)
-  if game.permissions[slot] == :granted { return "{name} says yes, for today." }
+  if game.answers[slot] == :granted { return "{name} says yes, for today." }
   needed = manners.goodwill_needed(thing, game.your_occasion().need)
     else return "{name} says no, and always will."
-  "{name} says no. A yes would take {needed} goodwill."
+  refusal = if game.answers[slot] == :refused {
+    "says no"
+  } else {
+    "said no, and that still stands"
+  }
+
+  "{name} {refusal}. A yes would take {needed} goodwill."
 }
 
 view TextButton(game: Game, move: Move, children: view()) {

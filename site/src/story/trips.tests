@@ -41,7 +41,7 @@ fn polite_week(trip: Trip, borrowed: [Item], forbidden: [Item]) -> Game? {
   for thing in borrowed {
     slot = try game.theirs.slot_of(thing)
     play_all(edit game, [:ask_about(slot), :ask_permission(slot)])
-    expect game.permissions[slot] == :granted
+    expect game.permission(slot) == :granted
     play_all(edit game, [:improvise(slot), :tell_all])
     wanted = try game.wanted()
     _ = game.play(:explain(wanted, "It’s a long story."))
