@@ -11,7 +11,6 @@ Pack twelve things, lose the bag, and spend a week trading messages with the str
 The brief doesn't settle these, so each stays as it's described here until you do.
 
 1. **Should "Lose another suitcase" ask first?** It throws away the finished week at one press, with its album and the stories that you wrote.
-2. **Should you choose which mark to mend?** Mend takes the oldest, and doesn't say so. On waders with an old oil stain and a new tear, it spends a repair and leaves their warmth as it was.
 4. **Should the page say when a save is damaged?** It goes back to packing without a word, as described under "Where the brief was silent".
 5. **Should a story that you told get a tag, if its item never went out?** At the exchange and the ending such an item is only listed as "Never unpacked", without your words.
 6. **Should each occasion have its own backdrop?** Eight are shared, so the night of "The first watch" is drawn by day, and "The power cut" has no lighthouse.
@@ -30,6 +29,7 @@ After Sunday the suitcases are exchanged, with a tag on everything that was used
 - **A no stands until a yes lifts it.** A no to a loan covers every use of that item. A no to parting with it, by giving it away or using it up, covers only parting with it.
   - While a no covers today's use, the tag says so and offers "Use it anyway". That costs 2 goodwill if you own up, or 4 if you're found out.
   - You may ask again on a later day, for one question, and goodwill decides. A yes to a loan lifts the no for loans only, and a yes to parting lifts it altogether. A yes gives leave for that day alone.
+- **You choose which mark to mend,** in the week and on the big day. Each choice is named by its mark and its day. While you're choosing something for an occasion, it also shows the rating that it would give for that need. The stranger takes an item's oldest open mark, and so does a repair in a save from before there was a choice.
 
 ## The rules that it keeps
 
@@ -41,7 +41,7 @@ For any move in any game, in `site/src/rules/`. The claims are on `Game.play` an
 - **The stranger takes the best available item.** Nothing that you allow rates higher for their need, and they take it only when you say yes. In a tie they take one that will survive, and then the one that was packed first. They go empty-handed only when nothing that you allow is of any use.
 - **The stranger never uses what you've forbidden,** or even mends it. You can forbid or allow anything that they still have, and only you can set or lift a ban. They never text to ask for something that's forbidden, and each photo that they send is of the scene that they've just had.
 - **Damage carries into every later scene.** An item that comes back from an occasion takes that occasion's mishap. A mark is never removed or changed, except to be mended. A marked item always rates lower for dignity and as a gift than when it was packed, and lower for everything while it has an open tear, unless that rating was already 0. Each scene is judged on the item's rating at that moment.
-- **Nothing is mended for free.** You mend one mark at a time, on the item that you choose, and each takes one of the two repairs in your kit. The stranger mends one mark of yours on Wednesday night and one on Saturday night, if there's any that they may touch. There are no other repairs, and each bears its day.
+- **Nothing is mended for free.** While your kit lasts, you can choose any open mark on a thing that you have with you. That mark alone is mended, and it takes one of the kit's two repairs. The stranger mends one mark of yours on Wednesday night and one on Saturday night, if there's any that they may touch. There are no other repairs, and each bears its day.
 - **Going against a no is charged the same, however old the no is.** Using an item while a no covers that use is charged at 2 if you own up or 4 if you're found out, and no other use is. Each answer goes in the log, which is where a standing no is read from. Taking the charge off goodwill is only tested.
 - **Ratings and verdicts have the numbers in "How it works".** A story adds one to whatever the item can do at all, and only once you ask for it or tell it. An outing never raises a rating.
 - **A scene shows what happened.** It's that traveler's own occasion for that day. It has the item that was used, or with empty hands it has no item and is a disaster. No scene is rewritten later.
@@ -76,6 +76,7 @@ For the page itself, in `site/src/app.stet`, which rests on Stet's experimental 
 ### Only tested
 
 - Goodwill, whether the stranger says yes, that a yes lasts a day, secrets, the two questions a day, just which moves are allowed, and what goes in the log. `rules/model.tests` plays whole trips at random, and compares all of those with a plain model after every move.
+- The rating that's shown for a repair, and that the stranger and an old save mend the oldest mark.
 - Which uses destroy an item, and that each trip can be won outright without taking a liberty.
 - All that the page shows, including the words of each tag and message, the rest of each forecast, and that damage is drawn.
 - Who is in each picture, and how tall. All 45 occasions are read back against a cast list in `art/company.tests`. That a figure looks like an old man or a bride was checked by eye.

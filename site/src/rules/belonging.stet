@@ -127,8 +127,20 @@ pub fn Belonging.needs_mending(self) -> Bool {
   not @is_gone() and @outings.any(outing => outing.needs_mending())
 }
 
-// Mends the oldest mark that needs it. The repair shows, so the mark stays.
+// A mark goes by the position of the outing that left it.
+pub fn Belonging.can_mend(self, position: Size) -> Bool {
+  not @is_gone() and position < @outings.size and @outings[position].needs_mending()
+}
+
+// The repair shows, so the mark stays.
+pub fn Belonging.mend_mark(edit self, position: Size, day: Day) {
+  proved require position < @outings.size and @outings[position].mark?.mended_on is none
+
+  if edit @outings[position].mark is some(mark) { mark.mended_on = day }
+}
+
+// Mends the oldest mark that needs it.
 pub fn Belonging.mend(edit self, day: Day) {
   position = @outings.find_where(outing => outing.needs_mending()) else return
-  if edit @outings[position].mark is some(mark) { mark.mended_on = day }
+  @mend_mark(position, day)
 }

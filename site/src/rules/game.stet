@@ -105,6 +105,7 @@ fn is_refused(log: [Event], thing: Item, need: Need) -> Bool {
 pub fn Game.allows(self, move: Move) -> Bool {
   is_choosing = @phase is :your_turn | :big_day
   can_text = @phase == :your_turn and @texts_left > 0
+  has_kit = (@phase.is_swapped or is_choosing) and @repairs_left > 0
   need = @your_occasion().need
   match move {
     :take_last_bag => @phase == :carousel
@@ -112,8 +113,8 @@ pub fn Game.allows(self, move: Move) -> Bool {
     :ask_about(slot) => can_text and not @at_hand(slot).is_explained
     :ask_permission(slot) =>
       can_text and @answers[slot] == :unasked and @at_hand(slot).rating(need) > 0
-    :mend(slot) =>
-      (@phase.is_swapped or is_choosing) and @repairs_left > 0 and @at_hand(slot).needs_mending()
+    :mend(slot) => has_kit and @at_hand(slot).needs_mending()
+    :mend_mark(slot, outing) => has_kit and @at_hand(slot).can_mend(outing)
     :improvise(slot) => is_choosing and @at_hand(slot).rating(need) > 0
     :go_without => is_choosing
     :tell_all => @phase == :your_outcome
@@ -191,12 +192,29 @@ pub fn Game.play(edit self, move: Move) -> Bool {
 
   // You mend one mark at a time, on the item that you choose, and each takes one from your kit.
   // That's one of their things in the week, and one of your own on the big day.
-  spec you_mend = result and move is :mend(_)
+  spec you_mend = result and move is :mend(_) | :mend_mark(_, _)
   claim @repairs_left == old @repairs_left - one_if(you_mend)
   claim every slot in 0..capacity {
     repairs(@theirs.things[slot])
       == repairs(old @theirs.things[slot])
-        + one_if(you_mend and move == :mend(slot) and old @phase != :big_day)
+        + one_if(you_mend and mends(move, slot) and old @phase != :big_day)
+  }
+
+  // While the kit lasts you can choose any open mark, and that one alone is mended.
+  claim if move is :mend_mark(slot, chosen) {
+    result
+      == (old @phase is not :carousel | :exchange | :ending
+        and old @repairs_left > 0
+        and not old @at_hand(slot).is_gone()
+        and old @at_hand(slot).outings.get(chosen)?.mark is some(mark)
+        and mark.mended_on is none)
+  }
+
+  claim if result and move is :mend_mark(slot, chosen) {
+    every i, outing in old @at_hand(slot).outings {
+      @at_hand(slot).outings[i].mark?.mended_on
+        == (if i == chosen { some(@your_occasion().day) } else { outing.mark?.mended_on })
+    }
   }
 
   // The only other repairs are the stranger's. They mend one mark of yours on Wednesday night and
@@ -206,7 +224,7 @@ pub fn Game.play(edit self, move: Move) -> Bool {
     every slot in 0..capacity {
       repairs(@yours.things[slot])
         == repairs(old @yours.things[slot])
-          + one_if(you_mend and move == :mend(slot) and old @phase == :big_day)
+          + one_if(you_mend and mends(move, slot) and old @phase == :big_day)
     }
   }
 
@@ -246,14 +264,14 @@ pub fn Game.play(edit self, move: Move) -> Bool {
 
   // The big day touches only the item that you choose to use or to mend.
   claim every slot in 0..capacity {
-    if old @phase == :big_day and move != :improvise(slot) and move != :mend(slot) {
+    if old @phase == :big_day and move != :improvise(slot) and not mends(move, slot) {
       @yours.things[slot] == old @yours.things[slot]
     }
   }
 
   // And mending that item doesn't take it out.
   claim every slot in 0..capacity {
-    if move == :mend(slot) {
+    if mends(move, slot) {
       @yours.things[slot].outings.size == old @yours.things[slot].outings.size
     }
   }
@@ -342,7 +360,8 @@ pub fn Game.play(edit self, move: Move) -> Bool {
     :begin_week => @begin_day()
     :ask_about(slot) => @ask_about(slot)
     :ask_permission(slot) => @ask_permission(slot)
-    :mend(slot) => @mend(slot)
+    :mend(slot) => @mend(slot, none)
+    :mend_mark(slot, outing) => @mend(slot, outing)
     :improvise(slot) => if @phase == :big_day { @face_big_day(slot) } else { @face_today(slot) }
     :go_without => if @phase == :big_day { @face_big_day(none) } else { @face_today(none) }
     :tell_all => @tell_all()
@@ -396,9 +415,14 @@ spec fn ends_turn(move: Move) -> Bool {
   move is not :ask_about(_)
     | :ask_permission(_)
     | :mend(_)
+    | :mend_mark(_, _)
     | :forbid(_)
     | :allow(_)
     | :explain(_, _)
+}
+
+spec fn mends(move: Move, slot: Int) -> Bool {
+  move is :mend(mended) | :mend_mark(mended, _) and mended == slot
 }
 
 // There's a no that covers this use, and no yes has lifted it since. A no to a loan covers every
@@ -499,11 +523,14 @@ fn Game.ask_permission(edit self, slot: Slot) {
   @log.push(:asked_permission(asked_for, need, is_granted))
 }
 
-fn Game.mend(edit self, slot: Slot) {
+fn Game.mend(edit self, slot: Slot, choice: Size?) {
+  proved require if choice is some(outing) { @at_hand(slot).can_mend(outing) }
+  proved require @phase.is_swapped or @phase == :big_day
+
   @repairs_left -= 1
   day = @your_occasion().day
-  if @phase == :big_day { return @yours.mend(slot, day) }
-  @theirs.mend(slot, day)
+  if @phase == :big_day { return @yours.mend(slot, choice, day) }
+  @theirs.mend(slot, choice, day)
   @log.push(:you_mended(@theirs.things[slot].item))
 }
 
@@ -610,7 +637,7 @@ fn Game.end_day(edit self) {
 fn Game.let_them_mend(edit self, day: Day) {
   slot =
     @yours.things.find_where(thing => thing.needs_mending() and not thing.is_forbidden) else return
-  @yours.mend(slot, day)
+  @yours.mend(slot, none, day)
   @log.push(:they_mended(@yours.things[slot].item))
 }
 

@@ -12,7 +12,8 @@ pub type Move =
   // These are about the stranger's things, or on the big day about your own.
   | ask_about(Slot)
   | ask_permission(Slot)
-  | mend(Slot)
+  | mend(Slot)  // Takes the oldest open mark. Only older saves have this.
+  | mend_mark(Slot, outing: Size)
   | improvise(Slot)
   | go_without
   | tell_all

@@ -84,7 +84,13 @@ pub fn Suitcase.take_to(edit self, slot: Slot, occasion: Occasion) -> Verdict {
   @things[slot].take_to(occasion)
 }
 
-pub fn Suitcase.mend(edit self, slot: Slot, day: Day) { @things[slot].mend(day) }
+// Mends the mark of the chosen outing, or with none, the oldest that needs it.
+pub fn Suitcase.mend(edit self, slot: Slot, choice: Size?, day: Day) {
+  proved require if choice is some(position) { @things[slot].can_mend(position) }
+
+  position = choice else return @things[slot].mend(day)
+  @things[slot].mend_mark(position, day)
+}
 
 // The stranger's choice: the highest rating among the things that are allowed and of any use. In a
 // tie they take one that will survive, and after that the one that was packed first.

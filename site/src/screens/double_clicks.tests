@@ -18,9 +18,9 @@ fn with_two_marks() -> Journey {
 
 test "a double click on Mend doesn't use up the sewing kit" {
   tab = open_at(with_two_marks())
-  tab.double_click("Mend (2 left)")
+  tab.double_click("Mend Monday’s tear")
   expect tab.count(css("[data-pocket=cape] .mended")) == 1
-  tab.click("Mend (1 left)")
+  tab.click("Mend Friday’s cocoa stain")
   expect tab.count(css("[data-pocket=cape] .mended")) == 2
 }
 

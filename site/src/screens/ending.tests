@@ -14,10 +14,11 @@ test "the big day uses your things as they came back, and the ending looks back 
   // suffered.
   expect ratings(tab) == "0 5 1 2 1 1 4 1 3 0"
   pick(tab, "tie")
-  tab.click("Mend (1 left)")
+  expect tab.is_visible("1 repair left")
+  tab.click("Mend Sunday’s wine stain → Dignity 2")
   expect ratings(tab) == "0 5 1 2 2 1 4 1 3 0"
   pick(tab, "brogues")
-  expect tab.count(css(".tag header button")) == 0
+  expect tab.count(css(".repairs button")) == 0
   pick(tab, "suit")
   tab.click("Use it")
   tab.reload()

@@ -82,7 +82,7 @@ view Help(on.close) {
       </li>
       <li>
         <strong>"Your sewing kit is good for {repairs_in_kit} repairs, "</strong>
-        "on their things or, on the big day, on yours. A mended mark only takes one off dignity and gifts."
+        "on their things or, on the big day, on yours. Each mends one mark, which you choose. A mended mark only takes one off dignity and gifts."
       </li>
       <li>
         <strong>"Goodwill gets you a yes. "</strong>

@@ -17,7 +17,7 @@ fn repairs_on_offer(tab: BrowserTab) -> List<Text> {
 }
 
 // Friday, with Monday's oil stain and Thursday's tear on the waders.
-pub fn with_marked_waders() -> Journey {
+fn with_marked_waders() -> Journey {
   var week = departure(:st_orran)
   waders = game_of(week).theirs.slot_of(:waders) else panic("Bea has waders")
   play(edit week, :improvise(waders))
@@ -31,14 +31,14 @@ test "you can mend the waders' new tear, and leave their old stain" {
   tab = open_at(with_marked_waders())
   pick(tab, "waders")
   expect repairs_on_offer(tab)
-    == ["Mend Monday’s oil stain for String 1", "Mend Thursday’s tear for String 3"]
+    == ["Mend Monday’s oil stain → String 1", "Mend Thursday’s tear → String 3"]
   tear = css(".tag button", showing: "tear")
   if each(false, true) { tab.double_click(tear) } else { tab.click(tear) }
   expect tab.texts(css(".forecast"))
     == ["3 against 5: enough to scrape by. It would come back with a mud stain."]
   tab.reload()
   pick(tab, "waders")
-  expect repairs_on_offer(tab) == ["Mend Monday’s oil stain for String 1"]
+  expect repairs_on_offer(tab) == ["Mend Monday’s oil stain → String 3"]
   expect tab.is_visible("1 repair left")
 }
 
@@ -88,7 +88,7 @@ test "every open mark can be chosen, and its repair mends it alone, for the rati
     name = "Mend {chosen.occasion.day.label}’s {harm_name(mark.mishap.harm, thing.item)}"
     offer = tab.texts(css(".tag button", showing: name))
     tab.click(css(".tag button", showing: name))
-    expect offer == tab.texts(css(".tag .sought")).map(rating => "{name} for {rating}")
+    expect offer == tab.texts(css(".tag .sought")).map(rating => "{name} → {rating}")
 
     after = game_of(try saved_in(tab))
     expect after.repairs_left == 1

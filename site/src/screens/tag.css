@@ -6,6 +6,9 @@ header h3 { flex: 1; }
 .ratings > span { display: inline-flex; padding: 0.1rem 0.45rem; border-radius: 1rem; }
 .ratings .sought { background: var(--paper); box-shadow: 0 0 0 1.5px var(--ink); }
 
+.repairs { display: grid; gap: 0.3rem; }
+.repairs small { text-align: center; }
+
 .forecast { font-weight: 600; }
 .answer { color: #962a1d; font-weight: 600; }
 .answer.granted { color: #175235; }

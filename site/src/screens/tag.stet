@@ -19,16 +19,11 @@ pub view Tag(game: Game, owner: Owner, slot: Slot?, need: Need?, on.rule) {
       is_at_hand = (owner == :you) != game.phase.is_swapped
       <header>
         <h3>{thing.item.label()}</h3>
-        if is_at_hand and game.allows(:mend(at)) {
-          // With two marks the button stays put, so a double click would use both repairs.
-          <button class="small" on.click={if event.click_count < 2 { session.play(:mend(at)) }}>
-            "Mend ({game.repairs_left} left)"
-          </button>
-        }
         <StatusBadge status={thing.status()}/>
       </header>
       <Ratings thing={thing} need={need}/>
       <Provenance thing={thing} words={tags.explanation(thing, game.log)}/>
+      if is_at_hand { <Repairs game={game} slot={at} need={need}/> }
       if not is_at_hand {
         <Ruling game={game} slot={at} on.rule={on.rule()}/>
       } else if need is not none {
@@ -82,6 +77,28 @@ view Provenance(thing: Belonging, words: Text?) {
   } else if not thing.is_gone() {
     <small>"Its story would add one, and tell you if it matters to {first_name(owner)}."</small>
   }
+}
+
+// The next mark's button takes the place of one that's mended, so a double click would use both
+// repairs.
+view Repairs(game: Game, slot: Slot, need: Need?) {
+  thing = game.at_hand(slot)
+
+  if not any i in 0..thing.outings.size { game.allows(:mend_mark(slot, i)) } { return }
+  <div class="repairs" role="group" aria-label="Sewing kit">
+    for i, outing in thing.outings key i {
+      if outing.mark is some(mark) and game.allows(:mend_mark(slot, i)) {
+        <button class="small" on.click={if event.click_count < 2 { session.play(:mend_mark(slot, i)) }}>
+          "Mend {outing.occasion.day.label}’s {tags.harm_name(mark.mishap.harm, thing.item)}"
+          if need is some(sought) {
+            " → "
+            <Score need={sought} number={forecast.rating_if_mended(thing, i, game.your_occasion())}/>
+          }
+        </button>
+      }
+    }
+    <small>"{game.repairs_left.with_noun("repair", "repairs")} left"</small>
+  </div>
 }
 
 // What you can do with a thing in the suitcase that you have.

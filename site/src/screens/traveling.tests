@@ -71,7 +71,7 @@ pub fn whole_week() -> BrowserTab {
   tab.click("Start the week")
   live_a_day(tab, "cape", "Keep quiet")
   pick(tab, "cape")
-  tab.click("Mend (2 left)")
+  tab.click("Mend Monday’s tear → Gift 1")
   live_a_day(tab, "portrait", "Own up")
   live_a_day(tab, "corset", "Own up")
   live_a_day(tab, "helmet", "Own up")

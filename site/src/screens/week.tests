@@ -49,7 +49,7 @@ test "a tear is drawn on the item, and mending it leaves a patch" {
   expect tab.attribute(css(".calendar .result"), "aria-label") == "Scraped by"
   expect tab.count(css(".stage .wound")) == 1 and tab.count(css("[data-pocket=kaftan] .wound")) == 1
   expect tab.texts(css(".tag .score")) == ["Warmth 1", "Dignity 0", "Gift 0", "String 0"]
-  tab.click("Mend (2 left)")
+  tab.click("Mend Monday’s tear")
   expect tab.count(css("[data-pocket=kaftan] .wound.mended")) == 1
   expect tab.texts(css(".tag .score")) == ["Warmth 3", "Dignity 1", "Gift 0", "String 2"]
 }

@@ -66,6 +66,15 @@ pub fn as_it_would_return(thing: Belonging, occasion: Occasion) -> Belonging {
   used
 }
 
+// How the item would rate for this occasion, if the mark of one outing were mended first.
+pub fn rating_if_mended(thing: Belonging, outing: Size, occasion: Occasion) -> Int {
+  require thing.can_mend(outing)
+
+  var mended = copy thing
+  mended.mend_mark(outing, occasion.day)
+  mended.rating(occasion.need)
+}
+
 // The sum behind a rating, or none if the item rates just as it did when it was packed.
 pub fn reckoning(thing: Belonging, need: Need) -> Text? {
   if thing.is_gone() or thing.item.merit(need) == 0 { return none }
