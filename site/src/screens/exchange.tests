@@ -1,4 +1,9 @@
-import test_tabs { css }
+import test_tabs { BrowserTab, css }
+import ../journey { Journey }
+import ../rules/game { Phase }
+import ../rules/moves { Move }
+import ../story/provenance { provenance }
+import ./saves { departure, game_of, open_at, plain_move, play }
 import ./traveling { whole_week }
 
 with test_tabs
@@ -50,4 +55,33 @@ test "at the exchange, everything is accounted for and has its story" {
   expect tab.texts(css("[data-tag=bear] li")) == [
     "Given away by Ottoline on Saturday. The understudy. Straightened the bear’s ear, and handed him over. A triumph.",
   ]
+}
+
+test "a story gets a tag even if its item was never used" {
+  var week = departure(:santa_ilda)
+  suit = try game_of(week).yours.slot_of(:suit)
+  hat = try game_of(week).theirs.slot_of(:top_hat)
+  for move in [
+    Move.ask_about(hat),
+    :go_without,
+    :tell_all,
+    :explain(suit, "It was my father's"),
+    :forbid(suit),
+  ] {
+    play(edit week, move)
+  }
+
+  tab = open_at_the_tags(edit week, each(Phase.exchange, :ending))
+  expect tab.texts(css("[data-tag=suit] blockquote")) == ["It was my father's"]
+  expect tab.texts(css("[data-tag=top_hat] blockquote")) == [provenance(:top_hat)]
+  expect tab.texts(css(":is([data-tag=suit], [data-tag=top_hat]) .stamp")) == ["Packed", "Packed"]
+  expect tab.count(css(".untouched :is([data-item=suit], [data-item=top_hat])")) == 0
+  expect tab.texts(css(".tally b"))[4..] == ["12", "0", "0", "0"]
+}
+
+fn open_at_the_tags(edit week: Journey, phase: Phase) -> BrowserTab {
+  while game_of(week).phase != phase { play(edit week, plain_move(game_of(week))) }
+  tab = open_at(week)
+  if phase == :ending { tab.click("The luggage tags") }
+  tab
 }
