@@ -1,8 +1,12 @@
+import random
 import test_tabs { BrowserTab, css }
 import ../journey { Journey }
 import ../rules/game { Phase }
+import ../rules/item { Item }
 import ../rules/moves { Move }
+import ../rules/suitcase { capacity }
 import ../story/provenance { provenance }
+import ../story/trips { Trip }
 import ./saves { departure, game_of, open_at, plain_move, play }
 import ./traveling { whole_week }
 
@@ -84,4 +88,42 @@ fn open_at_the_tags(edit week: Journey, phase: Phase) -> BrowserTab {
   tab = open_at(week)
   if phase == :ending { tab.click("The luggage tags") }
   tab
+}
+
+// Stories are asked for and told at random, and about half of yours are then kept back.
+test "whatever was told in a week, each story is on its tag, and each item is listed once" {
+  set_time_limit(120s)
+  seed = each(0..6)
+  var dice = random.new(seed)
+  var week = departure(Trip.all[seed % Trip.all.size])
+  var stories = Map<Item, Text>()
+  while game_of(week).phase != :exchange {
+    game = game_of(week)
+    slot = dice.below(capacity)
+    if game.allows(:ask_about(slot)) {
+      stories[game.theirs.things[slot].item] = provenance(game.theirs.things[slot].item)
+      play(edit week, :ask_about(slot))
+    } else if game.allows(:improvise(slot)) {
+      play(edit week, :improvise(slot))
+    } else if game.wanted() is some(wanted) and game.allows(:explain(wanted, "Story {wanted}")) {
+      stories[game.yours.things[wanted].item] = "Story {wanted}"
+      play(edit week, :explain(wanted, "Story {wanted}"))
+      if dice.below(2) == 0 { play(edit week, :forbid(wanted)) }
+    } else {
+      play(edit week, plain_move(game))
+    }
+  }
+
+  tab = open_at_the_tags(edit week, if seed % 2 == 0 { :exchange } else { :ending })
+  bags = [game_of(week).yours, game_of(week).theirs]
+  for thing in bags.flat_map(bag => bag.things) {
+    name = thing.item.name
+    expect tab.texts(css("[data-tag={name}] blockquote")).first() == stories.get(thing.item)
+    expect tab.count(css(".account [data-item={name}]")) == 1
+    expect (tab.count(css(".untouched [data-item={name}]")) == 1)
+      == (thing.outings.is_empty() and not stories.has(thing.item))
+  }
+
+  expect tab.texts(css(".tally:has(.status-packed) b"))
+    == bags.map(bag => "{bag.things.count(thing => thing.outings.is_empty())}")
 }
