@@ -12,7 +12,6 @@ The brief doesn't settle these, so each stays as it's described here until you d
 
 1. **Should "Lose another suitcase" ask first?** It throws away the finished week at one press, with its album and the stories that you wrote.
 4. **Should the page say when a save is damaged?** It goes back to packing without a word, as described under "Where the brief was silent".
-5. **Should a story that you told get a tag, if its item never went out?** At the exchange and the ending such an item is only listed as "Never unpacked", without your words.
 6. **Should each occasion have its own backdrop?** Eight are shared, so the night of "The first watch" is drawn by day, and "The power cut" has no lighthouse.
 
 ## How to play
@@ -22,7 +21,7 @@ Choose one of three flights, each with its own week and its own stranger, and pa
 1. **You face an occasion** that calls for warmth, dignity, a gift or a length of string. Pick something from their suitcase to try it on. You have two questions a day, to ask for an item's story or for permission. If you take a liberty, you can own up or keep quiet.
 2. **They face one too,** and ask for the best thing in yours. Say yes, tell them its story, or forbid it and hear their next idea.
 
-After Sunday the suitcases are exchanged, with a tag on everything that was used. Then you face your big day with whatever came back, so it's wise to keep something safe. "How it works", at the top of the page, gives the numbers and your week's plan. The game is saved in the browser after every move.
+After Sunday the suitcases are exchanged, with a tag on everything that was used or had its story told. Then you face your big day with whatever came back, so it's wise to keep something safe. "How it works", at the top of the page, gives the numbers and your week's plan. The game is saved in the browser after every move.
 
 ## House rules
 
@@ -30,6 +29,7 @@ After Sunday the suitcases are exchanged, with a tag on everything that was used
   - While a no covers today's use, the tag says so and offers "Use it anyway". That costs 2 goodwill if you own up, or 4 if you're found out.
   - You may ask again on a later day, for one question, and goodwill decides. A yes to a loan lifts the no for loans only, and a yes to parting lifts it altogether. A yes gives leave for that day alone.
 - **You choose which mark to mend,** in the week and on the big day. Each choice is named by its mark and its day. While you're choosing something for an occasion, it also shows the rating that it would give for that need. The stranger takes an item's oldest open mark, and so does a repair in a save from before there was a choice.
+- **Every story that was told gets a tag,** at the exchange and the ending, in either suitcase. If its item never went out, it still counts as packed, and isn't also listed under "Never unpacked".
 
 ## The rules that it keeps
 

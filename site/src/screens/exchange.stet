@@ -29,8 +29,10 @@ pub view Accounts(game: Game) {
   <Account title="{first_name(session.trip.stranger)}’s suitcase" bag={game.theirs} log={game.log}/>
 }
 
+fn has_tag(thing: Belonging) -> Bool { thing.status() != :packed or thing.is_explained }
+
 view Account(title: Str, bag: Suitcase, log: [Event]) {
-  untouched = bag.things.filter(thing => thing.status() == :packed)
+  untouched = bag.things.filter(thing => not has_tag(thing))
 
   <section class="account" aria-label={title}>
     <header>
@@ -41,7 +43,7 @@ view Account(title: Str, bag: Suitcase, log: [Event]) {
     </header>
     <div class="tags">
       for thing in bag.things key thing.item {
-        if thing.status() != :packed {
+        if has_tag(thing) {
           <StoryTag thing={thing} words={tags.explanation(thing, log)}/>
         }
       }
