@@ -1,4 +1,5 @@
 import test_tabs { css }
+import ./saves { departure, open_at, play_to_the_end, saved_in }
 import ./traveling { latest_message, pick, ratings, whole_week }
 
 with test_tabs
@@ -41,4 +42,21 @@ test "the big day uses your things as they came back, and the ending looks back 
   )
   tab.click("Lose another suitcase")
   expect tab.is_visible("0 of 12") and tab.is_visible("Your week in Santa Ilda")
+}
+
+test "losing another suitcase asks first, and a no keeps the album" {
+  var week = departure(:santa_ilda)
+  play_to_the_end(edit week)
+  tab = open_at(week)
+  tab.click("Lose another suitcase")
+  expect saved_in(tab) == week
+  expect tab.has_text(css("dialog"), "This week’s album and stories will go")
+  if each(true, false) { tab.click("Cancel") } else { tab.press("escape") }
+  expect saved_in(tab) == week and tab.count(css(".album figure")) == 15
+  tab.reload()
+  expect tab.count(css(".album figure")) == 15
+
+  tab.click("Lose another suitcase")
+  tab.click("Yes, pack again")
+  expect tab.is_visible("0 of 12") and tab.is_visible("Your week in St Orran")
 }
