@@ -15,7 +15,7 @@ import ./session
 // "Start over" only throws a week away once you've said that it may.
 claim before session.start_over(_) { dialog.confirm returned true }
 
-// No other button, now or later, can lose a week that isn't over.
+// No other button, now or later, can lose a week without a yes, even one that's over.
 claim before session.save(seen, changed) {
   not loses_a_week(seen, changed) or dialog.confirm returned true
 }

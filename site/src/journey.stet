@@ -54,10 +54,9 @@ spec fn is_under_way(journey: Journey) -> Bool {
   journey.is_checked_in and could_be_packed(journey.packed) and journey.packed.size == capacity
 }
 
-// Going from one journey to the other would lose some of a week that hasn't reached its ending.
+// Going from one journey to the other would lose some of a week, finished or not.
 pub spec fn loses_a_week(before: Journey, after: Journey) -> Bool {
-  before.game() is some(game)
-    and game.phase != :ending
+  before.game() is not none
     and not (after.trip == before.trip
       and after.packed == before.packed
       and after.is_checked_in

@@ -88,11 +88,17 @@ view Repairs(game: Game, slot: Slot, need: Need?) {
   <div class="repairs" role="group" aria-label="Sewing kit">
     for i, outing in thing.outings key i {
       if outing.mark is some(mark) and game.allows(:mend_mark(slot, i)) {
-        <button class="small" on.click={if event.click_count < 2 { session.play(:mend_mark(slot, i)) }}>
+        <button
+          class="small"
+          on.click={if event.click_count < 2 { session.play(:mend_mark(slot, i)) }}
+        >
           "Mend {outing.occasion.day.label}’s {tags.harm_name(mark.mishap.harm, thing.item)}"
           if need is some(sought) {
             " → "
-            <Score need={sought} number={forecast.rating_if_mended(thing, i, game.your_occasion())}/>
+            <Score
+              need={sought}
+              number={forecast.rating_if_mended(thing, i, game.your_occasion())}
+            />
           }
         </button>
       }
