@@ -10,7 +10,6 @@ Pack twelve things, lose the bag, and spend a week trading messages with the str
 
 The brief doesn't settle these, so each stays as it's described here until you do.
 
-1. **Should "Lose another suitcase" ask first?** It throws away the finished week at one press, with its album and the stories that you wrote.
 4. **Should the page say when a save is damaged?** It goes back to packing without a word, as described under "Where the brief was silent".
 6. **Should each occasion have its own backdrop?** Eight are shared, so the night of "The first watch" is drawn by day, and "The power cut" has no lighthouse.
 
@@ -30,6 +29,7 @@ After Sunday the suitcases are exchanged, with a tag on everything that was used
   - You may ask again on a later day, for one question, and goodwill decides. A yes to a loan lifts the no for loans only, and a yes to parting lifts it altogether. A yes gives leave for that day alone.
 - **You choose which mark to mend,** in the week and on the big day. Each choice is named by its mark and its day. While you're choosing something for an occasion, it also shows the rating that it would give for that need. The stranger takes an item's oldest open mark, and so does a repair in a save from before there was a choice.
 - **Every story that was told gets a tag,** at the exchange and the ending, in either suitcase. If its item never went out, it still counts as packed, and isn't also listed under "Never unpacked".
+- **"Lose another suitcase" asks first,** and says that the album and stories will go. Declining changes nothing. A yes offers the next flight, unless another tab has moved on.
 
 ## The rules that it keeps
 
@@ -63,7 +63,7 @@ For the words, in `site/src/story/`:
 
 For the page itself, in `site/src/app.stet`, which rests on Stet's experimental model of pages:
 
-- **A week that hasn't reached its ending is only thrown away after a yes in a dialog,** whichever button does it. "Start over" asks at the ending too. That the week on the screen is the one that's saved is checked at every save.
+- **A week, finished or not, is only thrown away after a yes in a dialog,** whichever button does it. A save that can't be read or played doesn't count as a week. That the week on the screen is the one that's saved is checked at every save.
 
 ### Where the proofs stop
 

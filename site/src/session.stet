@@ -53,9 +53,7 @@ pub fn play(move: Move) { change(it => it.play(move)) }
 // `seen` is the journey that you were asked about, since the answer may be a long time coming.
 pub fn start_over(seen: Journey) { save(seen, Journey(trip: seen.trip)) }
 
-// Offers the next ticket along, so that there's a new stranger to meet. It doesn't ask first, so
-// it's only for a week that's over.
-pub fn travel_again() {
-  if @game?.phase != some(:ending) { return }
-  save(@shown, Journey(trip: Trip.all[(Int(@trip) + 1) % Trip.all.size]))
+// Offers the next ticket along, so that there's a new stranger to meet.
+pub fn travel_again(seen: Journey) {
+  save(seen, Journey(trip: Trip.all[(Int(seen.trip) + 1) % Trip.all.size]))
 }

@@ -1,4 +1,5 @@
 // The big day's outcome, a postcard from the stranger, and the week to look back on.
+import widgets/dialog
 import widgets/tabs
 import widgets/toasts
 import ../art/snapshot { Portrait, Snapshot }
@@ -34,6 +35,21 @@ pub view Ending(game: Game) {
     }
   }
 
+  action travel_again() {
+    skip if running
+
+    seen = session.shown
+    detail = "This week’s album and stories will go, and you’ll be packing for the next flight."
+    if await dialog.confirm(
+      "Lose another suitcase?",
+      detail,
+      accept: "Yes, pack again",
+      is_destructive: true,
+    ) {
+      session.travel_again(seen)
+    }
+  }
+
   <main class="closing">
     <Stage game={game}/>
     <Postcard game={game} stranger={session.trip.stranger}/>
@@ -57,7 +73,7 @@ pub view Ending(game: Game) {
     </tabs.Panel>
     <div class="row onward">
       <button on.click={copy_the_week()}>"Copy the story"</button>
-      <button class="primary" on.click={session.travel_again()}>"Lose another suitcase"</button>
+      <button class="primary" on.click={travel_again()}>"Lose another suitcase"</button>
     </div>
   </main>
 }

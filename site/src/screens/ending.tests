@@ -41,6 +41,7 @@ test "the big day uses your things as they came back, and the ending looks back 
     "- The open ferry. Sank into the fur cape like a tsar. A triumph.\n"
   )
   tab.click("Lose another suitcase")
+  tab.click("Yes, pack again")
   expect tab.is_visible("0 of 12") and tab.is_visible("Your week in Santa Ilda")
 }
 

@@ -37,7 +37,20 @@ test "an old ending doesn't throw away the week that's now under way" {
   week = facing(:santa_ilda, "The bell rope")
   save_elsewhere(tab, week)
   tab.click("Lose another suitcase")
+  tab.click("Yes, pack again")
   expect saved_in(tab) == week and tab.texts(css(".stage h2")) == ["The bell rope"]
+}
+
+test "a yes to losing another suitcase doesn't throw away an album that came after the question" {
+  var asked_about = departure(:skarvoy), newer = departure(:st_orran)
+  play_to_the_end(edit asked_about)
+  play_to_the_end(edit newer)
+  tab = open_at(asked_about)
+  tab.click("Lose another suitcase")
+  tab.store(:local, "suitcase", json.encode(newer))
+  tab.click("Yes, pack again")
+  expect saved_in(tab) == newer
+  expect tab.is_visible("Another tab had moved on, so that didn’t count.")
 }
 
 test "a yes to Monday's loan of the watch doesn't give it away on Wednesday" {
