@@ -1,6 +1,6 @@
 import json
 import test_tabs { BrowserTab, css, open_blank_tab }
-import ./saves { facing }
+import ./saves { departure, facing, open_at }
 
 with test_tabs
 
@@ -30,4 +30,61 @@ test "a damaged save gets a notice at packing, until something new is saved" {
   tab.click(css(".shelved[data-item=socks]"))
   tab.reload()
   expect not has_notice(tab) and tab.is_visible("{kept + 1} of 12")
+}
+
+// Each spoils a sound save of a week that's under way, by putting the second text for the first.
+const spoilers = [
+  (`"skarvoy"`, `"atlantis"`),
+  (`"suit"`, `"anvil"`),
+  (`"suit"`, `"tiara"`),
+  (`"suit"`, `"kite"`),
+  (`"suit",`, ""),
+  (`"suit"`, `"suit","socks"`),
+  (`"begin_week"`, `"dance"`),
+  (`"begin_week"`, `{"forbid":12}`),
+  (`true`, `false`),
+]
+
+test "however a save is damaged, the packing screen says so" {
+  set_time_limit(120s)
+  sound = json.encode(facing(:skarvoy, "The swan"))
+  var damaged: List<Text> = ["null", "[]", `{"packed":["suit","suit"]}`, `{"is_checked_in":true}`]
+  for (part, spoiled) in spoilers { damaged.push(sound.replace(part, spoiled)) }
+  for size in 0..sound.size by 50 { damaged.push(sound.first_bytes(size)) }
+  tab = open_blank_tab()
+  for saved in damaged {
+    load(tab, saved)
+    expect (saved, has_notice(tab)) == (saved, true)
+  }
+}
+
+test "a first visit gets no notice, and nor does anything that the page saves" {
+  set_time_limit(120s)
+  tab = open_blank_tab()
+  load(tab, none)
+  expect not has_notice(tab)
+  for press in [
+    "Fly to St Orran",
+    css(".shelved[data-item=kite]"),
+    "Take out the kite",
+    "Throw in the rest",
+    "Check it in",
+    "Take the last suitcase",
+  ] {
+    tab.click(press)
+    tab.reload()
+    expect not has_notice(tab)
+  }
+
+  tab.click("Start over")
+  tab.click("Unpack everything")
+  expect not has_notice(tab) and tab.is_visible("0 of 12")
+}
+
+test "a week that's damaged while it's open gets the notice too" {
+  tab = open_at(departure(:skarvoy))
+  is_heard = each(true, false)
+  tab.store(:local, "suitcase", `{"trip":"ska`, is_heard: is_heard)
+  if not is_heard { tab.click("Go empty-handed") }
+  expect has_notice(tab)
 }
