@@ -10,7 +10,6 @@ Pack twelve things, lose the bag, and spend a week trading messages with the str
 
 The brief doesn't settle these, so each stays as it's described here until you do.
 
-4. **Should the page say when a save is damaged?** It goes back to packing without a word, as described under "Where the brief was silent".
 6. **Should each occasion have its own backdrop?** Eight are shared, so the night of "The first watch" is drawn by day, and "The power cut" has no lighthouse.
 
 ## How to play
@@ -30,6 +29,7 @@ After Sunday the suitcases are exchanged, with a tag on everything that was used
 - **You choose which mark to mend,** in the week and on the big day. Each choice is named by its mark and its day. While you're choosing something for an occasion, it also shows the rating that it would give for that need. The stranger takes an item's oldest open mark, and so does a repair in a save from before there was a choice.
 - **Every story that was told gets a tag,** at the exchange and the ending, in either suitcase. If its item never went out, it still counts as packed, and isn't also listed under "Never unpacked".
 - **"Lose another suitcase" asks first,** and says that the album and stories will go. Declining changes nothing. A yes offers the next flight, unless another tab has moved on.
+- **If a saved week can't be read or played, the packing screen says so,** until your next press saves something in its place. A first visit or a sound save gets no notice.
 
 ## The rules that it keeps
 
@@ -53,6 +53,7 @@ An item's status and marks are read off the list of occasions that it went to, s
 For any save that can be read, however it was damaged, in `site/src/journey.stet` and `site/src/story/trips.stet`:
 
 - **A full suitcase always checks in.** The packing list has up to twelve different things of your own. At twelve, checking in starts the trip with just those, and with no moves, bans, stories or damage.
+- **A save counts as damaged just when it's neither a week that can be played nor a list that can all be packed.** No press turns a sound save into a damaged one. That the notice is drawn is only tested.
 - **A trip that's under way changes only by a move,** unless you throw it away for a new one. A move is added to the save just when the game allows it, and the game is those moves, replayed in order. Your suitcase lists what you packed, and has no ban that isn't among your moves.
 
 For the words, in `site/src/story/`:

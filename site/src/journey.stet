@@ -18,11 +18,14 @@ pub type Journey {
     if is_under_way(old self) { identical(self, old self) }
   }
   claim every method except [check_in] { is_under_way(self) == is_under_way(old self) }
+  // The page never damages a save itself.
+  claim every method { is_sound(self) or not is_sound(old self) }
 
 pub Journey is Json
 
 pub fn Journey.new(trip: Trip = :skarvoy) -> Journey {
   claim result.trip == trip and result.packing_list().is_empty() and not is_under_way(result)
+  claim is_sound(result)
 
   Journey { trip }
 }
@@ -52,6 +55,19 @@ pub fn Journey.game(self) -> Game? {
 
 spec fn is_under_way(journey: Journey) -> Bool {
   journey.is_checked_in and could_be_packed(journey.packed) and journey.packed.size == capacity
+}
+
+// It's a week that can be played, or else just a packing list, all of which can be kept.
+spec fn is_sound(journey: Journey) -> Bool {
+  is_under_way(journey)
+    or (could_be_packed(journey.packed) and not journey.is_checked_in and journey.moves.is_empty())
+}
+
+// Whether packing would have to forget some of what was saved.
+pub fn Journey.is_damaged(self) -> Bool {
+  claim result == not is_sound(self)
+
+  @game() is none and (@is_checked_in or not @moves.is_empty() or @packed != @packing_list())
 }
 
 // Going from one journey to the other would lose some of a week, finished or not.

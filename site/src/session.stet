@@ -13,6 +13,7 @@ pub live shown = @saved.value
 pub live trip = @shown.trip
 pub live packed = @shown.packing_list()
 pub live game = @shown.game()
+pub live is_damaged = @saved.is_unreadable or @shown.is_damaged()
 
 // A press is meant for the journey that was on the screen. If another tab has changed that since,
 // the press is dropped, and this tab catches up.

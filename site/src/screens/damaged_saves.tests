@@ -1,6 +1,6 @@
 import json
 import test_tabs { BrowserTab, css, open_blank_tab }
-import ./saves { departure, facing, open_at }
+import ./saves { departure, facing, open_at, saved_in }
 
 with test_tabs
 
@@ -81,10 +81,19 @@ test "a first visit gets no notice, and nor does anything that the page saves" {
   expect not has_notice(tab) and tab.is_visible("0 of 12")
 }
 
-test "a week that's damaged while it's open gets the notice too" {
+test "a week that's made unplayable while it's open gets the notice too" {
   tab = open_at(departure(:skarvoy))
   is_heard = each(true, false)
-  tab.store(:local, "suitcase", `{"trip":"ska`, is_heard: is_heard)
+  tab.store(:local, "suitcase", `{"is_checked_in":true}`, is_heard: is_heard)
   if not is_heard { tab.click("Go empty-handed") }
   expect has_notice(tab)
+}
+
+test "a week whose save is made unreadable while it's open goes on, and is saved again" {
+  var week = departure(:skarvoy)
+  tab = open_at(week)
+  tab.store(:local, "suitcase", `{"trip":"ska`, is_heard: each(true, false))
+  tab.click("Go empty-handed")
+  week.play(:go_without)
+  expect saved_in(tab) == week and not has_notice(tab)
 }

@@ -20,6 +20,8 @@
 h1 { font-size: clamp(1.7rem, 3vw, 2.3rem); line-height: 1.1; }
 header p { margin-top: 0.3rem; max-width: 26rem; color: var(--faded); }
 
+.notice { grid-column: 1 / -1; padding: 0.7rem 1rem; background: var(--manila); }
+
 .tickets { display: flex; flex-wrap: wrap; gap: 0.6rem; }
 
 .ticket {

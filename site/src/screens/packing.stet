@@ -25,6 +25,13 @@ pub view Packing() {
         for trip in Trip.all { <Ticket trip={trip}/> }
       </div>
     </header>
+    if session.is_damaged {
+      <p class="notice paper" role="alert">
+        <strong>"Your saved week couldn’t be read or played, "</strong>
+        "so you’re back at packing."
+        if not session.packed.is_empty() { " What could be salvaged is in your suitcase." }
+      </p>
+    }
     <Wardrobe/>
     <div class="bedside">
       <OpenCase/>
