@@ -159,7 +159,7 @@ view Lighthouse(climate: Climate) {
   <rect fill="#5b9bc4" x="-5" y="168" width="410" height="80" rx="0"/>
   <path stroke="#d7f0f7" stroke-width="2.4" d="M14 186q8 6 16 0t16 0M350 190q8 6 16 0t16 0"/>
   <path fill={climate.land} d="M-5 232q90-20 170-28t240 20v62H-5z"/>
-  <path fill="#fffaf0" d="M205 70h34l12 140h-58z"/>
+  <path class="lighthouse" fill="#fffaf0" d="M205 70h34l12 140h-58z"/>
   <path fill="#c8483c" d="M203 98h38l2 26h-42zM198 152h48l2 26h-52zM204 40l18-18 18 18z"/>
   <rect fill="#fbd03b" x="209" y="40" width="26" height="26" rx="0"/>
   <rect fill="#2b2433" x="199" y="65" width="46" height="5" rx="1"/>
