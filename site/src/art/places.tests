@@ -1,5 +1,7 @@
 import test_tabs { BrowserTab, css }
-import ../screens/saves { departure, facing, open_at, play_to_the_end, show }
+import ../rules/occasion { Occasion }
+import ../screens/saves { departure, facing, game_of, open_at, play_to_the_end, show }
+import ../story/trips { Trip }
 import ./reading { in_album, on_stage }
 
 with test_tabs
@@ -33,4 +35,35 @@ test "the power cut and the first watch are at the lighthouse by night, and the 
   play_to_the_end(edit week)
   show(tab, week)
   expect setting(tab, in_album(1, day)) == expected
+}
+
+fn mentions(occasion: Occasion, phrases: [Str]) -> Bool {
+  phrases.any(phrase => "{occasion.title}. {occasion.setup}".contains(phrase))
+}
+
+// Backdrops are shared, so one only has to show what its words insist on.
+fn fits_its_words(tab: BrowserTab, picture: Str, occasion: Occasion) -> Bool {
+  is_out_at_night = mentions(occasion, [" night", "until morning", "northern lights"])
+    and occasion.place != :theater
+  (is_night(tab, picture) or not is_out_at_night)
+    and (shows(tab, picture, "lighthouse")
+      or not mentions(occasion, ["the light ", "tower", "gallery", "foghorn"]))
+    and shows(tab, picture, "sleet") == mentions(occasion, ["sleet"])
+}
+
+test "wherever an occasion's words have night, the lighthouse or sleet, so does its picture" {
+  set_time_limit(120s)
+  var week = departure(Trip.all[each(0..Trip.all.size)])
+  play_to_the_end(edit week)
+  tab = open_at(week)
+  var misdrawn = List<Text>()
+  for album, scenes in [game_of(week).your_scenes, game_of(week).their_scenes] {
+    for day, scene in scenes {
+      if not fits_its_words(tab, in_album(album + 1, day + 1), scene.occasion) {
+        misdrawn.push(scene.occasion.title)
+      }
+    }
+  }
+
+  expect misdrawn == []
 }
