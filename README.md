@@ -6,12 +6,6 @@ Pack twelve things, lose the bag, and spend a week trading messages with the str
     stet prove --thorough             # proves the claims
     stet test --thorough --scripts    # runs the tests, some of them in Chromium
 
-## Questions for the owner
-
-The brief doesn't settle these, so each stays as it's described here until you do.
-
-6. **Should each occasion have its own backdrop?** Eight are shared, so the night of "The first watch" is drawn by day, and "The power cut" has no lighthouse.
-
 ## How to play
 
 Choose one of three flights, each with its own week and its own stranger, and pack. Then, each day:
@@ -30,6 +24,7 @@ After Sunday the suitcases are exchanged, with a tag on everything that was used
 - **Every story that was told gets a tag,** at the exchange and the ending, in either suitcase. If its item never went out, it still counts as packed, and isn't also listed under "Never unpacked".
 - **"Lose another suitcase" asks first,** and says that the album and stories will go. Declining changes nothing. A yes offers the next flight, unless another tab has moved on.
 - **If a saved week can't be read or played, the packing screen says so,** until your next press saves something in its place. A first visit or a sound save gets no notice.
+- **"The first watch" and "The power cut" are drawn at the lighthouse by night,** and the power cut in sleet. Other occasions may share backdrops.
 
 ## The rules that it keeps
 

@@ -25,7 +25,9 @@ pub view Backdrop(place: Place, trip: Trip) {
     :hillside => <Hillside climate={climate}/>
     :square => <Square climate={climate}/>
     :chapel => <Chapel climate={climate}/>
-    :lighthouse => <Lighthouse climate={climate}/>
+    :lighthouse => <LighthouseByDay climate={climate}/>
+    :lighthouse_by_night => <LighthouseByNight/>
+    :lighthouse_in_sleet => <LighthouseInSleet/>
   }
 }
 
@@ -154,15 +156,45 @@ view Chapel(climate: Climate) {
   <path fill="#8c5c33" d="M-5 196h56v52H-5zM405 196h-46v52h46z"/>
 }
 
-view Lighthouse(climate: Climate) {
+view LighthouseByDay(climate: Climate) {
+  <Lighthouse sea="#5b9bc4" land={climate.land}/>
+  <path d="M60 116q7-8 13 0 6-8 13 0"/>
+}
+
+view LighthouseByNight() {
+  <rect fill="#23264d" x="-5" y="-400" width="410" height="685"/>
+  <path
+    stroke="#fff7d6"
+    stroke-width="3"
+    d="M24 122h0M62 146h0M150 14h0M272 16h0M284 116h0M316 148h0M386 140h0M70-40h0M210-70h0M340-30h0"
+  />
+  <path fill="#fff2a8" d="M344 94a17 17 0 1 0 17 25 14 14 0 0 1-17-25z"/>
+  <Lighthouse sea="#31487c" land="#527069"/>
+}
+
+view LighthouseInSleet() {
+  <rect fill="#1f2438" x="-5" y="-400" width="410" height="685"/>
+  <path
+    fill="#434a66"
+    stroke="none"
+    d="M-5 136q6-22 28-17 16-22 40-4 26-2 26 21zM280 124q4-22 28-18 18-24 44-4 34-6 40 22zM236 20q4-18 24-14 16-20 38-2 22-2 24 16z"
+  />
+  <Lighthouse sea="#2c3f63" land="#66798a"/>
+  <g class="sleet" stroke="#c5d8ec" stroke-width="2" stroke-dasharray="13 19 0 24">
+    for i in 0..36 {
+      <path stroke-dashoffset={i * 23} d="M{i * 20} -400l-300 685"/>
+    }
+  </g>
+}
+
+view Lighthouse(sea: Literal, land: Literal) {
   <path fill="rgb(255 246 190 / 0.85)" stroke="none" d="M222 52-5 6v90zM222 52 405 14v76z"/>
-  <rect fill="#5b9bc4" x="-5" y="168" width="410" height="80" rx="0"/>
+  <rect fill={sea} x="-5" y="168" width="410" height="80" rx="0"/>
   <path stroke="#d7f0f7" stroke-width="2.4" d="M14 186q8 6 16 0t16 0M350 190q8 6 16 0t16 0"/>
-  <path fill={climate.land} d="M-5 232q90-20 170-28t240 20v62H-5z"/>
+  <path fill={land} d="M-5 232q90-20 170-28t240 20v62H-5z"/>
   <path class="lighthouse" fill="#fffaf0" d="M205 70h34l12 140h-58z"/>
   <path fill="#c8483c" d="M203 98h38l2 26h-42zM198 152h48l2 26h-52zM204 40l18-18 18 18z"/>
   <rect fill="#fbd03b" x="209" y="40" width="26" height="26" rx="0"/>
   <rect fill="#2b2433" x="199" y="65" width="46" height="5" rx="1"/>
   <path fill="#3a3550" d="M215 210v-16q7-10 14 0v16z"/>
-  <path d="M60 116q7-8 13 0 6-8 13 0"/>
 }

@@ -36,7 +36,17 @@ pub type Harm = stain(Spill) | wound
 // What happens to whatever is brought along, and how.
 pub data Mishap { harm: Harm, story: Literal }
 
-pub type Place = harbor | parlor | theater | night | hillside | square | chapel | lighthouse
+pub type Place =
+  | harbor
+  | parlor
+  | theater
+  | night
+  | hillside
+  | square
+  | chapel
+  | lighthouse
+  | lighthouse_by_night
+  | lighthouse_in_sleet
 
 // Who or what is there with the traveler. Minor parts share a case that fits them all.
 pub type Company =

@@ -80,7 +80,7 @@ const yours = [
     title: "The power cut",
     need: :warmth,
     bar: 5,
-    place: :night,
+    place: :lighthouse_in_sleet,
     setup: "The generator has died in a sleet storm. Someone has to sit on the gallery and turn the lens by hand until morning.",
     triumph: "One flash every ten seconds, all night. In the morning a trawler leaves a box of kippers on the step.",
     scrape: "The light keeps turning, though ships report that it seemed to be trembling.",
@@ -109,7 +109,7 @@ const big_day = Occasion {
   title: "The first watch",
   need: :warmth,
   bar: 5,
-  place: :lighthouse,
+  place: :lighthouse_by_night,
   setup: "The boat has gone, and the light is yours. It’s a long night at the top of a cold tower, with only what you packed.",
   triumph: "You are warm right through. The beam goes round, and far out someone flashes a lamp to say good evening.",
   scrape: "You stamp, and make tea, and stamp. At dawn the light is still turning and you’re still there.",
