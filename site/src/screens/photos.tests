@@ -1,5 +1,6 @@
 import test_tabs { BrowserTab, css, wait }
 import ./saves { facing, open_at }
+import ./traveling { pick, reply }
 
 with test_tabs
 
@@ -20,4 +21,29 @@ test "at 700 by 900, each of Bea's photos fits in the thread" {
   tab = open_at(facing(:st_orran, "The first watch"))
   tab.resize(700, 900)
   expect tab.count(css(".thread .snapshot")) == 7 and photos_fit(tab)
+}
+
+// The replies take their room from the thread, and the form for a story takes the most.
+test "in any window, and whatever replies are on offer, a whole photo fits in the thread" {
+  set_time_limit(120s)
+  tab = open_at(facing(:st_orran, "The Commissioners"))
+  pick(tab, "gown")
+  var too_tall = List<Text>()
+  for press in [
+    "Ask its story",
+    "Use it without asking",
+    "Own up",
+    "Tell its story (+1)",
+    "Send",
+    "Yes, take it",
+  ] {
+    reply(tab, press)
+    wait(10s)
+    for width in [320, 480, 640, 700, 980, 981, 1920] {
+      tab.resize(width, 400)
+      if not photos_fit(tab) { too_tall.push("{press} at {width}") }
+    }
+  }
+
+  expect too_tall == []
 }
