@@ -77,7 +77,7 @@ For the page itself, in `site/src/app.stet`, which rests on Stet's experimental 
 - All that the page shows, including the words of each tag and message, the rest of each forecast, and that damage is drawn.
 - Who is in each picture, and how tall. All 45 occasions are read back against a cast list in `art/company.tests`. That a figure looks like an old man or a bride was checked by eye.
 - Where the string goes. `art/tether.tests` measures all ten occasions that call for it, with every item that could be used.
-- That nobody is cropped out of the stage, at six widths of window.
+- That nobody is cropped out of the stage, at six widths of window, and that a photo fits the phone's thread, at seven.
 - That every SVG path is well formed. `art/paths.tests` checks each one in the source, and again as it's drawn at the carousel and at each trip's ending. It doesn't check other attributes, or that a shape is the right one.
 - That a week reads back from its JSON as it was, and that two tabs play the same week.
 - That the stage never shows the stranger about to use what you've forbidden, that an unsent story is kept, and that every hover title is also printed in "How it works".
@@ -91,6 +91,7 @@ For the page itself, in `site/src/app.stet`, which rests on Stet's experimental 
 - An occasion that calls for string shows the thing that needs tying, before and after. A triumph or a scrape ties the string to it, a disaster leaves it trailing, and with empty hands there is none. It never runs to a person's neck. In "The question" it's a small loop at Inês's hand.
 - On the first night the stranger holds up the first thing that you packed and haven't forbidden.
 - An occasion has the same people and things in it on the stage, on the phone and in the album, and no window crops one out.
+- At any width, a whole photo fits in the phone's thread. It shrinks if the replies leave less room, as while you write a story.
 
 ## Where the brief was silent
 

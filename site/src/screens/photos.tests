@@ -1,4 +1,6 @@
 import test_tabs { BrowserTab, css, wait }
+import ../art/reading { on_phone }
+import ../story/trips
 import ./saves { facing, open_at }
 import ./traveling { pick, reply }
 
@@ -21,6 +23,15 @@ test "at 700 by 900, each of Bea's photos fits in the thread" {
   tab = open_at(facing(:st_orran, "The first watch"))
   tab.resize(700, 900)
   expect tab.count(css(".thread .snapshot")) == 7 and photos_fit(tab)
+}
+
+test "at 700 by 900, the messages that follow a photo don't push it out of view" {
+  set_time_limit(120s)
+  tab = open_at(facing(:st_orran, trips.schedule(:st_orran).theirs[each(0..7)].title))
+  tab.resize(700, 900)
+  tab.click("Yes, take it")
+  wait(10s)
+  expect tab.bounding_box(css(on_phone(tab))).y >= tab.bounding_box(css(".thread")).y
 }
 
 // The replies take their room from the thread, and the form for a story takes the most.
