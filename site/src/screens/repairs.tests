@@ -1,30 +1,15 @@
 import json
 import test_tabs { BrowserTab, css, open_blank_tab }
-import ../journey { Journey }
-import ../rules/belonging { Belonging }
-import ../rules/moves { Move }
-import ../rules/occasion { Day, Occasion }
-import ../rules/suitcase { capacity }
+import ../rules/occasion { Day }
 import ../story/tags { harm_name }
 import ../story/trips { Trip }
-import ./saves { departure, game_of, open_at, plain_move, play, play_until, saved_in }
+import ./saves { game_of, hard_week, open_at, saved_in, with_marked_waders }
 import ./traveling { pick, show_with_a_tag }
 
 with test_tabs
 
 fn repairs_on_offer(tab: BrowserTab) -> List<Text> {
   tab.texts(css(".tag button", showing: "Mend"))
-}
-
-// Friday, with Monday's oil stain and Thursday's tear on the waders.
-fn with_marked_waders() -> Journey {
-  var week = departure(:st_orran)
-  waders = game_of(week).theirs.slot_of(:waders) else panic("Bea has waders")
-  play(edit week, :improvise(waders))
-  play_until(edit week, "The foghorn")
-  play(edit week, :improvise(waders))
-  play_until(edit week, "A sheep on a ledge")
-  week
 }
 
 test "you can mend the waders' new tear, and leave their old stain" {
@@ -50,29 +35,6 @@ test "a repair that an earlier version saved takes the oldest mark" {
   tab.visit("/")
   expect tab.count(css("[data-pocket=waders] .stain.mended")) == 1
   expect tab.texts(css("[data-pocket=waders] .score")) == ["String 1"]
-}
-
-// The first thing in each suitcase goes to every occasion that it would come back from, until this
-// day. Yours is forbidden overnight, so that the stranger can't mend it.
-fn hard_week(trip: Trip, day: Day) -> Journey {
-  var week = departure(trip)
-  for slot in 0..capacity { play(edit week, :forbid(slot)) }
-  loop {
-    game = game_of(week)
-    if game.allows(:go_without) and game.your_occasion().day == day { return week }
-    if game.phase == :your_turn and would_come_back(game.theirs.things[0], game.your_occasion()) {
-      play(edit week, :improvise(0))
-    } else if game.phase == :their_turn
-        and would_come_back(game.yours.things[0], game.their_occasion()) {
-      for move in [Move.allow(0), :lend(0), :forbid(0)] { play(edit week, move) }
-    } else {
-      play(edit week, plain_move(game))
-    }
-  }
-}
-
-fn would_come_back(thing: Belonging, occasion: Occasion) -> Bool {
-  thing.rating(occasion.need) > 0 and thing.item.fate(occasion.need) == :worn
 }
 
 test "every open mark can be chosen, and its repair mends it alone, for the rating that's shown" {

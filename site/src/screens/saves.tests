@@ -2,9 +2,12 @@
 import json
 import test_tabs { BrowserTab, open_blank_tab }
 import ../journey { Journey }
+import ../rules/belonging { Belonging }
 import ../rules/game { Game, Phase }
 import ../rules/item { Item }
 import ../rules/moves { Move }
+import ../rules/occasion { Day, Occasion }
+import ../rules/suitcase { capacity }
 import ../story/trips { Trip }
 
 pub const packing_list: List<Item> = [
@@ -83,6 +86,40 @@ pub fn first_turn(trip: Trip, phase: Phase) -> Journey {
       play(edit week, plain_move(game))
     }
   }
+}
+
+// Friday, with Monday's oil stain and Thursday's tear on the waders.
+pub fn with_marked_waders() -> Journey {
+  var week = departure(:st_orran)
+  waders = game_of(week).theirs.slot_of(:waders) else panic("Bea has waders")
+  play(edit week, :improvise(waders))
+  play_until(edit week, "The foghorn")
+  play(edit week, :improvise(waders))
+  play_until(edit week, "A sheep on a ledge")
+  week
+}
+
+// The first thing in each suitcase goes to every occasion that it would come back from, until this
+// day. Yours is forbidden overnight, so that the stranger can't mend it.
+pub fn hard_week(trip: Trip, day: Day) -> Journey {
+  var week = departure(trip)
+  for slot in 0..capacity { play(edit week, :forbid(slot)) }
+  loop {
+    game = game_of(week)
+    if game.allows(:go_without) and game.your_occasion().day == day { return week }
+    if game.phase == :your_turn and would_come_back(game.theirs.things[0], game.your_occasion()) {
+      play(edit week, :improvise(0))
+    } else if game.phase == :their_turn
+        and would_come_back(game.yours.things[0], game.their_occasion()) {
+      for move in [Move.allow(0), :lend(0), :forbid(0)] { play(edit week, move) }
+    } else {
+      play(edit week, plain_move(game))
+    }
+  }
+}
+
+fn would_come_back(thing: Belonging, occasion: Occasion) -> Bool {
+  thing.rating(occasion.need) > 0 and thing.item.fate(occasion.need) == :worn
 }
 
 // Loads the page afresh, so that every message is already on the phone.
