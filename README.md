@@ -74,11 +74,13 @@ For the page itself, in `site/src/app.stet`, which rests on Stet's experimental 
 - Goodwill, whether the stranger says yes, that a yes lasts a day, secrets, the two questions a day, just which moves are allowed, and what goes in the log. `rules/model.tests` plays whole trips at random, and compares all of those with a plain model after every move.
 - The rating that's shown for a repair, and that the stranger and an old save mend the oldest mark.
 - Which uses destroy an item, and that each trip can be won outright without taking a liberty.
-- All that the page shows, including the words of each tag and message, the rest of each forecast, and that damage is drawn.
+- All that the page shows, including the words of each tag and message, which items get a tag, and the rest of each forecast.
 - Who is in each picture, and how tall. All 45 occasions are read back against a cast list in `art/company.tests`. That a figure looks like an old man or a bride was checked by eye.
 - Where the string goes. `art/tether.tests` measures all ten occasions that call for it, with every item that could be used.
 - That nobody is cropped out of the stage, at six widths of window, and that a photo fits the phone's thread, at seven.
-- That every SVG path is well formed. `art/paths.tests` checks each one in the source, and again as it's drawn at the carousel and at each trip's ending. It doesn't check other attributes, or that a shape is the right one.
+- That every SVG path is well formed. `art/paths.tests` checks each one in the source, and again as it's drawn at the carousel and at each trip's ending. It doesn't check that a shape is the right one.
+- That every SVG transform is well formed. `art/transforms.tests` checks each one in the source, and again as it's drawn on each trip's first night, exchange and ending. No other attribute is checked.
+- That damage is drawn on the item that has it. `art/things.tests` measures the marks on the waders, the cape, the top hat, the overcoat and the suit.
 - That a week reads back from its JSON as it was, and that two tabs play the same week.
 - That the stage never shows the stranger about to use what you've forbidden, that an unsent story is kept, and that every hover title is also printed in "How it works".
 - That a double click makes no move that one click wouldn't, at two widths of window.

@@ -13,7 +13,7 @@ table arity(command: u8) -> Int? {
 }
 
 const digits = ascii_set("0123456789")
-const blanks = ascii_set(" \t\r\n")
+pub const blanks = ascii_set(" \t\r\n")
 
 pub fn is_well_formed(path: Str) -> Bool {
   text = path.trim().lower_ascii()
@@ -44,7 +44,7 @@ fn after_flag(text: [u8], from: Int) -> Int? {
   if text.get(from) is some('0' | '1') { from + 1 } else { none }
 }
 
-fn after_number(text: [u8], from: Int) -> Int? {
+pub fn after_number(text: [u8], from: Int) -> Int? {
   start = after_sign(text, from)
   point = text.skip(start, digits)
   end = try if text.get(point) == '.' {
