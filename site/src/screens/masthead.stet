@@ -74,7 +74,7 @@ view Help(on.close) {
       </li>
       <li>
         <strong>"A story is worth one more, "</strong>
-        "so ask about their things and explain your own. You can send {texts_a_day} questions a day, and answers are free."
+        "so ask about their things and explain your own. You can send {texts_a_day} questions a day, and answers are free. Every story gets a tag at the exchange, even if its item stays packed."
       </li>
       <li>
         <strong>"Damage stays. "</strong>
@@ -82,7 +82,7 @@ view Help(on.close) {
       </li>
       <li>
         <strong>"Your sewing kit is good for {repairs_in_kit} repairs, "</strong>
-        "on their things or, on the big day, on yours. Each mends one mark, which you choose. A mended mark only takes one off dignity and gifts."
+        "on their things or, on the big day, on yours. Each mends one mark, which you choose, and before an occasion the tag shows the rating that it would give. A mended mark only takes one off dignity and gifts."
       </li>
       <li>
         <strong>"Goodwill gets you a yes. "</strong>
@@ -94,6 +94,10 @@ view Help(on.close) {
       </li>
       <li>
         <strong>"They always ask for your best, "</strong>"and never touch what you’ve forbidden."
+      </li>
+      <li>
+        <strong>"Your week is saved as you go, "</strong>
+        "and you’re asked before it’s thrown away, even once it’s over. If a save is damaged, the packing screen says so."
       </li>
     </ul>
     <div class="plan"><Legend dear_to="its owner"/><Itinerary trip={session.trip}/></div>

@@ -12,6 +12,19 @@ test "with a keyboard alone, you can read what each day holds and what each sign
   expect tab.texts(css("dialog .legend li"))[..4] == ["Warmth", "Dignity", "Gift", "String"]
 }
 
+test "How it works gives the rules for a no, a repair, a story and a save" {
+  tab = open_at(departure(:skarvoy))
+  tab.click("How it works")
+  for rule in [
+    "Going against a no costs two if you own up, or four if you’re found out.",
+    "Each mends one mark, which you choose",
+    "Every story gets a tag at the exchange",
+    "you’re asked before it’s thrown away",
+  ] {
+    expect tab.has_text(css("dialog"), rule)
+  }
+}
+
 test "at every turn, whatever a mouse learns by hovering is also printed in How it works" {
   set_time_limit(120s)
   tab = open_blank_tab()
