@@ -7,6 +7,8 @@ header h3 { flex: 1; }
 .ratings .sought { background: var(--paper); box-shadow: 0 0 0 1.5px var(--ink); }
 
 .repairs { display: grid; gap: 0.3rem; }
+.repairs button { padding-block: 0.25rem; text-align: start; }
+.gives { display: inline-flex; flex: none; gap: 0.3rem; margin-left: auto; }
 .repairs small { text-align: center; }
 
 .forecast { font-weight: 600; }

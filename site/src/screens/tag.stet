@@ -94,11 +94,13 @@ view Repairs(game: Game, slot: Slot, need: Need?) {
         >
           "Mend {outing.occasion.day.label}’s {tags.harm_name(mark.mishap.harm, thing.item)}"
           if need is some(sought) {
-            " → "
-            <Score
-              need={sought}
-              number={forecast.rating_if_mended(thing, i, game.your_occasion())}
-            />
+            <span class="gives">
+              " → "
+              <Score
+                need={sought}
+                number={forecast.rating_if_mended(thing, i, game.your_occasion())}
+              />
+            </span>
           }
         </button>
       }
