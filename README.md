@@ -13,7 +13,26 @@ Choose one of three flights, each with its own week and its own stranger, and pa
 1. **You face an occasion** that calls for warmth, dignity, a gift or a length of string. Pick something from their suitcase to try it on. You have two questions a day, to ask for an item's story or for permission. If you take a liberty, you can own up or keep quiet.
 2. **They face one too,** and ask for the best thing in yours. Say yes, tell them its story, or forbid it and hear their next idea.
 
-After Sunday the suitcases are exchanged, with a tag on everything that was used or had its story told. Then you face your big day with whatever came back, so it's wise to keep something safe. "How it works", at the top of the page, gives the numbers and your week's plan. The game is saved in the browser after every move.
+After Sunday the suitcases are exchanged, with a tag on everything that was used or had its story told. The stranger raises any grievances, and you may make amends with a present. Then you face your big day with whatever came back, so it's wise to keep something safe. "How it works", at the top of the page, gives the numbers and your week's plan. The game is saved in the browser after every move.
+
+## Grievances and amends
+
+At the exchange, each of the stranger's dear or priceless things may carry one grievance:
+
+| Through a use that had no yes that day | Dear | Priceless |
+|-|-|-|
+| It has an open mark, or several | 1 | 2 |
+| It was used up or given away | 3 | 6 |
+
+- **A thing that's gone is judged only on the use that took it.** Mended marks and ordinary things carry none. Owning up doesn't remove a grievance, which comes on top of what a liberty costs.
+- **Once you've asked a thing's story, its tag warns you.** It shows any grievance that it carries, and any that today's use would leave. Until then it shows neither.
+- **For each grievance you may give one thing of yours, or nothing,** and only at the exchange. It can be anything that came back with a gift rating above 0, even if you had forbidden it.
+- **A present is worth its gift rating as it now is, plus one if it's dear to you.** That comes off its grievance, down to 0, and any surplus is lost.
+- **You see what a present would do before you give it:** its worth, the goodwill that would result, and the best rating that you'd have left for your big day. Backing out changes nothing, and a present is final.
+- **A present stays among your twelve, as given away.** You can't use or mend it on the big day. Its tag says who got it and for what, and so does the tag of the thing that it made up for.
+- **Goodwill at the exchange is Sunday night's, plus your repairs, less your secrets, less what's left of every grievance.** Only that total is kept within 0 to 10, so a present may not show in it. It's worked out again after each present, and the faces, parting words and postcard follow it.
+- **The postcard names the last present, and the largest grievance that's left.** In a tie, that's the one that comes first in their suitcase. "Copy the story" lists each grievance, and any present for it.
+- **An older save opens where it was,** and is judged by these rules, with no presents.
 
 ## House rules
 
