@@ -4,7 +4,9 @@ import ./item { Item, Need, Status }
 import ./occasion { Day, Harm, Mishap, Occasion, Verdict }
 
 pub data Mark { mishap: Mishap, mended_on: Day? = none }
-pub data Outing { occasion: Occasion, verdict: Verdict, mark: Mark? }
+
+// `had_a_yes` is whether the owner had agreed to it that day, which you always have for your own.
+pub data Outing { occasion: Occasion, verdict: Verdict, mark: Mark?, had_a_yes: Bool }
 
 pub type Belonging {
   pub readonly item: Item,
@@ -103,7 +105,7 @@ table mark_cost(harm: Harm, is_mended: Bool, need: Need) -> Int {
 }
 
 // Takes the item to an occasion. If it comes back, it comes back with the occasion's mishap.
-pub fn Belonging.take_to(edit self, occasion: Occasion) -> Verdict {
+pub fn Belonging.take_to(edit self, occasion: Occasion, had_a_yes: Bool = true) -> Verdict {
   proved require not @is_gone()
   claim result == occasion.verdict(old @rating(occasion.need))
   claim @status() == @item.fate(occasion.need)
@@ -117,11 +119,11 @@ pub fn Belonging.take_to(edit self, occasion: Occasion) -> Verdict {
   verdict = occasion.verdict(@rating(occasion.need))
   comes_back = @item.fate(occasion.need) == :worn
   mark = if comes_back { occasion.mishap.map(mishap => Mark { mishap }) } else { none }
-  @outings.push(Outing { occasion, verdict, mark })
+  @outings.push(Outing { occasion, verdict, mark, had_a_yes })
   verdict
 }
 
-fn Outing.needs_mending(self) -> Bool { @mark is some(mark) and mark.mended_on is none }
+pub fn Outing.needs_mending(self) -> Bool { @mark is some(mark) and mark.mended_on is none }
 
 pub fn Belonging.needs_mending(self) -> Bool {
   not @is_gone() and @outings.any(outing => outing.needs_mending())

@@ -535,11 +535,16 @@ fn Game.mend(edit self, slot: Slot, choice: Size?) {
 }
 
 // Plays out an occasion, with the thing in one slot or with empty hands.
-fn live_through(edit bag: Suitcase, choice: Slot?, occasion: Occasion) -> Scene {
+fn live_through(
+  edit bag: Suitcase,
+  choice: Slot?,
+  occasion: Occasion,
+  had_a_yes: Bool = true,
+) -> Scene {
   proved require if choice is some(slot) { not bag.things[slot].is_gone() }
 
   slot = choice else return Scene { occasion, verdict: occasion.verdict(0), thing: none }
-  verdict = bag.take_to(slot, occasion)
+  verdict = bag.take_to(slot, occasion, had_a_yes: had_a_yes)
   Scene { occasion, verdict, thing: bag.things[slot] }
 }
 
@@ -547,7 +552,8 @@ fn Game.face_today(edit self, choice: Slot?) {
   proved require if choice is some(slot) { not @theirs.things[slot].is_gone() }
 
   today = @your_occasion()
-  @your_scenes.push(live_through(edit @theirs, choice, today))
+  had_a_yes = choice is some(chosen) and @answers[chosen] == :granted
+  @your_scenes.push(live_through(edit @theirs, choice, today, had_a_yes: had_a_yes))
   @phase = :your_outcome
   slot = choice else return
   thing = @theirs.things[slot]

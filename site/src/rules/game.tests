@@ -57,6 +57,17 @@ test "there are two texts a day, and a permission lasts for that day" {
   expect game.permission(cape) == :granted
 }
 
+test "a use had a yes only if it was given that day, and for that thing" {
+  var game = monday()
+  play_all(edit game, [:ask_permission(helmet), :improvise(helmet)])
+  skip_to(edit game, 1, :your_turn)
+  play_all(edit game, [:ask_permission(cape), :improvise(helmet)])
+  skip_to(edit game, 2, :your_turn)
+  play_all(edit game, [:improvise(cape)])
+  expect game.theirs.things[helmet].outings.map(outing => outing.had_a_yes) == [true, false]
+  expect game.theirs.things[cape].outings.map(outing => outing.had_a_yes) == [false]
+}
+
 test "a no sends the stranger to the next best, and lifting it brings them back" {
   var game = monday()
   skip_to(edit game, 0, :their_turn)

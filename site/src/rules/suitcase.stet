@@ -30,6 +30,7 @@ pub spec fn remembers(before: Belonging, after: Belonging) -> Bool {
 spec fn is_same_outing(before: Outing, after: Outing) -> Bool {
   after.occasion == before.occasion
     and after.verdict == before.verdict
+    and after.had_a_yes == before.had_a_yes
     and after.mark?.mishap == before.mark?.mishap
     and (if before.mark is some(mark) and mark.mended_on is not none { after.mark == before.mark })
 }
@@ -78,10 +79,10 @@ pub fn Suitcase.set_forbidden(edit self, slot: Slot, is_forbidden: Bool) {
 
 pub fn Suitcase.explain(edit self, slot: Slot) { @things[slot].is_explained = true }
 
-pub fn Suitcase.take_to(edit self, slot: Slot, occasion: Occasion) -> Verdict {
+pub fn Suitcase.take_to(edit self, slot: Slot, occasion: Occasion, had_a_yes: Bool = true) -> Verdict {
   proved require not @things[slot].is_gone()
 
-  @things[slot].take_to(occasion)
+  @things[slot].take_to(occasion, had_a_yes: had_a_yes)
 }
 
 // Mends the mark of the chosen outing, or with none, the oldest that needs it.

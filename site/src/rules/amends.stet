@@ -1,0 +1,25 @@
+// What the stranger holds against you at the exchange.
+import ./belonging { Belonging, Outing }
+import ./item { Attachment }
+
+// The grievance that a thing carries, which is 0 if it has none.
+pub fn grievance(thing: Belonging) -> Int {
+  if causes(thing).is_empty() { 0 } else { weight(thing.item.attachment, thing.is_gone()) }
+}
+
+table weight(attachment: Attachment, is_gone: Bool) -> Int {
+  :ordinary  | _     => 0
+  :dear      | false => 1
+  :priceless | false => 2
+  :dear      | true  => 3
+  :priceless | true  => 6
+}
+
+// The uses without a yes that still show. Of a thing that's gone, only the last use counts.
+pub fn causes(thing: Belonging) -> List<Outing> {
+  if thing.is_gone() {
+    if thing.outings.last() is some(last) and not last.had_a_yes { [last] } else { [] }
+  } else {
+    thing.outings.filter(outing => outing.needs_mending() and not outing.had_a_yes)
+  }
+}
