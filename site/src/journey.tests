@@ -25,7 +25,7 @@ test "a week that an earlier version saved replays to the same result" {
   game = try json.decode<Journey>(saved).game()
   expect verdicts(game.your_scenes) == "tstsssts"
   expect verdicts(game.their_scenes) == "tttttts"
-  expect game.goodwill == 6
+  expect game.goodwill == 5  // It was 6, before the marks on the cape counted as a grievance.
 }
 
 test "whatever was saved, the suitcase can be filled up and checked in" (saved: Journey) {

@@ -1,6 +1,7 @@
 // What the stranger holds against you at the exchange.
 import ./belonging { Belonging, Outing }
 import ./item { Attachment }
+import ./suitcase { Suitcase }
 
 // The grievance that a thing carries, which is 0 if it has none.
 pub fn grievance(thing: Belonging) -> Int {
@@ -13,6 +14,11 @@ table weight(attachment: Attachment, is_gone: Bool) -> Int {
   :priceless | false => 2
   :dear      | true  => 3
   :priceless | true  => 6
+}
+
+// The things that carry one, in the suitcase's order.
+pub fn wronged(bag: Suitcase) -> List<Belonging> {
+  bag.things.filter(thing => grievance(thing) > 0)
 }
 
 // The uses without a yes that still show. Of a thing that's gone, only the last use counts.

@@ -1,5 +1,6 @@
 // A week with the wrong suitcase. `play` is the only way to change a game, and its claims are the
 // rules that the page keeps.
+import ./amends
 import ./belonging { Belonging }
 import ./item { Item, Need }
 import ./manners { Goodwill, Offense, Permission }
@@ -647,10 +648,11 @@ fn Game.let_them_mend(edit self, day: Day) {
   @log.push(:they_mended(@yours.things[slot].item))
 }
 
-// The stranger opens their own suitcase, and sees both your repairs and your secrets.
+// The stranger opens their own suitcase, and sees your repairs, your secrets and what they've lost.
 fn Game.exchange_bags(edit self) {
   repairs = repairs_in_kit - @repairs_left
-  @goodwill = manners.shifted(@goodwill, repairs - @secrets.sum(secret => secret.offense.if_hidden))
+  secrets = @secrets.sum(secret => secret.offense.if_hidden)
+  @goodwill = manners.shifted(@goodwill, repairs - secrets - @theirs.things.sum(amends.grievance))
   @phase = :exchange
 }
 

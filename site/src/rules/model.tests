@@ -1,6 +1,7 @@
 // A plain model of what the claims leave out: which moves you may make, what the stranger agrees
 // to, goodwill, and what goes on the phone. It reads the items and the turn from the real game,
-// since those are proved. It mustn't call manners.stet, or a slip there would be in both.
+// since those are proved. It mustn't call manners.stet or amends.stet, or a slip there would be in
+// both.
 import random
 import ../story/trips { Trip }
 import ./belonging { Belonging }
@@ -19,6 +20,7 @@ type Model {
   wont_part_with: Set<Item> = Set(),
   guilt: Int? = none,  // What owning up to today would cost. Hiding it costs two more.
   secrets: List<(Day, Item, Int)> = [],
+  yeses: Set<(Day, Item)> = Set(),
 }
 
 fn Model.allows(self, game: Game, move: Move) -> Bool {
@@ -89,6 +91,21 @@ fn Model.guilt_for(self, thing: Item, need: Need, is_harmed: Bool) -> Int? {
   if thing.attachment != :ordinary { 1 } else if is_harmed { 0 } else { none }
 }
 
+fn Model.grievance(self, thing: Belonging) -> Int {
+  if thing.item.attachment == :ordinary { return 0 }
+  var cost = 0
+  for outing in thing.outings {
+    had_a_yes = @yeses.has((outing.occasion.day, thing.item))
+    if thing.item.fate(outing.occasion.need) != :worn {
+      cost = if had_a_yes { 0 } else { 3 }
+    } else if not had_a_yes and outing.mark is some(mark) and mark.mended_on is none {
+      cost = 1
+    }
+  }
+
+  if thing.item.attachment == :priceless { 2 * cost } else { cost }
+}
+
 fn Model.gain(edit self, change: Int) { @goodwill = min(10, max(0, @goodwill + change)) }
 
 // Follows a move that was allowed, and returns what it should put on the phone.
@@ -109,6 +126,7 @@ fn Model.follow(edit self, before: Game, move: Move, after: Game) -> List<Event>
       is_granted = @would_agree(theirs[slot].item, today.need)
       @questions -= 1
       @hear(theirs[slot].item, today.need, is_granted)
+      if is_granted { @yeses.add((today.day, theirs[slot].item)) }
       [:asked_permission(theirs[slot].item, today.need, is_granted)]
     }
     :mend(slot) | :mend_mark(slot, _) => {
@@ -156,7 +174,8 @@ fn Model.follow(edit self, before: Game, move: Move, after: Game) -> List<Event>
 
 fn Model.sleep_on_it(edit self, before: Game, after: Game) -> List<Event> {
   if after.phase == :exchange {
-    @gain(2 - @kit - @secrets.sum(secret => secret.2))
+    grievances = after.theirs.things.sum(thing => @grievance(thing))
+    @gain(2 - @kit - @secrets.sum(secret => secret.2) - grievances)
     return []
   }
 

@@ -79,7 +79,12 @@ pub fn Suitcase.set_forbidden(edit self, slot: Slot, is_forbidden: Bool) {
 
 pub fn Suitcase.explain(edit self, slot: Slot) { @things[slot].is_explained = true }
 
-pub fn Suitcase.take_to(edit self, slot: Slot, occasion: Occasion, had_a_yes: Bool = true) -> Verdict {
+pub fn Suitcase.take_to(
+  edit self,
+  slot: Slot,
+  occasion: Occasion,
+  had_a_yes: Bool = true,
+) -> Verdict {
   proved require not @things[slot].is_gone()
 
   @things[slot].take_to(occasion, had_a_yes: had_a_yes)

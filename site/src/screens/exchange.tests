@@ -23,6 +23,7 @@ with test_tabs
 //   Sunday     dignity 5   tie 4        a scrape, and a wine stain. It was packed before the watch
 //
 // Goodwill is at its limit of 10 by Saturday. Two secrets then cost 3 each, and a repair earns 1.
+// Friday's stain on the cape had no yes and is still open, which costs 1.
 test "at the exchange, everything is accounted for and has its story" {
   set_time_limit(120s)
   tab = whole_week()
@@ -30,8 +31,9 @@ test "at the exchange, everything is accounted for and has its story" {
     "The truth comes out about Monday and the fur cape. (−3)",
     "The truth comes out about Sunday and the tiara. (−3)",
     "Ottoline runs a thumb over your mending. (+1)",
+    "Ottoline has something to say about the fur cape. (−1)",
     "There’s some wincing and some laughing, and you shake hands.",
-    "Goodwill 5",
+    "Goodwill 4",
   ]
 
   expect tab.texts(css(".tally b")) == ["6", "4", "0", "2", "6", "4", "1", "1"]

@@ -1,4 +1,5 @@
 // How things stand between you at the end of the week.
+import ../rules/amends
 import ../rules/belonging { Belonging }
 import ../rules/game { Game, repairs_in_kit }
 import ../rules/item { Owner }
@@ -30,6 +31,12 @@ pub fn meeting(game: Game, stranger: Owner) -> List<Text> {
     lines.push("{name} runs a thumb over your mending. (+{repairs})")
   } else if repairs > 0 {
     lines.push("{name} reads about your mending on a tag. (+{repairs})")
+  }
+
+  wronged = amends.wronged(game.theirs)
+  if not wronged.is_empty() {
+    nouns = tags.listed(wronged.map(thing => "the {thing.item.noun}"))
+    lines.push("{name} has something to say about {nouns}. (−{wronged.sum(amends.grievance)})")
   }
 
   lines.push(parting(terms(game.goodwill)))

@@ -88,6 +88,12 @@ pub fn a_harm(harm: Harm, thing: Item) -> Text {
   "{article} {harm_name(harm, thing)}"
 }
 
+// As in "a, b and c".
+pub fn listed(parts: [Text]) -> Text {
+  if parts.size < 2 { return parts.join("") }
+  "{parts[..parts.size - 1].join(", ")} and {parts[parts.size - 1]}"
+}
+
 // The stranger mends on Wednesday and on Saturday, and tries something new the second time.
 table repair_story(mender: Owner, harm: Harm, day: Day) -> Str {
   :you      | :wound | _          => "You patched it with the hotel’s sewing kit, which only had red."

@@ -30,3 +30,5 @@ test "on the big day, you're the one who mends and wears your things" {
 
 expect chapters(Belonging(:kite), :skarvoy).is_empty()
 expect a_harm(:stain(:ink), :suit) == "an ink stain" and a_harm(:wound, :scarf) == "a hole"
+expect listed(["a"]) == "a" and listed(["a", "b"]) == "a and b"
+expect listed(["a", "b", "c"]) == "a, b and c"
