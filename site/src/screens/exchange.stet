@@ -9,6 +9,7 @@ import ../session
 import ../story/tags
 import ../story/trips { first_name }
 import ./badges { StatusBadge }
+import ./grievances { Grievances }
 import ./stage { Stage, show_stage }
 import ./tag { History }
 
@@ -17,6 +18,7 @@ pub view Exchange(game: Game) {
 
   <main class="closing">
     <Stage game={game}/>
+    <Grievances game={game}/>
     <Accounts game={game}/>
     <button class="primary onward" on.click={session.play(:part_ways)}>
       "Take what’s left to your big day"

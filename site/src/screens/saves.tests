@@ -60,8 +60,41 @@ pub fn play_until(edit week: Journey, title: Str) {
   }
 }
 
-pub fn play_to_the_end(edit week: Journey) {
-  while game_of(week).phase != :ending { play(edit week, plain_move(game_of(week))) }
+pub fn play_to(edit week: Journey, phase: Phase) {
+  while game_of(week).phase != phase { play(edit week, plain_move(game_of(week))) }
+}
+
+pub fn play_to_the_end(edit week: Journey) { play_to(edit week, :ending) }
+
+// Plays on to an occasion, and takes one of their things to it without asking.
+pub fn help_yourself(edit week: Journey, title: Str, thing: Item) {
+  play_until(edit week, title)
+  play(edit week, :improvise(game_of(week).theirs.slot_of(thing) else panic("it isn't theirs")))
+}
+
+// You keep the bear back from Dev.
+pub fn without_the_bear() -> Journey {
+  var week = arrival(:santa_ilda)
+  play(edit week, :forbid(game_of(week).yours.slot_of(:bear) else panic("the bear is packed")))
+  week
+}
+
+// The exchange, after you gave Dev's ring to the mayor and owned up.
+pub fn with_the_ring_gone() -> Journey {
+  var week = without_the_bear()
+  help_yourself(edit week, "The mayor’s birthday", :ring)
+  play_to(edit week, :exchange)
+  week
+}
+
+// The exchange, with a stain on Bea's notebook and her framed moth given away.
+pub fn with_two_of_beas() -> Journey {
+  var week = departure(:st_orran)
+  help_yourself(edit week, "The mail boat", :waders)
+  help_yourself(edit week, "The Commissioners", :notebook)
+  help_yourself(edit week, "The old keeper", :specimen)
+  play_to(edit week, :exchange)
+  week
 }
 
 pub fn facing(trip: Trip, title: Str) -> Journey {

@@ -25,6 +25,11 @@ pub type Line =
   | nothing_left
   | mended(Text)
   | good_luck
+  // These are said at the exchange.
+  | you_marked(Text)
+  | you_used_up(Text)
+  | you_gave(Text)
+  | heartbroken  // Their one priceless thing is gone.
 
 // A line that comes up often has several wordings, and `turn` chooses among them.
 pub fn say(speaker: Owner, line: Line, turn: Size) -> Text {
@@ -63,6 +68,10 @@ table ottoline(line: Line) -> List<Text> {
   :nothing_left       => ["There is nothing here that I may use. I shall go on with bare talent."]
   :mended(noun)       => ["I could not sleep, so I have been doctoring your {noun}. I was a wardrobe girl once. Tell no one."]
   :good_luck          => ["Your turn, darling. Chin up, shoulders down, and keep any stains upstage."]
+  :you_marked(noun)   => ["My {noun} has been in the wars, and I don’t recall enlisting it.", "Hold my {noun} to the light, darling. No, do look. I shall have to, for years."]
+  :you_used_up(noun)  => ["My {noun}, consumed! And without so much as a nod from me."]
+  :you_gave(noun)     => ["You gave away my {noun}. How generous I have been, and quite without meaning to.", "And some stranger has my {noun}. I hope that they know what it has seen."]
+  :heartbroken        => ["The tiara. My mother scrubbed that opera house for thirty years, on her knees, and it was only paste. No, I am not going to make a scene. That is how you may know."]
 }
 
 table dev(line: Line) -> List<Text> {
@@ -90,6 +99,10 @@ table dev(line: Line) -> List<Text> {
   :nothing_left       => ["ok there’s nothing i can use. that’s fine!! i’ll use my personality"]
   :mended(noun)       => ["couldn’t sleep so i tried to fix your {noun}. it’s better? it’s different"]
   :good_luck          => ["good luck today!! weird not having your stuff. i keep reaching for it"]
+  :you_marked(noun)   => ["oh. my {noun}. it didn’t use to look like that, and i never said ok. i’m going to keep noticing it, sorry", "i’m trying not to look at my {noun} and it’s going badly"]
+  :you_used_up(noun)  => ["so there’s just none of my {noun} left? i never said yes to that. i’d have liked to say bye", "you used up my {noun}. like, all of it. that one mattered"]
+  :you_gave(noun)     => ["you gave away my {noun}. i make things disappear for a living and even i bring them back", "so somebody else has my {noun} now. i never said they could. i hope they’re nice"]
+  :heartbroken        => ["that was my grandmother’s ring. she wore it for 51 years and then she put it in my hand and said don’t lose it. i’ve checked all 31 pockets. i know it’s not there. i’m going to check again"]
 }
 
 table bea(line: Line) -> List<Text> {
@@ -117,4 +130,8 @@ table bea(line: Line) -> List<Text> {
   :nothing_left       => ["No usable equipment. Will serve as the control group."]
   :mended(noun)       => ["Slow hour. Repaired your {noun}. Same technique as for wings."]
   :good_luck          => ["Your first night. Will be able to see the light from here. Will be checking."]
+  :you_marked(noun)   => ["Observe damage to the {noun}. Did not authorize it. Find that I mind.", "The {noun} is not as I left it. Have looked three times. Same result."]
+  :you_used_up(noun)  => ["The {noun} was destroyed without consent. There are committees for that."]
+  :you_gave(noun)     => ["The {noun} has been given away. Was not yours to give. Keep looking at the gap.", "One {noun}, released into the wild without permission. Do not expect a recapture."]
+  :heartbroken        => ["Miss Tulloch’s notebook. Page 90 was the only proof that she saw what she saw. Told her I would keep it safe. There is no copy. Need a moment. It is the wind."]
 }
