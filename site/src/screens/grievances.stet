@@ -30,7 +30,10 @@ view Grievance(game: Game, thing: Belonging, turn: Size) {
   <article class="grievance paper" data-grievance={thing.item.name}>
     <header class.gone={thing.is_gone()}>
       <ItemPicture item={thing.item} marks={thing.marks()}/>
-      <div><h3>{thing.item.label()}</h3><small class="cause">{grievances.cause(thing)}</small></div>
+      <div>
+        <h3>{thing.item.label()}</h3>
+        <small class="cause">"Without a yes: {grievances.cause(thing)}"</small>
+      </div>
       <span class="stamp cost">
         "−{amends.grievance(thing)}"<span class="sr-only">" goodwill"</span>
       </span>

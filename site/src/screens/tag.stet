@@ -1,5 +1,6 @@
 // The luggage tag, which says all that's known about one item and offers what can be done with it.
 import icons { Icon }
+import ../rules/amends
 import ../rules/belonging { Belonging }
 import ../rules/game { Game }
 import ../rules/item { Attachment, Need, Owner }
@@ -8,6 +9,7 @@ import ../rules/moves { Move }
 import ../rules/suitcase { Slot }
 import ../session
 import ../story/forecast
+import ../story/grievances
 import ../story/tags
 import ../story/trips { first_name }
 import ./badges { Score, StatusBadge }
@@ -23,6 +25,7 @@ pub view Tag(game: Game, owner: Owner, slot: Slot?, need: Need?, on.rule) {
       </header>
       <Ratings thing={thing} need={need}/>
       <Provenance thing={thing} words={tags.explanation(thing, game.log)}/>
+      if owner != :you and thing.is_explained { <Grudge thing={thing}/> }
       if is_at_hand { <Repairs game={game} slot={at} need={need}/> }
       if not is_at_hand {
         <Ruling game={game} slot={at} on.rule={on.rule()}/>
@@ -79,6 +82,12 @@ view Provenance(thing: Belonging, words: Text?) {
   }
 }
 
+pub view Grudge(thing: Belonging) {
+  cost = amends.grievance(thing)
+
+  if cost > 0 { <p class="grudge">"Carries a grievance of {cost}: {grievances.cause(thing)}."</p> }
+}
+
 // The next mark's button takes the place of one that's mended, so a double click would use both
 // repairs.
 view Repairs(game: Game, slot: Slot, need: Need?) {
@@ -117,6 +126,15 @@ view Choices(game: Game, slot: Slot) {
 
   if not thing.is_gone() {
     <p class="forecast">{forecast.forecast(thing, game.your_occasion())}</p>
+    if is_theirs and thing.is_explained and permission != :granted {
+      cost = forecast.grievance_if_taken(thing, game.your_occasion())
+      if cost > 0 {
+        <p class="grudge">
+          "Without a yes, today’s use would leave a grievance of {cost}"
+          if amends.grievance(thing) > 0 { " in all." } else { "." }
+        </p>
+      }
+    }
     if is_theirs and permission != :unasked {
       <p class="answer" class.granted={permission == :granted} role="status">
         {answer(game, slot)}

@@ -1,4 +1,5 @@
 // What the page tells you before you commit an item to an occasion.
+import ../rules/amends
 import ../rules/belonging { Belonging }
 import ../rules/item { Need }
 import ../rules/occasion { Occasion, Verdict }
@@ -73,6 +74,15 @@ pub fn rating_if_mended(thing: Belonging, outing: Size, occasion: Occasion) -> I
   var mended = copy thing
   mended.mend_mark(outing, occasion.day)
   mended.rating(occasion.need)
+}
+
+// The grievance that a thing would carry after going to this occasion without a yes. It's 0 if that
+// use would be no cause of one, whatever the thing already carries.
+pub fn grievance_if_taken(thing: Belonging, occasion: Occasion) -> Int {
+  if thing.rating(occasion.need) == 0 { return 0 }
+  var used = copy thing
+  _ = used.take_to(occasion, had_a_yes: false)
+  if used.is_gone() or occasion.mishap is not none { amends.grievance(used) } else { 0 }
 }
 
 // The sum behind a rating, or none if the item rates just as it did when it was packed.

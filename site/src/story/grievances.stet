@@ -4,11 +4,11 @@ import ../rules/belonging { Belonging }
 import ./tags
 import ./voices { Line }
 
-// What the grievance is over, as in "Monday’s tear" or "Given away on Wednesday".
+// What the grievance is over, as in "Monday’s tear" or "given away on Wednesday".
 pub fn cause(thing: Belonging) -> Text {
   tags.listed(amends.causes(thing).map(outing => {
     day = outing.occasion.day.label
-    mark = outing.mark else return "{thing.status().label} on {day}"
+    mark = outing.mark else return "{thing.status().label.lower_ascii()} on {day}"
     "{day}’s {tags.harm_name(mark.mishap.harm, thing.item)}"
   }))
 }

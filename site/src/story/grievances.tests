@@ -19,7 +19,7 @@ test "a grievance's cause names just the uses that had no yes" {
 
   expect cause(cardigan) == "Monday’s hole and Thursday’s oil stain"
   _ = cardigan.take_to(calling_for(:string, day: :friday), had_a_yes: false)
-  expect cause(cardigan) == "Used up on Friday"
+  expect cause(cardigan) == "used up on Friday"
 }
 
 test "every complaint names its thing, and a loss isn't put in the words for a mark" {
