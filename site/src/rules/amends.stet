@@ -1,4 +1,4 @@
-// What the stranger holds against you at the exchange.
+// What the stranger holds against you at the exchange, and what a present can do about it.
 import ./belonging { Belonging, Outing }
 import ./item { Attachment }
 import ./suitcase { Suitcase }
@@ -28,4 +28,15 @@ pub fn causes(thing: Belonging) -> List<Outing> {
   } else {
     thing.outings.filter(outing => outing.needs_mending() and not outing.had_a_yes)
   }
+}
+
+// What one of your things is worth as a present, which is 0 if it can't be one.
+pub fn worth(thing: Belonging) -> Size {
+  rating = thing.rating(:gift)
+  if rating > 0 and thing.item.attachment != :ordinary { rating + 1 } else { rating }
+}
+
+// What's left of a thing's grievance, after any present.
+pub fn left(thing: Belonging) -> Int {
+  max(0, grievance(thing) - (thing.made_up_with?.worth else 0))
 }

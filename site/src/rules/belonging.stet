@@ -1,5 +1,5 @@
 // One packed item, and all that has happened to it. Its status and its damage are read off its
-// outings, so there's no way to stain it, mend it or lose it without a story.
+// history, so there's no way to stain it, mend it or lose it without a story.
 import ./item { Item, Need, Status }
 import ./occasion { Day, Harm, Mishap, Occasion, Verdict }
 
@@ -8,11 +8,16 @@ pub data Mark { mishap: Mishap, mended_on: Day? = none }
 // `had_a_yes` is whether the owner had agreed to it that day, which you always have for your own.
 pub data Outing { occasion: Occasion, verdict: Verdict, mark: Mark?, had_a_yes: Bool }
 
+// One of your things, and what it was worth when you gave it to the stranger.
+pub data Present { item: Item, worth: Size }
+
 pub type Belonging {
   pub readonly item: Item,
   pub readonly outings: List<Outing> = [],
   pub is_forbidden: Bool = false,
   pub is_explained: Bool = false,
+  pub given_for: Item? = none,        // It became a present, to make up for this thing of theirs.
+  pub made_up_with: Present? = none,  // It carried a grievance, and you gave this for it.
 }
   // Nothing goes out again once it has been used up or given away.
   claim every i in 0..@outings.size - 1 { @item.fate(@outings[i].occasion.need) == :worn }
@@ -20,8 +25,10 @@ pub type Belonging {
 pub fn Belonging.new(item: Item) -> Belonging { Belonging { item } }
 
 pub fn Belonging.status(self) -> Status {
-  claim (result == :packed) == @outings.is_empty()
+  claim (result == :packed) == (@outings.is_empty() and @given_for is none)
+  claim if @given_for is not none { result == :given_away }
 
+  if @given_for is not none { return :given_away }
   latest = @outings.last() else return :packed
   @item.fate(latest.occasion.need)
 }
@@ -38,7 +45,7 @@ pub fn Belonging.marks(self) -> List<Mark> { @outings.filter_map(outing => outin
 pub fn Belonging.rating(self, need: Need) -> Int {
   claim 0 <= result <= @item.merit(need) + 1
   claim if @is_gone() or @item.merit(need) == 0 { result == 0 }
-  claim if @outings.is_empty() { result >= @item.merit(need) }
+  claim if @status() == :packed { result >= @item.merit(need) }
 
   // A mark always shows, even after it's mended, and an open tear spoils the item for everything.
   claim every outing in @outings {

@@ -1,7 +1,7 @@
 // A week with the wrong suitcase. `play` is the only way to change a game, and its claims are the
 // rules that the page keeps.
 import ./amends
-import ./belonging { Belonging }
+import ./belonging { Belonging, Present }
 import ./item { Item, Need }
 import ./manners { Goodwill, Offense, Permission }
 import ./moves { Event, Move, Scene, Secret }
@@ -43,11 +43,13 @@ pub type Game {
   pub readonly phase: Phase = :carousel,
   pub readonly weekday: Weekday = 0,
   pub readonly goodwill: Goodwill = manners.first_goodwill,
+  pub readonly sunday_goodwill: Goodwill = manners.first_goodwill,  // It's set at the exchange.
   pub readonly texts_left: Size = texts_a_day,
   pub readonly repairs_left: Size = repairs_in_kit,
   pub readonly answers: [Permission; capacity] = [Permission.unasked; capacity],  // Today's.
   pub readonly offense: Offense? = none,  // Today's, until it's told or hidden.
   pub readonly secrets: List<Secret> = [],
+  pub readonly latest_present: Slot? = none,
   pub readonly your_scenes: List<Scene> = [],
   pub readonly their_scenes: List<Scene> = [],
   pub readonly log: List<Event> = [],
@@ -127,8 +129,16 @@ pub fn Game.allows(self, move: Move) -> Bool {
     :lend(slot) => @is_asked_for(slot)
     :wish_luck => @phase == :their_turn and @wanted() is none
     :say_goodnight => @phase == :their_outcome
+    :make_amends(present, wronged) =>
+      @can_make_up_for(wronged) and amends.worth(@yours.things[present]) > 0
     :part_ways => @phase == :exchange
   }
+}
+
+pub fn Game.can_make_up_for(self, slot: Slot) -> Bool {
+  @phase == :exchange
+    and amends.grievance(@theirs.things[slot]) > 0
+    and @theirs.things[slot].made_up_with is none
 }
 
 fn Game.can_rule_on(self, slot: Slot) -> Bool {
@@ -151,7 +161,7 @@ pub fn Game.play(edit self, move: Move) -> Bool {
   // Every item stays in its own suitcase, with all its damage, and what's gone stays gone.
   claim carries_on(old @yours, @yours) and carries_on(old @theirs, @theirs)
 
-  // Until the big day, when you have it back, nothing happens to an item that you've forbidden.
+  // Until the big day, an item that you've forbidden is never taken out or mended.
   claim every slot in 0..capacity {
     if old @phase != :big_day and old @yours.things[slot].is_forbidden {
       @yours.things[slot].outings == old @yours.things[slot].outings
@@ -373,6 +383,7 @@ pub fn Game.play(edit self, move: Move) -> Bool {
     :lend(slot) => @send_them_off(slot)
     :wish_luck => @send_them_off(none)
     :say_goodnight => @end_day()
+    :make_amends(present, wronged) => @make_amends(present, wronged)
     :part_ways => @part_ways()
   }
 
@@ -420,6 +431,7 @@ spec fn ends_turn(move: Move) -> Bool {
     | :forbid(_)
     | :allow(_)
     | :explain(_, _)
+    | :make_amends(_, _)
 }
 
 spec fn mends(move: Move, slot: Int) -> Bool {
@@ -648,12 +660,28 @@ fn Game.let_them_mend(edit self, day: Day) {
   @log.push(:they_mended(@yours.things[slot].item))
 }
 
-// The stranger opens their own suitcase, and sees your repairs, your secrets and what they've lost.
 fn Game.exchange_bags(edit self) {
+  @sunday_goodwill = @goodwill
+  @phase = :exchange
+  @settle_up()
+}
+
+fn Game.make_amends(edit self, present: Slot, wronged: Slot) {
+  proved require @allows(:make_amends(present, wronged))
+
+  thing = @yours.things[present]
+  @theirs.accept(wronged, Present { item: thing.item, worth: amends.worth(thing) })
+  @yours.give(present, @theirs.things[wronged].item)
+  @latest_present = present
+  @settle_up()
+}
+
+// The stranger looks through their suitcase, and sees your repairs, your secrets and what they've
+// lost. The sum starts from Sunday night each time, since only the total is kept within bounds.
+fn Game.settle_up(edit self) {
   repairs = repairs_in_kit - @repairs_left
   secrets = @secrets.sum(secret => secret.offense.if_hidden)
-  @goodwill = manners.shifted(@goodwill, repairs - secrets - @theirs.things.sum(amends.grievance))
-  @phase = :exchange
+  @goodwill = manners.shifted(@sunday_goodwill, repairs - secrets - @theirs.things.sum(amends.left))
 }
 
 fn Game.part_ways(edit self) {

@@ -11,6 +11,7 @@ const tiara = 3
 const suit = 1
 const tie = 4
 const watch = 6
+const bear = 9
 
 // Every day calls for dignity, of both travelers, and does the same harm.
 fn monday(harm: Harm? = none) -> Game {
@@ -111,6 +112,36 @@ test "a secret is paid for at the exchange, where a repair is thanked" {
   before = game.goodwill
   play_all(edit game, [:say_goodnight])
   expect game.phase == :exchange and game.goodwill == before - 3 + 1
+}
+
+// The cape and the tiara are torn, without a yes.
+fn with_two_grievances() -> Game {
+  var game = monday(some(:wound))
+  play_all(edit game, [:improvise(cape), :tell_all, :forbid(watch)])
+  skip_to(edit game, 1, :your_turn)
+  play_all(edit game, [:improvise(tiara)])
+  skip_to(edit game, 6, :their_outcome)
+  expect not game.allows(:make_amends(watch, tiara))
+  play_all(edit game, [:say_goodnight])
+  game
+}
+
+test "a present comes off its own grievance, and any surplus is lost" {
+  var game = with_two_grievances()
+  expect game.goodwill == game.sunday_goodwill - 3
+  play_all(edit game, [:make_amends(watch, cape)])
+  expect game.goodwill == game.sunday_goodwill - 2
+  expect game.theirs.things[cape].made_up_with == Present { item: :watch, worth: 6 }
+}
+
+test "a present is given once, for a grievance that has had none, and only at the exchange" {
+  var game = with_two_grievances()
+  expect not game.play(:make_amends(watch, helmet)) and not game.play(:make_amends(suit, cape))
+  play_all(edit game, [:make_amends(watch, cape)])
+  expect not game.play(:make_amends(watch, tiara)) and not game.play(:make_amends(bear, cape))
+  expect game.allows(:make_amends(bear, tiara))
+  play_all(edit game, [:part_ways])
+  expect not game.play(:make_amends(bear, tiara)) and not game.play(:improvise(watch))
 }
 
 test "the stranger mends on Wednesday and Saturday, but not what's forbidden" {

@@ -21,6 +21,8 @@ type Model {
   guilt: Int? = none,  // What owning up to today would cost. Hiding it costs two more.
   secrets: List<(Day, Item, Int)> = [],
   yeses: Set<(Day, Item)> = Set(),
+  total: Int = 0,                     // Goodwill at the exchange, before it's kept within 0 to 10.
+  presents: Map<Item, Item> = Map(),  // By the thing that each made up for.
 }
 
 fn Model.allows(self, game: Game, move: Move) -> Bool {
@@ -53,6 +55,11 @@ fn Model.allows(self, game: Game, move: Move) -> Bool {
     :lend(slot) => phase == :their_turn and wanted == slot
     :wish_luck => phase == :their_turn and wanted is none
     :say_goodnight => phase == :their_outcome
+    :make_amends(present, wronged) => phase == :exchange
+      and @grievance(theirs[wronged]) > 0
+      and not @presents.has(theirs[wronged].item)
+      and not @presents.values().has(yours[present].item)
+      and yours[present].rating(:gift) > 0
     :part_ways => phase == :exchange
   }
 }
@@ -168,6 +175,14 @@ fn Model.follow(edit self, before: Game, move: Move, after: Game) -> List<Event>
       [:wished_luck, :they_report(after.their_scenes[after.weekday])]
     }
     :say_goodnight => @sleep_on_it(before, after)
+    :make_amends(present, wronged) => {
+      given = before.yours.things[present]
+      worth = given.rating(:gift) + (if given.item.attachment == :dear { 1 } else { 0 })
+      @presents[theirs[wronged].item] = given.item
+      @total += min(worth, @grievance(theirs[wronged]))
+      @goodwill = min(10, max(0, @total))
+      []
+    }
     :part_ways => [:day_began(:big_day)]
   }
 }
@@ -175,7 +190,8 @@ fn Model.follow(edit self, before: Game, move: Move, after: Game) -> List<Event>
 fn Model.sleep_on_it(edit self, before: Game, after: Game) -> List<Event> {
   if after.phase == :exchange {
     grievances = after.theirs.things.sum(thing => @grievance(thing))
-    @gain(2 - @kit - @secrets.sum(secret => secret.2) - grievances)
+    @total = @goodwill + 2 - @kit - @secrets.sum(secret => secret.2) - grievances
+    @goodwill = min(10, max(0, @total))
     return []
   }
 
@@ -204,6 +220,7 @@ fn every_move() -> List<List<Move>> {
     List.filled_by(capacity, slot => Move.explain(slot, " It’s old. ")),
     List.filled_by(capacity, slot => Move.explain(slot, " ")),
     List.filled_by(capacity, slot => Move.lend(slot)),
+    List.filled_by(capacity * capacity, i => Move.make_amends(i / capacity, i % capacity)),
   ]
 }
 
@@ -244,6 +261,14 @@ test "a whole trip, played at random, agrees with a plain model" (
     expect game.offense?.if_told == model.guilt
     expect game.secrets.map(it => (it.day, it.item, it.offense.if_hidden)) == model.secrets
   }
+
+  for thing in game.theirs.things {
+    expect thing.made_up_with?.item == model.presents.get(thing.item)
+  }
+
+  expect game.yours.things.count(thing => thing.given_for is not none) == model.presents.size
+  expect game.latest_present.map(slot => game.yours.things[slot].item)
+    == model.presents.values().last()
 
   plan = trips.schedule(trip)
   expect game.your_scenes.map(scene => scene.occasion) == plan.yours[..] + [plan.big_day]

@@ -25,6 +25,8 @@ pub type Move =
   | lend(Slot)
   | wish_luck
   | say_goodnight
+  // These are at the exchange. A present is one of your things, for one of theirs.
+  | make_amends(present: Slot, wronged: Slot)
   | part_ways
 
 pub Move is Json

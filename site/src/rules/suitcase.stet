@@ -1,5 +1,5 @@
 // A suitcase is the account of twelve belongings. One that's used up or given away keeps its place.
-import ./belonging { Belonging, Outing }
+import ./belonging { Belonging, Outing, Present }
 import ./item { Item, Need, Status }
 import ./occasion { Day, Occasion, Verdict }
 
@@ -23,6 +23,8 @@ pub spec fn remembers(before: Belonging, after: Belonging) -> Bool {
   after.item == before.item
     and after.outings.size >= before.outings.size
     and (if before.is_gone() { after.status() == before.status() })
+    and (if before.given_for is not none { after.given_for == before.given_for })
+    and (if before.made_up_with is not none { after.made_up_with == before.made_up_with })
     and every i in 0..before.outings.size { is_same_outing(before.outings[i], after.outings[i]) }
 }
 
@@ -42,6 +44,8 @@ pub spec fn is_freshly_packed(bag: Suitcase, items: [Item]) -> Bool {
       and thing.outings.is_empty()
       and not thing.is_forbidden
       and not thing.is_explained
+      and thing.given_for is none
+      and thing.made_up_with is none
   }
 }
 
@@ -96,6 +100,18 @@ pub fn Suitcase.mend(edit self, slot: Slot, choice: Size?, day: Day) {
 
   position = choice else return @things[slot].mend(day)
   @things[slot].mend_mark(position, day)
+}
+
+pub fn Suitcase.give(edit self, slot: Slot, wronged: Item) {
+  proved require not @things[slot].is_gone()
+
+  @things[slot].given_for = wronged
+}
+
+pub fn Suitcase.accept(edit self, slot: Slot, present: Present) {
+  proved require @things[slot].made_up_with is none
+
+  @things[slot].made_up_with = present
 }
 
 // The stranger's choice: the highest rating among the things that are allowed and of any use. In a

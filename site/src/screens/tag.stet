@@ -85,7 +85,9 @@ view Provenance(thing: Belonging, words: Text?) {
 pub view Grudge(thing: Belonging) {
   cost = amends.grievance(thing)
 
-  if cost > 0 { <p class="grudge">"Carries a grievance of {cost}: {grievances.cause(thing)}."</p> }
+  if cost > 0 {
+    <p class="grudge">"Carries a grievance of {cost}: {grievances.cause(thing)}."</p>
+  }
 }
 
 // The next mark's button takes the place of one that's mended, so a double click would use both
