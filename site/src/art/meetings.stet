@@ -39,19 +39,23 @@ pub view Mixup(stranger: Owner, theirs: Item, yours: Item?) {
   </svg>
 }
 
-pub view Handover(trip: Trip, mood: Verdict?) {
+pub view Handover(trip: Trip, mood: Verdict?, present: Belonging?) {
+  name = first_name(trip.stranger)
+  holding = if present is some(thing) { ". {name} is holding your {thing.item.noun}" } else { "" }
+
   <svg
     class="snapshot"
     viewBox="0 0 400 280"
     preserveAspectRatio="xMidYMax meet"
     role="img"
-    aria-label="You meet {first_name(trip.stranger)}, with two brown suitcases between you"
+    aria-label="You meet {name}, with two brown suitcases between you{holding}"
   >
     <Inked>
       <Backdrop place={if trip == :santa_ilda { :square } else { :harbor }} trip={trip}/>
       <g transform="translate(76 264) scale(1.08)"><Figure look={:you} mood={mood}/></g>
-      <g transform="translate(324 264) scale(1.08)">
-        <Figure look={look_of(trip.stranger)} mood={mood}/>
+      // The stranger turns around to hold a present, or it would be out of the picture.
+      <g transform="translate(324 264) scale({if present is none { 1.08 } else { -1.08 }} 1.08)">
+        <Figure look={look_of(trip.stranger)} mood={mood} thing={present}/>
       </g>
       <g transform="translate(162 156) scale(0.45)"><BrownSuitcase/></g>
       <g transform="translate(238 156) scale(0.45)"><BrownSuitcase/></g>

@@ -83,6 +83,9 @@ pub fn Game.at_hand(self, slot: Slot) -> Belonging {
 // The item of yours that the stranger wants for today.
 pub fn Game.wanted(self) -> Slot? { @yours.best_for(@their_occasion().need) }
 
+// The latest present, as it is in your suitcase's account.
+pub fn Game.last_given(self) -> Belonging? { @latest_present.map(slot => @yours.things[slot]) }
+
 // Where you stand on using one of their things for today's need. A yes is for the day, and a no
 // lasts until a yes lifts it.
 pub fn Game.permission(self, slot: Slot) -> Permission {

@@ -87,6 +87,26 @@ pub fn with_the_ring_gone() -> Journey {
   week
 }
 
+// Bea's two grievances again. She only got the watch on Friday, and spilled cocoa on it.
+pub fn with_a_stained_watch() -> Journey {
+  var week = departure(:st_orran)
+  watch = game_of(week).yours.slot_of(:watch) else panic("the watch is packed")
+  play(edit week, :forbid(watch))
+  help_yourself(edit week, "The Commissioners", :notebook)
+  help_yourself(edit week, "The old keeper", :specimen)
+  play_until(edit week, "The funding committee")
+  for move in [Move.allow(watch), :lend(watch), :forbid(watch)] { play(edit week, move) }
+  play_to(edit week, :exchange)
+  week
+}
+
+pub fn give(edit week: Journey, present: Item, wronged: Item) {
+  game = game_of(week)
+  yours = game.yours.slot_of(present) else panic("it wasn't packed")
+  theirs = game.theirs.slot_of(wronged) else panic("it isn't theirs")
+  play(edit week, :make_amends(yours, theirs))
+}
+
 // The exchange, with a stain on Bea's notebook and her framed moth given away.
 pub fn with_two_of_beas() -> Journey {
   var week = departure(:st_orran)

@@ -73,7 +73,7 @@ view Discovery(stranger: Owner, yours: Item?, on.see_yours) {
 }
 
 view Meeting(game: Game) {
-  <Handover trip={session.trip} mood={mood(game.goodwill)}/>
+  <Handover trip={session.trip} mood={mood(game.goodwill)} present={game.last_given()}/>
   <div class="words">
     <small class="when">"A week later, at first light"</small>
     <h2>"The exchange"</h2>

@@ -82,7 +82,7 @@ view Provenance(thing: Belonging, words: Text?) {
   }
 }
 
-pub view Grudge(thing: Belonging) {
+view Grudge(thing: Belonging) {
   cost = amends.grievance(thing)
 
   if cost > 0 {
@@ -210,7 +210,7 @@ view Ruling(game: Game, slot: Slot, on.rule) {
 }
 
 pub view History(thing: Belonging) {
-  if thing.outings.is_empty() { return }
+  if thing.status() == :packed { return }
   <ol class="history">
     for i, chapter in tags.chapters(thing, session.trip) key i {
       <li><strong>"{chapter.heading}. "</strong>{chapter.story}</li>

@@ -5,6 +5,7 @@ import ../rules/game { Game, repairs_in_kit }
 import ../rules/item { Owner }
 import ../rules/manners { Goodwill }
 import ../rules/moves { Scene }
+import ./grievances
 import ./tags
 import ./trips { Trip, first_name }
 
@@ -39,8 +40,21 @@ pub fn meeting(game: Game, stranger: Owner) -> List<Text> {
     lines.push("{name} has something to say about {nouns}. (−{wronged.sum(amends.grievance)})")
   }
 
+  presents = wronged.filter_map(thing => thing.made_up_with)
+  if not presents.is_empty() {
+    nouns = tags.listed(presents.map(present => "your {present.item.noun}"))
+    made_good = wronged.sum(amends.grievance) - wronged.sum(amends.left)
+    lines.push("You give {name} {nouns}. (+{made_good})")
+  }
+
+  if latest_answer(game) is some(words) { lines.push("“{words}”") }
   lines.push(parting(terms(game.goodwill)))
   lines
+}
+
+fn latest_answer(game: Game) -> Text? {
+  wronged = try game.last_given()?.given_for
+  grievances.answer(game.theirs.things[try game.theirs.slot_of(wronged)])
 }
 
 fn shows_mending(thing: Belonging) -> Bool {

@@ -1,3 +1,4 @@
+import ../rules/belonging { Present }
 import ../rules/item { Item, Need }
 import ../rules/occasion { Day }
 import ../rules/samples { calling_for }
@@ -40,4 +41,19 @@ test "losing the tiara, the ring and the notebook each gets words of its own" {
 
   // Those words are the only ones that each stranger has for a priceless thing.
   expect Item.all.filter(it => it.attachment == :priceless) == [:tiara, :ring, :notebook]
+}
+
+test "each stranger answers a present in their own words, and differently if some is left" {
+  var answers = Set<Text>()
+  for item in [Item.tiara, :ring, :notebook] {
+    var thing = taken(item, :gift)
+    expect answer(thing) is none
+    for worth in [5, 6] {
+      thing.made_up_with = Present { item: :bear, worth }
+      answers.add(try answer(thing))
+    }
+  }
+
+  expect answers.size == 6
+  for words in answers { expect words.contains("our one-eyed bear") }
 }

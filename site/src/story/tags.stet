@@ -1,4 +1,5 @@
 // Puts a belonging's history into words, for the luggage tag that's tied to it.
+import ../rules/amends
 import ../rules/belonging { Belonging, Outing }
 import ../rules/item { Item, Need, Owner }
 import ../rules/moves { Event, Scene }
@@ -10,12 +11,15 @@ import ./trips { Trip, first_name }
 pub data Chapter { heading: Text, story: Text }
 
 // One chapter for each outing, each mark and each repair, with a mark's repair right after it.
+// Any amends come last.
 pub fn chapters(thing: Belonging, trip: Trip) -> List<Chapter> {
   // Nothing that happened to the item is left off its tag, and each mark has its own story.
   claim result.size
     == thing.outings.size
       + thing.outings.count(outing => outing.mark is not none)
       + thing.outings.count(outing => outing.mark?.mended_on is not none)
+      + (if thing.given_for is none { 0 } else { 1 })
+      + (if thing.made_up_with is none { 0 } else { 1 })
   claim every outing in thing.outings {
     if outing.mark is some(mark) {
       any chapter in result { chapter.story == mark.mishap.story }
@@ -44,7 +48,24 @@ pub fn chapters(thing: Belonging, trip: Trip) -> List<Chapter> {
     }
   }
 
+  stranger = first_name(trip.stranger)
+  if thing.given_for is some(wronged) {
+    story = "A present for {stranger}, to make up for the {wronged.noun}."
+    told.push(Chapter { heading: "Given away by you at the exchange", story })
+  }
+
+  if thing.made_up_with is some(present) {
+    story = "You gave {stranger} your {present.item.noun} to make up for it. {balance(thing)}"
+    told.push(Chapter { heading: "Amends at the exchange", story })
+  }
+
   told
+}
+
+// How a grievance stands after its present.
+pub fn balance(thing: Belonging) -> Text {
+  left = amends.left(thing)
+  if left == 0 { "It’s settled." } else { "The grievance has {left} left." }
 }
 
 fn outing_chapter(thing: Item, outing: Outing, trip: Trip) -> Chapter {

@@ -29,7 +29,9 @@ pub type Line =
   | you_marked(Text)
   | you_used_up(Text)
   | you_gave(Text)
-  | heartbroken  // Their one priceless thing is gone.
+  | heartbroken     // Their one priceless thing is gone.
+  | appeased(Text)  // A present has settled its grievance.
+  | consoled(Text)  // It has left some.
 
 // A line that comes up often has several wordings, and `turn` chooses among them.
 pub fn say(speaker: Owner, line: Line, turn: Size) -> Text {
@@ -72,6 +74,8 @@ table ottoline(line: Line) -> List<Text> {
   :you_used_up(noun)  => ["My {noun}, consumed! And without so much as a nod from me."]
   :you_gave(noun)     => ["You gave away my {noun}. How generous I have been, and quite without meaning to.", "And some stranger has my {noun}. I hope that they know what it has seen."]
   :heartbroken        => ["The tiara. My mother scrubbed that opera house for thirty years, on her knees, and it was only paste. No, I am not going to make a scene. That is how you may know."]
+  :appeased(noun)     => ["Your {noun}? For me? Oh, you wicked child, I had a whole aria prepared. We shall never speak of it again."]
+  :consoled(noun)     => ["Your {noun}. That is handsome of you, and I accept. I shall go on suffering, darling, but more quietly."]
 }
 
 table dev(line: Line) -> List<Text> {
@@ -103,6 +107,8 @@ table dev(line: Line) -> List<Text> {
   :you_used_up(noun)  => ["so there’s just none of my {noun} left? i never said yes to that. i’d have liked to say bye", "you used up my {noun}. like, all of it. that one mattered"]
   :you_gave(noun)     => ["you gave away my {noun}. i make things disappear for a living and even i bring them back", "so somebody else has my {noun} now. i never said they could. i hope they’re nice"]
   :heartbroken        => ["that was my grandmother’s ring. she wore it for 51 years and then she put it in my hand and said don’t lose it. i’ve checked all 31 pockets. i know it’s not there. i’m going to check again"]
+  :appeased(noun)     => ["wait, your {noun}? to keep?? ok that’s it, we’re even on that one. poof. gone. best trick i’ve seen all week"]
+  :consoled(noun)     => ["your {noun}? oh. that’s really kind. it doesn’t totally fix it, sorry, but it helps. it does help"]
 }
 
 table bea(line: Line) -> List<Text> {
@@ -134,4 +140,6 @@ table bea(line: Line) -> List<Text> {
   :you_used_up(noun)  => ["The {noun} was destroyed without consent. There are committees for that."]
   :you_gave(noun)     => ["The {noun} has been given away. Was not yours to give. Keep looking at the gap.", "One {noun}, released into the wild without permission. Do not expect a recapture."]
   :heartbroken        => ["Miss Tulloch’s notebook. Page 90 was the only proof that she saw what she saw. Told her I would keep it safe. There is no copy. Need a moment. It is the wind."]
+  :appeased(noun)     => ["Your {noun}. Unexpected. Have searched for the grievance and cannot find it. Declaring it extinct."]
+  :consoled(noun)     => ["Will accept your {noun}, with thanks. Grievance is reduced. Small population persists."]
 }
