@@ -51,7 +51,12 @@ pub view Handover(trip: Trip, mood: Verdict?, present: Belonging?) {
     aria-label="You meet {name}, with two brown suitcases between you{holding}"
   >
     <Inked>
-      <Backdrop place={if trip == :santa_ilda { :square } else { :harbor }} trip={trip}/>
+      // Secrets and grievances can make the words beside this very long.
+      <Backdrop
+        place={if trip == :santa_ilda { :square } else { :harbor }}
+        trip={trip}
+        sky_top={-1600}
+      />
       <g transform="translate(76 264) scale(1.08)"><Figure look={:you} mood={mood}/></g>
       // The stranger turns around to hold a present, or it would be out of the picture.
       <g transform="translate(324 264) scale({if present is none { 1.08 } else { -1.08 }} 1.08)">

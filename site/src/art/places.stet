@@ -13,10 +13,10 @@ table climate_of(trip: Trip) -> Climate {
   :st_orran   => Climate { sky: "#d5dfe0", far: "#9a93b5", land: "#93b27a", wall: "#d3dab4", glow: "#5b86b8" }
 }
 
-pub view Backdrop(place: Place, trip: Trip) {
+pub view Backdrop(place: Place, trip: Trip, sky_top: Int = -400) {
   climate = climate_of(trip)
 
-  <rect x="-5" y="-400" width="410" height="685" fill={climate.sky}/>
+  <rect x="-5" y={sky_top} width="410" height={285 - sky_top} fill={climate.sky}/>
   match place {
     :harbor => <Harbor climate={climate}/>
     :parlor => <Parlor climate={climate}/>

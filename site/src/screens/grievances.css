@@ -14,3 +14,6 @@
 .speech { display: flex; gap: 0.6rem; align-items: end; }
 .speech :global(.portrait) { flex: none; width: 2.8rem; border: 2px solid var(--ink); border-radius: 50%; background: var(--paper); }
 .speech blockquote { margin: 0; padding: 0.6rem 0.9rem; border: 0; border-radius: 1rem 1rem 1rem 0.2rem; background: var(--lining); color: inherit; line-height: 1.35; }
+
+.grievance footer { display: flex; align-items: center; min-height: 3rem; margin-top: auto; padding-top: 0.8rem; border-top: 1px dashed var(--faded); }
+.grievance footer button { flex: 0 1 auto; padding-block: 0.25rem; text-align: start; }

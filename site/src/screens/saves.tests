@@ -107,6 +107,18 @@ pub fn give(edit week: Journey, present: Item, wronged: Item) {
   play(edit week, :make_amends(yours, theirs))
 }
 
+// The exchange, after you gave away the ring against a no and the pickle unasked, and kept quiet.
+pub fn with_two_secrets() -> Journey {
+  var week = without_the_bear()
+  ring = game_of(week).theirs.slot_of(:ring) else panic("Dev has a ring")
+  play_until(edit week, "The mayor’s birthday")
+  for move in [Move.ask_permission(ring), :improvise(ring), :keep_quiet] { play(edit week, move) }
+  help_yourself(edit week, "The schoolchildren", :pickle)
+  play(edit week, :keep_quiet)
+  play_to(edit week, :exchange)
+  week
+}
+
 // The exchange, with a stain on Bea's notebook and her framed moth given away.
 pub fn with_two_of_beas() -> Journey {
   var week = departure(:st_orran)

@@ -1,8 +1,10 @@
-// What the page tells you before you commit an item to an occasion.
+// What the page tells you before you commit an item to an occasion, or give it as a present.
 import ../rules/amends
 import ../rules/belonging { Belonging }
+import ../rules/game { Game }
 import ../rules/item { Need }
 import ../rules/occasion { Occasion, Verdict }
+import ../rules/suitcase { Slot, Suitcase }
 import ./tags
 
 pub fn forecast(thing: Belonging, occasion: Occasion) -> Text {
@@ -83,6 +85,18 @@ pub fn grievance_if_taken(thing: Belonging, occasion: Occasion) -> Int {
   var used = copy thing
   _ = used.take_to(occasion, had_a_yes: false)
   if used.is_gone() or occasion.mishap is not none { amends.grievance(used) } else { 0 }
+}
+
+// The game as it would be after a present, found by really giving it.
+pub fn if_given(game: Game, present: Slot, wronged: Slot) -> Game {
+  var after = copy game
+  _ = after.play(:make_amends(present, wronged))
+  after
+}
+
+// This counts what's forbidden too, since a ban doesn't bind you.
+pub fn best_rating(bag: Suitcase, need: Need) -> Int {
+  bag.things.map(thing => thing.rating(need)).max() else panic("a suitcase lists twelve things")
 }
 
 // The sum behind a rating, or none if the item rates just as it did when it was packed.
