@@ -40,3 +40,9 @@ pub fn worth(thing: Belonging) -> Size {
 pub fn left(thing: Belonging) -> Int {
   max(0, grievance(thing) - (thing.made_up_with?.worth else 0))
 }
+
+// The thing with the largest grievance that's left. In a tie, it's the first in the suitcase.
+pub fn sorest(bag: Suitcase) -> Belonging? {
+  thing = try bag.things.max_by(left)
+  if left(thing) > 0 { thing } else { none }
+}

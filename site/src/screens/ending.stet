@@ -82,6 +82,7 @@ view Postcard(game: Game, stranger: Owner) {
   <section class="postcard paper owner-{stranger.name}" aria-label="A postcard">
     <div class="message">
       <p>{farewells.postcard(stranger, farewells.terms(game.goodwill))}</p>
+      for line in farewells.afterthoughts(game, stranger) { <p>{line}</p> }
       <p>"— {first_name(stranger)}"</p>
       if farewells.postscript(game) is some(line) { <p>{line}</p> }
     </div>

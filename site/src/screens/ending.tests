@@ -1,5 +1,9 @@
-import test_tabs { css }
-import ./saves { departure, open_at, play_to_the_end, saved_in }
+import test_tabs { BrowserTab, css, open_blank_tab }
+import ../journey { Journey }
+import ./saves {
+  departure, give, open_at, play_to_the_end, saved_in, with_the_ring_gone, with_two_of_beas,
+  with_two_secrets,
+}
 import ./traveling { latest_message, pick, ratings, whole_week }
 
 with test_tabs
@@ -60,4 +64,98 @@ test "losing another suitcase asks first, and a no keeps the album" {
   tab.click("Lose another suitcase")
   tab.click("Yes, pack again")
   expect tab.is_visible("0 of 12") and tab.is_visible("Your week in St Orran")
+}
+
+fn open_at_the_end(take week: Journey) -> BrowserTab {
+  var finished = week
+  play_to_the_end(edit finished)
+  open_at(finished)
+}
+
+// The postcard's paragraphs, down to the signature.
+fn postcard(tab: BrowserTab) -> List<Text> {
+  tab.texts(css(".postcard .message p")).filter(line => not line.starts_with("P.S."))
+}
+
+fn copied_grievances(tab: BrowserTab) -> List<Text> {
+  tab.click("Copy the story")
+  story = tab.copied() else panic("it was copied")
+  (story.cut_text("Grievances at the exchange:\n").1 else "").lines().map(line => Text(line))
+}
+
+const sore_about_the_ring =
+  "i’m still not over what happened to my ring in a box, if i’m honest. working on it"
+
+// The page saved this before there were grievances, and its goodwill was 10.
+const old_save = """
+  \{"trip":"santa_ilda",
+  "packed":["overcoat","suit","jumper","scarf","tie","watch","whisky","bear","kite","floss","novel","ukulele"],
+  "is_checked_in":true,"moves":["take_last_bag",\{"forbid":7},"begin_week",
+  "go_without","tell_all",\{"lend":1},"say_goodnight",
+  "go_without","tell_all",\{"lend":0},"say_goodnight",
+  \{"improvise":4},"tell_all",\{"lend":5},"say_goodnight",
+  "go_without","tell_all",\{"lend":8},"say_goodnight",
+  "go_without","tell_all",\{"lend":0},"say_goodnight",
+  "go_without","tell_all",\{"lend":1},"say_goodnight",
+  "go_without","tell_all",\{"lend":11},"say_goodnight",
+  "part_ways","go_without"]}
+  """
+
+test "with no present, the cordial postcard names the ring, and an older save opens with it too" {
+  tab = open_at_the_end(with_the_ring_gone())
+  expect postcard(tab) == [farewells.postcard(:dev, :cordial), sore_about_the_ring, "— Dev"]
+  expect copied_grievances(tab) == ["- The ring in a box: given away on Wednesday (−6)."]
+
+  older = open_blank_tab(browser: "another")
+  older.store(:local, "suitcase", old_save)
+  older.visit("/")
+  expect older.texts(css(".postcard")) == tab.texts(css(".postcard"))
+  expect older.is_visible("Goodwill 4")
+}
+
+test "the friends' postcard and the copied story name the ukulele and the ring" {
+  var week = with_the_ring_gone()
+  give(edit week, :ukulele, :ring)
+  tab = open_at_the_end(week)
+  expect postcard(tab) == [
+    farewells.postcard(:dev, :friends),
+    "thanks again for the present. your ukulele got a whole shelf",
+    sore_about_the_ring,
+    "— Dev",
+  ]
+  expect copied_grievances(tab) == [
+    "- The ring in a box: given away on Wednesday (−6). I gave my ukulele as a present. The grievance has 2 left.",
+  ]
+}
+
+test "the frosty postcard names the last present, and no grievance once they're all settled" {
+  var week = with_two_secrets()
+  give(edit week, :tie, :pickle)
+  give(edit week, :bear, :ring)
+  tab = open_at_the_end(week)
+  expect postcard(tab) == [
+    farewells.postcard(:dev, :frosty),
+    "thanks again for the present. your one-eyed bear got a whole shelf",
+    "— Dev",
+  ]
+  expect copied_grievances(tab) == [
+    "- The ring in a box: given away on Wednesday (−6). I gave my one-eyed bear as a present. It’s settled.",
+    "- The lime pickle: given away on Saturday (−3). I gave my silk tie as a present. It’s settled.",
+  ]
+}
+
+// The ring comes before the pickle in Dev's suitcase, and the notebook before the moth in Bea's.
+test "the postcard goes by what's left of each grievance, and in a tie by the suitcase's order" {
+  var tied = with_two_secrets(), lessened = with_two_secrets()
+  give(edit tied, :tie, :ring)
+  give(edit lessened, :whisky, :ring)
+  (week, named) = each((tied, "ring"), (lessened, "pickle"), (with_two_of_beas(), "framed moth"))
+  lines = postcard(open_at_the_end(week))
+  expect lines[lines.size - 2].contains(named)
+}
+
+test "with no grievances, the postcard and the copied story say nothing of any" {
+  tab = open_at_the_end(departure(:santa_ilda))
+  expect postcard(tab) == [farewells.postcard(:dev, :friends), "— Dev"]
+  expect copied_grievances(tab) == [] and not (try tab.copied()).contains("rievance")
 }

@@ -8,6 +8,7 @@ import ../rules/moves { Scene }
 import ./grievances
 import ./tags
 import ./trips { Trip, first_name }
+import ./voices
 
 pub type Terms = frosty | cordial | friends
 
@@ -85,6 +86,20 @@ pub table postcard(stranger: Owner, how: Terms) -> Str {
   _         | :frosty  => "Inventory complete. There is a small grub that gets into luggage and ruins it from inside. It had no name. It has one now."
 }
 
+// What the postcard says of the last present, and of the largest grievance that's left.
+pub fn afterthoughts(game: Game, stranger: Owner) -> List<Text> {
+  var lines = List<Text>()
+  if game.last_given() is some(present) {
+    lines.push(voices.say(stranger, :keepsake(present.item.noun), 0))
+  }
+
+  if amends.sorest(game.theirs) is some(thing) {
+    lines.push(voices.say(stranger, :still_sore(thing.item.noun), 0))
+  }
+
+  lines
+}
+
 // The stranger remembers the last thing of yours that saw them to a triumph.
 pub fn postscript(game: Game) -> Text? {
   scene = try game.their_scenes.last_where(it => it.verdict == :triumph)
@@ -108,7 +123,16 @@ pub fn retelling(game: Game, trip: Trip) -> Text {
 
   text.add("\n{first_name(trip.stranger)}, with mine:\n")
   for scene in game.their_scenes { text.add(diary_line(scene)) }
+  wronged = amends.wronged(game.theirs)
+  if not wronged.is_empty() { text.add("\nGrievances at the exchange:\n") }
+  for thing in wronged { text.add(grievance_line(thing)) }
   text
+}
+
+fn grievance_line(thing: Belonging) -> Text {
+  raised = "- The {thing.item.noun}: {grievances.cause(thing)} (−{amends.grievance(thing)})."
+  present = thing.made_up_with else return "{raised}\n"
+  "{raised} I gave my {present.item.noun} as a present. {tags.balance(thing)}\n"
 }
 
 fn diary_line(scene: Scene) -> Text {

@@ -32,6 +32,9 @@ pub type Line =
   | heartbroken     // Their one priceless thing is gone.
   | appeased(Text)  // A present has settled its grievance.
   | consoled(Text)  // It has left some.
+  // These are on the postcard, however you parted.
+  | keepsake(Text)
+  | still_sore(Text)
 
 // A line that comes up often has several wordings, and `turn` chooses among them.
 pub fn say(speaker: Owner, line: Line, turn: Size) -> Text {
@@ -76,6 +79,8 @@ table ottoline(line: Line) -> List<Text> {
   :heartbroken        => ["The tiara. My mother scrubbed that opera house for thirty years, on her knees, and it was only paste. No, I am not going to make a scene. That is how you may know."]
   :appeased(noun)     => ["Your {noun}? For me? Oh, you wicked child, I had a whole aria prepared. We shall never speak of it again."]
   :consoled(noun)     => ["Your {noun}. That is handsome of you, and I accept. I shall go on suffering, darling, but more quietly."]
+  :keepsake(noun)     => ["Your present, the {noun}, now travels with me, and is introduced to people."]
+  :still_sore(noun)   => ["The matter of my {noun} is not forgotten. I never forget. It is how I learn the parts."]
 }
 
 table dev(line: Line) -> List<Text> {
@@ -109,6 +114,8 @@ table dev(line: Line) -> List<Text> {
   :heartbroken        => ["that was my grandmother’s ring. she wore it for 51 years and then she put it in my hand and said don’t lose it. i’ve checked all 31 pockets. i know it’s not there. i’m going to check again"]
   :appeased(noun)     => ["wait, your {noun}? to keep?? ok that’s it, we’re even on that one. poof. gone. best trick i’ve seen all week"]
   :consoled(noun)     => ["your {noun}? oh. that’s really kind. it doesn’t totally fix it, sorry, but it helps. it does help"]
+  :keepsake(noun)     => ["thanks again for the present. your {noun} got a whole shelf"]
+  :still_sore(noun)   => ["i’m still not over what happened to my {noun}, if i’m honest. working on it"]
 }
 
 table bea(line: Line) -> List<Text> {
@@ -142,4 +149,6 @@ table bea(line: Line) -> List<Text> {
   :heartbroken        => ["Miss Tulloch’s notebook. Page 90 was the only proof that she saw what she saw. Told her I would keep it safe. There is no copy. Need a moment. It is the wind."]
   :appeased(noun)     => ["Your {noun}. Unexpected. Have searched for the grievance and cannot find it. Declaring it extinct."]
   :consoled(noun)     => ["Will accept your {noun}, with thanks. Grievance is reduced. Small population persists."]
+  :keepsake(noun)     => ["Have labeled your present, the {noun}. Drawer 1, where I can see."]
+  :still_sore(noun)   => ["For the record, still mind about the {noun}. Effect shows no sign of decay."]
 }
