@@ -96,6 +96,18 @@ view Help(on.close) {
         <strong>"They always ask for your best, "</strong>"and never touch what you’ve forbidden."
       </li>
       <li>
+        <strong>"What you do without a yes can leave a grievance. "</strong>
+        "If a use that had no yes that day leaves any open mark, a dear thing of theirs costs 1 goodwill at the exchange, and a priceless one 2. If it’s used up or given away, that’s 3 or 6, and only that last use counts. Mended marks and ordinary things cost nothing. Owning up doesn’t remove a grievance, which comes on top of the other costs. Ask a thing’s story, and its tag will warn you."
+      </li>
+      <li>
+        <strong>"At the exchange you can make amends, "</strong>
+        "with one present for each grievance. Anything that came back with a gift rating will do, even if you had forbidden it. It’s worth that rating as it now is, plus one if it’s dear to you. That comes off its grievance, and any surplus is lost. You see what a present would do first, but it’s final, and you won’t have it on your big day."
+      </li>
+      <li>
+        <strong>"You part with Sunday night’s goodwill, "</strong>
+        "plus your repairs, less your secrets, less what’s left of every grievance. Only that total is kept within 0 to 10. The postcard follows it, and names your last present and the largest grievance that’s left."
+      </li>
+      <li>
         <strong>"Your week is saved as you go, "</strong>
         "and you’re asked before it’s thrown away, even once it’s over. If a save is damaged, the packing screen says so."
       </li>
