@@ -43,7 +43,7 @@ pub type Game {
   pub readonly phase: Phase = :carousel,
   pub readonly weekday: Weekday = 0,
   pub readonly goodwill: Goodwill = manners.first_goodwill,
-  pub readonly sunday_goodwill: Goodwill = manners.first_goodwill,  // It's set at the exchange.
+  pub readonly before_grievances: Int = 0,  // The exchange's goodwill so far, with no bounds.
   pub readonly texts_left: Size = texts_a_day,
   pub readonly repairs_left: Size = repairs_in_kit,
   pub readonly answers: [Permission; capacity] = [Permission.unasked; capacity],  // Today's.
@@ -58,6 +58,14 @@ pub type Game {
   // No picture of the stranger's week shows them with something that was forbidden at the time.
   claim every scene in @their_scenes {
     if scene.thing is some(thing) { not thing.is_forbidden }
+  }
+  // From the exchange on, what's left of every grievance comes off goodwill.
+  claim if @phase is :exchange | :big_day | :ending {
+    @goodwill == within_bounds(@before_grievances - @theirs.things.sum(amends.left))
+  }
+  // Amends never leave you better off than you'd have been without the grievances.
+  claim if @phase is :exchange | :big_day | :ending {
+    @goodwill <= within_bounds(@before_grievances)
   }
 
 pub fn Game.new(take schedule: Schedule, take yours: Suitcase, take theirs: Suitcase) -> Game {
@@ -368,6 +376,75 @@ pub fn Game.play(edit self, move: Move) -> Bool {
     }
   }
 
+  // You have a yes from the answer that gives it until the next morning.
+  claim every slot in 0..capacity {
+    (@answers[slot] == :granted)
+      == (if result and move == :ask_permission(slot) {
+        @log.last() is some(:asked_permission(_, _, true))
+      } else {
+        old @answers[slot] == :granted and (@phase != :your_turn or old @phase == :your_turn)
+      })
+  }
+
+  // A use is remembered with whether it had one, and only a use without one adds to a grievance.
+  claim if result and move is :improvise(slot) and old @phase == :your_turn {
+    @theirs.things[slot].outings.last()?.had_a_yes == (old @answers[slot] == :granted)
+  }
+
+  claim every slot in 0..capacity {
+    amends.grievance(@theirs.things[slot]) <= amends.grievance(old @theirs.things[slot])
+      or (move == :improvise(slot) and old @answers[slot] != :granted)
+  }
+
+  // The exchange starts from Sunday night's goodwill, plus your repairs, less your secrets.
+  claim @before_grievances
+    == (if @phase == :exchange and old @phase != :exchange {
+      old @goodwill + (2 - @repairs_left) - @secrets.sum(secret => secret.offense.if_hidden)
+    } else {
+      old @before_grievances
+    })
+
+  // At the exchange, any gift of yours can be given for any grievance that hasn't had a present.
+  claim if move is :make_amends(present, wronged) {
+    result
+      == (old @phase == :exchange
+        and old @yours.things[present].rating(:gift) > 0
+        and amends.grievance(old @theirs.things[wronged]) > 0
+        and old @theirs.things[wronged].made_up_with is none)
+  }
+
+  // What's given was still yours to give, both things record it, and goodwill doesn't fall.
+  claim if result and move is :make_amends(present, wronged) {
+    not old @yours.things[present].is_gone()
+      and @yours.things[present].status() == :given_away
+      and @yours.things[present].given_for == @theirs.things[wronged].item
+      and @theirs.things[wronged].made_up_with is some(given)
+      and given.item == @yours.things[present].item
+      and given.worth == amends.worth(old @yours.things[present])
+      and @latest_present == present
+      and @goodwill >= old @goodwill
+  } else {
+    @latest_present == old @latest_present
+  }
+
+  // Nothing else becomes a present, and nothing else is made up for.
+  claim every slot in 0..capacity {
+    @yours.things[slot].given_for == old @yours.things[slot].given_for
+      or (move is :make_amends(present, _) and present == slot)
+  }
+
+  claim every slot in 0..capacity {
+    @theirs.things[slot].made_up_with == old @theirs.things[slot].made_up_with
+      or (move is :make_amends(_, wronged) and wronged == slot)
+  }
+
+  // A present can't be used or mended afterward.
+  claim every slot in 0..capacity {
+    if old @yours.things[slot].given_for is not none {
+      @yours.things[slot].outings == old @yours.things[slot].outings
+    }
+  }
+
   if not @allows(move) { return false }
   match move {
     :take_last_bag => @open_the_wrong_bag()
@@ -484,6 +561,8 @@ spec fn grows(before: [Scene], after: [Scene], has_new_scene: Bool) -> Bool {
     and every i in 0..before.size { after[i] == before[i] }
 }
 
+spec fn within_bounds(total: Int) -> Int { min(10, max(0, total)) }
+
 spec fn one_if(condition: Bool) -> Int {
   if condition { 1 } else { 0 }
 }
@@ -525,6 +604,8 @@ fn Game.begin_day(edit self) {
 }
 
 fn Game.ask_about(edit self, slot: Slot) {
+  proved require @phase == :your_turn
+
   @texts_left -= 1
   @theirs.explain(slot)
   @log.push(:asked_about(@theirs.things[slot].item))
@@ -566,6 +647,7 @@ fn live_through(
 
 fn Game.face_today(edit self, choice: Slot?) {
   proved require if choice is some(slot) { not @theirs.things[slot].is_gone() }
+  proved require @phase == :your_turn
 
   today = @your_occasion()
   had_a_yes = choice is some(chosen) and @answers[chosen] == :granted
@@ -579,12 +661,15 @@ fn Game.face_today(edit self, choice: Slot?) {
 
 fn Game.face_big_day(edit self, choice: Slot?) {
   proved require if choice is some(slot) { not @yours.things[slot].is_gone() }
+  proved require @phase == :big_day
 
   @your_scenes.push(live_through(edit @yours, choice, @schedule.big_day))
   @phase = :ending
 }
 
 fn Game.tell_all(edit self) {
+  proved require @phase == :your_outcome
+
   offense = @offense.take()
   @goodwill = manners.shifted(@goodwill, -(offense?.if_told else 0))
   if @your_scenes.last() is some(scene) { @log.push(:told(scene, offense)) }
@@ -663,10 +748,12 @@ fn Game.let_them_mend(edit self, day: Day) {
   @log.push(:they_mended(@yours.things[slot].item))
 }
 
+// The stranger opens their own suitcase, and sees your repairs, your secrets and what they've lost.
 fn Game.exchange_bags(edit self) {
-  @sunday_goodwill = @goodwill
+  repairs = repairs_in_kit - @repairs_left
+  @before_grievances = @goodwill + repairs - @secrets.sum(secret => secret.offense.if_hidden)
+  @goodwill = amends.parting_goodwill(@before_grievances, @theirs)
   @phase = :exchange
-  @settle_up()
 }
 
 fn Game.make_amends(edit self, present: Slot, wronged: Slot) {
@@ -676,18 +763,12 @@ fn Game.make_amends(edit self, present: Slot, wronged: Slot) {
   @theirs.accept(wronged, Present { item: thing.item, worth: amends.worth(thing) })
   @yours.give(present, @theirs.things[wronged].item)
   @latest_present = present
-  @settle_up()
-}
-
-// The stranger looks through their suitcase, and sees your repairs, your secrets and what they've
-// lost. The sum starts from Sunday night each time, since only the total is kept within bounds.
-fn Game.settle_up(edit self) {
-  repairs = repairs_in_kit - @repairs_left
-  secrets = @secrets.sum(secret => secret.offense.if_hidden)
-  @goodwill = manners.shifted(@sunday_goodwill, repairs - secrets - @theirs.things.sum(amends.left))
+  @goodwill = amends.parting_goodwill(@before_grievances, @theirs)
 }
 
 fn Game.part_ways(edit self) {
+  proved require @phase == :exchange
+
   @phase = :big_day
   @log.push(:day_began(:big_day))
 }

@@ -128,9 +128,9 @@ fn with_two_grievances() -> Game {
 
 test "a present comes off its own grievance, and any surplus is lost" {
   var game = with_two_grievances()
-  expect game.goodwill == game.sunday_goodwill - 3
+  expect game.goodwill == game.before_grievances - 3
   play_all(edit game, [:make_amends(watch, cape)])
-  expect game.goodwill == game.sunday_goodwill - 2
+  expect game.goodwill == game.before_grievances - 2
   expect game.theirs.things[cape].made_up_with == Present { item: :watch, worth: 6 }
 }
 
