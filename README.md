@@ -40,7 +40,7 @@ At the exchange, each of the stranger's dear or priceless things may carry one g
   - While a no covers today's use, the tag says so and offers "Use it anyway". That costs 2 goodwill if you own up, or 4 if you're found out.
   - You may ask again on a later day, for one question, and goodwill decides. A yes to a loan lifts the no for loans only, and a yes to parting lifts it altogether. A yes gives leave for that day alone.
 - **You choose which mark to mend,** in the week and on the big day. Each choice is named by its mark and its day. While you're choosing something for an occasion, it also shows the rating that it would give for that need. The stranger takes an item's oldest open mark, and so does a repair in a save from before there was a choice.
-- **Every story that was told gets a tag,** at the exchange and the ending, in either suitcase. If its item never went out, it still counts as packed, and isn't also listed under "Never unpacked".
+- **Every story that was told gets a tag,** at the exchange and the ending, in either suitcase. If its item never went out and wasn't a present, it still counts as packed, and isn't also listed under "Never unpacked".
 - **"Lose another suitcase" asks first,** and says that the album and stories will go. Declining changes nothing. A yes offers the next flight, unless another tab has moved on.
 - **If a saved week can't be read or played, the packing screen says so,** until your next press saves something in its place. A first visit or a sound save gets no notice.
 - **"The first watch" and "The power cut" are drawn at the lighthouse by night,** and the power cut in sleet. Other occasions may share backdrops.
@@ -51,7 +51,7 @@ At the exchange, each of the stranger's dear or priceless things may carry one g
 
 For any move in any game, in `site/src/rules/`. The claims are on `Game.play` and what it calls.
 
-- **Every item is accounted for.** Each suitcase always lists the same twelve different items, and each is packed, worn, used up or given away. What's used up or given away stays so. Nothing goes out unless you choose it or lend it.
+- **Every item is accounted for.** Each suitcase always lists the same twelve different items, and each is packed, worn, used up or given away. What's used up or given away stays so. Nothing goes out unless you choose it or lend it, and a present counts as given away.
 - **The stranger takes the best available item.** Nothing that you allow rates higher for their need, and they take it only when you say yes. In a tie they take one that will survive, and then the one that was packed first. They go empty-handed only when nothing that you allow is of any use.
 - **The stranger never uses what you've forbidden,** or even mends it. You can forbid or allow anything that they still have, and only you can set or lift a ban. They never text to ask for something that's forbidden, and each photo that they send is of the scene that they've just had.
 - **Damage carries into every later scene.** An item that comes back from an occasion takes that occasion's mishap. A mark is never removed or changed, except to be mended. A marked item always rates lower for dignity and as a gift than when it was packed, and lower for everything while it has an open tear, unless that rating was already 0. Each scene is judged on the item's rating at that moment.
@@ -60,9 +60,14 @@ For any move in any game, in `site/src/rules/`. The claims are on `Game.play` an
 - **Ratings and verdicts have the numbers in "How it works".** A story adds one to whatever the item can do at all, and only once you ask for it or tell it. An outing never raises a rating.
 - **A scene shows what happened.** It's that traveler's own occasion for that day. It has the item that was used, or with empty hands it has no item and is a disaster. No scene is rewritten later.
 - **The big day touches only what you choose** to use or to mend, and nothing of the stranger's.
+- **A use that had a yes never causes a grievance.** A yes lasts from its answer until the next morning, and each use is remembered with whether it had one. A grievance only ever grows by a use of that thing without one, and has the number in the table above.
+- **Goodwill at the exchange is the sum above,** after every present, and stays so to the ending. Sunday night's goodwill and the cost of each secret go into that sum, and are only tested.
+- **Amends never leave you with more goodwill than you'd have had without the grievances, and a present never lowers it.**
+- **Nothing of yours becomes a present unless you choose it, and nothing is given twice.** One can be given just when you're at the exchange, it has a gift rating, and its grievance has had no present. It's worth that rating, plus one if it's dear, and both things keep the record. It's never used or mended afterward.
+- **The grievance that's picked for the postcard is the largest that's left,** and the first in their suitcase in a tie. There's none just when nothing is left of any. The postcard's words are only tested.
 - **A week can always be finished.** The turns come in order, and until the ending there's always a move that leads to the next.
 
-An item's status and marks are read off the list of occasions that it went to, so a stain, a repair or a loss can't be recorded without its occasion.
+An item's status and marks are read off the list of occasions that it went to, so a stain, a repair or a loss can't be recorded without its occasion. The one other way to lose it is as a present, which records what it was for.
 
 For any save that can be read, however it was damaged, in `site/src/journey.stet` and `site/src/story/trips.stet`:
 
@@ -74,7 +79,7 @@ For the words, in `site/src/story/`:
 
 - **A forecast never ends in "unharmed" if the outing would change one of the item's ratings.** This is for any item at any occasion where it could be used. Where an item would come back with no mark, one that's still packed is said to come back "worn, which takes one off dignity and gifts", and loses just that, down to 0. One that's already worn is said to come back unharmed. One that would be used up or given away is said to be.
 - **A forecast gives the right verdict.** It starts with the item's rating, the occasion's number and the verdict that the outing would get.
-- **A tag leaves nothing out.** It has as many chapters as the item has outings, marks and repairs, tells the story of each mark, and names each occasion that the item went to. No outing or repair is left without words.
+- **A tag leaves nothing out.** It has as many chapters as the item has outings, marks, repairs and amends, tells the story of each mark, and names each occasion that the item went to. No outing or repair is left without words.
 
 For the page itself, in `site/src/app.stet`, which rests on Stet's experimental model of pages:
 
@@ -90,8 +95,9 @@ For the page itself, in `site/src/app.stet`, which rests on Stet's experimental 
 
 ### Only tested
 
-- Goodwill, whether the stranger says yes, that a yes lasts a day, secrets, the two questions a day, just which moves are allowed, and what goes in the log. `rules/model.tests` plays whole trips at random, and compares all of those with a plain model after every move.
+- Goodwill during the week, whether the stranger says yes, secrets, the two questions a day, just which moves are allowed, and what goes in the log. `rules/model.tests` plays whole trips at random, and compares all of those with a plain model after every move. The model has grievances and presents too.
 - The rating that's shown for a repair, and that the stranger and an old save mend the oldest mark.
+- A tag's warnings of a grievance, what you're shown before a present, and that backing out changes nothing. `screens/grievances.tests` and `screens/presents.tests` read those back. The second also makes amends by keyboard, by double click and in two tabs, and at three widths of window.
 - Which uses destroy an item, and that each trip can be won outright without taking a liberty.
 - All that the page shows, including the words of each tag and message, which items get a tag, and the rest of each forecast.
 - Who is in each picture, and how tall. All 45 occasions are read back against a cast list in `art/company.tests`. That a figure looks like an old man or a bride was checked by eye.
@@ -111,6 +117,7 @@ For the page itself, in `site/src/app.stet`, which rests on Stet's experimental 
 - Inês and your sister each have a look of their own. Minor parts share a figure that fits them all.
 - An occasion that calls for string shows the thing that needs tying, before and after. A triumph or a scrape ties the string to it, a disaster leaves it trailing, and with empty hands there is none. It never runs to a person's neck. In "The question" it's a small loop at Inês's hand.
 - On the first night the stranger holds up the first thing that you packed and haven't forbidden.
+- At the exchange the stranger holds the latest present, with its marks.
 - An occasion has the same people and things in it on the stage, on the phone and in the album, and no window crops one out.
 - At any width, a whole photo fits in the phone's thread. It shrinks if the replies leave less room, as while you write a story.
 
@@ -122,6 +129,9 @@ For the page itself, in `site/src/app.stet`, which rests on Stet's experimental 
 - In a tie, the stranger takes an item that will survive, and then the one that was packed first.
 - They mend one mark on Wednesday night and one on Saturday night, if there's any that they may touch.
 - A repair earns its goodwill even if the item is later used up or given away.
+- The best rating left for your big day counts what you had forbidden, and doesn't count a repair that you might still make.
+- A tag only warns of today's use if that use would itself be a cause of a grievance. It then gives the thing's whole grievance, and not the increase.
+- The exchange shows the stranger's answer to the latest present. An earlier one's result stays with its grievance, and on the tags.
 - A change to the rules changes how a saved week replays, so a no lasts in an older save too, and a saved move that's no longer allowed is skipped.
 - If another tab has moved on, a press in a tab that missed it doesn't count, and nor does a yes to "Start over?" or "Lose another suitcase?" that was asked before then. The tab says so, and catches up.
 - A story that you've begun to write is kept with its item, even into another trip, until you send it or press "Never mind".
