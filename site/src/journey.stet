@@ -45,6 +45,8 @@ pub fn Journey.game(self) -> Game? {
   spec start = game
   for at, move in @moves {
     invariant identical(game, replayed(start, @moves[..at]))
+
+    // No move changes what was packed, and a ban only comes from a move.
     invariant is_as_you_left_it(game, @packed, @moves)
 
     game = after_move(game, move)
