@@ -11,9 +11,20 @@ Pack twelve things, lose the bag, and spend a week trading messages with the str
 Choose one of three flights, each with its own week and its own stranger, and pack. Then, each day:
 
 1. **You face an occasion** that calls for warmth, dignity, a gift or a length of string. Pick something from their suitcase to try it on. You have two questions a day, to ask for an item's story or for permission. If you take a liberty, you can own up or keep quiet.
-2. **They face one too,** and ask for the best thing in yours. Say yes, tell them its story, or forbid it and hear their next idea.
+2. **They face one too,** and ask for the best thing in yours. Say yes, tell them its story, suggest something else, or forbid it and hear their next idea.
 
 After Sunday the suitcases are exchanged, with a tag on everything that was used or had its story told. The stranger raises any grievances, and you may make amends with a present. Then you face your big day with whatever came back, so it's wise to keep something safe. "How it works", at the top of the page, gives the numbers and your week's plan. The game is saved in the browser after every move.
+
+## Suggesting something else
+
+While the stranger is waiting for your answer, pick another thing in your suitcase and press "Suggest this instead" on its tag. The button isn't on a thing that's gone, or on the one that they're asking for.
+
+- **They take it up if it's as good as what they asked for,** which means that it has the same rating for today's need, and you haven't forbidden it. It then becomes their request. You can tell its story, and you still have to say yes.
+- **Otherwise they say why not,** and their request stays as it was. The thing is no use for their need, or you've forbidden it, or it rates lower. They always ask for the best that you allow, so to lend something worse you still have to forbid what's better.
+- **A suggestion is free, and you may make several.** It costs no question and no goodwill. By itself it lends nothing, and changes no rating or ban.
+- **A no to a thing that you suggested forbids it as usual,** and they choose afresh. They also choose afresh if you allow something better. Neither that suggestion nor an earlier one comes back unless you make it again.
+- **A suggestion is for that day alone.** They may ask for the thing that was passed over on a later day.
+- **Suggestions are saved like any move.** An older save opens where it was, and a week with no suggestions has the requests and results that it always had.
 
 ## Grievances and amends
 
@@ -32,6 +43,7 @@ At the exchange, each of the stranger's dear or priceless things may carry one g
 - **A present stays among your twelve, as given away.** You can't use or mend it on the big day. Its tag says who got it and for what, and so does the tag of the thing that it made up for.
 - **Goodwill at the exchange is Sunday night's, plus your repairs, less your secrets, less what's left of every grievance.** Only that total is kept within 0 to 10, so a present may not show in it. It's worked out again after each present, and the faces, parting words and postcard follow it.
 - **The postcard names the last present, and the largest grievance that's left.** In a tie, that's the one that comes first in their suitcase. "Copy the story" lists each grievance, and any present for it.
+- **The postcard's P.S. names the last thing that brought them a triumph and didn't become a present.** It's left off if there's none.
 - **An older save opens where it was,** and is judged by these rules, with no presents.
 
 ## House rules
@@ -126,7 +138,10 @@ For the page itself, in `site/src/app.stet`, which rests on Stet's experimental 
 - The big day comes after the exchange, and is what gives you a reason to forbid anything. The stranger's seven days are spent with your things alone.
 - You can use their things without leave, or against it, and pay in goodwill. They can't do the same to you.
 - "Worn" covers anything that has been used and has come back, even a phone charger.
-- In a tie, the stranger takes an item that will survive, and then the one that was packed first.
+- In a tie, the stranger takes the item that you suggested, even if it won't survive. With no suggestion they take one that will survive, and then the one that was packed first.
+- A suggestion that rates lower than their request is turned down, even if it would do for a triumph, since the brief has them pick the best available item. A story that you've told counts toward either rating.
+- A thing that's both forbidden and no use is turned down as no use, since allowing it wouldn't help.
+- You can still make a suggestion when they have nothing to ask for, and hear why it won't do.
 - They mend one mark on Wednesday night and one on Saturday night, if there's any that they may touch.
 - A repair earns its goodwill even if the item is later used up or given away.
 - The best rating left for your big day counts what you had forbidden, and doesn't count a repair that you might still make.
