@@ -1,8 +1,8 @@
 import test_tabs { BrowserTab, css, open_blank_tab }
 import ../journey { Journey }
 import ./saves {
-  departure, give, open_at, play_to_the_end, saved_in, with_the_ring_gone, with_two_of_beas,
-  with_two_secrets,
+  departure, game_of, give, help_yourself, open_at, packing_list, play, play_to, play_to_the_end,
+  play_until, saved_in, with_the_ring_gone, with_two_of_beas, with_two_secrets,
 }
 import ./traveling { latest_message, pick, ratings, whole_week }
 
@@ -158,4 +158,34 @@ test "with no grievances, the postcard and the copied story say nothing of any" 
   tab = open_at_the_end(departure(:santa_ilda))
   expect postcard(tab) == [farewells.postcard(:dev, :friends), "— Dev"]
   expect copied_grievances(tab) == [] and not (try tab.copied()).contains("rievance")
+}
+
+fn postscripts(take week: Journey) -> List<Text> {
+  open_at_the_end(week).texts(css(".postcard .message p")).filter(line => line.starts_with("P.S."))
+}
+
+test "the P.S. names the ukulele, or the overcoat once the ukulele is Dev's" {
+  var week = with_the_ring_gone()
+  expect postscripts(week) == ["P.S. I still think about your ukulele."]
+  give(edit week, :ukulele, :ring)
+  expect postscripts(week) == ["P.S. I still think about your wool overcoat."]
+}
+
+test "the P.S. passes over every present, and not just the last" {
+  var week = with_two_secrets()
+  give(edit week, :ukulele, :ring)
+  give(edit week, :tie, :pickle)
+  expect postscripts(week) == ["P.S. I still think about your wool overcoat."]
+}
+
+test "there's no P.S. if the only thing that brought a triumph became a present" {
+  var week = departure(:santa_ilda)
+  for slot in 0..packing_list.size { play(edit week, :forbid(slot)) }
+  help_yourself(edit week, "The mayor’s birthday", :ring)
+  play_until(edit week, "The question")
+  play(edit week, :allow(try game_of(week).yours.slot_of(:ukulele)))
+  play_to(edit week, :exchange)
+  expect postscripts(week) == ["P.S. I still think about your ukulele."]
+  give(edit week, :ukulele, :ring)
+  expect postscripts(week) == []
 }

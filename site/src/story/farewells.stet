@@ -2,7 +2,7 @@
 import ../rules/amends
 import ../rules/belonging { Belonging }
 import ../rules/game { Game, repairs_in_kit }
-import ../rules/item { Owner }
+import ../rules/item { Item, Owner }
 import ../rules/manners { Goodwill }
 import ../rules/moves { Scene }
 import ./grievances
@@ -100,11 +100,22 @@ pub fn afterthoughts(game: Game, stranger: Owner) -> List<Text> {
   lines
 }
 
-// The stranger remembers the last thing of yours that saw them to a triumph.
 pub fn postscript(game: Game) -> Text? {
-  scene = try game.their_scenes.last_where(it => it.verdict == :triumph)
-  thing = try scene.thing
-  "P.S. I still think about your {thing.item.noun}."
+  "P.S. I still think about your {(try pined_for(game)).noun}."
+}
+
+// The stranger remembers the last thing of yours that saw them to a triumph, unless it's now theirs.
+// A scene has the thing as it was that day, so only the suitcase knows if it became a present.
+fn pined_for(game: Game) -> Item? {
+  for scene in reverse game.their_scenes {
+    if scene.verdict == :triumph
+        and scene.thing is some(used)
+        and not game.yours.things.any(it => it.item == used.item and it.given_for is not none) {
+      return used.item
+    }
+  }
+
+  none
 }
 
 pub fn score(scenes: [Scene]) -> Text {
