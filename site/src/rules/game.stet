@@ -48,6 +48,7 @@ pub type Game {
   pub readonly repairs_left: Size = repairs_in_kit,
   pub readonly answers: [Permission; capacity] = [Permission.unasked; capacity],  // Today's.
   pub readonly offense: Offense? = none,  // Today's, until it's told or hidden.
+  pub readonly suggestion: Slot? = none,  // The one that's taken up, while they're asking for it.
   pub readonly secrets: List<Secret> = [],
   pub readonly latest_present: Slot? = none,
   pub readonly your_scenes: List<Scene> = [],
@@ -89,7 +90,9 @@ pub fn Game.at_hand(self, slot: Slot) -> Belonging {
 }
 
 // The item of yours that the stranger wants for today.
-pub fn Game.wanted(self) -> Slot? { @yours.best_for(@their_occasion().need) }
+pub fn Game.wanted(self) -> Slot? {
+  if @suggestion is not none { @suggestion } else { @yours.best_for(@their_occasion().need) }
+}
 
 // The latest present, as it is in your suitcase's account.
 pub fn Game.last_given(self) -> Belonging? { @latest_present.map(slot => @yours.things[slot]) }
@@ -135,6 +138,8 @@ pub fn Game.allows(self, move: Move) -> Bool {
     :keep_quiet => @phase == :your_outcome and @offense is not none
     :forbid(slot) => @can_rule_on(slot) and not @yours.things[slot].is_forbidden
     :allow(slot) => @can_rule_on(slot) and @yours.things[slot].is_forbidden
+    :suggest(slot) =>
+      @phase == :their_turn and not @yours.things[slot].is_gone() and @wanted() != slot
     :explain(slot, words) =>
       @is_asked_for(slot) and not @yours.things[slot].is_explained and not words.is_blank()
     :lend(slot) => @is_asked_for(slot)
@@ -271,9 +276,10 @@ pub fn Game.play(edit self, move: Move) -> Bool {
     }
   }
 
-  // In a tie, it's the one that `best_for` claims to choose.
+  // In a tie, it's the one that you suggested, or else the one that `best_for` claims to choose.
   claim if result and move is :lend(slot) {
-    old @yours.best_for(old @their_occasion().need) == slot
+    old @suggestion == slot
+      or (old @suggestion is none and old @yours.best_for(old @their_occasion().need) == slot)
   }
 
   // Nothing of theirs is taken out unless you choose it, and on the big day it's out of your reach.
@@ -459,6 +465,7 @@ pub fn Game.play(edit self, move: Move) -> Bool {
     :keep_quiet => @keep_quiet()
     :forbid(slot) => @rule_on(slot, true)
     :allow(slot) => @rule_on(slot, false)
+    :suggest(slot) => @suggest(slot)
     :explain(slot, words) => @explain(slot, words)
     :lend(slot) => @send_them_off(slot)
     :wish_luck => @send_them_off(none)
@@ -510,6 +517,7 @@ spec fn ends_turn(move: Move) -> Bool {
     | :mend_mark(_, _)
     | :forbid(_)
     | :allow(_)
+    | :suggest(_)
     | :explain(_, _)
     | :make_amends(_, _)
 }
@@ -696,12 +704,29 @@ fn Game.propose(edit self) {
 }
 
 // If a ruling changes what's best while the stranger is waiting for an answer, they ask again.
+// A suggestion that's no longer among the best is forgotten.
 fn Game.rule_on(edit self, slot: Slot, is_forbidden: Bool) {
   wanted_before = @wanted()
   ruled_on = @yours.things[slot].item
+  need = @their_occasion().need
   @yours.set_forbidden(slot, is_forbidden)
+  if @suggestion is some(suggested) and @yours.objection_to(suggested, need) is not none {
+    @suggestion = none
+  }
+
   @log.push(if is_forbidden { :forbade(ruled_on) } else { :allowed(ruled_on) })
   if @phase == :their_turn and @wanted() != wanted_before { @propose() }
+}
+
+fn Game.suggest(edit self, slot: Slot) {
+  proved require @phase == :their_turn
+
+  need = @their_occasion().need
+  objection = @yours.objection_to(slot, need)
+  @log.push(:suggested(@yours.things[slot].item, need, objection))
+  if objection is not none { return }
+  @suggestion = slot
+  @propose()
 }
 
 fn Game.explain(edit self, slot: Slot, words: Str) {
@@ -728,6 +753,7 @@ fn Game.send_them_off(edit self, choice: Slot?) {
   @log.push(if scene.thing is some(thing) { :lent(thing.item) } else { :wished_luck })
   @log.push(:they_report(scene))
   @their_scenes.push(scene)
+  @suggestion = none
   @phase = :their_outcome
 }
 

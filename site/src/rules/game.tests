@@ -10,6 +10,7 @@ const tiara = 3
 // Slots in the sample dozen.
 const suit = 1
 const tie = 4
+const brogues = 5
 const watch = 6
 const bear = 9
 
@@ -78,6 +79,51 @@ test "a no sends the stranger to the next best, and lifting it brings them back"
   expect not game.play(:lend(suit)) and not game.play(:wish_luck)
   play_all(edit game, [:allow(watch)])
   expect game.log.last() == some(:they_propose(game.yours.things[watch], :dignity))
+}
+
+// The stranger's objection to a suggestion, which leaves their request as it was.
+fn turned_down(edit game: Game, slot: Slot) -> suitcase.Objection? {
+  request = game.wanted()
+  play_all(edit game, [:suggest(slot)])
+  expect game.wanted() == request and not game.allows(:lend(slot))
+  if game.log.last() is some(:suggested(_, _, objection)) { objection } else { none }
+}
+
+test "a suggestion is turned down if it's no use, forbidden, or worse, though it would triumph" {
+  var game = monday()
+  skip_to(edit game, 0, :their_turn)
+  play_all(edit game, [:forbid(watch), :forbid(bear)])
+  expect turned_down(edit game, tie) == some(:second_best)
+  expect turned_down(edit game, watch) == some(:forbidden)
+  expect turned_down(edit game, bear) == some(:no_use)
+  play_all(edit game, [:allow(watch), :explain(suit, "It’s old.")])
+  expect turned_down(edit game, watch) == some(:second_best)
+}
+
+test "a suggestion outlasts other rulings, until it's forbidden or something better is allowed" {
+  var game = monday()
+  skip_to(edit game, 0, :their_turn)
+  play_all(edit game, [:forbid(suit), :forbid(watch), :suggest(brogues), :forbid(tie), :allow(tie)])
+  expect game.wanted() == brogues
+  (ruling, next, undoing) =
+    each((Move.forbid(brogues), tie, Move.allow(brogues)), (:allow(watch), watch, :forbid(watch)))
+  play_all(edit game, [ruling])
+  expect game.wanted() == next
+  play_all(edit game, [undoing])
+  expect game.wanted() == tie
+}
+
+test "a suggestion is only made while they wait, and is for that day alone" {
+  var game = monday()
+  expect not game.allows(:suggest(watch))
+  skip_to(edit game, 0, :their_turn)
+  expect not game.allows(:suggest(suit))
+  play_all(edit game, [:suggest(watch), :explain(watch, "It’s old."), :lend(watch)])
+  expect not game.allows(:suggest(suit))
+
+  // Its story makes up for its wear, so the watch ties with the suit again.
+  skip_to(edit game, 1, :their_turn)
+  expect game.wanted() == suit and game.yours.things[watch].rating(:dignity) == 5
 }
 
 test "goodwill rises for a triumph and for a dear loan, and falls for a disaster" {

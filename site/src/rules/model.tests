@@ -9,7 +9,7 @@ import ./game { Game }
 import ./item { Item, Need, owned_by }
 import ./moves { Event, Move }
 import ./occasion { Day }
-import ./suitcase { Slot, capacity }
+import ./suitcase { Objection, Slot, capacity }
 
 type Model {
   goodwill: Int = 4,
@@ -18,11 +18,18 @@ type Model {
   answers: Map<Item, Bool> = Map(),  // Today's.
   wont_lend: Set<Item> = Set(),
   wont_part_with: Set<Item> = Set(),
-  guilt: Int? = none,  // What owning up to today would cost. Hiding it costs two more.
+  guilt: Int? = none,             // What owning up to today would cost. Hiding it costs two more.
+  taken_up: (Day, Slot)? = none,  // The suggestion that they last took up, and its day.
   secrets: List<(Day, Item, Int)> = [],
   yeses: Set<(Day, Item)> = Set(),
   total: Int = 0,                     // Goodwill at the exchange, before it's kept within 0 to 10.
   presents: Map<Item, Item> = Map(),  // By the thing that each made up for.
+}
+
+fn Model.request(self, game: Game) -> Slot? {
+  their_day = game.schedule.theirs[game.weekday]
+  if @taken_up is some((day, slot)) and day == their_day.day { return slot }
+  game.yours.best_for(their_day.need)
 }
 
 fn Model.allows(self, game: Game, move: Move) -> Bool {
@@ -33,7 +40,7 @@ fn Model.allows(self, game: Game, move: Move) -> Bool {
   (yours, theirs) = (game.yours.things, game.theirs.things)
   at_hand = if is_away { theirs } else { yours }
   need = (if is_away { game.schedule.yours[game.weekday] } else { game.schedule.big_day }).need
-  wanted = game.yours.best_for(game.schedule.theirs[game.weekday].need)
+  wanted = @request(game)
   match move {
     :take_last_bag => phase == :carousel
     :begin_week => phase == :ground_rules
@@ -50,6 +57,7 @@ fn Model.allows(self, game: Game, move: Move) -> Bool {
     :keep_quiet => phase == :your_outcome and @guilt is not none
     :forbid(slot) => is_away and not yours[slot].is_gone() and not yours[slot].is_forbidden
     :allow(slot) => is_away and not yours[slot].is_gone() and yours[slot].is_forbidden
+    :suggest(slot) => phase == :their_turn and wanted != slot and not yours[slot].is_gone()
     :explain(slot, words) =>
       phase == :their_turn and wanted == slot and not yours[slot].is_explained and words != " "
     :lend(slot) => phase == :their_turn and wanted == slot
@@ -113,6 +121,14 @@ fn Model.grievance(self, thing: Belonging) -> Int {
   if thing.item.attachment == :priceless { 2 * cost } else { cost }
 }
 
+fn objection_to(thing: Belonging, need: Need, asked_rating: Int) -> Objection? {
+  match (thing.rating(need), thing.is_forbidden) {
+    (0, _) => :no_use
+    (_, true) => :forbidden
+    (rating, false) => if rating == asked_rating { none } else { :second_best }
+  }
+}
+
 fn Model.gain(edit self, change: Int) { @goodwill = min(10, max(0, @goodwill + change)) }
 
 // Follows a move that was allowed, and returns what it should put on the phone.
@@ -120,7 +136,11 @@ fn Model.follow(edit self, before: Game, move: Move, after: Game) -> List<Event>
   today = before.schedule.yours[before.weekday]
   their_day = before.schedule.theirs[before.weekday]
   (yours, theirs) = (after.yours.things, after.theirs.things)
-  wanted = after.yours.best_for(their_day.need)
+  asked_before = @request(before)
+  asked_rating = asked_before.map(slot => yours[slot].rating(their_day.need)) else 0
+  if move is :forbid(slot) and asked_before == slot { @taken_up = none }
+  if move is :allow(slot) and yours[slot].rating(their_day.need) > asked_rating { @taken_up = none }
+  wanted = @request(after)
   proposal = Event.they_propose(wanted.map(slot => yours[slot]), their_day.need)
   match move {
     :take_last_bag => [:introduced]
@@ -161,8 +181,15 @@ fn Model.follow(edit self, before: Game, move: Move, after: Game) -> List<Event>
     :forbid(slot) | :allow(slot) => {
       thing = yours[slot].item
       ruling: Event = if move is :forbid(_) { :forbade(thing) } else { :allowed(thing) }
-      asks_again = before.phase == :their_turn and wanted != before.yours.best_for(their_day.need)
+      asks_again = before.phase == :their_turn and wanted != asked_before
       if asks_again { [ruling, proposal] } else { [ruling] }
+    }
+    :suggest(slot) => {
+      objection = objection_to(yours[slot], their_day.need, asked_rating)
+      suggestion = Event.suggested(yours[slot].item, their_day.need, objection)
+      if objection is not none { return [suggestion] }
+      @taken_up = (their_day.day, slot)
+      [suggestion, :they_propose(yours[slot], their_day.need)]
     }
     :explain(slot, _) => [:explained(yours[slot].item, "It’s old.")]
     :lend(slot) => {
@@ -221,16 +248,19 @@ fn every_move() -> List<List<Move>> {
     List.filled_by(capacity, slot => Move.explain(slot, " ")),
     List.filled_by(capacity, slot => Move.lend(slot)),
     List.filled_by(capacity * capacity, i => Move.make_amends(i / capacity, i % capacity)),
+    List.filled_by(capacity, slot => Move.suggest(slot)),
   ]
 }
 
 // A generated list of moves seldom gets past Monday, so this draws each from those that are
 // allowed, up to the ending. A grudging traveler starts by forbidding everything. One who has a
 // favorite of the stranger's keeps asking for it and using it, so that its answers pile up.
+// One who's tactful suggests something that they'd take up, if there is any.
 test "a whole trip, played at random, agrees with a plain model" (
   trip: Trip,
   seed: u32,
   is_grudging: Bool,
+  is_tactful: Bool,
   favorite: Slot?,
 ) {
   set_time_limit(120s)
@@ -250,8 +280,13 @@ test "a whole trip, played at random, agrees with a plain model" (
     expect kinds.map(kind => kind.filter(move => game.allows(move))) == allowed
     on_offer = allowed.filter(kind => not kind.is_empty())
     kind = on_offer[dice.below(on_offer.size)]
-    favored =
-      kind.first_where(it => it is :ask_permission(slot) | :improvise(slot) and favorite == slot)
+    favored = kind.first_where(it => match it {
+      :ask_permission(slot) | :improvise(slot) => favorite == slot
+      :suggest(slot) =>
+        is_tactful and game.yours.objection_to(slot, game.their_occasion().need) is none
+      else => false
+    })
+
     move = favored else kind[dice.below(kind.size)]
 
     before = copy game

@@ -4,7 +4,7 @@ import ./belonging { Belonging }
 import ./item { Item, Need }
 import ./manners { Offense }
 import ./occasion { Day, Occasion, Verdict }
-import ./suitcase { Slot }
+import ./suitcase { Objection, Slot }
 
 pub type Move =
   | take_last_bag
@@ -21,6 +21,7 @@ pub type Move =
   // These are about your things, while the stranger has them.
   | forbid(Slot)
   | allow(Slot)
+  | suggest(Slot)
   | explain(Slot, Text)
   | lend(Slot)
   | wish_luck
@@ -49,6 +50,7 @@ pub type Event =
   | allowed(Item)
   | they_face(Occasion)
   | they_propose(Belonging?, Need)
+  | suggested(Item, Need, Objection?)
   | explained(Item, Text)
   | lent(Item)
   | wished_luck

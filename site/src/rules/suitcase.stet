@@ -7,6 +7,9 @@ pub const capacity = 12
 
 pub type Slot = Int where 0 <= it < capacity
 
+// Why the stranger turns down a suggestion.
+pub type Objection = no_use | forbidden | second_best
+
 pub type Suitcase { pub readonly things: List<Belonging> }
   claim @things.size == capacity
   claim every later in 0..capacity {
@@ -154,6 +157,16 @@ pub fn Suitcase.best_for(self, need: Need) -> Slot? {
   }
 
   best
+}
+
+// The stranger would take any of the best things that are allowed, and objects to the rest. Being
+// no use comes first, since lifting a ban wouldn't help with that.
+pub fn Suitcase.objection_to(self, slot: Slot, need: Need) -> Objection? {
+  rating = @things[slot].rating(need)
+  if rating == 0 { return :no_use }
+  if @things[slot].is_forbidden { return :forbidden }
+  if @things.any(it => not it.is_forbidden and it.rating(need) > rating) { return :second_best }
+  none
 }
 
 spec fn survives(thing: Belonging, need: Need) -> Bool { thing.item.fate(need) == :worn }

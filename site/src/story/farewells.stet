@@ -104,8 +104,9 @@ pub fn postscript(game: Game) -> Text? {
   "P.S. I still think about your {(try pined_for(game)).noun}."
 }
 
-// The stranger remembers the last thing of yours that saw them to a triumph, unless it's now theirs.
-// A scene has the thing as it was that day, so only the suitcase knows if it became a present.
+// The stranger remembers the last thing of yours that saw them to a triumph, unless it's now
+// theirs. A scene has the thing as it was that day, so only the suitcase knows if it became a
+// present.
 fn pined_for(game: Game) -> Item? {
   for scene in reverse game.their_scenes {
     if scene.verdict == :triumph

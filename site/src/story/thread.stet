@@ -3,6 +3,7 @@ import ../rules/belonging { Belonging }
 import ../rules/item { Item, Need, Owner }
 import ../rules/manners { Offense }
 import ../rules/moves { Event, Scene }
+import ../rules/suitcase { Objection }
 import ./provenance { provenance }
 import ./tags
 import ./voices { Line }
@@ -40,6 +41,8 @@ fn Thread.add(edit self, event: Event) {
       @trade("On second thought, you can use the {thing.noun}.", :relieved(thing.noun))
     :they_face(occasion) => @post(:stranger, occasion.setup)
     :they_propose(thing, need) => @propose(thing, need)
+    :suggested(thing, need, objection) =>
+      @trade("How about the {thing.noun} instead?", opinion(thing.noun, need, objection))
     :explained(_, words) => @trade(words, :touched)
     :lent(thing) => @post(:you, "Yes, take the {thing.noun}. Good luck!")
     :wished_luck => @post(:you, "I’m sorry. Good luck!")
@@ -62,6 +65,9 @@ table kind_of(line: Line) -> Line {
   :may_i_borrow(_) => :may_i_borrow("")
   :may_i_use_up(_) => :may_i_use_up("")
   :may_i_give(_)   => :may_i_give("")
+  :good_idea(_)    => :good_idea("")
+  :no_use(_, _)    => :no_use("", :gift)
+  :second_best(_)  => :second_best("")
   else             => line
 }
 
@@ -105,6 +111,13 @@ fn ruling(thing: Item, need: Need, is_granted: Bool) -> Line {
   }
 
   if manners.goodwill_needed(thing, need) is none { :not_ever } else { :not_yet }
+}
+
+table opinion(noun: Str, need: Need, objection: Objection?) -> Line {
+  _ | _ | none               => :good_idea(noun)
+  _ | _ | some(:no_use)      => :no_use(noun, need)
+  _ | _ | some(:forbidden)   => :you_forbade(noun)
+  _ | _ | some(:second_best) => :second_best(noun)
 }
 
 fn Thread.tell(edit self, scene: Scene, offense: Offense?) {

@@ -47,6 +47,35 @@ test "after a no, the stranger asks for the next best in other words" {
     ]
 }
 
+test "a suggestion is answered, and one that's taken up becomes the request" {
+  expect monday(:st_orran, [
+    :go_without, :tell_all, :suggest(9), :suggest(4), :suggest(6), :forbid(1), :suggest(1),
+  ])[5..]
+    == [
+      "you: How about the one-eyed bear instead?",
+      "stranger: Tested the one-eyed bear. No use for dignity.",
+      "you: How about the silk tie instead?",
+      "stranger: Tested the silk tie. Not as good as what I asked for. Request stands.",
+      "you: How about the wind-up watch instead?",
+      "stranger: Tested the wind-up watch. Equally good. Revising request.",
+      "stranger: Request loan of wind-up watch.",
+      "stranger: Also: why do you own this?",
+      "you: Not the good suit, please.",
+      "stranger: Excluded: good suit.",
+      "you: How about the good suit instead?",
+      "stranger: You excluded the good suit. Exclusion stands until you lift it.",
+    ]
+}
+
+test "every stranger has their own answers to a suggestion, and each names the thing" {
+  objections: List<Objection?> = [none, :no_use, :forbidden, :second_best]
+  turn = each(0, 1)
+  answers = Trip.all.flat_map(
+    trip => objections.map(it => voices.say(trip.stranger, opinion("kite", :warmth, it), turn))
+  )
+  expect Set.of(answers).size == 12 and answers.all(answer => answer.contains("kite"))
+}
+
 // The page shows new messages one at a time, which relies on the old ones staying as they are.
 test "a move only ever adds to the conversation" (trip: Trip, moves: List<Move>) {
   var game = try trips.set_off(trip, dozen)

@@ -1,5 +1,5 @@
 // What each stranger says, apart from the news of their own week.
-import ../rules/item { Owner }
+import ../rules/item { Need, Owner }
 import ../rules/manners { Offense }
 import ../rules/occasion { Verdict }
 
@@ -20,6 +20,10 @@ pub type Line =
   | may_i_borrow(Text)
   | may_i_use_up(Text)
   | may_i_give(Text)
+  | good_idea(Text)  // This and the next three answer a suggestion.
+  | no_use(Text, Need)
+  | you_forbade(Text)
+  | second_best(Text)
   | curious
   | touched
   | nothing_left
@@ -48,6 +52,13 @@ pub fn say(speaker: Owner, line: Line, turn: Size) -> Text {
   wordings[turn % wordings.size]
 }
 
+table purpose(need: Need) -> Str {
+  :warmth  => "for warmth"
+  :dignity => "for dignity"
+  :gift    => "as a gift"
+  :string  => "as string"
+}
+
 table ottoline(line: Line) -> List<Text> {
   :hello              => ["To whom it may concern. I have opened my suitcase and it is full of somebody’s LIFE. Your number was on the label. Ottoline Vane (soprano)"]
   :predicament        => ["Naturally. Now, the pass is shut until Sunday, which is the night that I return to the stage after nineteen years. We shall simply have to be each other."]
@@ -68,6 +79,10 @@ table ottoline(line: Line) -> List<Text> {
   :may_i_borrow(noun) => ["I have my eye on your {noun}. May I?", "Would you lend an old woman your {noun}?", "It must be your {noun}. Say yes."]
   :may_i_use_up(noun) => ["Your {noun} would do, but would not survive. May I?", "May I sacrifice your {noun}? It would be a noble death."]
   :may_i_give(noun)   => ["Might I give away your {noun}? Forever, I’m afraid.", "Your {noun} would be perfect. You would never meet again. May I?"]
+  :good_idea(noun)    => ["The {noun}! Every bit as good. I was about to think of it myself.", "The {noun}? A change of cast, and no worse. I do like to be directed."]
+  :no_use(noun, need) => ["The {noun}? Darling, that is no use {purpose(need)}, and I have worked with tenors.", "Sweet of you, but even I cannot act with the {noun}. No use {purpose(need)} at all."]
+  :you_forbade(noun)  => ["But you have forbidden me the {noun}, darling, and I am being so good about it."]
+  :second_best(noun)  => ["The {noun}? Not as good as what I asked for, darling. One doesn’t send on the understudy while the star can stand.", "I have auditioned the {noun}. Promising, but not as good as what I asked for."]
   :curious            => ["And there’s a story there. I can smell it.", "Do tell me its history. I can’t perform without motivation.", "Where DID you get such a thing?"]
   :touched            => ["Oh, that’s lovely. I shall use it in Act Two.", "Now I know how to play it.", "I am dabbing my eyes. With something of yours, I’m afraid."]
   :nothing_left       => ["There is nothing here that I may use. I shall go on with bare talent."]
@@ -103,6 +118,10 @@ table dev(line: Line) -> List<Text> {
   :may_i_borrow(noun) => ["could i maybe borrow your {noun}? no is fine", "so your {noun} would really help. can i?", "permission to use your {noun}? i’ll be so careful"]
   :may_i_use_up(noun) => ["your {noun} would work but there’d be nothing left after. can i?", "awful question: can i completely use up your {noun}?"]
   :may_i_give(noun)   => ["can i give away your {noun}? like, permanently. i know", "would you hate me if your {noun} became a present? for keeps?"]
+  :good_idea(noun)    => ["ooh, the {noun}! that’s just as good. why didn’t i see that", "the {noun}, yes!! works just as well. switching"]
+  :no_use(noun, need) => ["love the energy but the {noun} would be no use {purpose(need)}. sorry!!", "i tried the {noun} in the mirror. no use {purpose(need)}. and i can do a lot with very little"]
+  :you_forbade(noun)  => ["is this a test? you said not the {noun}. it’s still on my hand"]
+  :second_best(noun)  => ["the {noun} would be ok but not as good as what i asked for, and i really need this to go well. sorry", "thought hard about the {noun}. not as good as what i asked for. please don’t hate me"]
   :curious            => ["also what’s the story there", "also i have to know where it came from", "is there a backstory? i’m better with a backstory"]
   :touched            => ["oh that’s so nice. ok now i have to do it justice", "i’m going to think about that all day", "stop, i’m already emotional this week"]
   :nothing_left       => ["ok there’s nothing i can use. that’s fine!! i’ll use my personality"]
@@ -138,6 +157,10 @@ table bea(line: Line) -> List<Text> {
   :may_i_borrow(noun) => ["Best candidate: your {noun}. Permission?", "Request loan of {noun}.", "Have tested everything. The {noun} scored highest. May I?"]
   :may_i_use_up(noun) => ["Your {noun} would serve. The method is destructive. Permission?", "Request {noun}. There would be no remains."]
   :may_i_give(noun)   => ["Propose to give away your {noun}. Irreversible. Permission?", "Your {noun} would be a suitable offering. Would not be returned. May I?"]
+  :good_idea(noun)    => ["Tested the {noun}. Equally good. Revising request.", "The {noun}: no significant difference. Will defer to you."]
+  :no_use(noun, need) => ["Tested the {noun}. No use {purpose(need)}.", "The {noun}: no use {purpose(need)}. Ran it twice, to be polite."]
+  :you_forbade(noun)  => ["You excluded the {noun}. Exclusion stands until you lift it."]
+  :second_best(noun)  => ["Tested the {noun}. Not as good as what I asked for. Request stands.", "The {noun}: some effect, but not as good as what I asked for. Cannot ignore the data."]
   :curious            => ["Provenance?", "Also: why do you own this?", "Background would be useful."]
   :touched            => ["Have written that down. Not for any reason.", "That alters the specimen considerably.", "Thank you. Will handle accordingly."]
   :nothing_left       => ["No usable equipment. Will serve as the control group."]
