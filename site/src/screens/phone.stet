@@ -33,7 +33,7 @@ pub view Phone(game: Game) {
     }
   }
 
-  <section class="phone owner-{@stranger.name}" aria-label="Messages">
+  <section class="phone owner-{@stranger.name}" id="phone" aria-label="Messages">
     <header>
       <Portrait who={@stranger} mood={mood(game.goodwill)}/>
       <div>

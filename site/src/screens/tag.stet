@@ -29,6 +29,7 @@ pub view Tag(game: Game, owner: Owner, slot: Slot?, need: Need?, on.rule) {
       if is_at_hand { <Repairs game={game} slot={at} need={need}/> }
       if not is_at_hand {
         <Ruling game={game} slot={at} on.rule={on.rule()}/>
+        if game.allows(:suggest(at)) { <Suggestion slot={at}/> }
       } else if need is not none {
         <Choices game={game} slot={at}/>
       }
@@ -206,6 +207,20 @@ view Ruling(game: Game, slot: Slot, on.rule) {
     } else {
       <Icon name={icons.lock}/>"Forbid it"
     }
+  </button>
+}
+
+// The answer comes on the phone, which may be out of sight, so you're taken there. A thing that's
+// turned down keeps its button, so a double click would suggest it twice.
+view Suggestion(slot: Slot) {
+  fn suggest() {
+    session.play(:suggest(slot))
+    Window.focus("replies")
+    Window.scroll_into_view("phone")
+  }
+
+  <button on.click={if event.click_count < 2 { suggest() }}>
+    <Icon name={icons.message_circle}/>"Suggest this instead"
   </button>
 }
 
