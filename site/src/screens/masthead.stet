@@ -96,6 +96,10 @@ view Help(on.close) {
         <strong>"They always ask for your best, "</strong>"and never touch what you’ve forbidden."
       </li>
       <li>
+        <strong>"You can suggest something else "</strong>
+        "while they’re waiting for your answer. Pick it in your suitcase, and press “Suggest this instead”. If it rates as high as what they asked for, and isn’t forbidden, they ask for that, and you still have to say yes. Otherwise they say why not. It costs no question and no goodwill, you can make several, and it’s for that day alone. A no forbids it as usual, and they choose afresh."
+      </li>
+      <li>
         <strong>"What you do without a yes can leave a grievance. "</strong>
         "If a use that had no yes that day leaves any open mark, a dear thing of theirs costs 1 goodwill at the exchange, and a priceless one 2. If it’s used up or given away, that’s 3 or 6, and only that last use counts. Mended marks and ordinary things cost nothing. Owning up doesn’t remove a grievance, which comes on top of the other costs. Ask a thing’s story, and its tag will warn you."
       </li>

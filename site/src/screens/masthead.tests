@@ -12,13 +12,15 @@ test "with a keyboard alone, you can read what each day holds and what each sign
   expect tab.texts(css("dialog .legend li"))[..4] == ["Warmth", "Dignity", "Gift", "String"]
 }
 
-test "How it works gives the rules for a no, a repair, a story, amends and a save" {
+test "How it works gives the rules for a no, a repair, a story, a suggestion, amends and a save" {
   tab = open_at(departure(:skarvoy))
   tab.click("How it works")
   for rule in [
     "Going against a no costs two if you own up, or four if you’re found out.",
     "Each mends one mark, which you choose",
     "Every story gets a tag at the exchange",
+    "If it rates as high as what they asked for, and isn’t forbidden, they ask for that",
+    "It costs no question and no goodwill, you can make several, and it’s for that day alone.",
     "a dear thing of theirs costs 1 goodwill at the exchange, and a priceless one 2",
     "If it’s used up or given away, that’s 3 or 6",
     "It’s worth that rating as it now is, plus one if it’s dear to you.",
