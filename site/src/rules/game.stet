@@ -60,6 +60,12 @@ pub type Game {
   claim every scene in @their_scenes {
     if scene.thing is some(thing) { not thing.is_forbidden }
   }
+  // A suggestion never has them asking for something that's forbidden, or less than the best.
+  claim if @suggestion is some(slot) {
+    @phase == :their_turn
+      and not @yours.things[slot].is_forbidden
+      and is_best(@yours, slot, @schedule.theirs[@weekday].need)
+  }
   // From the exchange on, what's left of every grievance comes off goodwill.
   claim if @phase is :exchange | :big_day | :ending {
     @goodwill == within_bounds(@before_grievances - @theirs.things.sum(amends.left))
@@ -72,6 +78,7 @@ pub type Game {
 pub fn Game.new(take schedule: Schedule, take yours: Suitcase, take theirs: Suitcase) -> Game {
   claim result.schedule == schedule and result.yours == yours and result.theirs == theirs
   claim result.repairs_left == 2
+    and result.suggestion is none
     and result.your_scenes.is_empty()
     and result.their_scenes.is_empty()
 
@@ -91,6 +98,8 @@ pub fn Game.at_hand(self, slot: Slot) -> Belonging {
 
 // The item of yours that the stranger wants for today.
 pub fn Game.wanted(self) -> Slot? {
+  claim if @suggestion is none { result == @yours.best_for(@their_occasion().need) }
+
   if @suggestion is not none { @suggestion } else { @yours.best_for(@their_occasion().need) }
 }
 
@@ -280,6 +289,30 @@ pub fn Game.play(edit self, move: Move) -> Bool {
   claim if result and move is :lend(slot) {
     old @suggestion == slot
       or (old @suggestion is none and old @yours.best_for(old @their_occasion().need) == slot)
+  }
+
+  // While they wait, you can suggest anything that's still there, but for what they're asking for.
+  claim if move is :suggest(slot) {
+    result
+      == (old @phase == :their_turn
+        and not old @yours.things[slot].is_gone()
+        and old @wanted() != slot)
+  }
+
+  // By itself a suggestion lends nothing, and changes no goodwill, question, rating or ban.
+  claim if move is :suggest(_) {
+    identical(self, Game { ..old self, suggestion: @suggestion, log: @log })
+  }
+
+  // It becomes their request just when it's allowed, and as good as the one that they had.
+  claim if result and move is :suggest(slot) {
+    @wanted() == (if is_as_good(old self, slot) { some(slot) } else { old @wanted() })
+  }
+
+  // No other move makes a suggestion, or brings one back. One stands until you say yes, forbid it
+  // or allow something better, so it's never carried into another day.
+  claim if move is not :suggest(_) {
+    @suggestion == (if result and ends_suggestion(old self, move) { none } else { old @suggestion })
   }
 
   // Nothing of theirs is taken out unless you choose it, and on the big day it's out of your reach.
@@ -522,6 +555,24 @@ spec fn ends_turn(move: Move) -> Bool {
     | :make_amends(_, _)
 }
 
+spec fn is_as_good(game: Game, slot: Slot) -> Bool {
+  need = game.their_occasion().need
+  game.wanted() is some(asked)
+    and not game.yours.things[slot].is_forbidden
+    and game.yours.things[slot].rating(need) == game.yours.things[asked].rating(need)
+}
+
+spec fn ends_suggestion(game: Game, move: Move) -> Bool {
+  suggested = game.suggestion else return false
+  need = game.their_occasion().need
+  match move {
+    :lend(_) => true
+    :forbid(slot) => slot == suggested
+    :allow(slot) => game.yours.things[slot].rating(need) > game.yours.things[suggested].rating(need)
+    else => false
+  }
+}
+
 spec fn mends(move: Move, slot: Int) -> Bool {
   move is :mend(mended) | :mend_mark(mended, _) and mended == slot
 }
@@ -605,6 +656,8 @@ fn Game.open_the_wrong_bag(edit self) {
 }
 
 fn Game.begin_day(edit self) {
+  proved require @phase is :ground_rules | :their_outcome
+
   @phase = :your_turn
   @texts_left = texts_a_day
   @answers = [Permission.unasked; capacity]
@@ -730,6 +783,8 @@ fn Game.suggest(edit self, slot: Slot) {
 }
 
 fn Game.explain(edit self, slot: Slot, words: Str) {
+  proved require @is_asked_for(slot)
+
   @yours.explain(slot)
   @log.push(:explained(@yours.things[slot].item, words.trim()))
 }
@@ -768,6 +823,8 @@ fn Game.end_day(edit self) {
 }
 
 fn Game.let_them_mend(edit self, day: Day) {
+  proved require @phase == :their_outcome
+
   slot =
     @yours.things.find_where(thing => thing.needs_mending() and not thing.is_forbidden) else return
   @yours.mend(slot, none, day)
@@ -776,6 +833,8 @@ fn Game.let_them_mend(edit self, day: Day) {
 
 // The stranger opens their own suitcase, and sees your repairs, your secrets and what they've lost.
 fn Game.exchange_bags(edit self) {
+  proved require @phase == :their_outcome
+
   repairs = repairs_in_kit - @repairs_left
   @before_grievances = @goodwill + repairs - @secrets.sum(secret => secret.offense.if_hidden)
   @goodwill = amends.parting_goodwill(@before_grievances, @theirs)
@@ -784,6 +843,7 @@ fn Game.exchange_bags(edit self) {
 
 fn Game.make_amends(edit self, present: Slot, wronged: Slot) {
   proved require @allows(:make_amends(present, wronged))
+  claim @goodwill >= old @goodwill
 
   thing = @yours.things[present]
   @theirs.accept(wronged, Present { item: thing.item, worth: amends.worth(thing) })

@@ -162,6 +162,14 @@ pub fn Suitcase.best_for(self, need: Need) -> Slot? {
 // The stranger would take any of the best things that are allowed, and objects to the rest. Being
 // no use comes first, since lifting a ban wouldn't help with that.
 pub fn Suitcase.objection_to(self, slot: Slot, need: Need) -> Objection? {
+  spec thing = @things[slot]
+  claim (result == some(:no_use)) == (thing.rating(need) == 0)
+  claim (result == some(:forbidden)) == (thing.rating(need) > 0 and thing.is_forbidden)
+  claim (result is none)
+    == (not thing.is_forbidden
+      and @best_for(need) is some(best)
+      and thing.rating(need) == @things[best].rating(need))
+
   rating = @things[slot].rating(need)
   if rating == 0 { return :no_use }
   if @things[slot].is_forbidden { return :forbidden }

@@ -108,6 +108,17 @@ pub fn postscript(game: Game) -> Text? {
 // theirs. A scene has the thing as it was that day, so only the suitcase knows if it became a
 // present.
 fn pined_for(game: Game) -> Item? {
+  claim (result is none) == not any scene in game.their_scenes { is_missed(game, scene) }
+  claim if result is some(named) {
+    any i, scene in game.their_scenes {
+      scene.thing?.item == named
+        and is_missed(game, scene)
+        and not any later in i + 1..game.their_scenes.size {
+          is_missed(game, game.their_scenes[later])
+        }
+    }
+  }
+
   for scene in reverse game.their_scenes {
     if scene.verdict == :triumph
         and scene.thing is some(used)
@@ -117,6 +128,12 @@ fn pined_for(game: Game) -> Item? {
   }
 
   none
+}
+
+spec fn is_missed(game: Game, scene: Scene) -> Bool {
+  scene.verdict == :triumph and scene.thing is some(used) and every thing in game.yours.things {
+    if thing.item == used.item { thing.given_for is none }
+  }
 }
 
 pub fn score(scenes: [Scene]) -> Text {
