@@ -64,7 +64,10 @@ At the exchange, each of the stranger's dear or priceless things may carry one g
 For any move in any game, in `site/src/rules/`. The claims are on `Game.play` and what it calls.
 
 - **Every item is accounted for.** Each suitcase always lists the same twelve different items, and each is packed, worn, used up or given away. What's used up or given away stays so. Nothing goes out unless you choose it or lend it, and a present counts as given away.
-- **The stranger takes the best available item.** Nothing that you allow rates higher for their need, and they take it only when you say yes. In a tie they take one that will survive, and then the one that was packed first. They go empty-handed only when nothing that you allow is of any use.
+- **The stranger takes the best available item.** Nothing that you allow rates higher for their need, and they take it only when you say yes. In a tie they take the one that you suggested, or else one that will survive, and then the one that was packed first. They go empty-handed only when nothing that you allow is of any use.
+- **A suggestion by itself never lends anything, and never changes goodwill, a rating or a ban.** Nor does it cost a question. It can change only their request and the log.
+- **A suggestion becomes their request just when it's allowed, and rates the same as what they had asked for.** Otherwise their request stays as it was. While they wait, you can suggest anything that isn't gone, but for what they're asking for. One that's taken up stands until you say yes, forbid it, allow something better or have another taken up, and never into the next day. The reason that's picked for turning one down is true. That it reaches the phone is only tested.
+- **With no suggestion, they choose just as they did before there were any.** Only your suggestion can put one in force, and without one their request goes by rating, survival and packing order alone. That such a week has the same results is only tested, by the model and by the older tests.
 - **The stranger never uses what you've forbidden,** or even mends it. You can forbid or allow anything that they still have, and only you can set or lift a ban. They never text to ask for something that's forbidden, and each photo that they send is of the scene that they've just had.
 - **Damage carries into every later scene.** An item that comes back from an occasion takes that occasion's mishap. A mark is never removed or changed, except to be mended. A marked item always rates lower for dignity and as a gift than when it was packed, and lower for everything while it has an open tear, unless that rating was already 0. Each scene is judged on the item's rating at that moment.
 - **Nothing is mended for free.** While your kit lasts, you can choose any open mark on a thing that you have with you. That mark alone is mended, and it takes one of the kit's two repairs. The stranger mends one mark of yours on Wednesday night and one on Saturday night, if there's any that they may touch. There are no other repairs, and each bears its day.
@@ -91,6 +94,7 @@ For the words, in `site/src/story/`:
 
 - **A forecast never ends in "unharmed" if the outing would change one of the item's ratings.** This is for any item at any occasion where it could be used. Where an item would come back with no mark, one that's still packed is said to come back "worn, which takes one off dignity and gifts", and loses just that, down to 0. One that's already worn is said to come back unharmed. One that would be used up or given away is said to be.
 - **A forecast gives the right verdict.** It starts with the item's rating, the occasion's number and the verdict that the outing would get.
+- **The thing that's picked for the P.S. is the last that brought them a triumph and didn't become a present.** There's none just when nothing did. Its words are only tested.
 - **A tag leaves nothing out.** It has as many chapters as the item has outings, marks, repairs and amends, tells the story of each mark, and names each occasion that the item went to. No outing or repair is left without words.
 
 For the page itself, in `site/src/app.stet`, which rests on Stet's experimental model of pages:
@@ -107,7 +111,8 @@ For the page itself, in `site/src/app.stet`, which rests on Stet's experimental 
 
 ### Only tested
 
-- Goodwill during the week, whether the stranger says yes, secrets, the two questions a day, just which moves are allowed, and what goes in the log. `rules/model.tests` plays whole trips at random, and compares all of those with a plain model after every move. The model has grievances and presents too.
+- Goodwill during the week, whether the stranger says yes, secrets, the two questions a day, just which moves are allowed, and what goes in the log. `rules/model.tests` plays whole trips at random, and compares all of those with a plain model after every move. The model has grievances, presents and suggestions too.
+- That the stage, the forecast and your replies follow a suggestion, and what the stranger says to one. `screens/suggestions.tests` reads those back. It also suggests by keyboard, by double click, in two tabs and in an older save, and at three widths of window.
 - The rating that's shown for a repair, and that the stranger and an old save mend the oldest mark.
 - A tag's warnings of a grievance, what you're shown before a present, and that backing out changes nothing. `screens/grievances.tests` and `screens/presents.tests` read those back. The second also makes amends by keyboard, by double click and in two tabs, and at three widths of window.
 - Which uses destroy an item, and that each trip can be won outright without taking a liberty.
@@ -144,6 +149,7 @@ For the page itself, in `site/src/app.stet`, which rests on Stet's experimental 
 - You can still make a suggestion when they have nothing to ask for, and hear why it won't do.
 - They mend one mark on Wednesday night and one on Saturday night, if there's any that they may touch.
 - A repair earns its goodwill even if the item is later used up or given away.
+- After a suggestion the focus moves to your replies, and the phone comes into view.
 - The best rating left for your big day counts what you had forbidden, and doesn't count a repair that you might still make.
 - A tag only warns of today's use if that use would itself be a cause of a grievance. It then gives the thing's whole grievance, and not the increase.
 - The exchange shows the stranger's answer to the latest present. An earlier one's result stays with its grievance, and on the tags.
