@@ -63,39 +63,39 @@ At the exchange, each of the stranger's dear or priceless things may carry one g
 
 For any move in any game, in `site/src/rules/`. The claims are on `Game.play` and what it calls.
 
-- **Every item is accounted for.** Each suitcase always lists the same twelve different items, and each is packed, worn, used up or given away. What's used up or given away stays so. Nothing goes out unless you choose it or lend it, and a present counts as given away.
+- **Every item is accounted for.** Each suitcase always lists the same twelve different items, and each is packed, worn, used up or given away. What's used up or given away stays so. Nothing goes to an occasion unless you choose it or lend it, and that's the only way to lose a thing of yours, apart from a present. That the stranger's things can't be lost in any other way is only tested.
 - **The stranger takes the best available item.** Nothing that you allow rates higher for their need, and they take it only when you say yes. In a tie they take the one that you suggested, or else one that will survive, and then the one that was packed first. They go empty-handed only when nothing that you allow is of any use.
-- **A suggestion by itself never lends anything, and never changes goodwill, a rating or a ban.** Nor does it cost a question. It can change only their request and the log.
-- **A suggestion becomes their request just when it's allowed, and rates the same as what they had asked for.** Otherwise their request stays as it was. While they wait, you can suggest anything that isn't gone, but for what they're asking for. One that's taken up stands until you say yes, forbid it, allow something better or have another taken up, and never into the next day. The reason that's picked for turning one down is true. That it reaches the phone is only tested.
-- **With no suggestion, they choose just as they did before there were any.** Only your suggestion can put one in force, and without one their request goes by rating, survival and packing order alone. That such a week has the same results is only tested, by the model and by the older tests.
-- **The stranger never uses what you've forbidden,** or even mends it. You can forbid or allow anything that they still have, and only you can set or lift a ban. They never text to ask for something that's forbidden, and each photo that they send is of the scene that they've just had.
+- **A suggestion by itself never lends anything, and never changes goodwill, a rating or a ban.** Nor does it cost a question. You can make one while they wait, for anything that isn't gone and isn't already their request.
+- **They take up a suggestion just when it's allowed, and rates the same as their request.** Otherwise their request stays as it was, and the reason that's picked for turning it down is true.
+- **Only you can make a suggestion, and it never lasts into the next day.** It stands until you say yes, forbid it, allow something better or have another taken up.
+- **The stranger never uses what you've forbidden,** or even mends it. You can forbid or allow anything that they still have, and only you can set or lift a ban. They never text to ask for something that's forbidden.
 - **Damage carries into every later scene.** An item that comes back from an occasion takes that occasion's mishap. A mark is never removed or changed, except to be mended. A marked item always rates lower for dignity and as a gift than when it was packed, and lower for everything while it has an open tear, unless that rating was already 0. Each scene is judged on the item's rating at that moment.
-- **Nothing is mended for free.** While your kit lasts, you can choose any open mark on a thing that you have with you. That mark alone is mended, and it takes one of the kit's two repairs. The stranger mends one mark of yours on Wednesday night and one on Saturday night, if there's any that they may touch. There are no other repairs, and each bears its day.
-- **Going against a no is charged the same, however old the no is.** Using an item while a no covers that use is charged at 2 if you own up or 4 if you're found out, and no other use is. Each answer goes in the log, which is where a standing no is read from. Taking the charge off goodwill is only tested.
+- **Nothing is mended for free.** While your kit lasts, you can choose any open mark on their things in the week, or on yours on the big day. That mark alone is mended, and it takes one of the kit's two repairs. The stranger mends one mark of yours on Wednesday night and one on Saturday night, if there's any that they may touch. There are no other repairs, and each bears its day.
+- **Going against a no is charged the same, however old the no is.** It's 2 if you own up or 4 if you're found out, and no other use is charged that. Taking the charge off goodwill is only tested.
 - **Ratings and verdicts have the numbers in "How it works".** A story adds one to whatever the item can do at all, and only once you ask for it or tell it. An outing never raises a rating.
-- **A scene shows what happened.** It's that traveler's own occasion for that day. It has the item that was used, or with empty hands it has no item and is a disaster. No scene is rewritten later.
+- **A scene shows what happened.** It's that traveler's own occasion for that day. It has the item that was used, or with empty hands it has no item and is a disaster. No scene is rewritten later, and each photo that the stranger sends is of the scene that they've just had.
 - **The big day touches only what you choose** to use or to mend, and nothing of the stranger's.
-- **A use that had a yes never causes a grievance.** A yes lasts from its answer until the next morning, and each use is remembered with whether it had one. A grievance only ever grows by a use of that thing without one, and has the number in the table above.
-- **Goodwill at the exchange is the sum above,** after every present, and stays so to the ending. Sunday night's goodwill and the cost of each secret go into that sum, and are only tested.
+- **A use that had a yes never causes a grievance.** A yes lasts until the next morning. A grievance only grows when you use that thing without a yes, and has the number in the table above.
+- **Goodwill at the exchange is Sunday night's, plus your repairs, less your secrets and what's left of every grievance,** kept within 0 to 10. That holds after every present, and to the ending. Sunday night's goodwill, which secrets you have and what each costs are only tested.
 - **Amends never leave you with more goodwill than you'd have had without the grievances, and a present never lowers it.**
-- **Nothing of yours becomes a present unless you choose it, and nothing is given twice.** One can be given just when you're at the exchange, it has a gift rating, and its grievance has had no present. It's worth that rating, plus one if it's dear, and both things keep the record. It's never used or mended afterward.
-- **The grievance that's picked for the postcard is the largest that's left,** and the first in their suitcase in a tie. There's none just when nothing is left of any. The postcard's words are only tested.
+- **Nothing of yours becomes a present unless you choose it, and nothing is given twice.** At the exchange, and only there, you can give anything with a gift rating above 0 for any grievance that has had no present. It's worth that rating, plus one if it's dear, and both things record it. It's never used or mended afterward.
+- **The grievance that's picked for the postcard is the largest that's left,** and the first in their suitcase in a tie. One is picked whenever any is left.
 - **A week can always be finished.** The turns come in order, and until the ending there's always a move that leads to the next.
 
-An item's status and marks are read off the list of occasions that it went to, so a stain, a repair or a loss can't be recorded without its occasion. The one other way to lose it is as a present, which records what it was for.
+An item's marks are read off the list of occasions that it went to, so a stain or a repair can't be recorded without its occasion. A loss always records its occasion, or what it was a present for.
 
 For any save that can be read, however it was damaged, in `site/src/journey.stet` and `site/src/story/trips.stet`:
 
 - **A full suitcase always checks in.** The packing list has up to twelve different things of your own. At twelve, checking in starts the trip with just those, and with no moves, bans, stories or damage.
-- **A save counts as damaged just when it's neither a week that can be played nor a list that can all be packed.** No press turns a sound save into a damaged one. That the notice is drawn is only tested.
+- **A save counts as damaged just when it has neither a week that can be started nor a packing list that can all be kept.** No press turns a sound save into a damaged one. A saved move that isn't allowed doesn't count as damage, and is skipped with no notice.
 - **A trip that's under way changes only by a move,** unless you throw it away for a new one. A move is added to the save just when the game allows it, and the game is those moves, replayed in order. Your suitcase lists what you packed, and has no ban that isn't among your moves.
 
 For the words, in `site/src/story/`:
 
-- **A forecast never ends in "unharmed" if the outing would change one of the item's ratings.** This is for any item at any occasion where it could be used. Where an item would come back with no mark, one that's still packed is said to come back "worn, which takes one off dignity and gifts", and loses just that, down to 0. One that's already worn is said to come back unharmed. One that would be used up or given away is said to be.
+- **A forecast never ends in "unharmed" if the outing would change one of the item's ratings.** It warns of an item that would be used up or given away. Where there'd be no new mark, a worn item is called unharmed, and a packed one "worn, which takes one off dignity and gifts", which is all that it loses.
 - **A forecast gives the right verdict.** It starts with the item's rating, the occasion's number and the verdict that the outing would get.
-- **The thing that's picked for the P.S. is the last that brought them a triumph and didn't become a present.** There's none just when nothing did. Its words are only tested.
-- **A tag leaves nothing out.** It has as many chapters as the item has outings, marks, repairs and amends, tells the story of each mark, and names each occasion that the item went to. No outing or repair is left without words.
+- **The thing that's picked for the P.S. is the last that brought them a triumph and didn't become a present.** One is picked whenever there is such a thing.
+- **A tag has as many entries as its item has outings, marks, repairs and amends.** It names each occasion that the item went to, and tells the story of each mark. No outing or repair is left without words. That an entry gives the right person, day and verdict is only tested.
 
 For the page itself, in `site/src/app.stet`, which rests on Stet's experimental model of pages:
 
@@ -103,15 +103,16 @@ For the page itself, in `site/src/app.stet`, which rests on Stet's experimental 
 
 ### Where the proofs stop
 
-- They end at the values. No claim says what a view draws, or which move a button sends.
+- They end before the screen. What the page draws and which move a button sends are only tested. So are the words of the phone, the postcard and the notices.
 - They take the tables as given: each item's merits, which uses destroy it, and each occasion's need, number and mishap.
-- Of the game's log, from which the phone's messages are made, they cover only the answers to your requests, and the stranger's requests and photos. They don't say that a request or a photo is ever sent.
+- They say little about the phone. They don't say that a request, a photo or an answer to a suggestion is ever sent, that a text asks for the same thing that a yes would lend, or that it gives the reason that was picked.
 - They don't cover writing the save as JSON, or the browser's storage. Only `session.save` and `drafts.keep` can write there, and what they write is tested. The replay and its claim share `after_move`, which just calls `play`.
 - They say nothing of a call that panics. Indexes and sums that aren't proved safe are checked at run time, and so is that an item has words for the use that it's put to.
 
 ### Only tested
 
 - Goodwill during the week, whether the stranger says yes, secrets, the two questions a day, just which moves are allowed, and what goes in the log. `rules/model.tests` plays whole trips at random, and compares all of those with a plain model after every move. The model has grievances, presents and suggestions too.
+- That a week with no suggestions has the results that it had before they were added.
 - That the stage, the forecast and your replies follow a suggestion, and what the stranger says to one. `screens/suggestions.tests` reads those back. It also suggests by keyboard, by double click, in two tabs and in an older save, and at three widths of window.
 - The rating that's shown for a repair, and that the stranger and an old save mend the oldest mark.
 - A tag's warnings of a grievance, what you're shown before a present, and that backing out changes nothing. `screens/grievances.tests` and `screens/presents.tests` read those back. The second also makes amends by keyboard, by double click and in two tabs, and at three widths of window.
@@ -125,7 +126,7 @@ For the page itself, in `site/src/app.stet`, which rests on Stet's experimental 
 - That damage is drawn on the item that has it. `art/things.tests` measures the marks on the waders, the cape, the top hat, the overcoat and the suit.
 - That a week reads back from its JSON as it was, and that two tabs play the same week.
 - That the stage never shows the stranger about to use what you've forbidden, that an unsent story is kept, and that every hover title is also printed in "How it works".
-- That a double click makes no move that one click wouldn't, at two widths of window.
+- That a double click makes no move that one click wouldn't, at two widths of window. The test misses a bug: one on "Forbid it" or "Allow it" can undo itself (see REVIEWS.md).
 - That a press only changes the journey that its tab shows. `screens/other_tabs.tests` presses the buttons of every kind of turn in a tab that's out of date.
 
 ## The pictures
