@@ -1,8 +1,10 @@
-import test_tabs { css, open_blank_tab }
+import test_tabs { BrowserTab, css, open_blank_tab, wait }
 import ../journey { Journey }
 import ../rules/game { Phase }
-import ./saves { departure, first_turn, game_of, open_at, play, play_until, saved_in }
-import ./traveling { buttons, show_with_a_tag }
+import ./saves {
+  arrival, departure, facing, first_turn, game_of, open_at, play, play_until, saved_in, show,
+}
+import ./traveling { buttons, pick, reply, show_with_a_tag }
 
 with test_tabs
 
@@ -22,6 +24,81 @@ test "a double click on Mend doesn't use up the sewing kit" {
   expect tab.count(css("[data-pocket=cape] .mended")) == 1
   tab.click("Mend Friday’s cocoa stain")
   expect tab.count(css("[data-pocket=cape] .mended")) == 2
+}
+
+// `depth` is how far down the button the pointer is, from 0 to 1.
+fn double_click_at(tab: BrowserTab, button: Str, depth: F64) {
+  box = tab.bounding_box(button)
+  tab.point_at(button, box.width / 2, box.height * depth)
+  tab.double_click(button)
+}
+
+// The second tap goes to the same place on the screen, or `drift` pixels to its right.
+fn double_tap_at(tab: BrowserTab, button: Str, depth: F64, drift: F64 = 0.0) {
+  (x, y) = (tab.bounding_box(button).width / 2, tab.bounding_box(button).height * depth)
+  tab.point_at(button, x, y)
+  box = tab.bounding_box(button)
+  tab.finger_down(button, x, y)
+  tab.finger_up()
+  page = tab.bounding_box(css("html"))
+  tab.finger_down(css("html"), box.x + x + drift - page.x, box.y + y - page.y)
+  tab.finger_up()
+}
+
+fn open_on_a_phone(week: Journey) -> BrowserTab {
+  tab = open_blank_tab()
+  tab.add_touch_screen()
+  tab.resize(390, 844)
+  show(tab, week)
+  tab
+}
+
+fn is_forbidden(tab: BrowserTab, name: Str) -> Bool {
+  tab.count(css("[data-pocket={name}] .ban")) == 1
+}
+
+fn request(tab: BrowserTab) -> List<Text> { tab.texts(css(".request strong")) }
+
+test "a double click low on Forbid it forbids the suit, until a separate press allows it" {
+  changes_mind = each(false, true)
+  tab = open_at(arrival(:skarvoy))
+  tab.resize(1280, 720)
+  tab.click("Forbid something first")
+  pick(tab, "suit")
+  double_click_at(tab, "Forbid it", 0.875)
+  expect is_forbidden(tab, "suit")
+  wait(1s)
+  if changes_mind { tab.click("Allow it") }
+  wait(10s)
+  expect tab.has_text(css(".thread"), "On second thought") == changes_mind
+
+  tab.click("Start the week")
+  tab.click("Go empty-handed")
+  reply(tab, "Tell Ottoline how it went")
+  wanted = if changes_mind { "good suit" } else { "wind-up watch" }
+  expect request(tab) == ["Ottoline wants your {wanted}."]
+}
+
+test "a double click on Forbid it at the foot of the window forbids the watch" {
+  tab = open_at(facing(:skarvoy, "The conductor"))
+  tab.resize(768, 1024)
+  box = tab.bounding_box("Forbid it")
+  tab.scroll_by(css(".stage"), 0.0, box.y + box.height - 1024)
+  double_click_at(tab, "Forbid it", each(0.5, 0.875))
+  expect is_forbidden(tab, "watch") and request(tab) == ["Ottoline wants your whisky."]
+}
+
+test "a double tap on Allow it allows the whisky, until a separate tap forbids it" {
+  var week = facing(:skarvoy, "The conductor")
+  play(edit week, :forbid(try game_of(week).yours.slot_of(:whisky)))
+  tab = open_on_a_phone(week)
+  pick(tab, "whisky")
+  wait(1s)
+  double_tap_at(tab, "Allow it", 0.5, drift: each(0.0, 40.0))
+  expect not is_forbidden(tab, "whisky") and request(tab) == ["Ottoline wants your wind-up watch."]
+  wait(1s)
+  tab.tap("Forbid it")
+  expect is_forbidden(tab, "whisky")
 }
 
 // The second click goes to whatever has come under the pointer, which depends on the layout.
