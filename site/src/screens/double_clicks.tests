@@ -1,8 +1,9 @@
 import test_tabs { BrowserTab, css, open_blank_tab, wait }
 import ../journey { Journey }
-import ../rules/game { Phase }
+import ../rules/game { Game, Phase }
 import ./saves {
-  arrival, departure, facing, first_turn, game_of, open_at, play, play_until, saved_in, show,
+  arrival, departure, facing, first_turn, game_of, open_at, packing_list, play, play_until,
+  saved_in, show,
 }
 import ./traveling { buttons, pick, reply, show_with_a_tag }
 
@@ -40,8 +41,9 @@ fn double_tap_at(tab: BrowserTab, button: Str, depth: F64, drift: F64 = 0.0) {
   box = tab.bounding_box(button)
   tab.finger_down(button, x, y)
   tab.finger_up()
-  page = tab.bounding_box(css("html"))
-  tab.finger_down(css("html"), box.x + x + drift - page.x, box.y + y - page.y)
+  surface = css(if tab.count(css("dialog[open]")) == 0 { "html" } else { "dialog[open]" })
+  corner = tab.bounding_box(surface)
+  tab.finger_down(surface, box.x + x + drift - corner.x, box.y + y - corner.y)
   tab.finger_up()
 }
 
@@ -125,4 +127,55 @@ test "at no turn does a double click make a move that one click wouldn't" {
   set_time_limit(120s)
   weeks = [with_two_marks()] + Phase.all.map(phase => first_turn(:skarvoy, phase))
   expect buttons_that_do_more_when_doubled(weeks[each(0..weeks.size)], each(360, 1280)) == []
+}
+
+// "Throw in the rest" packs at random, so a packing list goes by its size.
+fn progress(tab: BrowserTab) -> (Int, Game?) {
+  journey = saved_in(tab) else panic("the test saved a journey")
+  (journey.packing_list().size, journey.game())
+}
+
+// Presses near the top and the bottom of each button, which may have moved a little by the second
+// press.
+fn buttons_that_do_more_off_center(week: Journey, is_by_finger: Bool) -> Set<Text> {
+  tab = if is_by_finger { open_on_a_phone(week) } else { open_at(week) }
+  show_with_a_tag(tab, week)
+  var culprits = Set<Text>()
+  for button in buttons(tab) {
+    show_with_a_tag(tab, week)
+    tab.click(button)
+    after_one = progress(tab)
+    for depth in [0.125, 0.875] {
+      show_with_a_tag(tab, week)
+      if is_by_finger {
+        double_tap_at(tab, button, depth)
+      } else {
+        double_click_at(tab, button, depth)
+      }
+
+      if progress(tab) != after_one { culprits.add(button) }
+    }
+  }
+
+  culprits
+}
+
+// Every kind of turn, with packing, and the tag of a thing that's forbidden.
+fn every_kind_of_screen() -> List<Journey> {
+  var packing = Journey(), with_a_ban = first_turn(:skarvoy, :their_turn)
+  packing.fill_up(packing_list[1..])
+  play(edit with_a_ban, :forbid(0))
+  [packing, with_a_ban, with_two_marks()] + Phase.all.map(phase => first_turn(:skarvoy, phase))
+}
+
+test "wherever on a button a double click lands, it saves just what one click would" {
+  set_time_limit(120s)
+  weeks = every_kind_of_screen()
+  expect buttons_that_do_more_off_center(weeks[each(0..weeks.size)], false) == Set<Text>()
+}
+
+test "wherever on a button a double tap lands, it saves just what one tap would" {
+  set_time_limit(120s)
+  weeks = every_kind_of_screen()
+  expect buttons_that_do_more_off_center(weeks[each(0..weeks.size)], true) == Set<Text>()
 }
