@@ -53,6 +53,7 @@ At the exchange, each of the stranger's dear or priceless things may carry one g
   - You may ask again on a later day, for one question, and goodwill decides. A yes to a loan lifts the no for loans only, and a yes to parting lifts it altogether. A yes gives leave for that day alone.
 - **You choose which mark to mend,** in the week and on the big day. Each choice is named by its mark and its day. While you're choosing something for an occasion, it also shows the rating that it would give for that need. The stranger takes an item's oldest open mark, and so does a repair in a save from before there was a choice.
 - **Every story that was told gets a tag,** at the exchange and the ending, in either suitcase. If its item never went out and wasn't a present, it still counts as packed, and isn't also listed under "Never unpacked".
+- **A double click or tap does just what one does,** wherever on a button it lands, and in packing too. Two taps on one button count as a double if they're within half a second. A separate press afterward still changes your mind.
 - **"Lose another suitcase" asks first,** and says that the album and stories will go. Declining changes nothing. A yes offers the next flight, unless another tab has moved on.
 - **If a saved week can't be read or played, the packing screen says so,** until your next press saves something in its place. A first visit or a sound save gets no notice.
 - **"The first watch" and "The power cut" are drawn at the lighthouse by night,** and the power cut in sleet. Other occasions may share backdrops.
@@ -126,7 +127,7 @@ For the page itself, in `site/src/app.stet`, which rests on Stet's experimental 
 - That damage is drawn on the item that has it. `art/things.tests` measures the marks on the waders, the cape, the top hat, the overcoat and the suit.
 - That a week reads back from its JSON as it was, and that two tabs play the same week.
 - That the stage never shows the stranger about to use what you've forbidden, that an unsent story is kept, and that every hover title is also printed in "How it works".
-- That a double click makes no move that one click wouldn't, at two widths of window. The test misses a bug: one on "Forbid it" or "Allow it" can undo itself (see REVIEWS.md).
+- That a double click or tap makes no move that one wouldn't. `screens/double_clicks.tests` presses the top, middle and bottom of the buttons of every kind of turn, and packing's off center, in a phone's window and a laptop's.
 - That a press only changes the journey that its tab shows. `screens/other_tabs.tests` presses the buttons of every kind of turn in a tab that's out of date.
 
 ## The pictures

@@ -8,6 +8,7 @@ import ../session
 import ../story/trips { Trip }
 import ./badges { Score }
 import ./itinerary { Itinerary, Legend }
+import ./presses
 
 pub view Packing() {
   // Coming from the foot of the ending, the window would otherwise stay scrolled down.
@@ -68,11 +69,13 @@ view Wardrobe() {
 }
 
 view Shelved(thing: Item) {
+  live press = presses.watch()
+
   <button
     class="plain shelved"
     aria-pressed={session.packed.has(thing)}
     data-item={thing.name}
-    on.click={toggle(thing)}
+    on.click={if @press.is_first(event) { toggle(thing) }}
   >
     <ItemPicture item={thing}/>
     <span class="noun">{thing.label()}</span>

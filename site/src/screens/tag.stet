@@ -13,6 +13,7 @@ import ../story/grievances
 import ../story/tags
 import ../story/trips { first_name }
 import ./badges { Score, StatusBadge }
+import ./presses
 
 pub view Tag(game: Game, owner: Owner, slot: Slot?, need: Need?, on.rule) {
   <aside class="tag" id="tag" aria-label="Luggage tag" tabindex="-1">
@@ -28,8 +29,8 @@ pub view Tag(game: Game, owner: Owner, slot: Slot?, need: Need?, on.rule) {
       if owner != :you and thing.is_explained { <Grudge thing={thing}/> }
       if is_at_hand { <Repairs game={game} slot={at} need={need}/> }
       if not is_at_hand {
-        <Ruling game={game} slot={at} on.rule={on.rule()}/>
-        if game.allows(:suggest(at)) { <Suggestion slot={at}/> }
+        <Ruling key={at} game={game} slot={at} on.rule={on.rule()}/>
+        if game.allows(:suggest(at)) { <Suggestion key={at} slot={at}/> }
       } else if need is not none {
         <Choices game={game} slot={at}/>
       }
@@ -94,6 +95,8 @@ view Grudge(thing: Belonging) {
 // The next mark's button takes the place of one that's mended, so a double click would use both
 // repairs.
 view Repairs(game: Game, slot: Slot, need: Need?) {
+  live press = presses.watch()
+
   thing = game.at_hand(slot)
 
   if not any i in 0..thing.outings.size { game.allows(:mend_mark(slot, i)) } { return }
@@ -102,7 +105,7 @@ view Repairs(game: Game, slot: Slot, need: Need?) {
       if outing.mark is some(mark) and game.allows(:mend_mark(slot, i)) {
         <button
           class="small"
-          on.click={if event.click_count < 2 { session.play(:mend_mark(slot, i)) }}
+          on.click={if @press.is_first(event) { session.play(:mend_mark(slot, i)) }}
         >
           "Mend {outing.occasion.day.label}’s {tags.harm_name(mark.mishap.harm, thing.item)}"
           if need is some(sought) {
@@ -185,8 +188,11 @@ view TextButton(game: Game, move: Move, children: view()) {
   </button>
 }
 
-// What you can do with a thing of yours while the stranger has it.
+// What you can do with a thing of yours while the stranger has it. One button both forbids and
+// allows, so a double click would undo itself.
 view Ruling(game: Game, slot: Slot, on.rule) {
+  live press = presses.watch()
+
   thing = game.yours.things[slot]
 
   if thing.is_gone() { return }
@@ -198,6 +204,7 @@ view Ruling(game: Game, slot: Slot, on.rule) {
   }
   <button
     on.click={
+      if not @press.is_first(event) { return }
       on.rule()
       session.play(move)
     }
@@ -213,13 +220,15 @@ view Ruling(game: Game, slot: Slot, on.rule) {
 // The answer comes on the phone, which may be out of sight, so you're taken there. A thing that's
 // turned down keeps its button, so a double click would suggest it twice.
 view Suggestion(slot: Slot) {
+  live press = presses.watch()
+
   fn suggest() {
     session.play(:suggest(slot))
     Window.focus("replies")
     Window.scroll_into_view("phone")
   }
 
-  <button on.click={if event.click_count < 2 { suggest() }}>
+  <button on.click={if @press.is_first(event) { suggest() }}>
     <Icon name={icons.message_circle}/>"Suggest this instead"
   </button>
 }
