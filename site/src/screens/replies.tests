@@ -1,5 +1,9 @@
 import test_tabs { BrowserTab, css, open_blank_tab, wait }
-import ./saves { facing, show }
+import ../journey { Journey }
+import ../rules/game { Weekday }
+import ../rules/suitcase { Slot }
+import ../story/trips { Trip }
+import ./saves { facing, game_of, open_at, packing_list, saved_in, show }
 import ./traveling { pick }
 
 with test_tabs
@@ -52,4 +56,54 @@ test "the phone names the whisky that she took up, whatever has been said since"
   tab.click("Yes, take it")
   expect stamps(tab, "whisky") == ["Given away"] and stamps(tab, "watch") == []
   expect tab.is_visible("Goodwill 7")
+}
+
+// Whatever you can do while they wait, short of saying yes.
+type Dithering = suggest(Slot) | forbid(Slot) | allow(Slot) | refuse | tell_its_story
+
+fn dither(edit week: Journey, step: Dithering) {
+  wanted = game_of(week).wanted() else return
+  week.play(match step {
+    :suggest(slot) => :suggest(slot)
+    :forbid(slot) => :forbid(slot)
+    :allow(slot) => :allow(slot)
+    :refuse => :forbid(wanted)
+    :tell_its_story => :explain(wanted, "It’s a long story.")
+  })
+}
+
+// What a yes hands over is found by saying yes.
+test "whenever you can say yes, your replies name what goes, and say if it won't come back" (
+  trip: Trip,
+  day: Weekday,
+  steps: List<Dithering>,
+) {
+  set_time_limit(120s)
+  var week = facing(trip, trips.schedule(trip).theirs[day].title)
+  for step in steps { dither(edit week, step) }
+  tab = open_at(week)
+  said = tab.texts(css(".replies")).join(" ")
+  named = packing_list.filter(thing => said.contains(thing.noun))
+  if game_of(week).wanted() is none {
+    expect named == [] and not tab.is_visible("Yes, take it")
+    return
+  }
+
+  tab.click("Yes, take it")
+  handed_over = try game_of(try saved_in(tab)).their_scenes[day].thing
+  expect named == [handed_over.item]
+  expect said.contains("won’t come back") == handed_over.is_gone()
+}
+
+test "in any window, those words are in sight with the yes, after a suggestion or a no" {
+  set_time_limit(120s)
+  (width, height) = each((320, 568), (640, 360), (768, 1024), (1280, 720))
+  tab = open_at(facing(:skarvoy, "The conductor"))
+  tab.resize(width, height)
+  pick(tab, "floss")
+  for button in ["Suggest this instead", "No, not that"] {
+    tab.click(button)
+    wait(10s)
+    expect is_in_sight(tab, css(".offer"), height) and is_in_sight(tab, "Yes, take it", height)
+  }
 }
