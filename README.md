@@ -48,6 +48,7 @@ At the exchange, each of the stranger's dear or priceless things may carry one g
 
 ## House rules
 
+- **Whenever you can say yes, the phone names what a yes would hand over,** just above "Yes, take it". It says if that thing won't come back.
 - **A no stands until a yes lifts it.** A no to a loan covers every use of that item. A no to parting with it, by giving it away or using it up, covers only parting with it.
   - While a no covers today's use, the tag says so and offers "Use it anyway". That costs 2 goodwill if you own up, or 4 if you're found out.
   - You may ask again on a later day, for one question, and goodwill decides. A yes to a loan lifts the no for loans only, and a yes to parting lifts it altogether. A yes gives leave for that day alone.
@@ -95,6 +96,7 @@ For the words, in `site/src/story/`:
 
 - **A forecast never ends in "unharmed" if the outing would change one of the item's ratings.** It warns of an item that would be used up or given away. Where there'd be no new mark, a worn item is called unharmed, and a packed one "worn, which takes one off dignity and gifts", which is all that it loses.
 - **A forecast gives the right verdict.** It starts with the item's rating, the occasion's number and the verdict that the outing would get.
+- **The words that go with "Yes, take it" name the very thing that a yes hands over.** They say that it won't come back just when it won't, and a yes loses you nothing else. That they're shown with the button, and in sight, is only tested.
 - **The thing that's picked for the P.S. is the last that brought them a triumph and didn't become a present.** One is picked whenever there is such a thing.
 - **A tag has as many entries as its item has outings, marks, repairs and amends.** It names each occasion that the item went to, and tells the story of each mark. No outing or repair is left without words. That an entry gives the right person, day and verdict is only tested.
 
@@ -104,7 +106,7 @@ For the page itself, in `site/src/app.stet`, which rests on Stet's experimental 
 
 ### Where the proofs stop
 
-- They end before the screen. What the page draws and which move a button sends are only tested. So are the words of the phone, the postcard and the notices.
+- They end before the screen. What the page draws and which move a button sends are only tested. So are the words of the phone's messages, the postcard and the notices.
 - They take the tables as given: each item's merits, which uses destroy it, and each occasion's need, number and mishap.
 - They say little about the phone. They don't say that a request, a photo or an answer to a suggestion is ever sent, that a text asks for the same thing that a yes would lend, or that it gives the reason that was picked.
 - They don't cover writing the save as JSON, or the browser's storage. Only `session.save` and `drafts.keep` can write there, and what they write is tested. The replay and its claim share `after_move`, which just calls `play`.
@@ -115,6 +117,7 @@ For the page itself, in `site/src/app.stet`, which rests on Stet's experimental 
 - Goodwill during the week, whether the stranger says yes, secrets, the two questions a day, just which moves are allowed, and what goes in the log. `rules/model.tests` plays whole trips at random, and compares all of those with a plain model after every move. The model has grievances, presents and suggestions too.
 - That a week with no suggestions has the results that it had before they were added.
 - That the stage, the forecast and your replies follow a suggestion, and what the stranger says to one. `screens/suggestions.tests` reads those back. It also suggests by keyboard, by double click, in two tabs and in an older save, and at three widths of window.
+- That your replies show what a yes would hand over. `screens/replies.tests` draws a trip, a day and a run of suggestions, bans and stories, and compares what's named with what goes. It also has the words in sight with the yes, in five windows.
 - The rating that's shown for a repair, and that the stranger and an old save mend the oldest mark.
 - A tag's warnings of a grievance, what you're shown before a present, and that backing out changes nothing. `screens/grievances.tests` and `screens/presents.tests` read those back. The second also makes amends by keyboard, by double click and in two tabs, and at three widths of window.
 - Which uses destroy an item, and that each trip can be won outright without taking a liberty.

@@ -6,6 +6,9 @@ form { width: 100%; }
 button { flex: 1 1 40%; }
 .wide, p { flex: 1 1 100%; }
 p { font-size: 0.85rem; line-height: 1.25; text-align: center; }
+.offer { color: var(--ink); font-weight: 600; }
+/* When the focus scrolls to a reply, the offer above it comes into view too. */
+.offer ~ button { scroll-margin-top: 4rem; }
 textarea { max-height: 7rem; background: white; }
 
 /* The phone is off to one side, so it draws the eye when it's your turn to speak. */

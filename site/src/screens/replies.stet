@@ -6,6 +6,7 @@ import ../rules/manners { Offense }
 import ../rules/moves { Move }
 import ../rules/suitcase { Slot }
 import ../session
+import ../story/forecast
 import ../story/provenance { provenance }
 import ../story/trips { first_name }
 
@@ -30,6 +31,7 @@ pub view Replies(game: Game, is_waiting: Bool) {
           key={slot}
           slot={slot}
           thing={game.yours.things[slot].item}
+          offer={forecast.offer(game, slot)}
           is_explained={game.yours.things[slot].is_explained}
         />
       } else {
@@ -71,7 +73,8 @@ view Report(name: Str, offense: Offense?) {
   }
 }
 
-view Answer(slot: Slot, thing: Item, is_explained: Bool) {
+// The thread may have moved on to other things, so the offer says what the yes is to.
+view Answer(slot: Slot, thing: Item, offer: Str, is_explained: Bool) {
   var is_writing = false
 
   // In a tab that's out of date the story isn't sent, so its draft has to stay.
@@ -93,6 +96,7 @@ view Answer(slot: Slot, thing: Item, is_explained: Bool) {
     if not is_explained {
       <button class="wide" on.click={@is_writing = true}>"Tell its story (+1)"</button>
     }
+    <p class="offer">{offer}</p>
     <Reply move={:lend(slot)}>"Yes, take it"</Reply>
     <Reply move={:forbid(slot)} is_main={false}>"No, not that"</Reply>
   }

@@ -4,7 +4,7 @@ import ../rules/belonging { Belonging }
 import ../rules/game { Game }
 import ../rules/item { Need }
 import ../rules/occasion { Occasion, Verdict }
-import ../rules/suitcase { Slot, Suitcase }
+import ../rules/suitcase { Slot, Suitcase, capacity }
 import ./tags
 
 pub fn forecast(thing: Belonging, occasion: Occasion) -> Text {
@@ -67,6 +67,40 @@ pub fn as_it_would_return(thing: Belonging, occasion: Occasion) -> Belonging {
   var used = thing
   _ = used.take_to(occasion)
   used
+}
+
+// What a yes would do with the thing of yours that the stranger is asking for.
+pub fn offer(game: Game, slot: Slot) -> Text {
+  thing = game.yours.things[slot].item
+  match thing.fate(game.their_occasion().need) {
+    :given_away => "A yes gives away your {thing.noun}, which won’t come back."
+    :used_up => "A yes uses up your {thing.noun}, which won’t come back."
+    else => "A yes lends your {thing.noun}."
+  }
+}
+
+// Holds an offer to account, by really saying yes. It's here for its claims.
+pub fn after_a_yes(game: Game, slot: Slot) -> Game {
+  proved require game.allows(:lend(slot))
+  spec told = offer(game, slot)
+
+  claim result.their_scenes.last()?.thing is some(taken) and match taken.status() {
+    :given_away => told == "A yes gives away your {taken.item.noun}, which won’t come back."
+    :used_up => told == "A yes uses up your {taken.item.noun}, which won’t come back."
+    :worn => told == "A yes lends your {taken.item.noun}."
+    :packed => false
+  }
+
+  // Nothing of yours is lost to a yes unless it's the thing that was named, with a warning.
+  claim every i in 0..capacity {
+    if result.yours.things[i].is_gone() and not game.yours.things[i].is_gone() {
+      told.ends_with("your {game.yours.things[i].item.noun}, which won’t come back.")
+    }
+  }
+
+  var after = copy game
+  _ = after.play(:lend(slot))
+  after
 }
 
 // How the item would rate for this occasion, if the mark of one outing were mended first.
