@@ -88,12 +88,19 @@ def faults_in(tab):
         for words, contrast in tab.buttons(NOTICE_BUTTONS):
             if words != "Dismiss" or contrast < 4.5:
                 faults.append(f"{where}, a notice's button has {words!r}, at a contrast of {contrast:.1f}")
+        for words, contrast in tab.buttons(f"button:not({NOTICE_BUTTONS})"):
+            if contrast < 4.5:
+                faults.append(f"{where}, {words!r} has a contrast of {contrast:.1f}")
 
     tab.press("button", "Throw in the rest")
+    tab.press(".shelved[aria-pressed=false]")  # The thirteenth thing gets a toast.
+    tab.buttons(".toast button")
     look("packing")
-    for label in ["Check it in", "Take the last suitcase", "Start the week"]:
+    for label in ["Check it in", "Take the last suitcase", "Start the week", "Go empty-handed"]:
         tab.press("button", label)
-    look("in the week")
+        look(f"after {label}")
+    tab.press("button", "Start over")
+    look("with a dialog open")
     return faults
 
 
