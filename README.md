@@ -57,6 +57,7 @@ At the exchange, each of the stranger's dear or priceless things may carry one g
 - **A double click or tap does just what one does,** wherever on a button it lands, and in packing too. Two taps on one button count as a double if they're within half a second. A separate press afterward still changes your mind.
 - **"Lose another suitcase" asks first,** and says that the album and stories will go. Declining changes nothing. A yes offers the next flight, unless another tab has moved on.
 - **If a saved week can't be read or played, the packing screen says so,** until your next press saves something in its place. A first visit or a sound save gets no notice.
+- **If the game can't be saved, a warning says so in a strip along the top,** and you can play on with it up. Its button reads "Dismiss", as do those of the other notices.
 - **"The first watch" and "The power cut" are drawn at the lighthouse by night,** and the power cut in sleet. Other occasions may share backdrops.
 
 ## The rules that it keeps
@@ -131,6 +132,7 @@ For the page itself, in `site/src/app.stet`, which rests on Stet's experimental 
 - That a week reads back from its JSON as it was, and that two tabs play the same week.
 - That the stage never shows the stranger about to use what you've forbidden, that an unsent story is kept, and that every hover title is also printed in "How it works".
 - That a double click or tap makes no move that one wouldn't. `screens/double_clicks.tests` presses the top, middle and bottom of the buttons of every kind of turn, and packing's off center, in a phone's window and a laptop's.
+- That the warning about saving keeps you from no button, in `screens/notices.tests`. A page test can't see colors, so `test/legible_buttons.py` checks that "Dismiss" and the other buttons of packing and the first day can be read. It needs Python 3.10 or later.
 - That a press only changes the journey that its tab shows. `screens/other_tabs.tests` presses the buttons of every kind of turn in a tab that's out of date.
 
 ## The pictures
@@ -175,4 +177,4 @@ For the page itself, in `site/src/app.stet`, which rests on Stet's experimental 
 | `journey.stet`, `session.stet` | What's saved, and the page's state |
 | `drafts.stet` | The stories that haven't been sent |
 
-The page uses Stet's look, icons, tabs, dialogs and toasts. It leaves out extra/data_table, since the final account is a set of illustrated tags with nothing to sort or filter. It leaves out extra/sortable, since packing is one tap for each item, and tooltips, since the luggage tag and "How it works" have to show the same facts on a touch screen.
+The page uses Stet's look, icons, tabs, dialogs, notices and toasts. It leaves out extra/data_table, since the final account is a set of illustrated tags with nothing to sort or filter. It leaves out extra/sortable, since packing is one tap for each item, and tooltips, since the luggage tag and "How it works" have to show the same facts on a touch screen.

@@ -15,6 +15,7 @@
   --green: #23704a;
   --amber: #8a5a00;
   --desk: #f2e7d2;
+  --notice-height: 0rem;
   --drop: 3px 3px 0 rgb(43 36 51 / 0.85);
   --typed: ui-monospace, "Courier New", monospace;
   --font-heading: "Iowan Old Style", "Palatino Linotype", Palatino, Georgia, serif;
@@ -26,10 +27,20 @@ p { margin: 0; }
 [tabindex="-1"]:focus { outline: none; }
 
 button:not(.plain, .ghost, .link, [role="tab"]) { height: auto; min-height: 2.2rem; border: 2px solid var(--ink); font-weight: 600; white-space: normal; }
-button:not(.plain, .ghost, .link, .primary, .danger, [role="tab"]) { background: var(--paper); }
+button:not(.plain, .ghost, .link, .primary, .danger, [role="tab"]) { background: var(--paper); color: var(--ink); }
 button:not(.plain, .ghost, .link, .primary, .danger, [role="tab"]):hover:enabled { background: var(--manila); }
 
 dialog { border: 2px solid var(--ink); background: var(--paper); }
+
+/* The warning about saving stays up, so it has a strip of its own and lies over no button. */
+:root:has(.notices) { --notice-height: 3.5rem; scroll-padding-top: var(--notice-height); }
+.notices { position: sticky; top: 0; z-index: 1; background: var(--ink); color: var(--paper); }
+.notices > * { display: flex; gap: 0.75rem; align-items: center; justify-content: center; min-height: var(--notice-height); margin: 0; padding: 0.25rem 0.75rem; line-height: 1.25; }
+.notices button, #notices button { flex: none; padding-inline: 0.7rem; text-decoration: none; }
+
+/* A toast's button has its label in place of a cross. */
+.toast .toast-dismiss { flex: none; width: auto; padding-inline: 0.7rem; font-size: 0; }
+.toast .toast-dismiss::after { content: attr(aria-label); font-size: 0.95rem; }
 
 .paper { border: 2px solid var(--ink); border-radius: 0.7rem; background: var(--paper); box-shadow: var(--drop); }
 .thing { display: block; overflow: visible; }

@@ -1,5 +1,6 @@
 // The Other Person's Suitcase. The rules are in rules/, the words in story/, the drawings in art/
 // and the views in screens/.
+import notices { Notices }
 import widgets/dialog
 import widgets/toasts
 import ./drafts
@@ -23,6 +24,7 @@ claim before session.save(seen, changed) {
 claim never uses Storage.set except [session.save, drafts.keep]
 
 view Page() {
+  <Notices status class="notices"/>
   if session.game is some(game) {
     if game.phase != :carousel { <Masthead game={game}/> }
     match game.phase {

@@ -1,10 +1,10 @@
 .phone {
   grid-area: phone;
   position: sticky;
-  top: 0.75rem;
+  top: calc(0.75rem + var(--notice-height));
   display: grid;
   grid-template: auto minmax(0, 1fr) auto / minmax(0, 1fr);
-  height: clamp(26rem, 100dvh - 5.6rem, 50rem);
+  height: clamp(26rem, 100dvh - 5.6rem - var(--notice-height), 50rem);
   overflow: hidden;
   border: 7px solid var(--ink);
   border-radius: 2rem;
