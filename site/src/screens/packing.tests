@@ -1,4 +1,4 @@
-import test_tabs { css, open_tab }
+import test_tabs { BrowserTab, css, open_blank_tab, open_tab }
 
 with test_tabs
 
@@ -45,4 +45,19 @@ test "only a full suitcase can be checked in, and then it's out of your hands" {
   tab.click("Check it in")
   tab.reload()
   expect tab.is_visible("Welcome to Santa Ilda") and tab.is_visible("Take the last suitcase")
+}
+
+fn first_visit(width: Int, height: Int) -> BrowserTab {
+  tab = open_blank_tab()
+  tab.resize(width, height)
+  tab.visit("/")
+  tab
+}
+
+test "the dental floss isn't behind the suitcase when you tab to it" {
+  tab = first_visit(768, 1024)
+  floss = css(".shelved[data-item=floss]")
+  for _ in 0..22 { tab.press("tab") }
+  expect tab.is_focused(floss)
+  expect not tab.bounding_box(floss).overlaps(tab.bounding_box(css(".to-pack")))
 }
