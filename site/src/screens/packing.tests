@@ -1,4 +1,6 @@
-import test_tabs { BrowserTab, css, open_blank_tab, open_tab }
+import test_tabs { BoundingBox, BrowserTab, css, open_blank_tab, open_tab }
+import ../rules/item { owned_by }
+import ../story/trips { Trip }
 
 with test_tabs
 
@@ -60,4 +62,56 @@ test "the dental floss isn't behind the suitcase when you tab to it" {
   for _ in 0..22 { tab.press("tab") }
   expect tab.is_focused(floss)
   expect not tab.bounding_box(floss).overlaps(tab.bounding_box(css(".to-pack")))
+}
+
+// The focused button and its ring are inside the window, and under nothing that sticks to its edge.
+fn is_focus_in_view(tab: BrowserTab, window_height: Int) -> Bool {
+  box = tab.bounding_box(css(":focus"))
+  ringed = BoundingBox { ..box, y: box.y - 4, height: box.height + 8 }
+  ringed.y >= 0
+    and ringed.y + ringed.height <= F64(window_height)
+    and [css(".to-pack"), css(".notices")].all(
+      strip => tab.count(strip) == 0 or not ringed.overlaps(tab.bounding_box(strip))
+    )
+}
+
+// Tabs from the first ticket to the last thing, and back again.
+fn hidden_when_focused(tab: BrowserTab, window_height: Int) -> List<Text> {
+  stops = Trip.all.map(trip => "Fly to {trip.town}")
+    + owned_by(:you).map(thing => css(".shelved[data-item={thing.name}]"))
+  var hidden = List<Text>()
+  tab.focus(css("#title"))
+  for (key, route) in [("tab", stops), ("shift+tab", stops[..stops.size - 1].reversed())] {
+    for stop in route {
+      tab.press(key)
+      expect tab.is_focused(stop)
+      if not is_focus_in_view(tab, window_height) { hidden.push(tab.name_of(stop)) }
+    }
+  }
+
+  hidden
+}
+
+test "in any window, each ticket and thing is in view while it has the focus, forward or back" {
+  set_time_limit(120s)
+  (width, height) = each(
+    (360, 740),
+    (390, 844),
+    (768, 1024),
+    (800, 600),
+    (640, 360),
+    (860, 700),
+    (861, 700),
+    (1280, 720),
+  )
+  expect hidden_when_focused(first_visit(width, height), height) == []
+}
+
+test "and so it is with a full suitcase, under the warning that it can't be saved" {
+  set_time_limit(120s)
+  (width, height) = each((360, 740), (800, 600))
+  tab = first_visit(width, height)
+  tab.set_storage_full(true)
+  tab.click("Throw in the rest")
+  expect tab.is_visible(css(".notices")) and hidden_when_focused(tab, height) == []
 }
