@@ -55,6 +55,7 @@ At the exchange, each of the stranger's dear or priceless things may carry one g
 - **You choose which mark to mend,** in the week and on the big day. Each choice is named by its mark and its day. While you're choosing something for an occasion, it also shows the rating that it would give for that need. The stranger takes an item's oldest open mark, and so does a repair in a save from before there was a choice.
 - **Every story that was told gets a tag,** at the exchange and the ending, in either suitcase. If its item never went out and wasn't a present, it still counts as packed, and isn't also listed under "Never unpacked".
 - **A double click or tap does just what one does,** wherever on a button it lands, and in packing too. Two taps on one button count as a double if they're within half a second. A separate press afterward still changes your mind.
+- **Packing by keyboard, each thing comes into view as it takes the focus,** clear of the suitcase, whether you go forward or back.
 - **"Lose another suitcase" asks first,** and says that the album and stories will go. Declining changes nothing. A yes offers the next flight, unless another tab has moved on.
 - **If a saved week can't be read or played, the packing screen says so,** until your next press saves something in its place. A first visit or a sound save gets no notice.
 - **If the game can't be saved, a warning says so in a strip along the top,** and you can play on with it up. Its button reads "Dismiss", as do those of the other notices.
@@ -132,6 +133,7 @@ For the page itself, in `site/src/app.stet`, which rests on Stet's experimental 
 - That a week reads back from its JSON as it was, and that two tabs play the same week.
 - That the stage never shows the stranger about to use what you've forbidden, that an unsent story is kept, and that every hover title is also printed in "How it works".
 - That a double click or tap makes no move that one wouldn't. `screens/double_clicks.tests` presses the top, middle and bottom of the buttons of every kind of turn, and packing's off center, in a phone's window and a laptop's.
+- That the focus can be seen while you pack. `screens/packing.tests` tabs through every thing and back, in nine windows.
 - That the warning about saving keeps you from no button, in `screens/notices.tests`. A page test can't see colors, so `test/legible_buttons.py` checks that "Dismiss" and the other buttons of packing and the first day can be read. It needs Python 3.10 or later.
 - That a press only changes the journey that its tab shows. `screens/other_tabs.tests` presses the buttons of every kind of turn in a tab that's out of date.
 

@@ -64,6 +64,9 @@ header p { margin-top: 0.3rem; max-width: 26rem; color: var(--faded); }
 .shelved .dear { position: absolute; top: 0.4rem; right: 0.5rem; }
 .merits { display: flex; flex-wrap: wrap; justify-content: center; gap: 0 0.3rem; font-size: 0.78rem; }
 
+/* The focus brings a button into view with its ring. */
+.ticket, .shelved { scroll-margin-block: 0.5rem; }
+
 .bedside { display: grid; gap: 1rem; }
 .to-pack .pocket { aspect-ratio: 1.3; }
 .to-pack .pocket :global(.thing) { width: 68%; animation: drop-in 0.3s ease-out; }
@@ -83,6 +86,7 @@ header p { margin-top: 0.3rem; max-width: 26rem; color: var(--faded); }
   .ticket .stub { display: flex; gap: 0.3rem; border-right: 0; border-bottom: 2px dashed var(--rule); }
   .bedside { display: contents; }
   .wardrobe { order: 1; }
+  .ticket, .shelved { scroll-margin-bottom: 12rem; } /* That clears the strip, even if its buttons wrap. */
   .to-pack { order: 2; position: sticky; bottom: 0; margin: 0 -0.75rem; padding: 0.5rem 0.75rem; background: var(--desk); }
   .to-pack .case { grid-template-columns: repeat(6, minmax(0, 1fr)); margin-top: 0; padding: 0.2rem; border-width: 5px; }
   .to-pack .case::before { display: none; }

@@ -95,6 +95,7 @@ fn hidden_when_focused(tab: BrowserTab, window_height: Int) -> List<Text> {
 test "in any window, each ticket and thing is in view while it has the focus, forward or back" {
   set_time_limit(120s)
   (width, height) = each(
+    (320, 568),
     (360, 740),
     (390, 844),
     (768, 1024),
