@@ -1,7 +1,14 @@
 import test_tabs { css, wait }
 import ../art/reading { company_in, in_album, on_phone, on_stage }
-import ../screens/saves { facing, open_at, play_to_the_end, saved_in, show }
-import ../screens/traveling { reply }
+import ../journey { Journey }
+import ../rules/item { Item }
+import ../rules/occasion { Occasion }
+import ../rules/suitcase { capacity }
+import ../screens/saves {
+  departure, facing, game_of, open_at, play, play_to_the_end, play_until, saved_in, show,
+}
+import ../screens/traveling { pick, reply }
+import ./trips { Trip }
 
 with test_tabs
 
@@ -46,4 +53,49 @@ test "with the whisky forbidden she asks for the bear, which goes to the boy" {
   wait(10s)
   expect tab.texts(css(".method")) == ["Straightened the bear’s ear, and handed him over."]
   for picture in [on_stage, on_phone(tab)] { expect company_in(tab, picture) == [:boy] }
+}
+
+const drinks: List<Item> = [:whisky, :treacle]
+
+// The stranger may use nothing until this occasion, and then only the drink.
+fn saving_it_for(trip: Trip, occasion: Occasion, drink: Item) -> Journey {
+  var week = departure(trip)
+  for slot in 0..capacity { play(edit week, :forbid(slot)) }
+  play_until(edit week, occasion.title)
+  game = game_of(week)
+  if game.phase == :their_turn and game.yours.slot_of(drink) is some(slot) {
+    play(edit week, :allow(slot))
+  }
+
+  week
+}
+
+test "whoever gives a drink, on any day of any trip, no picture has it go to a child" {
+  set_time_limit(120s)
+  var given = List<Text>(), to_a_child = Set<Text>()
+  for trip in Trip.all {
+    plan = trips.schedule(trip)
+    for occasion in plan.yours[..] + plan.theirs + [plan.big_day] {
+      if occasion.need != :gift { continue }
+      for drink in drinks {
+        week = saving_it_for(trip, occasion, drink)
+        game = game_of(week)
+        bag = if game.phase == :your_turn { game.theirs } else { game.yours }
+        if bag.slot_of(drink) is none { continue }
+
+        tab = open_at(week)
+        pick(tab, drink.name)
+        for is_given in [false, true] {
+          if is_given { tab.click(css(".primary")) }
+          expect tab.count(css("{on_stage} [data-item={drink.name}]")) == 1
+          if company_in(tab, on_stage).any(look => look.is_child) { to_a_child.add(occasion.title) }
+        }
+
+        given.push(occasion.title)
+        tab.close()
+      }
+    }
+  }
+
+  expect given.size == 7 and to_a_child == Set<Text>()
 }
