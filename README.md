@@ -59,6 +59,7 @@ At the exchange, each of the stranger's dear or priceless things may carry one g
 - **"Lose another suitcase" asks first,** and says that the album and stories will go. Declining changes nothing. A yes offers the next flight, unless another tab has moved on.
 - **If a saved week can't be read or played, the packing screen says so,** until your next press saves something in its place. A first visit or a sound save gets no notice.
 - **If the game can't be saved, a warning says so in a strip along the top,** and you can play on with it up. Its button reads "Dismiss", as do those of the other notices.
+- **Bea gives the whisky to the boy's father, and any other gift to the boy.** Her request, the stage, the phone, the tag and the album all say so, and the father is drawn in the boy's place. The rating, verdict and goodwill are the same either way.
 - **"The first watch" and "The power cut" are drawn at the lighthouse by night,** and the power cut in sleet. Other occasions may share backdrops.
 
 ## The rules that it keeps
@@ -125,6 +126,7 @@ For the page itself, in `site/src/app.stet`, which rests on Stet's experimental 
 - Which uses destroy an item, and that each trip can be won outright without taking a liberty.
 - All that the page shows, including the words of each tag and message, which items get a tag, and the rest of each forecast.
 - Who is in each picture, and how tall. All 45 occasions are read back against a cast list in `art/company.tests`. That a figure looks like an old man or a bride was checked by eye.
+- That no drink is given to a child. `story/grown_ups.tests` gives the whisky and the rum treacle wherever they could be given, and reads back the words and pictures of Bea's Saturday.
 - Where the string goes. `art/tether.tests` measures all ten occasions that call for it, with every item that could be used.
 - That nobody is cropped out of the stage, at six widths of window, and that a photo fits the phone's thread, at seven.
 - That every SVG path is well formed. `art/paths.tests` checks each one in the source, and again as it's drawn at the carousel and at each trip's ending. It doesn't check that a shape is the right one.

@@ -10,6 +10,7 @@ import ./props { Bell, Flags, Foghorn, Tomatoes, Trap }
 table people(company: Company) -> List<(Look, Int)> {
   :girl          => [(:girl, 0)]
   :boy           => [(:boy, 0)]
+  :father        => [(:bearded_man, 0)]
   :young_woman   => [(:young_woman, 0)]
   :young_man     => [(:young_man, 0)]
   :woman         => [(:woman, 0)]

@@ -68,7 +68,7 @@ table cast(title: Str) -> List<Sort> {
   "Building a trap"          => []
   "The witness"              => [:old_man]
   "The funding committee"    => [:woman, :man, :man]
-  "The boy with the boat"    => [:boy]
+  "The boy with the boat"    => [:man]  // A plain week brings the whisky, which is for his father.
   "The last night"           => []
   else                       => panic("say who is at {title}")
 }

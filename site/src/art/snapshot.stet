@@ -2,6 +2,7 @@
 import ../rules/belonging { Belonging }
 import ../rules/item { Owner }
 import ../rules/occasion { Occasion, Verdict }
+import ../story/grown_ups
 import ../story/trips { Trip, first_name }
 import ./company { Bystander }
 import ./figure { Figure, Head }
@@ -19,6 +20,7 @@ pub view Snapshot(
   verdict: Verdict?,
 ) {
   carrying = if thing is some(it) { "with the {it.item.noun}" } else { "empty-handed" }
+  company = grown_ups.company(thing?.item, occasion)
 
   <svg
     class="snapshot"
@@ -30,14 +32,14 @@ pub view Snapshot(
     <Inked>
       <Backdrop place={occasion.place} trip={trip}/>
       <g class="company" transform="translate(300 262)">
-        <Bystander company={occasion.company} mood={verdict}/>
+        <Bystander company={company} mood={verdict}/>
         if occasion.need == :string and thing is not none and verdict is some(how) {
-          <Tether company={occasion.company} verdict={how}/>
+          <Tether company={company} verdict={how}/>
         }
       </g>
       <g class="traveler" transform="translate(128 264) scale(1.08)">
         // The bride needs your arm, so whatever you carry goes in the other hand.
-        <g transform="scale({if occasion.company == :wedding { -1 } else { 1 }} 1)">
+        <g transform="scale({if company == :wedding { -1 } else { 1 }} 1)">
           <Figure look={look_of(who)} mood={verdict} thing={thing} need={occasion.need}/>
         </g>
         if verdict is some(how) { <Flourish verdict={how}/> }

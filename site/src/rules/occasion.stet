@@ -53,6 +53,7 @@ pub type Company =
   | nobody
   | girl
   | boy
+  | father
   | young_woman
   | young_man
   | woman

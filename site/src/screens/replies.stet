@@ -7,6 +7,7 @@ import ../rules/moves { Move }
 import ../rules/suitcase { Slot }
 import ../session
 import ../story/forecast
+import ../story/grown_ups
 import ../story/provenance { provenance }
 import ../story/trips { first_name }
 
@@ -27,12 +28,13 @@ pub view Replies(game: Game, is_waiting: Bool) {
       :your_turn => <p>"{game.texts_left.with_noun("question", "questions")} left today"</p>
       :your_outcome => <Report name={name} offense={game.offense}/>
       :their_turn => if game.wanted() is some(slot) {
+        thing = game.yours.things[slot]
         <Answer
           key={slot}
           slot={slot}
-          thing={game.yours.things[slot].item}
-          offer={forecast.offer(game, slot)}
-          is_explained={game.yours.things[slot].is_explained}
+          thing={thing.item}
+          offer="{grown_ups.aside(thing.item, game.their_occasion())}{forecast.offer(game, slot)}"
+          is_explained={thing.is_explained}
         />
       } else {
         <Reply move={:wish_luck}>"Wish {name} luck"</Reply>

@@ -1,5 +1,5 @@
 import test_tabs { css, wait }
-import ../art/reading { company_in, in_album, on_phone, on_stage }
+import ../art/reading { company_in, in_album, on_phone, on_stage, statures }
 import ../journey { Journey }
 import ../rules/item { Item }
 import ../rules/occasion { Occasion }
@@ -53,6 +53,12 @@ test "with the whisky forbidden she asks for the bear, which goes to the boy" {
   wait(10s)
   expect tab.texts(css(".method")) == ["Straightened the bear’s ear, and handed him over."]
   for picture in [on_stage, on_phone(tab)] { expect company_in(tab, picture) == [:boy] }
+  expect statures(tab, on_stage)[0] < 0.8
+
+  var week = try saved_in(tab)
+  play_to_the_end(edit week)
+  show(tab, week)
+  expect company_in(tab, in_album(2, 6)) == [:boy] and statures(tab, in_album(2, 6))[0] < 0.8
 }
 
 const drinks: List<Item> = [:whisky, :treacle]

@@ -1,9 +1,10 @@
 // Puts a belonging's history into words, for the luggage tag that's tied to it.
 import ../rules/amends
 import ../rules/belonging { Belonging, Outing }
-import ../rules/item { Item, Need, Owner }
+import ../rules/item { Item, Owner }
 import ../rules/moves { Event, Scene }
-import ../rules/occasion { Day, Harm }
+import ../rules/occasion { Day, Harm, Occasion }
+import ./grown_ups
 import ./improvisations { improvisation }
 import ./provenance { provenance }
 import ./trips { Trip, first_name }
@@ -74,7 +75,7 @@ fn outing_chapter(thing: Item, outing: Outing, trip: Trip) -> Chapter {
   by = if user == :you { "you" } else { first_name(user) }
   Chapter {
     heading: "{thing.fate(occasion.need).label} by {by} on {day_name(occasion.day)}",
-    story: "{occasion.title}. {how(thing, occasion.need)} {outing.verdict.label}.",
+    story: "{occasion.title}. {how(thing, occasion)} {outing.verdict.label}.",
   }
 }
 
@@ -89,11 +90,12 @@ fn day_name(day: Day) -> Str {
 
 pub fn method(scene: Scene) -> Str {
   thing = scene.thing else return "Went empty-handed."
-  how(thing.item, scene.occasion.need)
+  how(thing.item, scene.occasion)
 }
 
-fn how(thing: Item, need: Need) -> Str {
-  improvisation(thing, need) else panic("an item is only used for a need that it can meet")
+fn how(thing: Item, occasion: Occasion) -> Str {
+  if grown_ups.is_for_father(thing, occasion) { return grown_ups.method }
+  improvisation(thing, occasion.need) else panic("an item is only used for a need that it can meet")
 }
 
 pub fn harm_name(harm: Harm, thing: Item) -> Text {

@@ -3,7 +3,9 @@ import ../rules/belonging { Belonging }
 import ../rules/item { Item, Need, Owner }
 import ../rules/manners { Offense }
 import ../rules/moves { Event, Scene }
+import ../rules/occasion { Occasion }
 import ../rules/suitcase { Objection }
+import ./grown_ups
 import ./provenance { provenance }
 import ./tags
 import ./voices { Line }
@@ -12,7 +14,12 @@ import ./voices { Line }
 pub type Sender = you | stranger | note
 pub data Message { sender: Sender, text: Text, photo: Scene? = none }
 
-type Thread { stranger: Owner, messages: List<Message> = [], lines_said: List<Line> = [] }
+type Thread {
+  stranger: Owner,
+  messages: List<Message> = [],
+  lines_said: List<Line> = [],
+  their_occasion: Occasion? = none,  // The latest that they've told you of.
+}
 
 pub fn messages(log: [Event], stranger: Owner) -> List<Message> {
   var thread = Thread { stranger }
@@ -39,7 +46,10 @@ fn Thread.add(edit self, event: Event) {
     :forbade(thing) => @trade("Not the {thing.noun}, please.", :noted(thing.noun))
     :allowed(thing) =>
       @trade("On second thought, you can use the {thing.noun}.", :relieved(thing.noun))
-    :they_face(occasion) => @post(:stranger, occasion.setup)
+    :they_face(occasion) => {
+      @their_occasion = occasion
+      @post(:stranger, occasion.setup)
+    }
     :they_propose(thing, need) => @propose(thing, need)
     :suggested(thing, need, objection) =>
       @trade("How about the {thing.noun} instead?", opinion(thing.noun, need, objection))
@@ -129,11 +139,17 @@ fn Thread.tell(edit self, scene: Scene, offense: Offense?) {
 fn Thread.propose(edit self, wanted: Belonging?, need: Need) {
   thing = wanted else return @reply(:nothing_left)
   noun = thing.item.noun
-  @reply(match thing.item.fate(need) {
+  plea = @wording(match thing.item.fate(need) {
     :given_away => :may_i_give(noun)
     :used_up => :may_i_use_up(noun)
     else => :may_i_borrow(noun)
   })
+
+  if @their_occasion is some(occasion) and grown_ups.is_for_father(thing.item, occasion) {
+    @post(:stranger, "{grown_ups.preamble} {plea}")
+  } else {
+    @post(:stranger, plea)
+  }
 
   if not thing.is_explained { @reply(:curious) }
 }
