@@ -166,7 +166,7 @@ For the page itself, in `site/src/app.stet`, which rests on Stet's experimental 
 - The exchange shows the stranger's answer to the latest present. An earlier one's result stays with its grievance, and on the tags.
 - A change to the rules changes how a saved week replays, so a no lasts in an older save too, and a saved move that's no longer allowed is skipped.
 - If another tab has moved on, a press in a tab that missed it doesn't count, and nor does a yes to "Start over?" or "Lose another suitcase?" that was asked before then. The tab says so, and catches up.
-- A story that you've begun to write is kept with its item, even into another trip, until you send it or press "Never mind".
+- A story that you've begun to write is kept with its item, even into another trip, until you send it or press "Never mind". A thing has one draft for all tabs, so sending its story from one tab drops its draft in every tab, even if another had different words.
 - If a save can't be played, you're back at packing, with what can be kept of its list. An item's second mention, a stranger's item and anything past twelve are left out, and its moves are dropped.
 - If a save can't be read at all, as when it has an item or a move that the page doesn't know, you're back at packing with an empty suitcase. Its text is kept in the browser under "suitcase.unread".
 

@@ -1,5 +1,7 @@
 # Reviews
 
+Nothing below is still open. The three bugs are fixed, and the owner has settled the three questions as the game stands. README.md gives those rules.
+
 ## 2027-01-09, at 63bece2
 
 One small bug, in a button. I found none in the rules, the saves or the sums.

@@ -153,6 +153,18 @@ test "a draft is forgotten once it's sent or given up" {
   expect tab.value(css("textarea")).starts_with("Bought for a funeral.")
 }
 
+test "sending a thing's story from one tab drops its draft in every tab" {
+  week = facing(:skarvoy, "Meeting the press")
+  (tab, other) = (open_at(week), open_tab("/"))
+  for each in [tab, other] { each.click("Tell its story (+1)") }
+  other.type(css("textarea"), "It’s my own.")
+  tab.click("Send")
+  expect other.count(css("textarea")) == 0
+  show(other, week)
+  other.click("Tell its story (+1)")
+  expect other.value(css("textarea")).starts_with("Bought for a funeral.")
+}
+
 test "owning up costs what the phone says it will" {
   tab = monday_in("Skarvøy")
   pick(tab, "cape")
