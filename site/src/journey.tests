@@ -1,6 +1,7 @@
 import ./rules/item { owned_by }
 import ./rules/moves { Scene }
-import ./screens/saves { plain_move }
+import ./rules/samples { plain_move }
+import ./screens/saves
 
 // One letter for each verdict: a triumph, a scrape or a disaster.
 fn verdicts(scenes: [Scene]) -> Text {

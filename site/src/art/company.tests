@@ -1,5 +1,6 @@
 import test_tabs { BrowserTab, css, open_blank_tab }
-import ../screens/saves { departure, game_of, plain_move, play, show }
+import ../rules/samples { plain_move }
+import ../screens/saves { departure, game_of, play, show }
 import ../rules/game { Game }
 import ../rules/occasion { Occasion }
 import ../story/trips { Trip }

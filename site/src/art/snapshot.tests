@@ -1,9 +1,10 @@
 import test_tabs { css, open_blank_tab, wait }
 import ../rules/game { Phase }
+import ../rules/samples { plain_move }
 import ../rules/suitcase { capacity }
 import ../screens/saves {
-  arrival, departure, facing, first_turn, packing_list, game_of, open_at, plain_move, play,
-  play_to_the_end, play_until, show,
+  arrival, departure, facing, first_turn, game_of, open_at, packing_list, play, play_to_the_end,
+  play_until, show,
 }
 import ../screens/traveling { pick }
 import ../story/trips { Trip }

@@ -1,6 +1,6 @@
 import ./item { Item, owned_by }
 import ./occasion { Harm }
-import ./samples { calling_for, dozen }
+import ./samples { calling_for, dozen, plain_move, play_all }
 
 // Slots in Ottoline's suitcase.
 const cape = 0
@@ -27,25 +27,8 @@ fn monday(harm: Harm? = none) -> Game {
   game
 }
 
-fn play_all(edit game: Game, moves: [Move]) {
-  for move in moves { expect game.play(move) }
-}
-
-// The move that gets on with the week, and says yes to everything.
-fn onward(game: Game) -> Move {
-  match game.phase {
-    :carousel => :take_last_bag
-    :ground_rules => :begin_week
-    :your_turn | :big_day => :go_without
-    :your_outcome => :tell_all
-    :their_turn => if game.wanted() is some(slot) { :lend(slot) } else { :wish_luck }
-    :their_outcome => :say_goodnight
-    :exchange | :ending => :part_ways
-  }
-}
-
 fn skip_to(edit game: Game, weekday: Weekday, phase: Phase) {
-  while game.weekday != weekday or game.phase != phase { expect game.play(onward(game)) }
+  while game.weekday != weekday or game.phase != phase { expect game.play(plain_move(game)) }
 }
 
 test "there are two texts a day, and a permission lasts for that day" {
@@ -214,7 +197,7 @@ test "whatever is tried along the way, the week can be finished" (days: List<Lis
   var game = monday(some(:wound))
   for tried in days {
     for move in tried { _ = game.play(move) }
-    _ = game.play(onward(game))
+    _ = game.play(plain_move(game))
   }
 
   skip_to(edit game, 6, :ending)

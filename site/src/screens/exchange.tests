@@ -4,10 +4,11 @@ import ../journey { Journey }
 import ../rules/game { Phase }
 import ../rules/item { Item }
 import ../rules/moves { Move }
+import ../rules/samples { plain_move }
 import ../rules/suitcase { capacity }
 import ../story/provenance { provenance }
 import ../story/trips { Trip }
-import ./saves { departure, game_of, open_at, plain_move, play }
+import ./saves { departure, game_of, open_at, play, play_to }
 import ./traveling { whole_week }
 
 with test_tabs
@@ -86,7 +87,7 @@ test "a story gets a tag even if its item was never used" {
 }
 
 fn open_at_the_tags(edit week: Journey, phase: Phase) -> BrowserTab {
-  while game_of(week).phase != phase { play(edit week, plain_move(game_of(week))) }
+  play_to(edit week, phase)
   tab = open_at(week)
   if phase == :ending { tab.click("The luggage tags") }
   tab

@@ -1,5 +1,5 @@
 import test_tabs { BrowserTab, css }
-import ./saves { departure, facing, game_of, open_at, plain_move, play, play_until, saved_in, show }
+import ./saves { departure, facing, open_at, play_to, play_until, saved_in, show }
 import ./traveling { pick, reply }
 
 with test_tabs
@@ -43,7 +43,7 @@ test "hiding that you went against an old no costs four at the exchange" {
   tab.click("Use it anyway")
   reply(tab, "Keep quiet")
   var week = try saved_in(tab)
-  while game_of(week).phase != :exchange { play(edit week, plain_move(game_of(week))) }
+  play_to(edit week, :exchange)
   show(tab, week)
   expect tab.is_visible("The truth comes out about Saturday and the ring in a box. (−4)")
 }

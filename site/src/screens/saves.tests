@@ -7,6 +7,7 @@ import ../rules/game { Game, Phase }
 import ../rules/item { Item }
 import ../rules/moves { Move }
 import ../rules/occasion { Day, Occasion }
+import ../rules/samples { plain_move }
 import ../rules/suitcase { capacity }
 import ../story/trips { Trip }
 
@@ -34,20 +35,6 @@ pub fn game_of(week: Journey) -> Game { week.game() else panic("the week can't b
 pub fn play(edit week: Journey, move: Move) {
   expect game_of(week).allows(move)
   week.play(move)
-}
-
-// You go empty-handed, and say yes to whatever the stranger asks for.
-pub fn plain_move(game: Game) -> Move {
-  match game.phase {
-    :carousel => :take_last_bag
-    :ground_rules => :begin_week
-    :your_turn | :big_day => :go_without
-    :your_outcome => :tell_all
-    :their_turn => if game.wanted() is some(slot) { :lend(slot) } else { :wish_luck }
-    :their_outcome => :say_goodnight
-    :exchange => :part_ways
-    else => panic("the week isn't under way")
-  }
 }
 
 // Makes plain moves until somebody faces the occasion with this title.

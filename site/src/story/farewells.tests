@@ -1,6 +1,7 @@
 import random
+import ../rules/samples { plain_move }
 import ../rules/suitcase { capacity }
-import ../screens/saves { departure, game_of, plain_move, play, play_until }
+import ../screens/saves { departure, game_of, play, play_to, play_until }
 
 test terms {
   0  => :frosty
@@ -23,7 +24,7 @@ test "Ottoline can't touch the mending on a cape that you went on to give away" 
   play(edit week, :mend(cape))
   play_until(edit week, "The groom’s grandmother")
   play(edit week, :improvise(cape))
-  while game_of(week).phase != :exchange { play(edit week, plain_move(game_of(week))) }
+  play_to(edit week, :exchange)
   expect meeting(game_of(week), :ottoline)[1] == "Ottoline reads about your mending on a tag. (+1)"
 }
 

@@ -1,11 +1,11 @@
 import ../rules/moves { Move }
-import ../rules/samples { dozen }
+import ../rules/samples { dozen, play_all }
 import ./trips { Trip }
 
 // What's said on Monday, after the introductions.
 fn monday(trip: Trip, moves: [Move]) -> List<Text> {
   var game = trips.set_off(trip, dozen) else panic("it's a dozen")
-  for move in [Move.take_last_bag, :begin_week][..] + moves { expect game.play(move) }
+  play_all(edit game, [Move.take_last_bag, :begin_week][..] + moves)
   messages(game.log, trip.stranger)[5..].map(message => "{message.sender.name}: {message.text}")
 }
 

@@ -1,6 +1,5 @@
-import ../rules/moves { Move }
 import ../rules/occasion { Day }
-import ../rules/samples { dozen }
+import ../rules/samples { dozen, play_all }
 
 test "each week runs from Monday to Sunday, and calls for all four needs" {
   for trip in Trip.all {
@@ -50,10 +49,6 @@ fn polite_week(trip: Trip, borrowed: [Item], forbidden: [Item]) -> Game? {
 
   play_all(edit game, [:part_ways, :improvise(try game.yours.slot_of(try forbidden.last()))])
   game
-}
-
-fn play_all(edit game: Game, moves: [Move]) {
-  for move in moves { expect game.play(move) }
 }
 
 test "every trip can be a triumph for both travelers, every day, without a liberty taken" {
