@@ -1,7 +1,7 @@
 import ./rules/item { owned_by }
 import ./rules/moves { Scene }
 import ./rules/samples { plain_move }
-import ./screens/saves
+import ./screens/sample_weeks { arrival, packing_list }
 
 // One letter for each verdict: a triumph, a scrape or a disaster.
 fn verdicts(scenes: [Scene]) -> Text {
@@ -41,8 +41,8 @@ test "a week that's saved and loaded after every turn goes as one that never was
   trip: Trip,
   turns: List<List<Move>>,
 ) {
-  var journey = saves.arrival(trip)
-  var game = try trips.set_off(trip, saves.packing_list)
+  var journey = arrival(trip)
+  var game = try trips.set_off(trip, packing_list)
   expect game.play(:take_last_bag)
   for tried in turns {
     if game.phase == :ending { break }

@@ -1,8 +1,9 @@
 import test_tabs { BrowserTab, css, open_blank_tab }
 import ../rules/samples { plain_move }
-import ../screens/saves { departure, game_of, play, show }
+import ../screens/sample_weeks { departure, game_of, play }
 import ../rules/game { Game }
 import ../rules/occasion { Occasion }
+import ../screens/traveling { show }
 import ../story/trips { Trip }
 import ./looks { Look }
 import ./reading { company_in, in_album, on_phone, on_stage, statures, thing_in, tied_in }

@@ -3,7 +3,8 @@
 import test_tabs
 import ../journey { Journey }
 import ../rules/item { owned_by }
-import ../screens/saves { departure, open_at, play_to_the_end }
+import ../screens/sample_weeks { departure, play_to_the_end }
+import ../screens/traveling { open_at }
 import ../story/trips { Trip }
 import ./path_data { is_well_formed }
 import ./reading { malformed_paths_in }

@@ -1,6 +1,7 @@
 import test_tabs { BrowserTab, css }
 import ../rules/occasion { Occasion }
-import ../screens/saves { departure, facing, game_of, open_at, play_to_the_end, show }
+import ../screens/sample_weeks { departure, facing, game_of, play_to_the_end }
+import ../screens/traveling { open_at, show }
 import ../story/trips { Trip }
 import ./reading { in_album, on_stage }
 

@@ -2,11 +2,10 @@ import test_tabs { css, open_blank_tab, wait }
 import ../rules/game { Phase }
 import ../rules/samples { plain_move }
 import ../rules/suitcase { capacity }
-import ../screens/saves {
-  arrival, departure, facing, first_turn, game_of, open_at, packing_list, play, play_to_the_end,
-  play_until, show,
+import ../screens/sample_weeks {
+  arrival, departure, facing, first_turn, game_of, packing_list, play, play_to_the_end, play_until,
 }
-import ../screens/traveling { pick }
+import ../screens/traveling { open_at, pick, show }
 import ../story/trips { Trip }
 import ./reading {
   company_in, in_album, is_cropped, on_phone, on_stage, statures, thing_in, tied_in,

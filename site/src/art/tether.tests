@@ -3,7 +3,8 @@ import ../journey { Journey }
 import ../rules/item { Item, owned_by }
 import ../rules/occasion { Verdict }
 import ../rules/suitcase { capacity }
-import ../screens/saves { departure, facing, game_of, play, play_until, show }
+import ../screens/sample_weeks { departure, facing, game_of, play, play_until }
+import ../screens/traveling { show }
 import ../story/trips { Trip }
 import ./reading { malformed_paths_in, on_stage }
 

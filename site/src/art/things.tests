@@ -1,6 +1,6 @@
 import test_tabs { BoundingBox, BrowserTab, css }
-import ../screens/saves { facing, game_of, hard_week, open_at, play_to_the_end, with_marked_waders }
-import ../screens/traveling { pick }
+import ../screens/sample_weeks { facing, game_of, hard_week, play_to_the_end, with_marked_waders }
+import ../screens/traveling { open_at, pick }
 import ../story/trips { Trip }
 import ./reading { in_album, on_stage }
 

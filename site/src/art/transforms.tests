@@ -2,7 +2,8 @@
 // is checked where it's written, which covers drawings that no test shows, and again as it's drawn.
 import test_tabs { BrowserTab, css }
 import ../rules/game { Phase }
-import ../screens/saves { first_turn, open_at }
+import ../screens/sample_weeks { first_turn }
+import ../screens/traveling { open_at }
 import ../story/trips { Trip }
 import ./path_data { after_number, blanks }
 

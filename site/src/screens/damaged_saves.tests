@@ -1,13 +1,9 @@
 import json
 import test_tabs { BrowserTab, css, open_blank_tab }
-import ./saves { departure, facing, open_at, saved_in }
+import ./sample_weeks { departure, facing }
+import ./traveling { load, open_at, open_saved, saved_in }
 
 with test_tabs
-
-fn load(tab: BrowserTab, saved: Str?) {
-  tab.store(:local, "suitcase", saved, is_heard: false)
-  tab.visit("/")
-}
 
 fn has_notice(tab: BrowserTab) -> Bool {
   tab.has_text(css("main"), "Your saved week couldn’t be read or played")
@@ -22,8 +18,7 @@ test "a damaged save gets a notice at packing, until something new is saved" {
     (sound.replace(`"suit"`, `"overcoat"`), 11)
   }
 
-  tab = open_blank_tab()
-  load(tab, damaged)
+  tab = open_saved(damaged)
   expect has_notice(tab) and tab.is_visible("{kept} of 12")
   tab.reload()
   expect has_notice(tab) and tab.stored(:local, "suitcase") == damaged

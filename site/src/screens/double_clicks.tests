@@ -1,11 +1,10 @@
-import test_tabs { BrowserTab, css, open_blank_tab, wait }
+import test_tabs { BrowserTab, css, wait }
 import ../journey { Journey }
 import ../rules/game { Game, Phase }
-import ./saves {
-  arrival, departure, facing, first_turn, game_of, open_at, packing_list, play, play_until,
-  saved_in, show,
+import ./sample_weeks {
+  arrival, departure, facing, first_turn, game_of, packing_list, play, play_until,
 }
-import ./traveling { buttons, pick, reply, show_with_a_tag }
+import ./traveling { buttons, open_at, open_window, pick, reply, saved_in, show_with_a_tag }
 
 with test_tabs
 
@@ -47,14 +46,6 @@ fn double_tap_at(tab: BrowserTab, button: Str, depth: F64, drift: F64 = 0.0) {
   tab.finger_up()
 }
 
-fn open_on_a_phone(week: Journey) -> BrowserTab {
-  tab = open_blank_tab()
-  tab.add_touch_screen()
-  tab.resize(390, 844)
-  show(tab, week)
-  tab
-}
-
 fn is_forbidden(tab: BrowserTab, name: Str) -> Bool {
   tab.count(css("[data-pocket={name}] .ban")) == 1
 }
@@ -93,7 +84,7 @@ test "a double click on Forbid it at the foot of the window forbids the watch" {
 test "a double tap on Allow it allows the whisky, until a separate tap forbids it" {
   var week = facing(:skarvoy, "The conductor")
   play(edit week, :forbid(try game_of(week).yours.slot_of(:whisky)))
-  tab = open_on_a_phone(week)
+  tab = open_window(390, 844, week: week, has_touch_screen: true)
   pick(tab, "whisky")
   wait(1s)
   double_tap_at(tab, "Allow it", 0.5, drift: each(0.0, 40.0))
@@ -105,8 +96,7 @@ test "a double tap on Allow it allows the whisky, until a separate tap forbids i
 
 // The second click goes to whatever has come under the pointer, which depends on the layout.
 fn buttons_that_do_more_when_doubled(week: Journey, width: Int) -> List<Text> {
-  tab = open_blank_tab()
-  tab.resize(width, 700)
+  tab = open_window(width, 700)
   show_with_a_tag(tab, week)
   var culprits = List<Text>()
   for button in buttons(tab) {
@@ -138,7 +128,12 @@ fn progress(tab: BrowserTab) -> (Int, Game?) {
 // Presses near the top and the bottom of each button, which may have moved a little by the second
 // press.
 fn buttons_that_do_more_off_center(week: Journey, is_by_finger: Bool) -> Set<Text> {
-  tab = if is_by_finger { open_on_a_phone(week) } else { open_at(week) }
+  tab = if is_by_finger {
+    open_window(390, 844, week: week, has_touch_screen: true)
+  } else {
+    open_at(week)
+  }
+
   show_with_a_tag(tab, week)
   var culprits = Set<Text>()
   for button in buttons(tab) {

@@ -1,10 +1,10 @@
-import test_tabs { BrowserTab, css, open_blank_tab }
+import test_tabs { BrowserTab, css }
 import ../journey { Journey }
-import ./saves {
-  departure, game_of, give, help_yourself, open_at, packing_list, play, play_to, play_to_the_end,
-  play_until, saved_in, with_the_ring_gone, with_two_of_beas, with_two_secrets,
+import ./sample_weeks {
+  departure, game_of, give, help_yourself, packing_list, play, play_to, play_to_the_end, play_until,
+  with_the_ring_gone, with_two_of_beas, with_two_secrets,
 }
-import ./traveling { latest_message, pick, ratings, whole_week }
+import ./traveling { latest_message, open_at, open_saved, pick, ratings, saved_in, whole_week }
 
 with test_tabs
 
@@ -106,9 +106,7 @@ test "with no present, the cordial postcard names the ring, and an older save op
   expect postcard(tab) == [farewells.postcard(:dev, :cordial), sore_about_the_ring, "— Dev"]
   expect copied_grievances(tab) == ["- The ring in a box: given away on Wednesday (−6)."]
 
-  older = open_blank_tab(browser: "another")
-  older.store(:local, "suitcase", old_save)
-  older.visit("/")
+  older = open_saved(old_save, browser: "another")
   expect older.texts(css(".postcard")) == tab.texts(css(".postcard"))
   expect older.is_visible("Goodwill 4")
 }

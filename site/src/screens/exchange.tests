@@ -8,8 +8,8 @@ import ../rules/samples { plain_move }
 import ../rules/suitcase { capacity }
 import ../story/provenance { provenance }
 import ../story/trips { Trip }
-import ./saves { departure, game_of, open_at, play, play_to }
-import ./traveling { whole_week }
+import ./sample_weeks { departure, game_of, play, play_to }
+import ./traveling { open_at, whole_week }
 
 with test_tabs
 

@@ -1,10 +1,10 @@
 import test_tabs { BrowserTab, css }
 import ../rules/moves { Move }
-import ./saves {
-  departure, facing, game_of, open_at, play, play_to, play_until, saved_in, show, help_yourself,
-  with_the_ring_gone, with_two_of_beas,
+import ./sample_weeks {
+  departure, facing, game_of, help_yourself, play, play_to, play_until, with_the_ring_gone,
+  with_two_of_beas,
 }
-import ./traveling { pick }
+import ./traveling { open_at, pick, saved_in, show }
 
 with test_tabs
 

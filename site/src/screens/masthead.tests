@@ -1,7 +1,7 @@
 import test_tabs { css, open_blank_tab }
 import ../rules/game { Phase }
-import ./saves { departure, first_turn, open_at }
-import ./traveling { show_with_a_tag }
+import ./sample_weeks { departure, first_turn }
+import ./traveling { open_at, show_with_a_tag }
 
 with test_tabs
 

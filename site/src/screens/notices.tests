@@ -1,24 +1,22 @@
-import test_tabs { BrowserTab, css, open_blank_tab, role, wait }
-import ./saves { facing, open_at }
-import ./traveling { buttons }
+import test_tabs { BrowserTab, css, role, wait }
+import ./sample_weeks { facing }
+import ./traveling { buttons, open_at, open_window }
 
 with test_tabs
 
 const warning = "Your changes couldn't be saved on this device."
 
-// A first visit, after the first press that can't be saved.
-fn with_storage_full(width: Int, height: Int) -> BrowserTab {
-  tab = open_blank_tab()
-  tab.resize(width, height)
+// Loads the page again with no room to save, and makes a first press.
+fn bring_up_the_warning(tab: BrowserTab) {
   tab.set_storage_full(true)
-  tab.visit("/")
+  tab.reload()
   tab.click("Throw in the rest")
   expect tab.is_visible(warning)
-  tab
 }
 
 test "on a phone, a tap in the middle of Check it in works with the warning still up" {
-  tab = with_storage_full(390, 844)
+  tab = open_window(390, 844)
+  bring_up_the_warning(tab)
   box = tab.bounding_box("Check it in")
   tab.finger_down("Check it in", box.width / 2, box.height / 2)
   tab.finger_up()
@@ -52,7 +50,9 @@ test "in any window, the warning stays in sight and keeps you from no button" {
     "Check it in", "Take the last suitcase", "Start the week", "Go empty-handed",
     "Tell Ottoline how it went", "Yes, take it", "Say goodnight",
   ]
-  expect buttons_under_the_warning(with_storage_full(width, height), first_days) == Set<Text>()
+  tab = open_window(width, height)
+  bring_up_the_warning(tab)
+  expect buttons_under_the_warning(tab, first_days) == Set<Text>()
 }
 
 test "nor does it at the exchange, on the big day or at the ending" {

@@ -1,20 +1,14 @@
 import json
-import test_tabs { BrowserTab, css, open_blank_tab, open_tab }
+import test_tabs { css, open_blank_tab, open_tab }
 import ../journey { Journey }
 import ../rules/game { Phase }
 import ../story/trips { Trip }
-import ./saves {
-  departure, facing, first_turn, game_of, open_at, packing_list, play, play_to_the_end, play_until,
-  saved_in,
+import ./sample_weeks {
+  departure, facing, first_turn, game_of, packing_list, play, play_to_the_end, play_until,
 }
-import ./traveling { buttons, reply, show_with_a_tag }
+import ./traveling { buttons, open_at, reply, save_elsewhere, saved_in, show_with_a_tag }
 
 with test_tabs
-
-// A tab that's frozen, or in the back/forward cache, doesn't hear of what another one saves.
-fn save_elsewhere(tab: BrowserTab, week: Journey) {
-  tab.store(:local, "suitcase", json.encode(week), is_heard: false)
-}
 
 test "a yes to starting over doesn't throw away a week that was begun after the question" {
   tab = open_at(departure(:skarvoy))

@@ -1,6 +1,7 @@
-import test_tabs { BoundingBox, BrowserTab, css, open_blank_tab, open_tab }
+import test_tabs { BoundingBox, BrowserTab, css, open_tab }
 import ../rules/item { owned_by }
 import ../story/trips { Trip }
+import ./traveling { open_window }
 
 with test_tabs
 
@@ -49,15 +50,8 @@ test "only a full suitcase can be checked in, and then it's out of your hands" {
   expect tab.is_visible("Welcome to Santa Ilda") and tab.is_visible("Take the last suitcase")
 }
 
-fn first_visit(width: Int, height: Int) -> BrowserTab {
-  tab = open_blank_tab()
-  tab.resize(width, height)
-  tab.visit("/")
-  tab
-}
-
 test "the dental floss isn't behind the suitcase when you tab to it" {
-  tab = first_visit(768, 1024)
+  tab = open_window(768, 1024)
   floss = css(".shelved[data-item=floss]")
   for _ in 0..22 { tab.press("tab") }
   expect tab.is_focused(floss)
@@ -105,13 +99,13 @@ test "in any window, each ticket and thing is in view while it has the focus, fo
     (861, 700),
     (1280, 720),
   )
-  expect hidden_when_focused(first_visit(width, height), height) == []
+  expect hidden_when_focused(open_window(width, height), height) == []
 }
 
 test "and so it is with a full suitcase, under the warning that it can't be saved" {
   set_time_limit(120s)
   (width, height) = each((360, 740), (800, 600))
-  tab = first_visit(width, height)
+  tab = open_window(width, height)
   tab.set_storage_full(true)
   tab.click("Throw in the rest")
   expect tab.is_visible(css(".notices")) and hidden_when_focused(tab, height) == []

@@ -1,7 +1,8 @@
-import json
 import test_tabs { BrowserTab, css, open_tab, wait }
-import ./saves { facing, open_at, saved_in, show }
-import ./traveling { arrive_in, latest_message, monday_in, pick, reply }
+import ./sample_weeks { facing }
+import ./traveling {
+  arrive_in, latest_message, monday_in, open_at, pick, reply, save_elsewhere, saved_in, show,
+}
 
 with test_tabs
 
@@ -121,7 +122,7 @@ fn interrupt(tab: BrowserTab, how: Interruption) -> BrowserTab {
       var week = saved_in(tab) else panic("the week was saved")
       week.play(:forbid(0))
       week.play(:allow(0))
-      tab.store(:local, "suitcase", json.encode(week), is_heard: false)
+      save_elsewhere(tab, week)
       reply(tab, "Send")
     }
   }

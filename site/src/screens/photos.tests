@@ -1,8 +1,8 @@
 import test_tabs { BrowserTab, css, wait }
 import ../art/reading { on_phone }
 import ../story/trips
-import ./saves { facing, open_at }
-import ./traveling { pick, reply }
+import ./sample_weeks { facing }
+import ./traveling { open_at, pick, reply }
 
 with test_tabs
 

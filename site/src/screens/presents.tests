@@ -1,14 +1,13 @@
-import json
 import test_tabs { BrowserTab, css, open_tab, wait }
 import ../art/reading { is_cropped, on_stage }
 import ../journey { Journey }
 import ../rules/item { Item }
-import ./saves {
-  departure, game_of, help_yourself, play, play_to, play_until, saved_in, without_the_bear, give,
-  open_at, show, with_a_stained_watch, with_the_ring_gone, with_two_of_beas, with_two_secrets,
+import ./sample_weeks {
+  departure, game_of, give, help_yourself, play, play_to, play_until, with_a_stained_watch,
+  with_the_ring_gone, with_two_of_beas, with_two_secrets, without_the_bear,
 }
 import ../rules/suitcase { capacity }
-import ./traveling { pick }
+import ./traveling { open_at, pick, save_elsewhere, saved_in, show }
 
 with test_tabs
 
@@ -195,7 +194,7 @@ test "what another tab gives away can't be given again, and nor can a second pre
     give(edit week, present, wronged)
   } else {
     give(edit week, present, wronged)
-    tab.store(:local, "suitcase", json.encode(week), is_heard: false)
+    save_elsewhere(tab, week)
     tab.click("Give the one-eyed bear")
     expect tab.is_visible("Another tab had moved on, so that didn’t count.")
   }

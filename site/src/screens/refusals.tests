@@ -1,6 +1,6 @@
 import test_tabs { BrowserTab, css }
-import ./saves { departure, facing, open_at, play_to, play_until, saved_in, show }
-import ./traveling { pick, reply }
+import ./sample_weeks { departure, facing, play_to, play_until }
+import ./traveling { open_at, pick, reply, saved_in, show }
 
 with test_tabs
 

@@ -3,8 +3,8 @@ import test_tabs { BrowserTab, css, open_blank_tab }
 import ../rules/occasion { Day }
 import ../story/tags { harm_name }
 import ../story/trips { Trip }
-import ./saves { game_of, hard_week, open_at, saved_in, with_marked_waders }
-import ./traveling { pick, show_with_a_tag }
+import ./sample_weeks { game_of, hard_week, with_marked_waders }
+import ./traveling { open_at, open_saved, pick, saved_in, show_with_a_tag }
 
 with test_tabs
 
@@ -28,11 +28,9 @@ test "you can mend the waders' new tear, and leave their old stain" {
 }
 
 test "a repair that an earlier version saved takes the oldest mark" {
-  tab = open_blank_tab()
   saved =
     json.encode(with_marked_waders()).replace(`"say_goodnight"]`, `"say_goodnight",{"mend":0}]`)
-  tab.store(:local, "suitcase", saved)
-  tab.visit("/")
+  tab = open_saved(saved)
   expect tab.count(css("[data-pocket=waders] .stain.mended")) == 1
   expect tab.texts(css("[data-pocket=waders] .score")) == ["String 1"]
 }

@@ -1,18 +1,16 @@
-import test_tabs { BrowserTab, css, open_blank_tab, wait }
+import test_tabs { BrowserTab, css, wait }
 import ../journey { Journey }
 import ../rules/game { Weekday }
 import ../rules/suitcase { Slot }
 import ../story/trips { Trip }
-import ./saves { facing, game_of, open_at, packing_list, saved_in, show }
-import ./traveling { pick }
+import ./sample_weeks { facing, game_of, packing_list }
+import ./traveling { open_at, open_window, pick, saved_in }
 
 with test_tabs
 
-// Wednesday in Skarvøy, where Ottoline is asking for the watch.
-fn on_a_phone() -> BrowserTab {
-  tab = open_blank_tab()
-  tab.resize(390, 844)
-  show(tab, facing(:skarvoy, "The conductor"))
+// Wednesday in Skarvøy, in a phone's window.
+fn asked_for_the_watch() -> BrowserTab {
+  tab = open_window(390, 844, week: facing(:skarvoy, "The conductor"))
   expect tab.is_visible("Goodwill 6")
   tab
 }
@@ -35,7 +33,7 @@ fn stamps(tab: BrowserTab, name: Str) -> List<Text> {
 }
 
 test "after two suggestions are turned down, the phone still says that a yes gives away the watch" {
-  tab = on_a_phone()
+  tab = asked_for_the_watch()
   for name in ["kite", "floss"] { press_on_tag(tab, name, "Suggest this instead") }
   if each(false, true) {
     tab.reload()
@@ -49,7 +47,7 @@ test "after two suggestions are turned down, the phone still says that a yes giv
 }
 
 test "the phone names the whisky that she took up, whatever has been said since" {
-  tab = on_a_phone()
+  tab = asked_for_the_watch()
   for name in ["whisky", "floss"] { press_on_tag(tab, name, "Suggest this instead") }
   press_on_tag(tab, "kite", "Forbid it")
   expect offer(tab) == ["A yes gives away your whisky, which won’t come back."]

@@ -1,9 +1,10 @@
-import json
-import test_tabs { BrowserTab, css, open_blank_tab, open_tab, wait }
+import test_tabs { BrowserTab, css, open_tab, wait }
 import ../art/reading { on_stage }
 import ../rules/game { Phase }
-import ./saves { facing, first_turn, game_of, open_at, play, play_until, saved_in, show }
-import ./traveling { latest_message, pick, reply }
+import ./sample_weeks { facing, first_turn, game_of, play, play_until }
+import ./traveling {
+  latest_message, open_at, open_saved, pick, reply, save_elsewhere, saved_in, show,
+}
 import ../rules/item { Item }
 
 with test_tabs
@@ -193,7 +194,7 @@ test "another tab's suggestion is the request here too, and a yes that missed it
   if each(true, false) {
     suggest(open_tab("/"), "whisky")
   } else {
-    tab.store(:local, "suitcase", json.encode(week), is_heard: false)
+    save_elsewhere(tab, week)
     tab.click("Yes, take it")
   }
 
@@ -211,9 +212,7 @@ const old_save = """
   """
 
 test "an older save opens where it was, and takes a suggestion" {
-  tab = open_blank_tab()
-  tab.store(:local, "suitcase", old_save)
-  tab.visit("/")
+  tab = open_saved(old_save)
   expect is_asking_for(tab, "whisky") and tab.is_visible("Goodwill 6")
   suggest(tab, "bear")
   tab.reload()

@@ -1,8 +1,47 @@
-// Steps that the page tests share.
-import test_tabs { BrowserTab, css, open_tab, wait }
+// The steps and readings that the page tests share.
+import json
+import test_tabs { BrowserTab, css, open_blank_tab, open_tab, wait }
 import ../journey { Journey }
 import ../rules/samples { dozen }
-import ./saves { show }
+
+// Loads the page afresh with this text as its save, so every message is already on the phone.
+pub fn load(tab: BrowserTab, saved: Str?) {
+  tab.store(:local, "suitcase", saved, is_heard: false)
+  tab.visit("/")
+}
+
+pub fn show(tab: BrowserTab, week: Journey) { load(tab, json.encode(week)) }
+
+pub fn open_saved(saved: Str, browser: Str = "tab") -> BrowserTab {
+  tab = open_blank_tab(browser: browser)
+  load(tab, saved)
+  tab
+}
+
+pub fn open_at(week: Journey) -> BrowserTab { open_saved(json.encode(week)) }
+
+// The window has its size before the page loads. With no week, it's a first visit.
+pub fn open_window(
+  width: Int,
+  height: Int,
+  week: Journey? = none,
+  has_touch_screen: Bool = false,
+) -> BrowserTab {
+  tab = open_blank_tab()
+  if has_touch_screen { tab.add_touch_screen() }
+  tab.resize(width, height)
+  if week is some(saved) { show(tab, saved) } else { load(tab, none) }
+  tab
+}
+
+pub fn saved_in(tab: BrowserTab) -> Journey? {
+  json.try_decode<Journey>(try tab.stored(:local, "suitcase"))
+}
+
+// A tab that's frozen, or in the back/forward cache, doesn't hear of what another one saves.
+pub fn save_elsewhere(tab: BrowserTab, week: Journey) {
+  tab.store(:local, "suitcase", json.encode(week), is_heard: false)
+}
 
 // Packs the sample dozen, and takes the wrong suitcase.
 pub fn arrive_in(town: Str) -> BrowserTab {

@@ -1,6 +1,6 @@
 import test_tabs { css }
-import ./saves { departure, facing, game_of, open_at, play, play_until, show }
-import ./traveling { arrive_in, monday_in, pick, ratings, reply }
+import ./sample_weeks { facing, game_of, play, play_until }
+import ./traveling { arrive_in, monday_in, open_at, pick, ratings, reply, show }
 
 with test_tabs
 

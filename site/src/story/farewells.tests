@@ -1,7 +1,7 @@
 import random
 import ../rules/samples { plain_move }
 import ../rules/suitcase { capacity }
-import ../screens/saves { departure, game_of, play, play_to, play_until }
+import ../screens/sample_weeks { departure, game_of, play, play_to, play_until }
 
 test terms {
   0  => :frosty

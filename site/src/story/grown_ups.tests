@@ -4,10 +4,8 @@ import ../journey { Journey }
 import ../rules/item { Item }
 import ../rules/occasion { Occasion }
 import ../rules/suitcase { capacity }
-import ../screens/saves {
-  departure, facing, game_of, open_at, play, play_to_the_end, play_until, saved_in, show,
-}
-import ../screens/traveling { pick, reply }
+import ../screens/sample_weeks { departure, facing, game_of, play, play_to_the_end, play_until }
+import ../screens/traveling { open_at, pick, reply, saved_in, show }
 import ./trips { Trip }
 
 with test_tabs

@@ -1,6 +1,4 @@
-// Saved weeks, so that a test can open the page at any moment of any trip.
-import json
-import test_tabs { BrowserTab, open_blank_tab }
+// Helpers that play a journey to any moment of any trip, so that a test can start there.
 import ../journey { Journey }
 import ../rules/belonging { Belonging }
 import ../rules/game { Game, Phase }
@@ -59,6 +57,20 @@ pub fn help_yourself(edit week: Journey, title: Str, thing: Item) {
   play(edit week, :improvise(game_of(week).theirs.slot_of(thing) else panic("it isn't theirs")))
 }
 
+pub fn give(edit week: Journey, present: Item, wronged: Item) {
+  game = game_of(week)
+  yours = game.yours.slot_of(present) else panic("it wasn't packed")
+  theirs = game.theirs.slot_of(wronged) else panic("it isn't theirs")
+  play(edit week, :make_amends(yours, theirs))
+}
+
+// Plain moves, up to the occasion with this title.
+pub fn facing(trip: Trip, title: Str) -> Journey {
+  var week = departure(trip)
+  play_until(edit week, title)
+  week
+}
+
 // You keep the bear back from Dev.
 pub fn without_the_bear() -> Journey {
   var week = arrival(:santa_ilda)
@@ -72,26 +84,6 @@ pub fn with_the_ring_gone() -> Journey {
   help_yourself(edit week, "The mayor’s birthday", :ring)
   play_to(edit week, :exchange)
   week
-}
-
-// Bea's two grievances again. She only got the watch on Friday, and spilled cocoa on it.
-pub fn with_a_stained_watch() -> Journey {
-  var week = departure(:st_orran)
-  watch = game_of(week).yours.slot_of(:watch) else panic("the watch is packed")
-  play(edit week, :forbid(watch))
-  help_yourself(edit week, "The Commissioners", :notebook)
-  help_yourself(edit week, "The old keeper", :specimen)
-  play_until(edit week, "The funding committee")
-  for move in [Move.allow(watch), :lend(watch), :forbid(watch)] { play(edit week, move) }
-  play_to(edit week, :exchange)
-  week
-}
-
-pub fn give(edit week: Journey, present: Item, wronged: Item) {
-  game = game_of(week)
-  yours = game.yours.slot_of(present) else panic("it wasn't packed")
-  theirs = game.theirs.slot_of(wronged) else panic("it isn't theirs")
-  play(edit week, :make_amends(yours, theirs))
 }
 
 // The exchange, after you gave away the ring against a no and the pickle unasked, and kept quiet.
@@ -116,9 +108,17 @@ pub fn with_two_of_beas() -> Journey {
   week
 }
 
-pub fn facing(trip: Trip, title: Str) -> Journey {
-  var week = departure(trip)
-  play_until(edit week, title)
+// The exchange, with the same two grievances. Bea only got the watch on Friday, and spilled cocoa
+// on it.
+pub fn with_a_stained_watch() -> Journey {
+  var week = departure(:st_orran)
+  watch = game_of(week).yours.slot_of(:watch) else panic("the watch is packed")
+  play(edit week, :forbid(watch))
+  help_yourself(edit week, "The Commissioners", :notebook)
+  help_yourself(edit week, "The old keeper", :specimen)
+  play_until(edit week, "The funding committee")
+  for move in [Move.allow(watch), :lend(watch), :forbid(watch)] { play(edit week, move) }
+  play_to(edit week, :exchange)
   week
 }
 
@@ -172,20 +172,4 @@ pub fn hard_week(trip: Trip, day: Day) -> Journey {
 
 fn would_come_back(thing: Belonging, occasion: Occasion) -> Bool {
   thing.rating(occasion.need) > 0 and thing.item.fate(occasion.need) == :worn
-}
-
-// Loads the page afresh, so that every message is already on the phone.
-pub fn show(tab: BrowserTab, week: Journey) {
-  tab.store(:local, "suitcase", json.encode(week), is_heard: false)
-  tab.visit("/")
-}
-
-pub fn open_at(week: Journey) -> BrowserTab {
-  tab = open_blank_tab()
-  show(tab, week)
-  tab
-}
-
-pub fn saved_in(tab: BrowserTab) -> Journey? {
-  json.try_decode<Journey>(try tab.stored(:local, "suitcase"))
 }
