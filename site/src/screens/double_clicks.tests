@@ -4,7 +4,9 @@ import ../rules/game { Game, Phase }
 import ./sample_weeks {
   arrival, departure, facing, first_turn, game_of, packing_list, play, play_until,
 }
-import ./traveling { buttons, open_at, open_window, pick, reply, saved_in, show_with_a_tag }
+import ./traveling {
+  buttons, open_at, open_window, pick, reply, request, saved_in, show_with_a_tag,
+}
 
 with test_tabs
 
@@ -50,8 +52,6 @@ fn is_forbidden(tab: BrowserTab, name: Str) -> Bool {
   tab.count(css("[data-pocket={name}] .ban")) == 1
 }
 
-fn request(tab: BrowserTab) -> List<Text> { tab.texts(css(".request strong")) }
-
 test "a double click low on Forbid it forbids the suit, until a separate press allows it" {
   changes_mind = each(false, true)
   tab = open_at(arrival(:skarvoy))
@@ -69,7 +69,7 @@ test "a double click low on Forbid it forbids the suit, until a separate press a
   tab.click("Go empty-handed")
   reply(tab, "Tell Ottoline how it went")
   wanted = if changes_mind { "good suit" } else { "wind-up watch" }
-  expect request(tab) == ["Ottoline wants your {wanted}."]
+  expect request(tab).starts_with("Ottoline wants your {wanted}. ")
 }
 
 test "a double click on Forbid it at the foot of the window forbids the watch" {
@@ -78,7 +78,7 @@ test "a double click on Forbid it at the foot of the window forbids the watch" {
   box = tab.bounding_box("Forbid it")
   tab.scroll_by(css(".stage"), 0.0, box.y + box.height - 1024)
   double_click_at(tab, "Forbid it", each(0.5, 0.875))
-  expect is_forbidden(tab, "watch") and request(tab) == ["Ottoline wants your whisky."]
+  expect is_forbidden(tab, "watch") and request(tab).starts_with("Ottoline wants your whisky. ")
 }
 
 test "a double tap on Allow it allows the whisky, until a separate tap forbids it" {
@@ -88,7 +88,8 @@ test "a double tap on Allow it allows the whisky, until a separate tap forbids i
   pick(tab, "whisky")
   wait(1s)
   double_tap_at(tab, "Allow it", 0.5, drift: each(0.0, 40.0))
-  expect not is_forbidden(tab, "whisky") and request(tab) == ["Ottoline wants your wind-up watch."]
+  expect not is_forbidden(tab, "whisky")
+    and request(tab).starts_with("Ottoline wants your wind-up watch. ")
   wait(1s)
   tab.tap("Forbid it")
   expect is_forbidden(tab, "whisky")

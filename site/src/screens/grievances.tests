@@ -4,7 +4,7 @@ import ./sample_weeks {
   departure, facing, game_of, help_yourself, play, play_to, play_until, with_the_ring_gone,
   with_two_of_beas,
 }
-import ./traveling { open_at, pick, saved_in, show }
+import ./traveling { goodwill, open_at, pick, saved_in, show }
 
 with test_tabs
 
@@ -12,8 +12,6 @@ with test_tabs
 fn raised(tab: BrowserTab) -> List<Text> {
   tab.texts(css(".grievance > header :is(h3, .cause, .cost)"))
 }
-
-fn goodwill(tab: BrowserTab) -> List<Text> { tab.texts(css(".stage .hearts small")) }
 
 test "Dev raises the ring that was given away unasked, though you owned up" {
   tab = open_at(with_the_ring_gone())

@@ -1,7 +1,8 @@
 import test_tabs { BrowserTab, css, open_tab, wait }
 import ./sample_weeks { facing }
 import ./traveling {
-  arrive_in, latest_message, monday_in, open_at, pick, reply, save_elsewhere, saved_in, show,
+  arrive_in, latest_message, monday_in, open_at, pick, reply, request, save_elsewhere, saved_in,
+  show,
 }
 
 with test_tabs
@@ -14,8 +15,6 @@ fn asked_for_the_suit() -> BrowserTab {
   wait(10s)
   tab
 }
-
-fn request(tab: BrowserTab) -> List<Text> { tab.texts(css(".request")) }
 
 test "messages arrive one at a time, and are all there after a reload" {
   tab = monday_in("St Orran")
@@ -30,9 +29,8 @@ test "messages arrive one at a time, and are all there after a reload" {
 
 test "a no forbids the item, and the stranger asks for the next best" {
   tab = asked_for_the_suit()
-  expect request(tab) == [
-    "Ottoline wants your good suit. 5 against 4: a triumph. It would come back worn, which takes one off dignity and gifts.",
-  ]
+  expect request(tab)
+    == "Ottoline wants your good suit. 5 against 4: a triumph. It would come back worn, which takes one off dignity and gifts."
   tab.double_click("No, not that")
   expect tab.count(css(".ban")) == 1 and tab.count(css("[data-pocket=suit] .ban")) == 1
   expect tab.texts(css(".tag h3")) == ["Wind-up watch"]
@@ -76,7 +74,7 @@ test "you can tell a story in your own words, and a blank one isn't sent" {
   reply(tab, "Send")
   pick(tab, "suit")
   expect tab.texts(css(".tag blockquote")) == ["I was <b>born</b> in it."]
-  expect request(tab)[0].contains("6 against 4") and not tab.is_visible("Tell its story (+1)")
+  expect request(tab).contains("6 against 4") and not tab.is_visible("Tell its story (+1)")
 }
 
 test "a half-written story isn't sent about some other item" {
@@ -191,5 +189,5 @@ test "pressing the tag's ban twice doesn't forbid the next best as well" {
   tab = asked_for_the_suit()
   tab.click("Forbid it")
   expect tab.texts(css(".tag h3")) == ["Good suit"] and tab.is_visible("Allow it")
-  expect request(tab)[0].starts_with("Ottoline wants your wind-up watch.")
+  expect request(tab).starts_with("Ottoline wants your wind-up watch.")
 }

@@ -7,7 +7,7 @@ import ./sample_weeks {
   with_the_ring_gone, with_two_of_beas, with_two_secrets, without_the_bear,
 }
 import ../rules/suitcase { capacity }
-import ./traveling { open_at, pick, save_elsewhere, saved_in, show }
+import ./traveling { goodwill, open_at, pick, save_elsewhere, saved_in, show }
 
 with test_tabs
 
@@ -67,8 +67,6 @@ test "the picture has the latest present, with its marks, which can't be mended 
   pick(tab, "watch")
   expect tab.count(css(".repairs")) == 0
 }
-
-fn goodwill(tab: BrowserTab) -> List<Text> { tab.texts(css(".stage .hearts small")) }
 
 // Returns what you're told that the present would do.
 fn choose(tab: BrowserTab, present: Item, wronged: Item) -> List<Text> {

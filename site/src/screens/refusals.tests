@@ -1,6 +1,6 @@
 import test_tabs { BrowserTab, css }
-import ./sample_weeks { departure, facing, play_to, play_until }
-import ./traveling { open_at, pick, reply, saved_in, show }
+import ./sample_weeks { departure, facing, play_to }
+import ./traveling { open_at, pick, reply, saved_in, show, skip_to }
 
 with test_tabs
 
@@ -8,14 +8,6 @@ fn ask_for(tab: BrowserTab, item: Str) -> List<Text> {
   pick(tab, item)
   tab.click("Ask to use it")
   tab.texts(css(".tag .answer"))
-}
-
-// Plays on to a later occasion, reloads the page there and opens an item's tag.
-fn move_on(tab: BrowserTab, title: Str, item: Str) {
-  var week = saved_in(tab) else panic("the week was saved")
-  play_until(edit week, title)
-  show(tab, week)
-  pick(tab, item)
 }
 
 fn cost_of_owning_up(tab: BrowserTab, button: Str) -> Int {
@@ -28,7 +20,8 @@ fn cost_of_owning_up(tab: BrowserTab, button: Str) -> Int {
 fn saturday_with_the_ring_refused() -> BrowserTab {
   tab = open_at(facing(:santa_ilda, "The mayor’s birthday"))
   expect ask_for(tab, "ring") == ["Dev says no, and always will."]
-  move_on(tab, "The schoolchildren", "ring")
+  skip_to(tab, "The schoolchildren")
+  pick(tab, "ring")
   tab
 }
 
@@ -52,7 +45,8 @@ test "a no to a loan of the cape covers giving it away, and wearing it another d
   tab = open_at(departure(:skarvoy))
   expect ask_for(tab, "cape") == ["Ottoline says no. A yes would take 5 goodwill."]
   (title, needed) = each(("The groom’s grandmother", 8), ("Dinner with the bishop", 5))
-  move_on(tab, title, "cape")
+  skip_to(tab, title)
+  pick(tab, "cape")
   expect tab.texts(css(".tag .answer"))
     == ["Ottoline said no, and that still stands. A yes would take {needed} goodwill."]
   expect cost_of_owning_up(tab, "Use it anyway") == 2
@@ -62,17 +56,19 @@ test "a later yes takes one question and lifts the no, but gives leave for just 
   tab = open_at(departure(:skarvoy))
   _ = ask_for(tab, "cape")
   expect tab.is_disabled("Ask to use it")
-  move_on(tab, "Dinner with the bishop", "cape")
+  skip_to(tab, "Dinner with the bishop")
   expect ask_for(tab, "cape") == ["Ottoline says yes, for today."]
   expect tab.is_visible("Use it") and tab.is_visible("1 question left today")
-  move_on(tab, "The northern lights", "cape")
+  skip_to(tab, "The northern lights")
+  pick(tab, "cape")
   expect cost_of_owning_up(tab, "Use it without asking") == 1
 }
 
 test "a no to giving away the tiara doesn't cover a loan" {
   tab = open_at(facing(:skarvoy, "The groom’s grandmother"))
   expect ask_for(tab, "tiara") == ["Ottoline says no, and always will."]
-  move_on(tab, "Dinner with the bishop", "tiara")
+  skip_to(tab, "Dinner with the bishop")
+  pick(tab, "tiara")
   expect tab.count(css(".tag .answer")) == 0
   expect cost_of_owning_up(tab, "Use it without asking") == 1
 }

@@ -4,7 +4,7 @@ import ../rules/game { Weekday }
 import ../rules/suitcase { Slot }
 import ../story/trips { Trip }
 import ./sample_weeks { facing, game_of, packing_list }
-import ./traveling { open_at, open_window, pick, saved_in }
+import ./traveling { open_at, open_window, pick, press_on_tag, saved_in, stamps }
 
 with test_tabs
 
@@ -15,21 +15,11 @@ fn asked_for_the_watch() -> BrowserTab {
   tab
 }
 
-fn press_on_tag(tab: BrowserTab, name: Str, button: Str) {
-  pick(tab, name)
-  tab.click(button)
-  wait(10s)
-}
-
 fn offer(tab: BrowserTab) -> List<Text> { tab.texts(css(".replies .offer")) }
 
 fn is_in_sight(tab: BrowserTab, target: Str, window_height: Int) -> Bool {
   box = tab.bounding_box(target)
   box.y >= 0 and box.y + box.height <= F64(window_height) + 0.5
-}
-
-fn stamps(tab: BrowserTab, name: Str) -> List<Text> {
-  tab.texts(css("[data-pocket={name}] .stamp"))
 }
 
 test "after two suggestions are turned down, the phone still says that a yes gives away the watch" {

@@ -1,9 +1,10 @@
 import test_tabs { BrowserTab, css, open_tab, wait }
 import ../art/reading { on_stage }
 import ../rules/game { Phase }
-import ./sample_weeks { facing, first_turn, game_of, play, play_until }
+import ./sample_weeks { facing, first_turn, game_of, play }
 import ./traveling {
-  latest_message, open_at, open_saved, pick, reply, save_elsewhere, saved_in, show,
+  latest_message, open_at, open_saved, pick, press_on_tag, reply, request, save_elsewhere, saved_in,
+  skip_to, stamps,
 }
 import ../rules/item { Item }
 
@@ -18,19 +19,9 @@ fn asked_for_the_watch() -> BrowserTab {
   tab
 }
 
-fn suggest(tab: BrowserTab, name: Str) {
-  pick(tab, name)
-  tab.click(button)
-  wait(10s)
-}
-
 // The stage's picture and its words both have this thing.
 fn is_asking_for(tab: BrowserTab, name: Str) -> Bool {
   tab.count(css("{on_stage} [data-item={name}]")) == 1 and tab.has_text(css(".request"), "{name}. ")
-}
-
-fn status(tab: BrowserTab, name: Str) -> Text {
-  tab.texts(css("[data-pocket={name}] .stamp")).first() else "Packed"
 }
 
 // Each suggestion on the phone, and then its answer.
@@ -45,28 +36,22 @@ fn suggestions(tab: BrowserTab) -> List<Text> {
   found
 }
 
-// Plays on plainly from what the tab has saved.
-fn skip_to(tab: BrowserTab, title: Str) {
-  var week = saved_in(tab) else panic("the week was saved")
-  play_until(edit week, title)
-  show(tab, week)
-}
-
 test "Ottoline takes the whisky for the watch, and asks for the watch again on Saturday" {
   tab = asked_for_the_watch()
   expect tab.texts(css(".tag h3")) == ["Wind-up watch"] and not tab.is_visible(button)
-  suggest(tab, "whisky")
-  expect tab.texts(css(".request"))
-    == ["Ottoline wants your whisky. 5 against 4: a triumph. It would be gone for good."]
+  press_on_tag(tab, "whisky", button)
+  expect request(tab)
+    == "Ottoline wants your whisky. 5 against 4: a triumph. It would be gone for good."
   expect is_asking_for(tab, "whisky") and not tab.is_visible(button)
   expect tab.is_visible("Your whisky would be perfect. You would never meet again. May I?")
   expect tab.is_visible("Goodwill 6")
-  expect status(tab, "watch") == "Packed" and status(tab, "whisky") == "Packed"
+  expect stamps(tab, "watch") == [] and stamps(tab, "whisky") == []
 
   reply(tab, "Yes, take it")
-  expect status(tab, "whisky") == "Given away" and tab.texts(css(".stage .stamp")) == ["A triumph"]
+  expect stamps(tab, "whisky") == ["Given away"]
+    and tab.texts(css(".stage .stamp")) == ["A triumph"]
   expect tab.is_visible("Goodwill 7")
-  expect status(tab, "watch") == "Packed" and tab.count(css(".ban")) == 0
+  expect stamps(tab, "watch") == [] and tab.count(css(".ban")) == 0
 
   skip_to(tab, "The understudy")
   expect is_asking_for(tab, "watch")
@@ -76,8 +61,8 @@ test "Ottoline takes the whisky for the watch, and asks for the watch again on S
 
 test "two suggestions outlast a reload, and the second can have its story told" {
   tab = asked_for_the_watch()
-  suggest(tab, "whisky")
-  suggest(tab, "bear")
+  press_on_tag(tab, "whisky", button)
+  press_on_tag(tab, "bear", button)
   tab.reload()
   expect suggestions(tab) == [
     "How about the whisky instead?",
@@ -90,14 +75,14 @@ test "two suggestions outlast a reload, and the second can have its story told" 
   tab.click("Send")
   expect tab.has_text(css(".request"), "one-eyed bear. 6 against 4")
   reply(tab, "Yes, take it")
-  expect status(tab, "bear") == "Given away" and tab.is_visible("Goodwill 8")
-  expect status(tab, "watch") == "Packed" and status(tab, "whisky") == "Packed"
+  expect stamps(tab, "bear") == ["Given away"] and tab.is_visible("Goodwill 8")
+  expect stamps(tab, "watch") == [] and stamps(tab, "whisky") == []
 }
 
 test "a no to the whisky forbids it, and she chooses afresh, whatever was suggested before" {
   tab = asked_for_the_watch()
-  if each(false, true) { suggest(tab, "bear") }
-  suggest(tab, "whisky")
+  if each(false, true) { press_on_tag(tab, "bear", button) }
+  press_on_tag(tab, "whisky", button)
   reply(tab, "No, not that")
   expect tab.count(css(".ban")) == 1 and tab.count(css("[data-pocket=whisky] .ban")) == 1
   expect is_asking_for(tab, "watch")
@@ -105,22 +90,22 @@ test "a no to the whisky forbids it, and she chooses afresh, whatever was sugges
 
 test "the floss is no use as a gift, and leaves her request as it was" {
   tab = asked_for_the_watch()
-  suggest(tab, "floss")
+  press_on_tag(tab, "floss", button)
   expect latest_message(tab)
     == "The dental floss? Darling, that is no use as a gift, and I have worked with tenors."
   expect is_asking_for(tab, "watch") and tab.is_visible("Goodwill 6")
-  suggest(tab, "whisky")
-  suggest(tab, "floss")
+  press_on_tag(tab, "whisky", button)
+  press_on_tag(tab, "floss", button)
   expect is_asking_for(tab, "whisky")
 }
 
 test "she turns down the kite, which is worse, and the whisky while it's forbidden" {
   tab = asked_for_the_watch()
-  suggest(tab, "kite")
+  press_on_tag(tab, "kite", button)
   expect latest_message(tab).starts_with("The kite? Not as good as what I asked for")
   pick(tab, "whisky")
   tab.click("Forbid it")
-  suggest(tab, "whisky")
+  press_on_tag(tab, "whisky", button)
   expect latest_message(tab).starts_with("But you have forbidden me the whisky")
   expect is_asking_for(tab, "watch") and tab.count(css("[data-pocket=whisky] .ban")) == 1
 }
@@ -133,11 +118,11 @@ test "a double click suggests the jumper once, and Bea has the overcoat on Sunda
   tab.double_click(button)
   expect suggestions(tab).size == 2
   play(edit week, :suggest(try game_of(week).yours.slot_of(:jumper)))
-  expect saved_in(tab) == week and status(tab, "jumper") == "Packed"
+  expect saved_in(tab) == week and stamps(tab, "jumper") == []
 
   reply(tab, "Yes, take it")
   expect tab.has_text(css(".aftermath"), "a mud stain on the knitted jumper")
-  expect status(tab, "jumper") == "Worn" and status(tab, "overcoat") == "Packed"
+  expect stamps(tab, "jumper") == ["Worn"] and stamps(tab, "overcoat") == []
   expect tab.is_visible("Goodwill 7")
   skip_to(tab, "The last night")
   expect is_asking_for(tab, "overcoat")
@@ -172,7 +157,7 @@ test "a suggestion can be made and agreed to by keyboard" {
   for key in [each("enter", "space"), "enter"] { tab.press(key) }
   expect suggestions(tab).size == 2 and tab.is_focused(css("#replies"))
   for key in ["tab", "tab", "enter"] { tab.press(key) }
-  expect status(tab, "whisky") == "Given away"
+  expect stamps(tab, "whisky") == ["Given away"]
 }
 
 test "the button is only on your things, and only while the stranger is waiting" {
@@ -192,7 +177,7 @@ test "another tab's suggestion is the request here too, and a yes that missed it
   tab = open_at(week)
   play(edit week, :suggest(try game_of(week).yours.slot_of(:whisky)))
   if each(true, false) {
-    suggest(open_tab("/"), "whisky")
+    press_on_tag(open_tab("/"), "whisky", button)
   } else {
     save_elsewhere(tab, week)
     tab.click("Yes, take it")
@@ -214,7 +199,7 @@ const old_save = """
 test "an older save opens where it was, and takes a suggestion" {
   tab = open_saved(old_save)
   expect is_asking_for(tab, "whisky") and tab.is_visible("Goodwill 6")
-  suggest(tab, "bear")
+  press_on_tag(tab, "bear", button)
   tab.reload()
   expect is_asking_for(tab, "bear")
 }

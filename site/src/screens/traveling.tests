@@ -3,6 +3,7 @@ import json
 import test_tabs { BrowserTab, css, open_blank_tab, open_tab, wait }
 import ../journey { Journey }
 import ../rules/samples { dozen }
+import ./sample_weeks { play_until }
 
 // Loads the page afresh with this text as its save, so every message is already on the phone.
 pub fn load(tab: BrowserTab, saved: Str?) {
@@ -43,6 +44,13 @@ pub fn save_elsewhere(tab: BrowserTab, week: Journey) {
   tab.store(:local, "suitcase", json.encode(week), is_heard: false)
 }
 
+// Makes plain moves from the tab's save, and loads the page at the occasion with this title.
+pub fn skip_to(tab: BrowserTab, title: Str) {
+  var week = saved_in(tab) else panic("the week was saved")
+  play_until(edit week, title)
+  show(tab, week)
+}
+
 // Packs the sample dozen, and takes the wrong suitcase.
 pub fn arrive_in(town: Str) -> BrowserTab {
   tab = open_tab("/")
@@ -61,6 +69,13 @@ pub fn monday_in(town: Str) -> BrowserTab {
 
 pub fn pick(tab: BrowserTab, name: Str) { tab.click(css("[data-pocket={name}]")) }
 
+// Presses a button on a thing's tag, and waits for whatever the stranger has to say.
+pub fn press_on_tag(tab: BrowserTab, name: Str, button: Str) {
+  pick(tab, name)
+  tab.click(button)
+  wait(10s)
+}
+
 // Loads the page afresh, and opens the first item's tag if there's a suitcase to pick from.
 pub fn show_with_a_tag(tab: BrowserTab, week: Journey) {
   show(tab, week)
@@ -78,6 +93,19 @@ pub fn buttons(tab: BrowserTab) -> List<Text> {
 // The number beside each item that's still in the open suitcase.
 pub fn ratings(tab: BrowserTab) -> Text {
   tab.texts(css(".pocket .score")).map(score => score[score.size - 1..].utf8_lossy()).join(" ")
+}
+
+// The stamp on a thing in the open suitcase. One that's still packed has none.
+pub fn stamps(tab: BrowserTab, name: Str) -> List<Text> {
+  tab.texts(css("[data-pocket={name}] .stamp"))
+}
+
+pub fn goodwill(tab: BrowserTab) -> List<Text> { tab.texts(css(".stage .hearts small")) }
+
+// All that the stage says of the stranger's request.
+pub fn request(tab: BrowserTab) -> Text {
+  [said] = tab.texts(css(".request")) else panic("the stage should have just one request")
+  said
 }
 
 // Waits for the stranger to finish typing, and then answers.

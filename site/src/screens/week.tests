@@ -1,6 +1,6 @@
 import test_tabs { css }
 import ./sample_weeks { facing, game_of, play, play_until }
-import ./traveling { arrive_in, monday_in, open_at, pick, ratings, reply, show }
+import ./traveling { arrive_in, monday_in, open_at, pick, ratings, reply, request, show }
 
 with test_tabs
 
@@ -96,13 +96,11 @@ test "the calendar, the scene and the phone each give the right figures for the 
 
 test "the stranger's request warns that a packed thing would come back worn" {
   tab = open_at(facing(:skarvoy, "Meeting the press"))
-  expect tab.texts(css(".request")) == [
-    "Ottoline wants your good suit. 5 against 4: a triumph. It would come back worn, which takes one off dignity and gifts.",
-  ]
+  expect request(tab)
+    == "Ottoline wants your good suit. 5 against 4: a triumph. It would come back worn, which takes one off dignity and gifts."
   show(tab, facing(:skarvoy, "Rehearsal in the cannery"))
-  expect tab.texts(css(".request")) == [
-    "Ottoline wants your wool overcoat. 5 against 4: a triumph. It would come back with an oil stain.",
-  ]
+  expect request(tab)
+    == "Ottoline wants your wool overcoat. 5 against 4: a triumph. It would come back with an oil stain."
 }
 
 test "the tag warns of wear too, unless the thing is already worn" {

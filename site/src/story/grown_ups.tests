@@ -5,7 +5,7 @@ import ../rules/item { Item }
 import ../rules/occasion { Occasion }
 import ../rules/suitcase { capacity }
 import ../screens/sample_weeks { departure, facing, game_of, play, play_to_the_end, play_until }
-import ../screens/traveling { open_at, pick, reply, saved_in, show }
+import ../screens/traveling { open_at, pick, reply, request, saved_in, show }
 import ./trips { Trip }
 
 with test_tabs
@@ -13,9 +13,8 @@ with test_tabs
 test "Bea asks for the whisky and triumphs with it, and it's for the boy's father throughout" {
   tab = open_at(facing(:st_orran, "The boy with the boat"))
   expect tab.is_visible("Goodwill 9") and company_in(tab, on_stage) == [:bearded_man]
-  expect tab.texts(css(".request")) == [
-    "Bea wants your whisky. It’s for the boy’s father. 5 against 5: a triumph. It would be gone for good.",
-  ]
+  expect request(tab)
+    == "Bea wants your whisky. It’s for the boy’s father. 5 against 5: a triumph. It would be gone for good."
   expect tab.is_visible(
     "This one is for the boy’s father, who has the last word on the boat. Your whisky would be a suitable offering. Would not be returned. May I?"
   )
