@@ -8,8 +8,7 @@ import ../screens/traveling { open_at }
 import ../story/trips { Trip }
 import ./path_data { is_well_formed }
 import ./reading { malformed_paths_in }
-
-const sources: [(Str, Str)] = embed "../"
+import ./source_text { sources, with_holes_filled }
 
 // The strings on a line that are given to `d` or `path`, or that begin as a path does.
 fn paths_on(line: Str) -> List<Text> {
@@ -24,11 +23,6 @@ fn paths_on(line: Str) -> List<Text> {
   }
 
   paths
-}
-
-fn with_zeros_in_holes(path: Str) -> Text {
-  (before, some(hole)) = path.cut('{') else return path
-  "{before} 0 {with_zeros_in_holes(hole.cut('}').1 else "")}"
 }
 
 test paths_on {
@@ -48,7 +42,10 @@ test "every path in the source is well formed" {
         // One that's made of other paths is checked in its parts, and as it's drawn.
         if path.starts_with("\{") { continue }
         checked += 1
-        if not is_well_formed(with_zeros_in_holes(path)) { malformed.push("{file}:{index + 1}") }
+
+        // The spaces keep a hole's number from running into the sign or the digits beside it.
+        filled = with_holes_filled(path, " 0 ")
+        if not is_well_formed(filled) { malformed.push("{file}:{index + 1}") }
       }
     }
   }

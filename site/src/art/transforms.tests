@@ -6,8 +6,7 @@ import ../screens/sample_weeks { first_turn }
 import ../screens/traveling { open_at }
 import ../story/trips { Trip }
 import ./path_data { after_number, blanks }
-
-const sources: [(Str, Str)] = embed "../"
+import ./source_text { sources, with_holes_filled }
 
 table takes(function: Str, numbers: Int) -> Bool {
   "translate" or "scale" | 1 or 2 => true
@@ -55,23 +54,6 @@ test is_transform {
   "rotate(1); scale(2)"               => false
 }
 
-// Puts a number in each of a string's holes, which may have braces of their own.
-fn with_holes_filled(written: Str) -> Text {
-  var filled = "", depth = 0
-  for letter in written.chars {
-    if depth == 0 {
-      filled.push_char(if letter == '\{' { '0' } else { letter })
-    }
-
-    if letter == '\{' { depth += 1 }
-    if letter == '}' { depth -= 1 }
-  }
-
-  filled
-}
-
-expect with_holes_filled(`scale({if a { -1 } else { 1 }} {b}px)`) == "scale(0 0px)"
-
 // A transform has to be written as a string, with holes for its numbers, or it couldn't be checked.
 test "every transform in the source is well formed" {
   var checked = 0, malformed = List<Text>()
@@ -81,7 +63,7 @@ test "every transform in the source is well formed" {
       for value in line.replace("Transform=", "transform=").split_text("transform=").list()[1..] {
         checked += 1
         if not (value.strip_prefix(`"`) is some(quoted)
-            and is_transform(with_holes_filled(quoted.cut('"').0))) {
+            and is_transform(with_holes_filled(quoted.cut('"').0, "0"))) {
           malformed.push("{file}:{index + 1}")
         }
       }

@@ -95,53 +95,27 @@ test "a double tap on Allow it allows the whisky, until a separate tap forbids i
   expect is_forbidden(tab, "whisky")
 }
 
-// The second click goes to whatever has come under the pointer, which depends on the layout.
-fn buttons_that_do_more_when_doubled(week: Journey, width: Int) -> List<Text> {
-  tab = open_window(width, 700)
-  show_with_a_tag(tab, week)
-  var culprits = List<Text>()
-  for button in buttons(tab) {
-    show_with_a_tag(tab, week)
-    tab.double_click(button)
-    after_two = saved_in(tab)?.game()
-    if after_two == week.game() { continue }
-
-    show_with_a_tag(tab, week)
-    tab.click(button)
-    if saved_in(tab)?.game() != after_two { culprits.push(button) }
-  }
-
-  culprits
-}
-
-test "at no turn does a double click make a move that one click wouldn't" {
-  set_time_limit(120s)
-  weeks = [with_two_marks()] + Phase.all.map(phase => first_turn(:skarvoy, phase))
-  expect buttons_that_do_more_when_doubled(weeks[each(0..weeks.size)], each(360, 1280)) == []
-}
-
 // "Throw in the rest" packs at random, so a packing list goes by its size.
 fn progress(tab: BrowserTab) -> (Int, Game?) {
   journey = saved_in(tab) else panic("the test saved a journey")
   (journey.packing_list().size, journey.game())
 }
 
-// Presses near the top and the bottom of each button, which may have moved a little by the second
-// press.
-fn buttons_that_do_more_off_center(week: Journey, is_by_finger: Bool) -> Set<Text> {
-  tab = if is_by_finger {
-    open_window(390, 844, week: week, has_touch_screen: true)
-  } else {
-    open_at(week)
-  }
-
+// Presses every button once, and then twice at each of these depths. The second press goes to
+// whatever has come under the pointer, which depends on the tab's layout.
+fn buttons_that_do_more_when_doubled(
+  tab: BrowserTab,
+  week: Journey,
+  depths: [F64],
+  is_by_finger: Bool = false,
+) -> List<Text> {
   show_with_a_tag(tab, week)
-  var culprits = Set<Text>()
+  var culprits = List<Text>()
   for button in buttons(tab) {
     show_with_a_tag(tab, week)
     tab.click(button)
     after_one = progress(tab)
-    for depth in [0.125, 0.875] {
+    for depth in depths {
       show_with_a_tag(tab, week)
       if is_by_finger {
         double_tap_at(tab, button, depth)
@@ -149,29 +123,46 @@ fn buttons_that_do_more_off_center(week: Journey, is_by_finger: Bool) -> Set<Tex
         double_click_at(tab, button, depth)
       }
 
-      if progress(tab) != after_one { culprits.add(button) }
+      if progress(tab) != after_one { culprits.push(button) }
     }
   }
 
   culprits
 }
 
-// Every kind of turn, with packing, and the tag of a thing that's forbidden.
+fn every_kind_of_turn() -> List<Journey> {
+  [with_two_marks()] + Phase.all.map(phase => first_turn(:skarvoy, phase))
+}
+
+// Those, with packing, and the tag of a thing that's forbidden.
 fn every_kind_of_screen() -> List<Journey> {
   var packing = Journey(), with_a_ban = first_turn(:skarvoy, :their_turn)
   packing.fill_up(packing_list[1..])
   play(edit with_a_ban, :forbid(0))
-  [packing, with_a_ban, with_two_marks()] + Phase.all.map(phase => first_turn(:skarvoy, phase))
+  [packing, with_a_ban] + every_kind_of_turn()
+}
+
+// A button may have moved a little by the second press, which would then miss it at an edge.
+const top_and_bottom = [0.125, 0.875]
+
+test "at no turn does a double click make a move that one click wouldn't" {
+  set_time_limit(120s)
+  weeks = every_kind_of_turn()
+  tab = open_window(each(360, 1280), 700)
+  expect buttons_that_do_more_when_doubled(tab, weeks[each(0..weeks.size)], [0.5]) == []
 }
 
 test "wherever on a button a double click lands, it saves just what one click would" {
   set_time_limit(120s)
   weeks = every_kind_of_screen()
-  expect buttons_that_do_more_off_center(weeks[each(0..weeks.size)], false) == Set<Text>()
+  week = weeks[each(0..weeks.size)]
+  expect buttons_that_do_more_when_doubled(open_at(week), week, top_and_bottom) == []
 }
 
 test "wherever on a button a double tap lands, it saves just what one tap would" {
   set_time_limit(120s)
   weeks = every_kind_of_screen()
-  expect buttons_that_do_more_off_center(weeks[each(0..weeks.size)], true) == Set<Text>()
+  week = weeks[each(0..weeks.size)]
+  tab = open_window(390, 844, has_touch_screen: true)
+  expect buttons_that_do_more_when_doubled(tab, week, top_and_bottom, is_by_finger: true) == []
 }
