@@ -1,5 +1,7 @@
 import json
 import test_tabs { BrowserTab, css, open_blank_tab }
+import ../rules/item { Item }
+import ../rules/samples { dozen }
 import ./sample_weeks { departure, facing }
 import ./traveling { load, open_at, open_saved, saved_in }
 
@@ -91,4 +93,48 @@ test "a week whose save is made unreadable while it's open goes on, and is saved
   tab.click("Go empty-handed")
   week.play(:go_without)
   expect saved_in(tab) == week and not has_notice(tab)
+}
+
+test "a save that has been tampered with can't break a ban" {
+  packed =
+    `["suit","tie","kite","bear","floss","novel","socks","scarf","dress","watch","whisky","pearls"]`
+  moves = `["take_last_bag",{"forbid":0},"begin_week","go_without","tell_all",{"lend":0}]`
+  tab = open_saved("\{\"packed\":{packed},\"is_checked_in\":true,\"moves\":{moves}}")
+  expect tab.texts(css(".request strong")) == ["Ottoline wants your wind-up watch."]
+  expect tab.count(css(".pocket .stamp")) == 0
+}
+
+test "a save that can't be played goes back to packing" {
+  tab = open_saved(`{"packed":["suit"],"is_checked_in":true,"moves":["take_last_bag"]}`)
+  tab.click("Throw in the rest")
+  expect tab.is_visible("12 of 12")
+  tab.click("Check it in")
+  expect tab.is_visible("Take the last suitcase")
+}
+
+// Each list is left with the suit and the kite, in that order.
+test "a saved list with a twin or a stranger's item can still be filled up and checked in" {
+  packed =
+    each(`["suit","suit","kite"]`, `["suit","tiara","kite"]`, `["cape","suit","kite","suit"]`)
+  tab = open_saved("\{\"packed\":{packed}}")
+  tab.click("Throw in the rest")
+  expect tab.is_visible("12 of 12")
+  tab.click("Check it in")
+  tab.click("Take the last suitcase")
+  tab.click("Your suitcase")
+  expect tab.texts(css(".pocket .noun"))[..2] == ["Good suit", "Kite"]
+}
+
+test "a saved list of thirteen shows the first twelve, and checks in" {
+  tab = open_saved("\{\"packed\":{json.encode(dozen + [Item.kite])}}")
+  expect tab.is_visible("12 of 12") and tab.count(css(".case [data-item=kite]")) == 0
+  tab.click("Check it in")
+  expect tab.is_visible("Take the last suitcase")
+}
+
+test "moves that were saved before checking in aren't played" {
+  moves = `["take_last_bag",{"forbid":0}]`
+  tab = open_saved("\{\"packed\":{json.encode(dozen)},\"moves\":{moves}}")
+  tab.click("Check it in")
+  expect tab.is_visible("Take the last suitcase")
 }
