@@ -29,6 +29,21 @@ test "a damaged save gets a notice at packing, until something new is saved" {
   expect not has_notice(tab) and tab.is_visible("{kept + 1} of 12")
 }
 
+test "the notice says if anything was salvaged" {
+  notice = "Your saved week couldn’t be read or played, so you’re back at packing."
+  tab = open_saved(`{"packed":["suit","suit","kite"]}`)
+  expect tab.is_visible("2 of 12")
+  expect tab.texts(css(".notice")) == ["{notice} What could be salvaged is in your suitcase."]
+  load(tab, `{"trip":"ska`)
+  expect tab.is_visible("0 of 12") and tab.texts(css(".notice")) == [notice]
+}
+
+test "the text of a save that can't be read is still in the browser once it's replaced" {
+  tab = open_saved(`{"trip":"ska`)
+  tab.click("Throw in the rest")
+  expect not has_notice(tab) and tab.stored(:local, "suitcase.unread") == `{"trip":"ska`
+}
+
 // Each spoils a sound save of a week that's under way, by putting the second text for the first.
 const spoilers = [
   (`"skarvoy"`, `"atlantis"`),

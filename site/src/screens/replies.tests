@@ -3,8 +3,8 @@ import ../journey { Journey }
 import ../rules/game { Weekday }
 import ../rules/suitcase { Slot }
 import ../story/trips { Trip }
-import ./sample_weeks { facing, game_of, packing_list }
-import ./traveling { open_at, open_window, pick, press_on_tag, saved_in, stamps }
+import ./sample_weeks { departure, facing, game_of, packing_list }
+import ./traveling { open_at, open_window, pick, press_on_tag, saved_in, skip_to, stamps }
 
 with test_tabs
 
@@ -44,6 +44,17 @@ test "the phone names the whisky that she took up, whatever has been said since"
   tab.click("Yes, take it")
   expect stamps(tab, "whisky") == ["Given away"] and stamps(tab, "watch") == []
   expect tab.is_visible("Goodwill 7")
+}
+
+test "your replies give the cost of a liberty, and then say if a yes lends a thing or uses it up" {
+  tab = open_at(departure(:skarvoy))
+  press_on_tag(tab, "kaftan", "Use it without asking")
+  expect tab.texts(css(".replies p"))
+    == ["Owning up costs nothing. Keeping quiet costs 2 at the exchange."]
+  tab.click("Own up")
+  expect tab.is_visible("Goodwill 4") and offer(tab) == ["A yes lends your good suit."]
+  skip_to(tab, "The swan")
+  expect offer(tab) == ["A yes uses up your kite, which won’t come back."]
 }
 
 // Whatever you can do while they wait, short of saying yes.

@@ -1,7 +1,8 @@
 import test_tabs { BrowserTab, css, open_tab, wait }
 import ../art/reading { on_stage }
 import ../rules/game { Phase }
-import ./sample_weeks { facing, first_turn, game_of, play }
+import ../rules/suitcase { capacity }
+import ./sample_weeks { arrival, facing, first_turn, game_of, play, play_until }
 import ./traveling {
   latest_message, open_at, open_saved, pick, press_on_tag, reply, request, save_elsewhere, saved_in,
   skip_to, stamps,
@@ -108,6 +109,18 @@ test "she turns down the kite, which is worse, and the whisky while it's forbidd
   press_on_tag(tab, "whisky", button)
   expect latest_message(tab).starts_with("But you have forbidden me the whisky")
   expect is_asking_for(tab, "watch") and tab.count(css("[data-pocket=whisky] .ban")) == 1
+}
+
+test "with everything forbidden, she turns down each suggestion, and you can only wish her luck" {
+  var week = arrival(:skarvoy)
+  for slot in 0..capacity { play(edit week, :forbid(slot)) }
+  play_until(edit week, "Meeting the press")
+  tab = open_at(week)
+  press_on_tag(tab, "suit", button)
+  expect latest_message(tab).starts_with("But you have forbidden me the good suit")
+  press_on_tag(tab, "bear", button)
+  expect latest_message(tab).starts_with("The one-eyed bear? Darling, that is no use for dignity")
+  expect tab.is_visible("Goodwill 4") and tab.texts(css(".replies > *")) == ["Wish Ottoline luck"]
 }
 
 test "a double click suggests the jumper once, and Bea has the overcoat on Sunday" {

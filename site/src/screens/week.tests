@@ -1,6 +1,8 @@
 import test_tabs { css }
-import ./sample_weeks { facing, game_of, play, play_until }
-import ./traveling { arrive_in, monday_in, open_at, pick, ratings, reply, request, show }
+import ./sample_weeks { departure, facing, game_of, play, play_until }
+import ./traveling {
+  arrive_in, monday_in, open_at, pick, press_on_tag, ratings, reply, request, show,
+}
 
 with test_tabs
 
@@ -39,6 +41,16 @@ test "a story adds one and shows what's dear, and there are only two questions a
   expect tab.is_visible("Use it anyway")
   pick(tab, "boa")
   expect tab.is_disabled("Ask its story") and tab.is_disabled("Ask to use it")
+}
+
+test "a story shows that the tiara is priceless and the boa isn't, and only the tiara gets a heart" {
+  tab = open_at(departure(:skarvoy))
+  for (name, sentiment) in [("tiara", "Priceless"), ("boa", "Not precious")] {
+    press_on_tag(tab, name, "Ask its story")
+    expect tab.texts(css("#tag > small")).last() == "{sentiment} to Ottoline."
+  }
+
+  expect tab.count(css(".pocket .dear")) == 1 and tab.count(css("[data-pocket=tiara] .dear")) == 1
 }
 
 test "a tear is drawn on the item, and mending it leaves a patch" {

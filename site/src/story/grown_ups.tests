@@ -5,7 +5,7 @@ import ../rules/item { Item }
 import ../rules/occasion { Occasion }
 import ../rules/suitcase { capacity }
 import ../screens/sample_weeks { departure, facing, game_of, play, play_to_the_end, play_until }
-import ../screens/traveling { open_at, pick, reply, request, saved_in, show }
+import ../screens/traveling { open_at, pick, press_on_tag, reply, request, saved_in, show }
 import ./trips { Trip }
 
 with test_tabs
@@ -56,6 +56,25 @@ test "with the whisky forbidden she asks for the bear, which goes to the boy" {
   play_to_the_end(edit week)
   show(tab, week)
   expect company_in(tab, in_album(2, 6)) == [:boy] and statures(tab, in_album(2, 6))[0] < 0.8
+}
+
+test "the boy is drawn once you suggest the bear, and his father again for the whisky" {
+  tab = open_at(facing(:st_orran, "The boy with the boat"))
+  press_on_tag(tab, "bear", "Suggest this instead")
+  expect company_in(tab, on_stage) == [:boy]
+  expect tab.texts(css(".replies p"))
+    == ["A yes gives away your one-eyed bear, which won’t come back."]
+
+  press_on_tag(tab, "whisky", "Suggest this instead")
+  expect company_in(tab, on_stage) == [:bearded_man]
+  expect tab.texts(css(".replies p"))
+    == ["It’s for the boy’s father. A yes gives away your whisky, which won’t come back."]
+
+  // Each request is followed by a question about its story.
+  said = tab.texts(css(".bubble.stranger p"))
+  (for_the_bear, for_the_whisky) = (said[said.size - 5], said[said.size - 2])
+  expect for_the_bear.starts_with("Propose to give away your one-eyed bear.")
+  expect for_the_whisky.starts_with("This one is for the boy’s father")
 }
 
 const drinks: List<Item> = [:whisky, :treacle]
