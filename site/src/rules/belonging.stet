@@ -136,20 +136,21 @@ pub fn Belonging.needs_mending(self) -> Bool {
   not @is_gone() and @outings.any(outing => outing.needs_mending())
 }
 
-// A mark goes by the position of the outing that left it.
-pub fn Belonging.can_mend(self, position: Size) -> Bool {
-  not @is_gone() and position < @outings.size and @outings[position].needs_mending()
+// A mark goes by the index of the outing that left it.
+pub fn Belonging.can_mend(self, outing_index: Size) -> Bool {
+  not @is_gone() and outing_index < @outings.size and @outings[outing_index].needs_mending()
+}
+
+// This is the mark that's mended when nobody chooses one.
+pub fn Belonging.oldest_open_mark(self) -> Size {
+  proved require @needs_mending()
+
+  @outings.find_where(outing => outing.needs_mending()) else panic("it needs mending")
 }
 
 // The repair shows, so the mark stays.
-pub fn Belonging.mend_mark(edit self, position: Size, day: Day) {
-  proved require position < @outings.size and @outings[position].mark?.mended_on is none
+pub fn Belonging.mend_mark(edit self, outing_index: Size, day: Day) {
+  proved require @can_mend(outing_index)
 
-  if edit @outings[position].mark is some(mark) { mark.mended_on = day }
-}
-
-// Mends the oldest mark that needs it.
-pub fn Belonging.mend(edit self, day: Day) {
-  position = @outings.find_where(outing => outing.needs_mending()) else return
-  @mend_mark(position, day)
+  if edit @outings[outing_index].mark is some(mark) { mark.mended_on = day }
 }

@@ -34,15 +34,15 @@ test "an occasion is judged before its mishap, and the next one after it" {
   expect suit.take_to(calling_for(:dignity, bar: 5)) == :disaster
 }
 
-test "mending takes the oldest mark first, and never hides it" {
+test "the oldest open mark is found first, and mending never hides it" {
   var watch = Belonging(:watch)
   _ = watch.take_to(calling_for(:dignity, harm: some(:wound)))
   _ = watch.take_to(calling_for(:dignity, harm: some(:stain(:ink))))
   expect ratings(watch) == [0, 0, 0, 0]
-  watch.mend(:tuesday)
+  watch.mend_mark(watch.oldest_open_mark(), :tuesday)
   expect watch.marks().map(mark => mark.mended_on) == [some(:tuesday), none]
   expect ratings(watch) == [0, 1, 1, 1]
-  watch.mend(:friday)
+  watch.mend_mark(watch.oldest_open_mark(), :friday)
   expect watch.marks().map(mark => mark.mended_on) == [some(:tuesday), some(:friday)]
   expect ratings(watch) == [0, 2, 2, 1]
   expect not watch.needs_mending()

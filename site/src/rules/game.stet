@@ -144,8 +144,8 @@ pub fn Game.allows(self, move: Move) -> Bool {
     :ask_about(slot) => can_text and not @at_hand(slot).is_explained
     :ask_permission(slot) =>
       can_text and @answers[slot] == :unasked and @at_hand(slot).rating(need) > 0
-    :mend(slot) => has_kit and @at_hand(slot).needs_mending()
-    :mend_mark(slot, outing) => has_kit and @at_hand(slot).can_mend(outing)
+    :mend_oldest(slot) => has_kit and @at_hand(slot).needs_mending()
+    :mend_mark(slot, outing_index) => has_kit and @at_hand(slot).can_mend(outing_index)
     :improvise(slot) => is_choosing and @at_hand(slot).rating(need) > 0
     :go_without => is_choosing
     :tell_all => @phase == :your_outcome

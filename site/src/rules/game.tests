@@ -135,12 +135,26 @@ test "there's nothing to hide about an ordinary thing that came to no harm" {
 
 test "a secret is paid for at the exchange, where a repair is thanked" {
   var game = monday(some(:wound))
-  play_all(edit game, [:improvise(cape), :keep_quiet, :mend(cape)])
+  play_all(edit game, [:improvise(cape), :keep_quiet, :mend_mark(cape, 0)])
   expect game.goodwill == 4
   skip_to(edit game, 6, :their_outcome)
   before = game.goodwill
   play_all(edit game, [:say_goodnight])
   expect game.phase == :exchange and game.goodwill == before - 3 + 1
+}
+
+test "an older save's repair does just what choosing the oldest open mark would" {
+  var game = monday(some(:stain(:ink)))
+  expect not game.allows(:mend_oldest(tiara))
+  play_all(edit game, [:ask_about(tiara), :improvise(tiara)])
+  skip_to(edit game, 1, :your_turn)
+  play_all(edit game, [:improvise(tiara)])
+  for outing_index in 0..2 {
+    var chosen = copy game
+    play_all(edit chosen, [:mend_mark(tiara, outing_index)])
+    play_all(edit game, [:mend_oldest(tiara)])
+    expect game == chosen
+  }
 }
 
 // The cape and the tiara are torn, without a yes.
@@ -189,7 +203,7 @@ test "on the big day you have your own things, as they came back, and what's lef
   play_all(edit game, [:forbid(suit)])
   skip_to(edit game, 6, :big_day)
   expect game.at_hand(suit).rating(:dignity) == 2
-  play_all(edit game, [:mend(suit), :improvise(suit)])
+  play_all(edit game, [:mend_mark(suit, 0), :improvise(suit)])
   expect game.phase == :ending and game.your_scenes.last()?.verdict == some(:scrape)
 }
 

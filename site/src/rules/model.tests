@@ -47,9 +47,9 @@ fn Model.allows(self, game: Game, move: Move) -> Bool {
     :ask_about(slot) => can_ask and not theirs[slot].is_explained
     :ask_permission(slot) =>
       can_ask and theirs[slot].rating(need) > 0 and not @answers.has(theirs[slot].item)
-    :mend(slot) => (is_away or is_choosing) and @kit > 0 and open_marks(at_hand[slot]) > 0
-    :mend_mark(slot, outing) => @allows(game, :mend(slot))
-      and at_hand[slot].outings.get(outing)?.mark is some(mark)
+    :mend_oldest(slot) => (is_away or is_choosing) and @kit > 0 and open_marks(at_hand[slot]) > 0
+    :mend_mark(slot, outing_index) => @allows(game, :mend_oldest(slot))
+      and at_hand[slot].outings.get(outing_index)?.mark is some(mark)
       and mark.mended_on is none
     :improvise(slot) => is_choosing and at_hand[slot].rating(need) > 0
     :go_without => is_choosing
@@ -156,7 +156,7 @@ fn Model.follow(edit self, before: Game, move: Move, after: Game) -> List<Event>
       if is_granted { @yeses.add((today.day, theirs[slot].item)) }
       [:asked_permission(theirs[slot].item, today.need, is_granted)]
     }
-    :mend(slot) | :mend_mark(slot, _) => {
+    :mend_oldest(slot) | :mend_mark(slot, _) => {
       @kit -= 1
       if before.phase == :big_day { [] } else { [:you_mended(theirs[slot].item)] }
     }
@@ -239,7 +239,7 @@ fn every_move() -> List<List<Move>> {
     [:go_without],
     List.filled_by(capacity, slot => Move.ask_about(slot)),
     List.filled_by(capacity, slot => Move.ask_permission(slot)),
-    List.filled_by(capacity, slot => Move.mend(slot)),
+    List.filled_by(capacity, slot => Move.mend_oldest(slot)),
     List.filled_by(capacity * 7, i => Move.mend_mark(i / 7, i % 7)),
     List.filled_by(capacity, slot => Move.improvise(slot)),
     List.filled_by(capacity, slot => Move.forbid(slot)),

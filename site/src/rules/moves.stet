@@ -12,8 +12,8 @@ pub type Move =
   // These are about the stranger's things, or on the big day about your own.
   | ask_about(Slot)
   | ask_permission(Slot)
-  | mend(Slot)  // Takes the oldest open mark. Only older saves have this.
-  | mend_mark(Slot, outing: Size)
+  | mend_oldest(Slot)  // The page never makes this. Saves from before there was a choice have it.
+  | mend_mark(Slot, outing_index: Size)
   | improvise(Slot)
   | go_without
   | tell_all
@@ -30,7 +30,7 @@ pub type Move =
   | make_amends(present: Slot, wronged: Slot)
   | part_ways
 
-pub Move is Json
+pub Move is Json { mend_oldest as "mend" }
 
 // An occasion that has been lived through. `thing` is the item as it was just afterward.
 pub data Scene { occasion: Occasion, verdict: Verdict, thing: Belonging? }

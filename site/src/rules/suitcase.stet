@@ -97,12 +97,10 @@ pub fn Suitcase.take_to(
   @things[slot].take_to(occasion, had_a_yes: had_a_yes)
 }
 
-// Mends the mark of the chosen outing, or with none, the oldest that needs it.
-pub fn Suitcase.mend(edit self, slot: Slot, choice: Size?, day: Day) {
-  proved require if choice is some(position) { @things[slot].can_mend(position) }
+pub fn Suitcase.mend_mark(edit self, slot: Slot, outing_index: Size, day: Day) {
+  proved require @things[slot].can_mend(outing_index)
 
-  position = choice else return @things[slot].mend(day)
-  @things[slot].mend_mark(position, day)
+  @things[slot].mend_mark(outing_index, day)
 }
 
 pub fn Suitcase.give(edit self, slot: Slot, wronged: Item) {

@@ -101,19 +101,17 @@ view Repairs(game: Game, slot: Slot, need: Need?) {
 
   if not any i in 0..thing.outings.size { game.allows(:mend_mark(slot, i)) } { return }
   <div class="repairs" role="group" aria-label="Sewing kit">
-    for i, outing in thing.outings key i {
-      if outing.mark is some(mark) and game.allows(:mend_mark(slot, i)) {
-        <button
-          class="small"
-          on.click={if @press.is_first(event) { session.play(:mend_mark(slot, i)) }}
-        >
+    for outing_index, outing in thing.outings key outing_index {
+      repair = Move.mend_mark(slot, outing_index)
+      if outing.mark is some(mark) and game.allows(repair) {
+        <button class="small" on.click={if @press.is_first(event) { session.play(repair) }}>
           "Mend {outing.occasion.day.label}’s {tags.harm_name(mark.mishap.harm, thing.item)}"
           if need is some(sought) {
             <span class="gives">
               " → "
               <Score
                 need={sought}
-                number={forecast.rating_if_mended(thing, i, game.your_occasion())}
+                number={forecast.rating_if_mended(thing, outing_index, game.your_occasion())}
               />
             </span>
           }

@@ -21,7 +21,7 @@ test "Ottoline can't touch the mending on a cape that you went on to give away" 
   var week = departure(:skarvoy)
   cape = try game_of(week).theirs.slot_of(:cape)
   play(edit week, :improvise(cape))
-  play(edit week, :mend(cape))
+  play(edit week, :mend_mark(cape, 0))
   play_until(edit week, "The groom’s grandmother")
   play(edit week, :improvise(cape))
   play_to(edit week, :exchange)
@@ -39,7 +39,7 @@ test "every repair is thanked, and the stranger only touches one that's in the s
     slot = dice.below(capacity)
     for other, thing in copy game.theirs.things {
       if thing.status() == :worn and dice.below(2) == 0 {
-        _ = game.play(:mend(other))
+        if thing.needs_mending() { _ = game.play(:mend_mark(other, thing.oldest_open_mark())) }
         _ = game.play(:improvise(other))
       }
     }

@@ -104,11 +104,11 @@ pub fn after_a_yes(game: Game, slot: Slot) -> Game {
 }
 
 // How the item would rate for this occasion, if the mark of one outing were mended first.
-pub fn rating_if_mended(thing: Belonging, outing: Size, occasion: Occasion) -> Int {
-  require thing.can_mend(outing)
+pub fn rating_if_mended(thing: Belonging, outing_index: Size, occasion: Occasion) -> Int {
+  require thing.can_mend(outing_index)
 
   var mended = copy thing
-  mended.mend_mark(outing, occasion.day)
+  mended.mend_mark(outing_index, occasion.day)
   mended.rating(occasion.need)
 }
 

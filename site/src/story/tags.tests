@@ -2,7 +2,7 @@ test "a tag tells of each outing, mark and repair, and who was responsible" {
   plan = trips.schedule(:skarvoy)
   var scarf = Belonging(:scarf)
   _ = scarf.take_to(plan.theirs[1])
-  scarf.mend(:wednesday)
+  scarf.mend_mark(0, :wednesday)
   _ = scarf.take_to(plan.theirs[3])
   expect chapters(scarf, :skarvoy).map(chapter => "{chapter.heading}: {chapter.story}") == [
     "Worn by Ottoline on Tuesday: Rehearsal in the cannery. Wound on the scarf until only a nose was left. A triumph.",
@@ -16,7 +16,7 @@ test "on the big day, you're the one who mends and wears your things" {
   plan = trips.schedule(:skarvoy)
   var watch = Belonging(:watch)
   _ = watch.take_to(plan.theirs[3])
-  watch.mend(:big_day)
+  watch.mend_mark(0, :big_day)
   _ = watch.take_to(plan.big_day)
   told = chapters(watch, :skarvoy)
   expect told.map(chapter => chapter.heading) == [

@@ -230,7 +230,7 @@ pub fn Game.play(edit self, move: Move) -> Bool {
 
   // You mend one mark at a time, on the item that you choose, and each takes one from your kit.
   // That's one of their things in the week, and one of your own on the big day.
-  spec you_mend = result and move is :mend(_) | :mend_mark(_, _)
+  spec you_mend = result and move is :mend_oldest(_) | :mend_mark(_, _)
   claim @repairs_left == old @repairs_left - one_if(you_mend)
   claim every slot in 0..capacity {
     repairs(@theirs.things[slot])
@@ -239,19 +239,19 @@ pub fn Game.play(edit self, move: Move) -> Bool {
   }
 
   // While the kit lasts you can choose any open mark, and that one alone is mended.
-  claim if move is :mend_mark(slot, chosen) {
+  claim if move is :mend_mark(slot, outing_index) {
     result
       == (old @phase is not :carousel | :exchange | :ending
         and old @repairs_left > 0
         and not old @at_hand(slot).is_gone()
-        and old @at_hand(slot).outings.get(chosen)?.mark is some(mark)
+        and old @at_hand(slot).outings.get(outing_index)?.mark is some(mark)
         and mark.mended_on is none)
   }
 
-  claim if result and move is :mend_mark(slot, chosen) {
+  claim if result and move is :mend_mark(slot, outing_index) {
     every i, outing in old @at_hand(slot).outings {
       @at_hand(slot).outings[i].mark?.mended_on
-        == (if i == chosen { some(@your_occasion().day) } else { outing.mark?.mended_on })
+        == (if i == outing_index { some(@your_occasion().day) } else { outing.mark?.mended_on })
     }
   }
 

@@ -9,8 +9,8 @@ fn Game.carry_out(edit self, move: Move) {
     :begin_week => @begin_day()
     :ask_about(slot) => @ask_about(slot)
     :ask_permission(slot) => @ask_permission(slot)
-    :mend(slot) => @mend(slot, none)
-    :mend_mark(slot, outing) => @mend(slot, outing)
+    :mend_oldest(slot) => @mend_mark(slot, @at_hand(slot).oldest_open_mark())
+    :mend_mark(slot, outing_index) => @mend_mark(slot, outing_index)
     :improvise(slot) => if @phase == :big_day { @face_big_day(slot) } else { @face_today(slot) }
     :go_without => if @phase == :big_day { @face_big_day(none) } else { @face_today(none) }
     :tell_all => @tell_all()
@@ -60,14 +60,14 @@ fn Game.ask_permission(edit self, slot: Slot) {
   @log.push(:asked_permission(asked_for, need, is_granted))
 }
 
-fn Game.mend(edit self, slot: Slot, choice: Size?) {
-  proved require if choice is some(outing) { @at_hand(slot).can_mend(outing) }
+fn Game.mend_mark(edit self, slot: Slot, outing_index: Size) {
+  proved require @at_hand(slot).can_mend(outing_index)
   proved require @phase.is_swapped or @phase == :big_day
 
   @repairs_left -= 1
   day = @your_occasion().day
-  if @phase == :big_day { return @yours.mend(slot, choice, day) }
-  @theirs.mend(slot, choice, day)
+  if @phase == :big_day { return @yours.mend_mark(slot, outing_index, day) }
+  @theirs.mend_mark(slot, outing_index, day)
   @log.push(:you_mended(@theirs.things[slot].item))
 }
 
@@ -206,7 +206,7 @@ fn Game.let_them_mend(edit self, day: Day) {
 
   slot =
     @yours.things.find_where(thing => thing.needs_mending() and not thing.is_forbidden) else return
-  @yours.mend(slot, none, day)
+  @yours.mend_mark(slot, @yours.things[slot].oldest_open_mark(), day)
   @log.push(:they_mended(@yours.things[slot].item))
 }
 

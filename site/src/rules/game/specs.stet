@@ -29,7 +29,7 @@ spec fn turn(game: Game) -> Int {
 spec fn ends_turn(move: Move) -> Bool {
   move is not :ask_about(_)
     | :ask_permission(_)
-    | :mend(_)
+    | :mend_oldest(_)
     | :mend_mark(_, _)
     | :forbid(_)
     | :allow(_)
@@ -107,7 +107,7 @@ spec fn grows(before: [Scene], after: [Scene], has_new_scene: Bool) -> Bool {
 // For repairs.
 
 spec fn mends(move: Move, slot: Int) -> Bool {
-  move is :mend(mended) | :mend_mark(mended, _) and mended == slot
+  move is :mend_oldest(mended) | :mend_mark(mended, _) and mended == slot
 }
 
 spec fn repairs(thing: Belonging) -> Int {
