@@ -4,9 +4,10 @@
 // in game/effects.stet, so those two are all that it takes to follow a move. `play` itself is in
 // game/claims.stet, with the rules that it's proved to keep.
 import ./amends
+import ./answers { Answer, Permission, a_no_stands }
 import ./belonging { Belonging, Present }
-import ./item { Item, Need }
-import ./manners { Goodwill, Offense, Permission }
+import ./item { Need }
+import ./manners { Goodwill, Offense }
 import ./moves { Event, Move, Scene, Secret }
 import ./occasion { Day, Occasion }
 import ./suitcase { Slot, Suitcase, capacity, carries_on }
@@ -51,16 +52,18 @@ pub type Game {
   pub readonly before_grievances: Int = 0,  // The exchange's goodwill so far, with no bounds.
   pub readonly texts_left: Size = texts_a_day,
   pub readonly repairs_left: Size = repairs_in_kit,
-  pub readonly answers: [Permission; capacity] = [Permission.unasked; capacity],  // Today's.
+  answers: List<Answer> = [],             // Read these through `permission`.
   pub readonly offense: Offense? = none,  // Today's, until it's told or hidden.
   pub readonly suggestion: Slot? = none,  // The one that's taken up, while they're asking for it.
   pub readonly secrets: List<Secret> = [],
   pub readonly latest_present: Slot? = none,
   pub readonly your_scenes: List<Scene> = [],
   pub readonly their_scenes: List<Scene> = [],
-  pub readonly log: List<Event> = [],
+  pub readonly log: List<Event> = [],  // For the phone and the tags. No rule reads it.
 }
-  claim if @phase is :carousel | :ground_rules { @weekday == 0 }
+  claim if @phase is :carousel | :ground_rules { @weekday == 0 and @answers.is_empty() }
+  // No answer is for a day that's still to come.
+  claim every answer in @answers { Int(answer.day) <= @weekday }
   // No picture of the stranger's week shows them with something that was forbidden at the time.
   claim every scene in @their_scenes {
     if scene.thing is some(thing) { not thing.is_forbidden }
@@ -111,26 +114,9 @@ pub fn Game.wanted(self) -> Slot? {
 // The latest present, as it is in your suitcase's account.
 pub fn Game.last_given(self) -> Belonging? { @latest_present.map(slot => @yours.things[slot]) }
 
-// Where you stand on using one of their things for today's need. A yes is for the day, and a no
-// lasts until a yes lifts it.
+// Where you stand on using one of their things today.
 pub fn Game.permission(self, slot: Slot) -> Permission {
-  if is_refused(@log, @theirs.things[slot].item, @your_occasion().need) { return :refused }
-  if @answers[slot] == :granted { :granted } else { :unasked }
-}
-
-// The latest answer that bears on a use is the one that counts.
-fn is_refused(log: [Event], thing: Item, need: Need) -> Bool {
-  claim result == a_no_stands(log, thing, need)
-
-  for event in reverse log {
-    if event is :asked_permission(about, asked_for, is_granted)
-        and about == thing
-        and manners.bears_on(is_granted, thing.fate(asked_for).is_gone, thing.fate(need).is_gone) {
-      return not is_granted
-    }
-  }
-
-  false
+  answers.permission(@answers, @theirs.things[slot].item, @your_occasion())
 }
 
 pub fn Game.allows(self, move: Move) -> Bool {
@@ -142,8 +128,9 @@ pub fn Game.allows(self, move: Move) -> Bool {
     :take_last_bag => @phase == :carousel
     :begin_week => @phase == :ground_rules
     :ask_about(slot) => can_text and not @at_hand(slot).is_explained
-    :ask_permission(slot) =>
-      can_text and @answers[slot] == :unasked and @at_hand(slot).rating(need) > 0
+    :ask_permission(slot) => can_text
+      and @permission(slot) is :unasked | :refused_earlier
+      and @at_hand(slot).rating(need) > 0
     :mend_oldest(slot) => has_kit and @at_hand(slot).needs_mending()
     :mend_mark(slot, outing_index) => has_kit and @at_hand(slot).can_mend(outing_index)
     :improvise(slot) => is_choosing and @at_hand(slot).rating(need) > 0

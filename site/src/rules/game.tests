@@ -34,10 +34,11 @@ fn skip_to(edit game: Game, weekday: Weekday, phase: Phase) {
 test "there are two texts a day, and a permission lasts for that day" {
   var game = monday()
   play_all(edit game, [:ask_permission(helmet), :ask_permission(cape)])
-  expect game.permission(helmet) == :granted and game.permission(cape) == :refused
+  expect game.permission(helmet) == :granted and game.permission(cape) == :refused_today
   expect not game.play(:ask_about(tiara))
   skip_to(edit game, 1, :your_turn)
   expect game.texts_left == 2 and game.permission(helmet) == :unasked
+  expect game.permission(cape) == :refused_earlier
   play_all(edit game, [:ask_permission(cape)])
   expect game.permission(cape) == :granted
 }

@@ -1,4 +1,5 @@
 // What the stranger will agree to, and what it costs to do without their agreement.
+import ./answers { Permission }
 import ./item { Attachment, Item, Need }
 
 pub const max_goodwill = 10
@@ -28,16 +29,6 @@ pub fn would_permit(item: Item, need: Need, goodwill: Goodwill) -> Bool {
   goodwill_needed(item, need) is some(needed) and goodwill >= needed
 }
 
-pub type Permission = unasked | granted | refused
-
-// Whether an answer about one use of an item settles another. A no to parting with it doesn't
-// cover a loan, and a yes to a loan doesn't lift a no to parting.
-pub table bears_on(is_granted: Bool, was_asked_for_good: Bool, is_used_for_good: Bool) -> Bool {
-  false | true  | false => false
-  true  | false | true  => false
-  _     | _     | _     => true
-}
-
 // Owning up always costs less than being found out, but it has to be paid at once.
 pub table Offense | if_told: Int | if_hidden: Int {
   liberty         | 0            | 2
@@ -47,11 +38,11 @@ pub table Offense | if_told: Int | if_hidden: Int {
 
 // An item is harmed if it was marked, used up or given away.
 pub table offense(permission: Permission, attachment: Attachment, is_harmed: Bool) -> Offense? {
-  :granted | _         | _     => none
-  :refused | _         | _     => some(:defiance)
-  :unasked | :ordinary | false => none
-  :unasked | :ordinary | true  => some(:liberty)
-  :unasked | _         | _     => some(:trespass)
+  :granted                           | _         | _     => none
+  :refused_today or :refused_earlier | _         | _     => some(:defiance)
+  :unasked                           | :ordinary | false => none
+  :unasked                           | :ordinary | true  => some(:liberty)
+  :unasked                           | _         | _     => some(:trespass)
 }
 
 expect would_permit(:helmet, :dignity, 0)

@@ -1,10 +1,11 @@
 // The luggage tag, which says all that's known about one item and offers what can be done with it.
 import icons { Icon }
 import ../rules/amends
+import ../rules/answers { Permission }
 import ../rules/belonging { Belonging }
 import ../rules/game { Game }
 import ../rules/item { Attachment, Need, Owner }
-import ../rules/manners { Permission }
+import ../rules/manners
 import ../rules/moves { Move }
 import ../rules/suitcase { Slot }
 import ../session
@@ -158,7 +159,7 @@ view Choices(game: Game, slot: Slot) {
       match permission {
         :granted => "Use it"
         :unasked => "Use it without asking"
-        :refused => "Use it anyway"
+        :refused_today | :refused_earlier => "Use it anyway"
       }
     </button>
   </div>
@@ -167,14 +168,11 @@ view Choices(game: Game, slot: Slot) {
 fn answer(game: Game, slot: Slot) -> Text {
   thing = game.at_hand(slot).item
   name = first_name(thing.owner)
-  if game.answers[slot] == :granted { return "{name} says yes, for today." }
+  permission = game.permission(slot)
+  if permission == :granted { return "{name} says yes, for today." }
   needed = manners.goodwill_needed(thing, game.your_occasion().need)
     else return "{name} says no, and always will."
-  refusal = if game.answers[slot] == :refused {
-    "says no"
-  } else {
-    "said no, and that still stands"
-  }
+  refusal = if permission == :refused_today { "says no" } else { "said no, and that still stands" }
 
   "{name} {refusal}. A yes would take {needed} goodwill."
 }

@@ -281,23 +281,27 @@ pub fn Game.play(edit self, move: Move) -> Bool {
 
   // RULE: A yes is for the day, and a no stands.
 
-  // Each answer that you get goes in the log, and there are no others there.
+  // Each answer that you get is kept and goes on the phone, and there are no others in either.
   claim if result and move is :ask_permission(slot) {
     @log.size == old @log.size + 1
-      and @log.last() is some(:asked_permission(about, need, _))
+      and @log.last() is some(:asked_permission(about, need, is_granted))
       and about == @theirs.things[slot].item
       and need == @your_occasion().need
+      and @answers
+        == old @answers + [Answer { day: @your_occasion().day, item: about, need, is_granted }]
   } else {
-    every i in old @log.size..@log.size { @log[i] is not :asked_permission(_, _, _) }
+    @answers == old @answers
+      and every i in old @log.size..@log.size { @log[i] is not :asked_permission(_, _, _) }
   }
 
   // You have a yes from the answer that gives it until the next morning.
   claim every slot in 0..capacity {
-    (@answers[slot] == :granted)
+    (@permission(slot) == :granted)
       == (if result and move == :ask_permission(slot) {
         @log.last() is some(:asked_permission(_, _, true))
       } else {
-        old @answers[slot] == :granted and (@phase != :your_turn or old @phase == :your_turn)
+        old @permission(slot) == :granted
+          and (@phase is not :your_turn | :big_day or @phase == old @phase)
       })
   }
 
@@ -305,19 +309,19 @@ pub fn Game.play(edit self, move: Move) -> Bool {
   // is. Nothing else costs that.
   claim if result and move is :improvise(slot) and old @phase == :your_turn {
     (@offense is some(wrong) and wrong.if_told == 2 and wrong.if_hidden == 4)
-      == a_no_stands(old @log, @theirs.things[slot].item, @your_occasion().need)
+      == a_no_stands(old @answers, @theirs.things[slot].item, @your_occasion().need)
   }
 
   // RULE: Only a use without a yes leaves a grievance.
 
   // A use is remembered with whether it had one, and only a use without one adds to a grievance.
   claim if result and move is :improvise(slot) and old @phase == :your_turn {
-    @theirs.things[slot].outings.last()?.had_a_yes == (old @answers[slot] == :granted)
+    @theirs.things[slot].outings.last()?.had_a_yes == (old @permission(slot) == :granted)
   }
 
   claim every slot in 0..capacity {
     amends.grievance(@theirs.things[slot]) <= amends.grievance(old @theirs.things[slot])
-      or (move == :improvise(slot) and old @answers[slot] != :granted)
+      or (move == :improvise(slot) and old @permission(slot) != :granted)
   }
 
   // RULE: Repairs and secrets are counted at the exchange.

@@ -39,7 +39,6 @@ fn Game.begin_day(edit self) {
 
   @phase = :your_turn
   @texts_left = texts_a_day
-  @answers = [Permission.unasked; capacity]
   @log.push(:day_began(@your_occasion().day))
 }
 
@@ -52,12 +51,14 @@ fn Game.ask_about(edit self, slot: Slot) {
 }
 
 fn Game.ask_permission(edit self, slot: Slot) {
+  proved require @phase == :your_turn
+
   asked_for = @theirs.things[slot].item
-  need = @your_occasion().need
-  is_granted = manners.would_permit(asked_for, need, @goodwill)
+  today = @your_occasion()
+  is_granted = manners.would_permit(asked_for, today.need, @goodwill)
   @texts_left -= 1
-  @answers[slot] = if is_granted { :granted } else { :refused }
-  @log.push(:asked_permission(asked_for, need, is_granted))
+  @answers.push(Answer { day: today.day, item: asked_for, need: today.need, is_granted })
+  @log.push(:asked_permission(asked_for, today.need, is_granted))
 }
 
 fn Game.mend_mark(edit self, slot: Slot, outing_index: Size) {
@@ -90,7 +91,7 @@ fn Game.face_today(edit self, choice: Slot?) {
   proved require @phase == :your_turn
 
   today = @your_occasion()
-  had_a_yes = choice is some(chosen) and @answers[chosen] == :granted
+  had_a_yes = choice is some(chosen) and @permission(chosen) == :granted
   @your_scenes.push(live_through(edit @theirs, choice, today, had_a_yes: had_a_yes))
   @phase = :your_outcome
   slot = choice else return

@@ -125,22 +125,3 @@ spec fn could_be_mended(thing: Belonging) -> Bool {
   not thing.is_gone()
     and any outing in thing.outings { outing.mark is some(mark) and mark.mended_on is none }
 }
-
-// For a no.
-
-// There's a no that covers this use, and no yes has lifted it since. A no to a loan covers every
-// use, and a yes to parting lifts every no. Any other answer is about its own kind of use.
-spec fn a_no_stands(log: [Event], thing: Item, need: Need) -> Bool {
-  any i in 0..log.size {
-    log[i] is :asked_permission(refused, refused_for, false)
-      and refused == thing
-      and (is_loan(thing, refused_for) or not is_loan(thing, need))
-      and not any later in i + 1..log.size {
-        log[later] is :asked_permission(granted, granted_for, true)
-          and granted == thing
-          and (is_loan(thing, need) or not is_loan(thing, granted_for))
-      }
-  }
-}
-
-spec fn is_loan(thing: Item, need: Need) -> Bool { thing.fate(need) == :worn }
