@@ -15,7 +15,7 @@ import ./suitcase { Slot, Suitcase, capacity, carries_on }
 part game/claims, game/effects, game/specs
 
 pub const week_length = 7
-pub const texts_a_day = 2
+pub const questions_a_day = 2
 pub const repairs_in_kit = 2
 
 // Both weeks run from Monday to Sunday, so the stranger has just one Wednesday and one Saturday.
@@ -50,7 +50,7 @@ pub type Game {
   pub readonly weekday: Weekday = 0,
   pub readonly goodwill: Goodwill = manners.first_goodwill,
   pub readonly before_grievances: Int = 0,  // The exchange's goodwill so far, with no bounds.
-  pub readonly texts_left: Size = texts_a_day,
+  pub readonly questions_left: Size = questions_a_day,
   pub readonly repairs_left: Size = repairs_in_kit,
   answers: List<Answer> = [],             // Read these through `permission`.
   pub readonly offense: Offense? = none,  // Today's, until it's told or hidden.
@@ -121,14 +121,14 @@ pub fn Game.permission(self, slot: Slot) -> Permission {
 
 pub fn Game.allows(self, move: Move) -> Bool {
   is_choosing = @phase is :your_turn | :big_day
-  can_text = @phase == :your_turn and @texts_left > 0
+  can_ask = @phase == :your_turn and @questions_left > 0
   has_kit = (@phase.is_swapped or is_choosing) and @repairs_left > 0
   need = @your_occasion().need
   match move {
     :take_last_bag => @phase == :carousel
     :begin_week => @phase == :ground_rules
-    :ask_about(slot) => can_text and not @at_hand(slot).is_explained
-    :ask_permission(slot) => can_text
+    :ask_about(slot) => can_ask and not @at_hand(slot).is_explained
+    :ask_permission(slot) => can_ask
       and @permission(slot) is :unasked | :refused_earlier
       and @at_hand(slot).rating(need) > 0
     :mend_oldest(slot) => has_kit and @at_hand(slot).needs_mending()
@@ -137,8 +137,8 @@ pub fn Game.allows(self, move: Move) -> Bool {
     :go_without => is_choosing
     :tell_all => @phase == :your_outcome
     :keep_quiet => @phase == :your_outcome and @offense is not none
-    :forbid(slot) => @can_rule_on(slot) and not @yours.things[slot].is_forbidden
-    :allow(slot) => @can_rule_on(slot) and @yours.things[slot].is_forbidden
+    :forbid(slot) => @can_change_ban(slot) and not @yours.things[slot].is_forbidden
+    :allow(slot) => @can_change_ban(slot) and @yours.things[slot].is_forbidden
     :suggest(slot) =>
       @phase == :their_turn and not @yours.things[slot].is_gone() and @wanted() != slot
     :explain(slot, words) =>
@@ -158,7 +158,7 @@ pub fn Game.can_make_up_for(self, slot: Slot) -> Bool {
     and @theirs.things[slot].made_up_with is none
 }
 
-fn Game.can_rule_on(self, slot: Slot) -> Bool {
+fn Game.can_change_ban(self, slot: Slot) -> Bool {
   @phase.is_swapped and not @yours.things[slot].is_gone()
 }
 

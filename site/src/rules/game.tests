@@ -31,13 +31,13 @@ fn skip_to(edit game: Game, weekday: Weekday, phase: Phase) {
   while game.weekday != weekday or game.phase != phase { expect game.play(plain_move(game)) }
 }
 
-test "there are two texts a day, and a permission lasts for that day" {
+test "there are two questions a day, and a permission lasts for that day" {
   var game = monday()
   play_all(edit game, [:ask_permission(helmet), :ask_permission(cape)])
   expect game.permission(helmet) == :granted and game.permission(cape) == :refused_today
   expect not game.play(:ask_about(tiara))
   skip_to(edit game, 1, :your_turn)
-  expect game.texts_left == 2 and game.permission(helmet) == :unasked
+  expect game.questions_left == 2 and game.permission(helmet) == :unasked
   expect game.permission(cape) == :refused_earlier
   play_all(edit game, [:ask_permission(cape)])
   expect game.permission(cape) == :granted
@@ -84,14 +84,14 @@ test "a suggestion is turned down if it's no use, forbidden, or worse, though it
   expect turned_down(edit game, watch) == some(:second_best)
 }
 
-test "a suggestion outlasts other rulings, until it's forbidden or something better is allowed" {
+test "a suggestion outlasts other bans, until it's forbidden or something better is allowed" {
   var game = monday()
   skip_to(edit game, 0, :their_turn)
   play_all(edit game, [:forbid(suit), :forbid(watch), :suggest(brogues), :forbid(tie), :allow(tie)])
   expect game.wanted() == brogues
-  (ruling, next, undoing) =
+  (ban_change, next, undoing) =
     each((Move.forbid(brogues), tie, Move.allow(brogues)), (:allow(watch), watch, :forbid(watch)))
-  play_all(edit game, [ruling])
+  play_all(edit game, [ban_change])
   expect game.wanted() == next
   play_all(edit game, [undoing])
   expect game.wanted() == tie

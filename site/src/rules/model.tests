@@ -180,9 +180,9 @@ fn Model.follow(edit self, before: Game, move: Move, after: Game) -> List<Event>
     }
     :forbid(slot) | :allow(slot) => {
       thing = yours[slot].item
-      ruling: Event = if move is :forbid(_) { :forbade(thing) } else { :allowed(thing) }
+      ban_change: Event = if move is :forbid(_) { :forbade(thing) } else { :allowed(thing) }
       asks_again = before.phase == :their_turn and wanted != asked_before
-      if asks_again { [ruling, proposal] } else { [ruling] }
+      if asks_again { [ban_change, proposal] } else { [ban_change] }
     }
     :suggest(slot) => {
       objection = objection_to(yours[slot], their_day.need, asked_rating)
@@ -278,8 +278,8 @@ test "a whole trip, played at random, agrees with a plain model" (
   while game.phase != :ending {
     allowed = kinds.map(kind => kind.filter(move => model.allows(game, move)))
     expect kinds.map(kind => kind.filter(move => game.allows(move))) == allowed
-    on_offer = allowed.filter(kind => not kind.is_empty())
-    kind = on_offer[dice.below(on_offer.size)]
+    open_kinds = allowed.filter(kind => not kind.is_empty())
+    kind = open_kinds[dice.below(open_kinds.size)]
     favored = kind.first_where(it => match it {
       :ask_permission(slot) | :improvise(slot) => favorite == slot
       :suggest(slot) =>
@@ -292,7 +292,7 @@ test "a whole trip, played at random, agrees with a plain model" (
     before = copy game
     expect game.play(move)
     expect game.log == before.log + model.follow(before, move, game)
-    expect game.goodwill == model.goodwill and game.texts_left == model.questions
+    expect game.goodwill == model.goodwill and game.questions_left == model.questions
     expect game.offense?.if_told == model.guilt
     expect game.secrets.map(it => (it.day, it.item, it.offense.if_hidden)) == model.secrets
   }

@@ -59,8 +59,8 @@ pub view Luggage(game: Game, edit owner: Owner, edit picked: Slot?) {
           />
         }
       </div>
-      // After a ruling the tag stays on its item, or a second click would forbid the next best too.
-      <Tag game={game} owner={@owner} slot={@shown} need={@need} on.rule={@picked = @shown}/>
+      // The tag stays on its item after a ban, or a second click would forbid the next best too.
+      <Tag game={game} owner={@owner} slot={@shown} need={@need} on.change_ban={@picked = @shown}/>
     </tabs.Panel>
   </section>
 }

@@ -1,7 +1,7 @@
 // The bar along the top, with your week at a glance.
 import icons { Icon }
 import widgets/dialog
-import ../rules/game { Game, repairs_in_kit, texts_a_day }
+import ../rules/game { Game, repairs_in_kit, questions_a_day }
 import ../session
 import ./badges { Score }
 import ./itinerary { Itinerary, Legend }
@@ -74,7 +74,7 @@ view Help(on.close) {
       </li>
       <li>
         <strong>"A story is worth one more, "</strong>
-        "so ask about their things and explain your own. You can send {texts_a_day} questions a day, and answers are free. Every story gets a tag at the exchange, even if its item stays packed."
+        "so ask about their things and explain your own. You can send {questions_a_day} questions a day, and answers are free. Every story gets a tag at the exchange, even if its item stays packed."
       </li>
       <li>
         <strong>"Damage stays. "</strong>

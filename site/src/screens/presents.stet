@@ -14,7 +14,7 @@ import ../story/trips { first_name }
 pub view PresentPicker(game: Game, wronged: Slot, on.give: Slot, on.close) {
   // Another tab may give this away meanwhile, and then nothing is chosen.
   var picked: Item? = none
-  live chosen = offer(game, @picked, wronged)
+  live chosen = chosen_present(game, @picked, wronged)
 
   theirs = game.theirs.things[wronged]
   name = first_name(session.trip.stranger)
@@ -26,7 +26,7 @@ pub view PresentPicker(game: Game, wronged: Slot, on.give: Slot, on.close) {
       for slot in 0..capacity {
         if game.allows(:make_amends(slot, wronged)) {
           thing = game.yours.things[slot]
-          <Offer thing={thing} is_chosen={@chosen == slot} on.pick={@picked = thing.item}/>
+          <PresentChoice thing={thing} is_chosen={@chosen == slot} on.pick={@picked = thing.item}/>
         }
       }
     </div>
@@ -50,15 +50,15 @@ pub view PresentPicker(game: Game, wronged: Slot, on.give: Slot, on.close) {
   </dialog.Dialog>
 }
 
-fn offer(game: Game, picked: Item?, wronged: Slot) -> Slot? {
+fn chosen_present(game: Game, picked: Item?, wronged: Slot) -> Slot? {
   slot = try game.yours.slot_of(try picked)
   if game.allows(:make_amends(slot, wronged)) { slot } else { none }
 }
 
-view Offer(thing: Belonging, is_chosen: Bool, on.pick) {
+view PresentChoice(thing: Belonging, is_chosen: Bool, on.pick) {
   <button
     class="plain pocket"
-    data-offer={thing.item.name}
+    data-present={thing.item.name}
     aria-pressed={is_chosen}
     on.click={on.pick()}
   >

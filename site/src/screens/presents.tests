@@ -71,7 +71,7 @@ test "the picture has the latest present, with its marks, which can't be mended 
 // Returns what you're told that the present would do.
 fn choose(tab: BrowserTab, present: Item, wronged: Item) -> List<Text> {
   tab.click("Make amends for the {wronged.noun}")
-  tab.click(css("[data-offer={present.name}]"))
+  tab.click(css("[data-present={present.name}]"))
   expect tab.count(css(".preview [data-item={present.name}]")) == 1
   tab.texts(css(".preview p"))
 }
@@ -85,7 +85,7 @@ test "seven things could be given for the ring, and backing out changes nothing"
     "Goodwill would go from 4 to 10.",
     "Best left for your big day: gift 5, against 5.",
   ]
-  expect tab.texts(css("[data-offer] :is(.noun, .worth)")).join(", ")
+  expect tab.texts(css("[data-present] :is(.noun, .worth)")).join(", ")
     == "Knitted jumper, Worth 3, Long scarf, Worth 3, Silk tie, Worth 3, Whisky, Worth 5, One-eyed bear, Worth 6, Fat novel, Worth 3, Ukulele, Worth 4"
   if each(true, false) { tab.click("Never mind") } else { tab.press("escape") }
   expect saved_in(tab) == week and tab.screen() == before
@@ -131,7 +131,7 @@ test "a present can settle a grievance and leave goodwill at 0, as you're shown 
   tab.click("Give the silk tie")
   expect goodwill(tab) == ["Goodwill 0"] and tab.has_text(css("[data-grievance=pickle]"), "settled")
   expect choose(tab, :bear, :ring)[1] == "Goodwill would go from 0 to 3."
-  expect tab.count(css("[data-offer=tie]")) == 0
+  expect tab.count(css("[data-present=tie]")) == 0
   tab.click("Give the one-eyed bear")
   expect goodwill(tab) == ["Goodwill 3"] and holds(tab, "dev", "bear")
 }
@@ -171,7 +171,7 @@ test "amends can be made by keyboard, and the focus goes back, or on to the answ
   tab.press("escape")
   expect tab.is_focused(opener)
   for key in ["enter", "tab", "space"] { tab.press(key) }
-  expect tab.is_focused(css("[data-offer=jumper][aria-pressed=true]"))
+  expect tab.is_focused(css("[data-present=jumper][aria-pressed=true]"))
   for _ in 0..6 { tab.press("tab") }
   expect tab.is_focused("Give the knitted jumper")
   tab.press("enter")
@@ -208,7 +208,7 @@ test "a double click on the way to a present doesn't give it, or leave the excha
   tab.double_click("Make amends for the framed moth")
   for present in ["jumper", "ukulele"] {
     wait(1s)
-    tab.double_click(css("[data-offer={present}]"))
+    tab.double_click(css("[data-present={present}]"))
   }
 
   wait(1s)
@@ -260,7 +260,7 @@ test "four grievances and a full suitcase fit from a phone's width up, and hide 
     tab.focus("Give the {present.noun}")
     tab.press("shift+tab")
     wait(1s)
-    expect not tab.bounding_box(css("[data-offer]:focus"))
+    expect not tab.bounding_box(css("[data-present]:focus"))
       .overlaps(tab.bounding_box(css(".decision")))
     tab.click("Give the {present.noun}")
     wait(1s)

@@ -8,14 +8,12 @@ import ./traveling { open_at, open_saved, pick, saved_in, show_with_a_tag }
 
 with test_tabs
 
-fn repairs_on_offer(tab: BrowserTab) -> List<Text> {
-  tab.texts(css(".tag button", showing: "Mend"))
-}
+fn repair_buttons(tab: BrowserTab) -> List<Text> { tab.texts(css(".tag button", showing: "Mend")) }
 
 test "you can mend the waders' new tear, and leave their old stain" {
   tab = open_at(with_marked_waders())
   pick(tab, "waders")
-  expect repairs_on_offer(tab)
+  expect repair_buttons(tab)
     == ["Mend Monday’s oil stain → String 1", "Mend Thursday’s tear → String 3"]
   tear = css(".tag button", showing: "tear")
   if each(false, true) { tab.double_click(tear) } else { tab.click(tear) }
@@ -23,7 +21,7 @@ test "you can mend the waders' new tear, and leave their old stain" {
     == ["3 against 5: enough to scrape by. It would come back with a mud stain."]
   tab.reload()
   pick(tab, "waders")
-  expect repairs_on_offer(tab) == ["Mend Monday’s oil stain → String 3"]
+  expect repair_buttons(tab) == ["Mend Monday’s oil stain → String 3"]
   expect tab.is_visible("1 repair left")
 }
 
@@ -46,9 +44,9 @@ test "every open mark can be chosen, and its repair mends it alone, for the rati
     mark = chosen.mark else continue
     show_with_a_tag(tab, week)
     name = "Mend {chosen.occasion.day.label}’s {harm_name(mark.mishap.harm, thing.item)}"
-    offer = tab.texts(css(".tag button", showing: name))
+    label = tab.texts(css(".tag button", showing: name))
     tab.click(css(".tag button", showing: name))
-    expect offer == tab.texts(css(".tag .sought")).map(rating => "{name} → {rating}")
+    expect label == tab.texts(css(".tag .sought")).map(rating => "{name} → {rating}")
 
     after = game_of(try saved_in(tab))
     expect after.repairs_left == 1

@@ -25,11 +25,11 @@ pub view Replies(game: Game, is_waiting: Bool) {
     disabled={is_waiting}
   >
     match game.phase {
-      :your_turn => <p>"{game.texts_left.with_noun("question", "questions")} left today"</p>
+      :your_turn => <p>"{game.questions_left.with_noun("question", "questions")} left today"</p>
       :your_outcome => <Report name={name} offense={game.offense}/>
       :their_turn => if game.wanted() is some(slot) {
         thing = game.yours.things[slot]
-        <Answer
+        <YesOrNo
           key={slot}
           slot={slot}
           thing={thing.item}
@@ -76,7 +76,7 @@ view Report(name: Str, offense: Offense?) {
 }
 
 // The thread may have moved on to other things, so the offer says what the yes is to.
-view Answer(slot: Slot, thing: Item, offer: Str, is_explained: Bool) {
+view YesOrNo(slot: Slot, thing: Item, offer: Str, is_explained: Bool) {
   var is_writing = false
 
   // In a tab that's out of date the story isn't sent, so its draft has to stay.

@@ -16,7 +16,7 @@ import ../story/trips { first_name }
 import ./badges { Score, StatusBadge }
 import ./presses
 
-pub view Tag(game: Game, owner: Owner, slot: Slot?, need: Need?, on.rule) {
+pub view Tag(game: Game, owner: Owner, slot: Slot?, need: Need?, on.change_ban) {
   <aside class="tag" id="tag" aria-label="Luggage tag" tabindex="-1">
     if slot is some(at) {
       thing = if owner == :you { game.yours.things[at] } else { game.theirs.things[at] }
@@ -30,7 +30,7 @@ pub view Tag(game: Game, owner: Owner, slot: Slot?, need: Need?, on.rule) {
       if owner != :you and thing.is_explained { <Grudge thing={thing}/> }
       if is_at_hand { <Repairs game={game} slot={at} need={need}/> }
       if not is_at_hand {
-        <Ruling key={at} game={game} slot={at} on.rule={on.rule()}/>
+        <BanButton key={at} game={game} slot={at} on.change_ban={on.change_ban()}/>
         if game.allows(:suggest(at)) { <Suggestion key={at} slot={at}/> }
       } else if need is not none {
         <Choices game={game} slot={at}/>
@@ -142,14 +142,14 @@ view Choices(game: Game, slot: Slot) {
     }
     if is_theirs and permission != :unasked {
       <p class="answer" class.granted={permission == :granted} role="status">
-        {answer(game, slot)}
+        {answer_note(game, slot)}
       </p>
     }
   }
   <div class="choices">
     if is_theirs {
-      <TextButton game={game} move={:ask_about(slot)}>"Ask its story"</TextButton>
-      <TextButton game={game} move={:ask_permission(slot)}>"Ask to use it"</TextButton>
+      <QuestionButton game={game} move={:ask_about(slot)}>"Ask its story"</QuestionButton>
+      <QuestionButton game={game} move={:ask_permission(slot)}>"Ask to use it"</QuestionButton>
     }
     <button
       class="primary"
@@ -165,7 +165,7 @@ view Choices(game: Game, slot: Slot) {
   </div>
 }
 
-fn answer(game: Game, slot: Slot) -> Text {
+fn answer_note(game: Game, slot: Slot) -> Text {
   thing = game.at_hand(slot).item
   name = first_name(thing.owner)
   permission = game.permission(slot)
@@ -177,7 +177,7 @@ fn answer(game: Game, slot: Slot) -> Text {
   "{name} {refusal}. A yes would take {needed} goodwill."
 }
 
-view TextButton(game: Game, move: Move, children: view()) {
+view QuestionButton(game: Game, move: Move, children: view()) {
   <button disabled={not game.allows(move)} on.click={session.play(move)}>
     <Icon name={icons.message_circle}/>
     children()
@@ -186,7 +186,7 @@ view TextButton(game: Game, move: Move, children: view()) {
 
 // What you can do with a thing of yours while the stranger has it. One button both forbids and
 // allows, so a double click would undo itself.
-view Ruling(game: Game, slot: Slot, on.rule) {
+view BanButton(game: Game, slot: Slot, on.change_ban) {
   live press = presses.watch()
 
   thing = game.yours.things[slot]
@@ -201,7 +201,7 @@ view Ruling(game: Game, slot: Slot, on.rule) {
   <button
     on.click={
       if not @press.is_first(event) { return }
-      on.rule()
+      on.change_ban()
       session.play(move)
     }
   >

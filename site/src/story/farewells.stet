@@ -48,14 +48,14 @@ pub fn meeting(game: Game, stranger: Owner) -> List<Text> {
     lines.push("You give {name} {nouns}. (+{made_good})")
   }
 
-  if latest_answer(game) is some(words) { lines.push("“{words}”") }
+  if latest_reaction(game) is some(words) { lines.push("“{words}”") }
   lines.push(parting(terms(game.goodwill)))
   lines
 }
 
-fn latest_answer(game: Game) -> Text? {
+fn latest_reaction(game: Game) -> Text? {
   wronged = try game.last_given()?.given_for
-  grievances.answer(game.theirs.things[try game.theirs.slot_of(wronged)])
+  grievances.reaction(game.theirs.things[try game.theirs.slot_of(wronged)])
 }
 
 fn shows_mending(thing: Belonging) -> Bool {

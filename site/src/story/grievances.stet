@@ -30,7 +30,7 @@ pub fn complaint(thing: Belonging, turn: Size) -> Text {
 }
 
 // What its owner says to the present that you gave for it.
-pub fn answer(thing: Belonging) -> Text? {
+pub fn reaction(thing: Belonging) -> Text? {
   noun = (try thing.made_up_with).item.noun
   line: Line = if amends.left(thing) == 0 { :appeased(noun) } else { :consoled(noun) }
   voices.say(thing.item.owner, line, 0)

@@ -47,10 +47,10 @@ test "each stranger answers a present in their own words, and differently if som
   var answers = Set<Text>()
   for item in [Item.tiara, :ring, :notebook] {
     var thing = taken(item, :gift)
-    expect answer(thing) is none
+    expect reaction(thing) is none
     for worth in [5, 6] {
       thing.made_up_with = Present { item: :bear, worth }
-      answers.add(try answer(thing))
+      answers.add(try reaction(thing))
     }
   }
 

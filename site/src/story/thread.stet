@@ -39,7 +39,7 @@ fn Thread.add(edit self, event: Event) {
       @post(:stranger, provenance(thing))
     }
     :asked_permission(thing, need, is_granted) =>
-      @trade(request(thing, need), ruling(thing, need, is_granted))
+      @trade(question(thing, need), answer_line(thing, need, is_granted))
     :you_mended(thing) => @post(:note, "You mended the {thing.noun}.")
     :told(scene, offense) => @tell(scene, offense)
     :kept_quiet => @trade("Quiet day here. Nothing to report!", :unsuspecting)
@@ -107,7 +107,7 @@ pub table oddity(stranger: Owner) -> Item {
   else      => :specimen
 }
 
-fn request(thing: Item, need: Need) -> Text {
+fn question(thing: Item, need: Need) -> Text {
   match thing.fate(need) {
     :given_away => "Could I give away your {thing.noun}?"
     :used_up => "I need {need.phrase}. Could I use up your {thing.noun}?"
@@ -115,7 +115,7 @@ fn request(thing: Item, need: Need) -> Text {
   }
 }
 
-fn ruling(thing: Item, need: Need, is_granted: Bool) -> Line {
+fn answer_line(thing: Item, need: Need, is_granted: Bool) -> Line {
   if is_granted {
     return if thing.attachment == :ordinary { :yes } else { :yes_though_dear }
   }

@@ -16,7 +16,7 @@ test "a request says what would become of the item, and the answer says if it's 
     "you: I need warmth. Could I borrow your fur cape?",
     "stranger: Oh, darling, no. We have only just met.",
   ]
-  expect ruling(:tiara, :gift, false) == :not_ever
+  expect answer_line(:tiara, :gift, false) == :not_ever
 }
 
 test "telling all includes the damage, and keeping quiet mentions nothing" {

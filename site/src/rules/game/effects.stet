@@ -15,8 +15,8 @@ fn Game.carry_out(edit self, move: Move) {
     :go_without => if @phase == :big_day { @face_big_day(none) } else { @face_today(none) }
     :tell_all => @tell_all()
     :keep_quiet => @keep_quiet()
-    :forbid(slot) => @rule_on(slot, true)
-    :allow(slot) => @rule_on(slot, false)
+    :forbid(slot) => @change_ban(slot, true)
+    :allow(slot) => @change_ban(slot, false)
     :suggest(slot) => @suggest(slot)
     :explain(slot, words) => @explain(slot, words)
     :lend(slot) => @send_them_off(slot)
@@ -38,14 +38,14 @@ fn Game.begin_day(edit self) {
   proved require @phase is :ground_rules | :their_outcome
 
   @phase = :your_turn
-  @texts_left = texts_a_day
+  @questions_left = questions_a_day
   @log.push(:day_began(@your_occasion().day))
 }
 
 fn Game.ask_about(edit self, slot: Slot) {
   proved require @phase == :your_turn
 
-  @texts_left -= 1
+  @questions_left -= 1
   @theirs.explain(slot)
   @log.push(:asked_about(@theirs.things[slot].item))
 }
@@ -56,7 +56,7 @@ fn Game.ask_permission(edit self, slot: Slot) {
   asked_for = @theirs.things[slot].item
   today = @your_occasion()
   is_granted = manners.would_permit(asked_for, today.need, @goodwill)
-  @texts_left -= 1
+  @questions_left -= 1
   @answers.push(Answer { day: today.day, item: asked_for, need: today.need, is_granted })
   @log.push(:asked_permission(asked_for, today.need, is_granted))
 }
@@ -136,18 +136,18 @@ fn Game.propose(edit self) {
   @log.push(:they_propose(@wanted().map(slot => @yours.things[slot]), @their_occasion().need))
 }
 
-// If a ruling changes what's best while the stranger is waiting for an answer, they ask again.
+// If this changes what's best while the stranger is waiting for your reply, they ask again.
 // A suggestion that's no longer among the best is forgotten.
-fn Game.rule_on(edit self, slot: Slot, is_forbidden: Bool) {
+fn Game.change_ban(edit self, slot: Slot, is_forbidden: Bool) {
   wanted_before = @wanted()
-  ruled_on = @yours.things[slot].item
+  thing = @yours.things[slot].item
   need = @their_occasion().need
   @yours.set_forbidden(slot, is_forbidden)
   if @suggestion is some(suggested) and @yours.objection_to(suggested, need) is not none {
     @suggestion = none
   }
 
-  @log.push(if is_forbidden { :forbade(ruled_on) } else { :allowed(ruled_on) })
+  @log.push(if is_forbidden { :forbade(thing) } else { :allowed(thing) })
   if @phase == :their_turn and @wanted() != wanted_before { @propose() }
 }
 
