@@ -2,7 +2,6 @@
 import ../rules/belonging { Belonging }
 import ../rules/item { Owner }
 import ../rules/occasion { Occasion, Verdict }
-import ../story/grown_ups
 import ../story/trips { Trip, first_name }
 import ./company { Bystander }
 import ./figure { Figure, Head }
@@ -20,7 +19,7 @@ pub view Snapshot(
   verdict: Verdict?,
 ) {
   carrying = if thing is some(it) { "with the {it.item.noun}" } else { "empty-handed" }
-  company = grown_ups.company(thing?.item, occasion)
+  company = occasion.company_for(thing?.item)
 
   <svg
     class="snapshot"

@@ -62,7 +62,7 @@ test "a no sends the stranger to the next best, and lifting it brings them back"
   expect game.wanted() == tie
   expect not game.play(:lend(suit)) and not game.play(:wish_luck)
   play_all(edit game, [:allow(watch)])
-  expect game.log.last() == some(:they_propose(game.yours.things[watch], :dignity))
+  expect game.log.last() == some(:they_propose(game.yours.things[watch], game.schedule.theirs[0]))
 }
 
 // The stranger's objection to a suggestion, which leaves their request as it was.

@@ -141,7 +141,7 @@ fn Model.follow(edit self, before: Game, move: Move, after: Game) -> List<Event>
   if move is :forbid(slot) and asked_before == slot { @taken_up = none }
   if move is :allow(slot) and yours[slot].rating(their_day.need) > asked_rating { @taken_up = none }
   wanted = @request(after)
-  proposal = Event.they_propose(wanted.map(slot => yours[slot]), their_day.need)
+  proposal = Event.they_propose(wanted.map(slot => yours[slot]), their_day)
   match move {
     :take_last_bag => [:introduced]
     :begin_week => [:day_began(:monday)]
@@ -189,7 +189,7 @@ fn Model.follow(edit self, before: Game, move: Move, after: Game) -> List<Event>
       suggestion = Event.suggested(yours[slot].item, their_day.need, objection)
       if objection is not none { return [suggestion] }
       @taken_up = (their_day.day, slot)
-      [suggestion, :they_propose(yours[slot], their_day.need)]
+      [suggestion, :they_propose(yours[slot], their_day)]
     }
     :explain(slot, _) => [:explained(yours[slot].item, "It’s old.")]
     :lend(slot) => {

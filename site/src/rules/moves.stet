@@ -49,7 +49,7 @@ pub type Event =
   | forbade(Item)
   | allowed(Item)
   | they_face(Occasion)
-  | they_propose(Belonging?, Need)
+  | they_propose(Belonging?, Occasion)
   | suggested(Item, Need, Objection?)
   | explained(Item, Text)
   | lent(Item)

@@ -1,5 +1,5 @@
 // An occasion is one day's problem for one traveler.
-import ./item { Need }
+import ./item { Item, Need }
 
 // The bags are exchanged after Sunday, so the big day is the only one that's spent with your
 // own.
@@ -82,6 +82,16 @@ pub type Company =
   | foghorn
   | trap
 
+// Somebody who gets one particular gift, in place of an occasion's company. That changes the words
+// and the picture, and nothing in the rules.
+pub data Recipient {
+  gift: Item,
+  company: Company,
+  preamble: Literal,  // The stranger's request begins with this.
+  note: Literal,      // The page's own words about that request begin with this.
+  method: Literal,    // How the gift is handed over.
+}
+
 pub type Bar = Int where 3 <= it <= 6
 
 pub data Occasion {
@@ -92,6 +102,7 @@ pub data Occasion {
   mishap: Mishap? = none,
   place: Place,
   company: Company = :nobody,
+  other_recipient: Recipient? = none,
   setup: Literal,
   triumph: Literal,
   scrape: Literal,
@@ -113,4 +124,15 @@ pub fn Occasion.outcome(self, verdict: Verdict) -> Literal {
     :scrape => @scrape
     :disaster => @disaster
   }
+}
+
+// Returns none unless this thing would go to somebody other than the usual company.
+pub fn Occasion.other_recipient_of(self, brought: Item?) -> Recipient? {
+  recipient = try @other_recipient
+  if recipient.gift == brought { recipient } else { none }
+}
+
+// Who is there, when this is what's brought.
+pub fn Occasion.company_for(self, brought: Item?) -> Company {
+  @other_recipient_of(brought)?.company else @company
 }

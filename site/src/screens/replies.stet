@@ -7,7 +7,6 @@ import ../rules/moves { Move }
 import ../rules/suitcase { Slot }
 import ../session
 import ../story/forecast
-import ../story/grown_ups
 import ../story/provenance { provenance }
 import ../story/trips { first_name }
 
@@ -33,7 +32,7 @@ pub view Replies(game: Game, is_waiting: Bool) {
           key={slot}
           slot={slot}
           thing={thing.item}
-          offer="{grown_ups.aside(thing.item, game.their_occasion())}{forecast.offer(game, slot)}"
+          offer={forecast.offer(game, slot)}
           is_explained={thing.is_explained}
         />
       } else {

@@ -9,7 +9,6 @@ import ../rules/occasion { Occasion }
 import ../session
 import ../story/farewells
 import ../story/forecast
-import ../story/grown_ups
 import ../story/tags
 import ../story/thread
 import ../story/trips { first_name }
@@ -101,8 +100,7 @@ view Predicament(who: Owner, occasion: Occasion, thing: Belonging?) {
     if who != :you and thing is some(wanted) {
       <p class="request">
         <strong>"{first_name(who)} wants your {wanted.item.noun}. "</strong>
-        {grown_ups.aside(wanted.item, occasion)}
-        {forecast.forecast(wanted, occasion)}
+        {forecast.request(wanted, occasion)}
         if wanted.item.attachment != :ordinary { " It’s dear to you, so a yes earns goodwill." }
       </p>
     }

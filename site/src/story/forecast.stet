@@ -69,8 +69,18 @@ pub fn as_it_would_return(thing: Belonging, occasion: Occasion) -> Belonging {
   used
 }
 
-// What a yes would do with the thing of yours that the stranger is asking for.
+// The forecast for a thing of yours that the stranger is asking for.
+pub fn request(thing: Belonging, occasion: Occasion) -> Text {
+  tags.led_by(occasion.other_recipient_of(thing.item)?.note, forecast(thing, occasion))
+}
+
+// What a yes to that request would hand over.
 pub fn offer(game: Game, slot: Slot) -> Text {
+  recipient = game.their_occasion().other_recipient_of(game.yours.things[slot].item)
+  tags.led_by(recipient?.note, what_a_yes_does(game, slot))
+}
+
+fn what_a_yes_does(game: Game, slot: Slot) -> Text {
   thing = game.yours.things[slot].item
   match thing.fate(game.their_occasion().need) {
     :given_away => "A yes gives away your {thing.noun}, which won’t come back."
@@ -82,8 +92,9 @@ pub fn offer(game: Game, slot: Slot) -> Text {
 // Holds an offer to account, by really saying yes. It's here for its claims.
 pub fn after_a_yes(game: Game, slot: Slot) -> Game {
   proved require game.allows(:lend(slot))
-  spec told = offer(game, slot)
+  spec told = what_a_yes_does(game, slot)
 
+  claim offer(game, slot).ends_with(told)
   claim result.their_scenes.last()?.thing is some(taken) and match taken.status() {
     :given_away => told == "A yes gives away your {taken.item.noun}, which won’t come back."
     :used_up => told == "A yes uses up your {taken.item.noun}, which won’t come back."

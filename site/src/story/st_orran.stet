@@ -1,6 +1,6 @@
 // St Orran: your trial at the lighthouse, and Bea's hunt for a moth.
 import ../rules/game { Schedule }
-import ../rules/occasion { Mishap, Occasion }
+import ../rules/occasion { Mishap, Occasion, Recipient }
 
 pub const schedule = Schedule { yours, theirs, big_day }
 
@@ -194,6 +194,14 @@ const theirs = [
     bar: 5,
     place: :harbor,
     company: :boy,
+    // Whisky is no gift for a boy of eleven.
+    other_recipient: Recipient {
+      gift: :whisky,
+      company: :father,
+      preamble: "This one is for the boy’s father, who has the last word on the boat.",
+      note: "It’s for the boy’s father.",
+      method: "Handed the whisky to the boy’s father, who sent his son down to the boat.",
+    },
     setup: "Only place left is the sea stack. Only boat belongs to a child of eleven. He does not accept money.",
     triumph: "Passage secured. He has also asked what a pupa is. Talked for two hours. He may be a colleague.",
     scrape: "Passage secured. I am to row.",

@@ -4,7 +4,6 @@ import ../rules/belonging { Belonging, Outing }
 import ../rules/item { Item, Owner }
 import ../rules/moves { Event, Scene }
 import ../rules/occasion { Day, Harm, Occasion }
-import ./grown_ups
 import ./improvisations { improvisation }
 import ./provenance { provenance }
 import ./trips { Trip, first_name }
@@ -94,7 +93,7 @@ pub fn method(scene: Scene) -> Str {
 }
 
 fn how(thing: Item, occasion: Occasion) -> Str {
-  if grown_ups.is_for_father(thing, occasion) { return grown_ups.method }
+  if occasion.other_recipient_of(thing) is some(recipient) { return recipient.method }
   improvisation(thing, occasion.need) else panic("an item is only used for a need that it can meet")
 }
 
@@ -109,6 +108,11 @@ pub fn harm_name(harm: Harm, thing: Item) -> Text {
 pub fn a_harm(harm: Harm, thing: Item) -> Text {
   article = if harm is :stain(:ink | :oil) { "an" } else { "a" }
   "{article} {harm_name(harm, thing)}"
+}
+
+// A sentence that may be missing, and then the rest.
+pub fn led_by(opening: Str?, rest: Str) -> Text {
+  if opening is some(sentence) { "{sentence} {rest}" } else { rest }
 }
 
 // As in "a, b and c".

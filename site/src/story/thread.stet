@@ -5,7 +5,6 @@ import ../rules/manners { Offense }
 import ../rules/moves { Event, Scene }
 import ../rules/occasion { Occasion }
 import ../rules/suitcase { Objection }
-import ./grown_ups
 import ./provenance { provenance }
 import ./tags
 import ./voices { Line }
@@ -14,12 +13,7 @@ import ./voices { Line }
 pub type Sender = you | stranger | note
 pub data Message { sender: Sender, text: Text, photo: Scene? = none }
 
-type Thread {
-  stranger: Owner,
-  messages: List<Message> = [],
-  lines_said: List<Line> = [],
-  their_occasion: Occasion? = none,  // The latest that they've told you of.
-}
+type Thread { stranger: Owner, messages: List<Message> = [], lines_said: List<Line> = [] }
 
 pub fn messages(log: [Event], stranger: Owner) -> List<Message> {
   var thread = Thread { stranger }
@@ -46,11 +40,8 @@ fn Thread.add(edit self, event: Event) {
     :forbade(thing) => @trade("Not the {thing.noun}, please.", :noted(thing.noun))
     :allowed(thing) =>
       @trade("On second thought, you can use the {thing.noun}.", :relieved(thing.noun))
-    :they_face(occasion) => {
-      @their_occasion = occasion
-      @post(:stranger, occasion.setup)
-    }
-    :they_propose(thing, need) => @propose(thing, need)
+    :they_face(occasion) => @post(:stranger, occasion.setup)
+    :they_propose(thing, occasion) => @propose(thing, occasion)
     :suggested(thing, need, objection) =>
       @trade("How about the {thing.noun} instead?", opinion(thing.noun, need, objection))
     :explained(_, words) => @trade(words, :touched)
@@ -136,21 +127,16 @@ fn Thread.tell(edit self, scene: Scene, offense: Offense?) {
   @reply(if offense is some(wrong) { :hurt(wrong) } else { :heard(scene.verdict) })
 }
 
-fn Thread.propose(edit self, wanted: Belonging?, need: Need) {
+fn Thread.propose(edit self, wanted: Belonging?, occasion: Occasion) {
   thing = wanted else return @reply(:nothing_left)
   noun = thing.item.noun
-  plea = @wording(match thing.item.fate(need) {
+  plea = @wording(match thing.item.fate(occasion.need) {
     :given_away => :may_i_give(noun)
     :used_up => :may_i_use_up(noun)
     else => :may_i_borrow(noun)
   })
 
-  if @their_occasion is some(occasion) and grown_ups.is_for_father(thing.item, occasion) {
-    @post(:stranger, "{grown_ups.preamble} {plea}")
-  } else {
-    @post(:stranger, plea)
-  }
-
+  @post(:stranger, tags.led_by(occasion.other_recipient_of(thing.item)?.preamble, plea))
   if not thing.is_explained { @reply(:curious) }
 }
 

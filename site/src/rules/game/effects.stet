@@ -133,7 +133,7 @@ fn Game.hear_their_news(edit self) {
 }
 
 fn Game.propose(edit self) {
-  @log.push(:they_propose(@wanted().map(slot => @yours.things[slot]), @their_occasion().need))
+  @log.push(:they_propose(@wanted().map(slot => @yours.things[slot]), @their_occasion()))
 }
 
 // If this changes what's best while the stranger is waiting for your reply, they ask again.
