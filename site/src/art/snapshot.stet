@@ -1,6 +1,7 @@
 // The picture of an occasion: the place, the company, and the traveler with whatever they brought.
 import ../rules/belonging { Belonging }
 import ../rules/item { Owner }
+import ../rules/moves { Scene }
 import ../rules/occasion { Occasion, Verdict }
 import ../story/trips { Trip, first_name }
 import ./company { Bystander }
@@ -45,6 +46,17 @@ pub view Snapshot(
       </g>
     </Inked>
   </svg>
+}
+
+// The picture of an occasion that has been lived through.
+pub view Photo(trip: Trip, who: Owner, scene: Scene) {
+  <Snapshot
+    trip={trip}
+    who={who}
+    occasion={scene.occasion}
+    thing={scene.thing}
+    verdict={scene.verdict}
+  />
 }
 
 view Flourish(verdict: Verdict) {

@@ -53,7 +53,7 @@ pub fn worth(thing: Belonging) -> Size {
   }
 
   rating = thing.rating(:gift)
-  if rating > 0 and thing.item.attachment != :ordinary { rating + 1 } else { rating }
+  if rating > 0 and thing.item.is_precious() { rating + 1 } else { rating }
 }
 
 // What's left of a thing's grievance, after any present.

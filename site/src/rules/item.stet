@@ -98,6 +98,9 @@ pub Item is Json
 
 pub fn Item.label(self) -> Text { @noun[..1].upper_ascii() + @noun[1..] }
 
+// Whether it's dear or priceless to its owner.
+pub fn Item.is_precious(self) -> Bool { @attachment != :ordinary }
+
 pub fn Item.merit(self, need: Need) -> Merit {
   match need {
     :warmth => @warmth

@@ -23,6 +23,14 @@ pub view Score(need: Need, number: Int) {
   </span>
 }
 
+// The sign for a thing that's dear or priceless. `label` is for a screen reader.
+pub view DearSign(label: Str? = "Dear") {
+  <span class="dear">
+    <Icon name={icons.heart}/>
+    if label is some(words) { <span class="sr-only">{words}</span> }
+  </span>
+}
+
 pub view StatusBadge(status: Status) {
   <span class="stamp status-{status.name}">{status.label}</span>
 }

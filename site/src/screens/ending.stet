@@ -2,7 +2,7 @@
 import widgets/dialog
 import widgets/tabs
 import widgets/toasts
-import ../art/snapshot { Portrait, Snapshot }
+import ../art/snapshot { Photo, Portrait }
 import ../rules/game { Game }
 import ../rules/item { Owner }
 import ../rules/moves { Scene }
@@ -102,13 +102,7 @@ view Album(who: Owner, scenes: [Scene]) {
     </h2>
     for scene in scenes key scene.occasion.day {
       <figure>
-        <Snapshot
-          trip={session.trip}
-          who={who}
-          occasion={scene.occasion}
-          thing={scene.thing}
-          verdict={scene.verdict}
-        />
+        <Photo trip={session.trip} who={who} scene={scene}/>
         <VerdictBadge verdict={scene.verdict}/>
         <figcaption><strong>"{scene.occasion.title}. "</strong>{tags.method(scene)}</figcaption>
       </figure>

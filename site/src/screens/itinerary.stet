@@ -1,13 +1,12 @@
 // Your week's plan and the key to its signs, which are shown as you pack and in "How it works".
-import icons { Icon }
 import ../rules/item { Need }
 import ../story/trips { Trip }
-import ./badges { NeedIcon, Score }
+import ./badges { DearSign, NeedIcon, Score }
 
 pub view Legend(dear_to: Str) {
   <ul class="legend">
     for need in Need.all { <li><NeedIcon need={need}/>{need.label}</li> }
-    <li><span class="dear"><Icon name={icons.heart}/></span>"Dear to {dear_to}"</li>
+    <li><DearSign label={none}/>"Dear to {dear_to}"</li>
   </ul>
 }
 

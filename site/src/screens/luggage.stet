@@ -8,7 +8,7 @@ import ../rules/item { Need, Owner }
 import ../rules/suitcase { Slot, capacity }
 import ../session
 import ../story/trips { first_name }
-import ./badges { Score, StatusBadge }
+import ./badges { DearSign, Score, StatusBadge }
 import ./tag { Tag }
 
 pub view Luggage(game: Game, edit owner: Owner, edit picked: Slot?) {
@@ -92,9 +92,7 @@ view Pocket(thing: Belonging, need: Need?, has_bans: Bool, is_picked: Bool, on.p
       <Score need={sought} number={thing.rating(sought)}/>
     }
     <span class="signs">
-      if is_known and thing.item.attachment != :ordinary {
-        <span class="dear"><Icon name={icons.heart}/><span class="sr-only">"Dear"</span></span>
-      }
+      if is_known and thing.item.is_precious() { <DearSign/> }
       if thing.is_forbidden and has_bans {
         <span class="ban"><Icon name={icons.lock}/><span class="sr-only">"Forbidden"</span></span>
       }

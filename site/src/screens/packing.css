@@ -61,7 +61,7 @@ header p { margin-top: 0.3rem; max-width: 26rem; color: var(--faded); }
 .shelved:hover :global(.thing) { rotate: -5deg; scale: 1.08; }
 .shelved[aria-pressed="true"] { border: 2px dashed var(--faded); background: none; }
 .shelved[aria-pressed="true"] :global(.thing) { opacity: 0.25; filter: grayscale(1); }
-.shelved .dear { position: absolute; top: 0.4rem; right: 0.5rem; }
+.shelved :global(.dear) { position: absolute; top: 0.4rem; right: 0.5rem; }
 .merits { display: flex; flex-wrap: wrap; justify-content: center; gap: 0 0.3rem; font-size: 0.78rem; }
 
 /* The focus brings a button into view with its ring. */

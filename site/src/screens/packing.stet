@@ -6,7 +6,7 @@ import ../rules/item { Item, Need, owned_by }
 import ../rules/suitcase { capacity }
 import ../session
 import ../story/trips { Trip }
-import ./badges { Score }
+import ./badges { DearSign, Score }
 import ./itinerary { Itinerary, Legend }
 import ./presses
 
@@ -84,9 +84,7 @@ view Shelved(thing: Item) {
         if thing.merit(need) > 0 { <Score need={need} number={thing.merit(need)}/> }
       }
     </span>
-    if thing.attachment != :ordinary {
-      <span class="dear"><Icon name={icons.heart}/><span class="sr-only">"Dear to you"</span></span>
-    }
+    if thing.is_precious() { <DearSign label="Dear to you"/> }
   </button>
 }
 

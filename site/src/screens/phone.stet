@@ -1,6 +1,6 @@
 // The conversation with the stranger.
 import icons { Icon }
-import ../art/snapshot { Portrait, Snapshot }
+import ../art/snapshot { Photo, Portrait }
 import ../rules/game { Game }
 import ../rules/manners { Goodwill, max_goodwill }
 import ../rules/occasion { Verdict }
@@ -76,13 +76,7 @@ view Bubble(message: Message) {
       </span>
     }
     if message.photo is some(scene) {
-      <Snapshot
-        trip={session.trip}
-        who={stranger}
-        occasion={scene.occasion}
-        thing={scene.thing}
-        verdict={scene.verdict}
-      />
+      <Photo trip={session.trip} who={stranger} scene={scene}/>
     }
     <p>{message.text}</p>
   </div>

@@ -4,7 +4,7 @@
 .case .pocket { align-content: start; padding: 0.4rem 0.1rem 0.3rem; border: 2px solid transparent; }
 .case .pocket[aria-pressed="true"], .case .pocket[aria-pressed="true"]:hover { border-color: var(--ink); background: var(--paper); }
 .pocket :global(.thing) { width: 3.6rem; margin-bottom: 0.15rem; }
-.pocket .dear { position: absolute; top: 0.25rem; right: 0.25rem; }
+.pocket :global(.dear) { position: absolute; top: 0.25rem; right: 0.25rem; }
 .worth { color: var(--accent); font: 700 0.8rem var(--typed); }
 
 /* It stays in view while a full suitcase scrolls, and keeps its height, so that nothing jumps. */

@@ -1,5 +1,4 @@
 // Choosing a present, which changes nothing until it's confirmed.
-import icons { Icon }
 import widgets/dialog
 import ../art/things { ItemPicture }
 import ../rules/amends
@@ -10,11 +9,14 @@ import ../rules/suitcase { Slot, capacity }
 import ../session
 import ../story/forecast
 import ../story/trips { first_name }
+import ./badges { DearSign }
+import ./presses
 
 pub view PresentPicker(game: Game, wronged: Slot, on.give: Slot, on.close) {
   // Another tab may give this away meanwhile, and then nothing is chosen.
   var picked: Item? = none
   live chosen = chosen_present(game, @picked, wronged)
+  live press = presses.watch()
 
   theirs = game.theirs.things[wronged]
   name = first_name(session.trip.stranger)
@@ -40,7 +42,7 @@ pub view PresentPicker(game: Game, wronged: Slot, on.give: Slot, on.close) {
       </div>
       <div class="row">
         if @chosen is some(slot) {
-          <button class="primary" on.click={if event.click_count < 2 { on.give(slot) }}>
+          <button class="primary" on.click={if @press.is_first(event) { on.give(slot) }}>
             "Give the {game.yours.things[slot].item.noun}"
           </button>
         }
@@ -65,9 +67,7 @@ view PresentChoice(thing: Belonging, is_chosen: Bool, on.pick) {
     <ItemPicture item={thing.item} marks={thing.marks()}/>
     <span class="noun">{thing.item.label()}</span>
     <small class="worth">"Worth {amends.worth(thing)}"</small>
-    if thing.item.attachment != :ordinary {
-      <span class="dear"><Icon name={icons.heart}/><span class="sr-only">"Dear"</span></span>
-    }
+    if thing.item.is_precious() { <DearSign/> }
   </button>
 }
 

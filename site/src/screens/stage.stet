@@ -1,6 +1,6 @@
 // The picture and the words for whatever is happening now.
 import ../art/meetings { Handover, Mixup }
-import ../art/snapshot { Snapshot }
+import ../art/snapshot { Photo, Snapshot }
 import ../rules/belonging { Belonging }
 import ../rules/game { Game }
 import ../rules/item { Item, Owner }
@@ -101,20 +101,14 @@ view Predicament(who: Owner, occasion: Occasion, thing: Belonging?) {
       <p class="request">
         <strong>"{first_name(who)} wants your {wanted.item.noun}. "</strong>
         {forecast.request(wanted, occasion)}
-        if wanted.item.attachment != :ordinary { " It’s dear to you, so a yes earns goodwill." }
+        if wanted.item.is_precious() { " It’s dear to you, so a yes earns goodwill." }
       </p>
     }
   </div>
 }
 
 view Outcome(who: Owner, scene: Scene) {
-  <Snapshot
-    trip={session.trip}
-    who={who}
-    occasion={scene.occasion}
-    thing={scene.thing}
-    verdict={scene.verdict}
-  />
+  <Photo trip={session.trip} who={who} scene={scene}/>
   <div class="words">
     <Heading who={who} occasion={scene.occasion}/>
     <VerdictBadge verdict={scene.verdict}/>

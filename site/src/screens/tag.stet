@@ -77,7 +77,7 @@ view Provenance(thing: Belonging, words: Text?) {
 
   if words is some(said) { <blockquote>{said}</blockquote> }
   if owner == :you {
-    if thing.item.attachment != :ordinary { <small>"Dear to you."</small> }
+    if thing.item.is_precious() { <small>"Dear to you."</small> }
   } else if thing.is_explained {
     <small>"{sentiment(thing.item.attachment)} {first_name(owner)}."</small>
   } else if not thing.is_gone() {

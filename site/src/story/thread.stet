@@ -108,7 +108,7 @@ fn question(thing: Item, need: Need) -> Text {
 
 fn answer_line(thing: Item, need: Need, is_granted: Bool) -> Line {
   if is_granted {
-    return if thing.attachment == :ordinary { :yes } else { :yes_though_dear }
+    return if thing.is_precious() { :yes_though_dear } else { :yes }
   }
 
   if manners.goodwill_needed(thing, need) is none { :not_ever } else { :not_yet }

@@ -183,7 +183,7 @@ fn Game.send_them_off(edit self, choice: Slot?) {
     :disaster => -1
   }
 
-  for_trust = if scene.thing is some(thing) and thing.item.attachment != :ordinary { 1 } else { 0 }
+  for_trust = if scene.thing is some(thing) and thing.item.is_precious() { 1 } else { 0 }
   @goodwill = manners.shifted(@goodwill, for_verdict + for_trust)
   @log.push(if scene.thing is some(thing) { :lent(thing.item) } else { :wished_luck })
   @log.push(:they_report(scene))
