@@ -10,9 +10,9 @@ import ../session
 import ../story/farewells
 import ../story/tags
 import ../story/trips { first_name }
+import ./accounts { Accounts }
 import ./badges { VerdictBadge }
-import ./exchange { Accounts }
-import ./phone { Hearts, mood }
+import ./goodwill { Hearts, mood }
 import ./stage { Stage, show_stage }
 
 table Keepsake | label: Str {

@@ -9,7 +9,7 @@ import ../session
 import ../story/grievances
 import ../story/tags
 import ../story/trips { first_name }
-import ./phone { mood }
+import ./goodwill { mood }
 import ./presents { PresentPicker }
 import ./stage { show_stage }
 

@@ -15,13 +15,6 @@ header { display: flex; gap: 0.6rem; align-items: center; padding: 0.6rem 0.8rem
 header :global(.portrait) { flex: none; width: 3rem; border: 2px solid var(--ink); border-radius: 50%; background: var(--paper); }
 h2 { font-size: 1.1rem; }
 
-.hearts { display: flex; flex-wrap: wrap; align-items: center; color: #8d8290; font-size: 0.78rem; }
-.hearts span { display: inline-flex; }
-.hearts .full { color: #c73a5c; }
-.hearts .full :global(svg) { fill: currentColor; }
-.hearts span:last-of-type { margin-right: 0.4rem; }
-.hearts small { color: var(--ink); font-size: 0.8rem; font-weight: 600; }
-
 .thread { container-type: size; position: relative; display: flex; flex-direction: column; gap: 0.35rem; padding: 0.7rem; overflow-y: auto; scrollbar-width: thin; }
 
 .bubble { flex: none; max-width: 86%; padding: 0.4rem 0.7rem; border-radius: 1rem; font-size: 0.93rem; line-height: 1.3; overflow-wrap: anywhere; animation: pop 0.2s ease-out; }

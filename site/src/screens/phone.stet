@@ -1,12 +1,10 @@
 // The conversation with the stranger.
-import icons { Icon }
 import ../art/snapshot { Photo, Portrait }
 import ../rules/game { Game }
-import ../rules/manners { Goodwill, max_goodwill }
-import ../rules/occasion { Verdict }
 import ../session
 import ../story/thread { Message }
 import ../story/trips
+import ./goodwill { Hearts, mood }
 import ./replies { Replies }
 
 const typing_time = 800ms
@@ -49,21 +47,6 @@ pub view Phone(game: Game) {
     </div>
     <Replies game={game} is_waiting={@is_typing}/>
   </section>
-}
-
-pub table mood(goodwill: Goodwill) -> Verdict? {
-  0..=2 => some(:disaster)
-  3..=5 => none
-  else  => some(:triumph)
-}
-
-pub view Hearts(goodwill: Goodwill) {
-  <p class="hearts">
-    for i in 0..max_goodwill {
-      <span class.full={i < goodwill}><Icon name={icons.heart}/></span>
-    }
-    <small>"Goodwill {goodwill}"</small>
-  </p>
 }
 
 view Bubble(message: Message) {

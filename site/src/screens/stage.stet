@@ -13,7 +13,7 @@ import ../story/tags
 import ../story/thread
 import ../story/trips { first_name }
 import ./badges { Score, VerdictBadge }
-import ./phone { Hearts, mood }
+import ./goodwill { Hearts, mood }
 
 // `fitting` is the item that you're trying on.
 pub view Stage(game: Game, fitting: Belonging? = none, on.see_yours) {

@@ -17,6 +17,3 @@ header h3 { flex: 1; }
 .choices { display: grid; grid-template-columns: 1fr 1fr; gap: 0.4rem; }
 .choices button { padding-inline: 0.3rem; }
 .choices .primary { grid-column: 1 / -1; }
-
-.history { display: grid; gap: 0.35rem; margin: 0; padding: 0.5rem 0 0; border-top: 1px dashed var(--faded); list-style: none; font-size: 0.87rem; }
-.history li { margin: 0; }

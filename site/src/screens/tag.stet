@@ -14,6 +14,7 @@ import ../story/grievances
 import ../story/tags
 import ../story/trips { first_name }
 import ./badges { Score, StatusBadge }
+import ./history { History }
 import ./presses
 
 pub view Tag(game: Game, owner: Owner, slot: Slot?, need: Need?, on.change_ban) {
@@ -227,13 +228,4 @@ view Suggestion(slot: Slot) {
   <button on.click={if @press.is_first(event) { suggest() }}>
     <Icon name={icons.message_circle}/>"Suggest this instead"
   </button>
-}
-
-pub view History(thing: Belonging) {
-  if thing.status() == :packed { return }
-  <ol class="history">
-    for i, chapter in tags.chapters(thing, session.trip) key i {
-      <li><strong>"{chapter.heading}. "</strong>{chapter.story}</li>
-    }
-  </ol>
 }
