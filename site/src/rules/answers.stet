@@ -12,23 +12,17 @@ pub type Permission = unasked | granted | refused_today | refused_earlier
 pub fn permission(answers: [Answer], thing: Item, today: Occasion) -> Permission {
   claim (result is :refused_today | :refused_earlier) == a_no_stands(answers, thing, today.need)
 
-  for answer in reverse answers {
-    if answer.item == thing
-        and bears_on(
-          answer.is_granted,
-          thing.fate(answer.need).is_gone,
-          thing.fate(today.need).is_gone,
-        ) {
-      return standing(answer.is_granted, answer.day == today.day)
-    }
-  }
+  latest = answers.last_where(answer => answer.bears_on(thing, today.need)) else return :unasked
+  standing(latest.is_granted, latest.day == today.day)
+}
 
-  :unasked
+fn Answer.bears_on(self, thing: Item, need: Need) -> Bool {
+  @item == thing and settles(@is_granted, thing.fate(@need).is_gone, thing.fate(need).is_gone)
 }
 
 // Whether an answer about one use of an item settles another. A no to parting with it doesn't
 // cover a loan, and a yes to a loan doesn't lift a no to parting.
-table bears_on(is_granted: Bool, was_asked_for_good: Bool, is_used_for_good: Bool) -> Bool {
+table settles(is_granted: Bool, was_asked_for_good: Bool, is_used_for_good: Bool) -> Bool {
   false | true  | false => false
   true  | false | true  => false
   _     | _     | _     => true

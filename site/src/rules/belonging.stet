@@ -144,6 +144,7 @@ pub fn Belonging.can_mend(self, outing_index: Size) -> Bool {
 // This is the mark that's mended when nobody chooses one.
 pub fn Belonging.oldest_open_mark(self) -> Size {
   proved require @needs_mending()
+  claim @can_mend(result) and every earlier in 0..result { not @can_mend(earlier) }
 
   @outings.find_where(outing => outing.needs_mending()) else panic("it needs mending")
 }

@@ -76,6 +76,8 @@ pub fn request(thing: Belonging, occasion: Occasion) -> Text {
 
 // What a yes to that request would hand over.
 pub fn offer(game: Game, slot: Slot) -> Text {
+  claim result.ends_with(what_a_yes_does(game, slot))
+
   recipient = game.their_occasion().other_recipient_of(game.yours.things[slot].item)
   tags.led_by(recipient?.note, what_a_yes_does(game, slot))
 }
@@ -94,7 +96,6 @@ pub fn after_a_yes(game: Game, slot: Slot) -> Game {
   proved require game.allows(:lend(slot))
   spec told = what_a_yes_does(game, slot)
 
-  claim offer(game, slot).ends_with(told)
   claim result.their_scenes.last()?.thing is some(taken) and match taken.status() {
     :given_away => told == "A yes gives away your {taken.item.noun}, which won’t come back."
     :used_up => told == "A yes uses up your {taken.item.noun}, which won’t come back."

@@ -348,6 +348,7 @@ pub fn Game.play(edit self, move: Move) -> Bool {
   }
 
   if not @allows(move) { return false }
+  proof unfold Game.carry_out  // It has no claims of its own, so the prover has to read it.
   @carry_out(move)
   true
 }
