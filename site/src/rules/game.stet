@@ -42,6 +42,7 @@ pub table Phase | is_swapped: Bool {
 
 pub type Weekday = Int where 0 <= it < week_length
 
+// The claims below this type hold between moves. Their rules have more in game/claims.stet.
 pub type Game {
   pub readonly schedule: Schedule,
   pub readonly yours: Suitcase,  // The one that you packed, whoever has it.
@@ -61,19 +62,24 @@ pub type Game {
   pub readonly their_scenes: List<Scene> = [],
   pub readonly log: List<Event> = [],  // For the phone and the tags. No rule reads it.
 }
+  // RULE: The turns come in order.
   claim if @phase is :carousel | :ground_rules { @weekday == 0 and @answers.is_empty() }
+  // RULE: A yes is for the day, and a no stands.
   // No answer is for a day that's still to come.
   claim every answer in @answers { Int(answer.day) <= @weekday }
+  // RULE: The stranger never uses what you've forbidden.
   // No picture of the stranger's week shows them with something that was forbidden at the time.
   claim every scene in @their_scenes {
     if scene.thing is some(thing) { not thing.is_forbidden }
   }
+  // RULE: The stranger takes the best that you allow.
   // A suggestion never has them asking for something that's forbidden, or less than the best.
   claim if @suggestion is some(slot) {
     @phase == :their_turn
       and not @yours.things[slot].is_forbidden
       and is_best(@yours, slot, @schedule.theirs[@weekday].need)
   }
+  // RULE: The exchange counts repairs, secrets and grievances.
   // From the exchange on, what's left of every grievance comes off goodwill.
   claim if @phase is :exchange | :big_day | :ending {
     @goodwill == within_bounds(@before_grievances - @theirs.things.sum(amends.left))

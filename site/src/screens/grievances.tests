@@ -4,7 +4,7 @@ import ./sample_weeks {
   departure, facing, game_of, help_yourself, play, play_to, play_until, with_the_ring_gone,
   with_two_of_beas,
 }
-import ./traveling { goodwill, open_at, pick, saved_in, show }
+import ./traveling { goodwill, open_at, pick, skip_to }
 
 with test_tabs
 
@@ -91,14 +91,12 @@ test "once its story is asked, the cape's tag shows what it carries, and what to
   expect warnings(tab, "cape") == [carried]
 
   // It would be given away, then be of no use as string, and then be stained.
-  var week = try saved_in(tab)
   for (title, warning) in [
     ("The groom’s grandmother", some(3)),
     ("Forty yards of bunting", none),
     ("The northern lights", some(1)),
   ] {
-    play_until(edit week, title)
-    show(tab, week)
+    skip_to(tab, title)
     expect warnings(tab, "cape")[0] == carried
     expect warnings(tab, "cape").get(1)
       == warning.map(cost => "Without a yes, today’s use would leave a grievance of {cost} in all.")

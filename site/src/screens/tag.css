@@ -12,7 +12,7 @@ header h3 { flex: 1; }
 .repairs small { text-align: center; }
 
 .forecast { font-weight: 600; }
-.answer, .grudge { color: #962a1d; font-weight: 600; }
+.answer, .forbidden, .grudge { color: #962a1d; font-weight: 600; }
 .answer.granted { color: #175235; }
 .choices { display: grid; grid-template-columns: 1fr 1fr; gap: 0.4rem; }
 .choices button { padding-inline: 0.3rem; }

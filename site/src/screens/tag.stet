@@ -197,7 +197,7 @@ view BanButton(game: Game, slot: Slot, on.change_ban) {
   move: Move = if thing.is_forbidden { :allow(slot) } else { :forbid(slot) }
 
   if thing.is_forbidden {
-    <p class="answer">"Forbidden. {first_name(session.trip.stranger)} won’t touch it."</p>
+    <p class="forbidden">"Forbidden. {first_name(session.trip.stranger)} won’t touch it."</p>
   }
   <button
     on.click={

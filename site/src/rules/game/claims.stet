@@ -1,6 +1,6 @@
 // The rules that the game keeps, as claims about any move in any game. Each rule's claims are under
-// its name, and their spec functions are in specs.stet, in the same order. The rules that hold of a
-// game between moves are below its type, in game.stet.
+// its name, and their spec functions are in specs.stet, in the same order. What holds of a game
+// between moves is below its type in game.stet, under the same names.
 part of game
 
 // Returns false, and changes nothing, if the move isn't allowed.
@@ -10,8 +10,8 @@ pub fn Game.play(edit self, move: Move) -> Bool {
 
   // RULE: The turns come in order.
 
-  // The turns come in order, and none is skipped or repeated. So the big day, which several claims
-  // here make an exception of, comes once, after the exchange.
+  // No turn is skipped or repeated. So the big day, which several claims here make an exception of,
+  // comes once, after the exchange.
   claim turn(self) == turn(old self) + one_if(result and ends_turn(move))
   claim @schedule == old @schedule
   claim if old @phase == :ending { not result }
@@ -324,7 +324,7 @@ pub fn Game.play(edit self, move: Move) -> Bool {
       or (move == :improvise(slot) and old @permission(slot) != :granted)
   }
 
-  // RULE: Repairs and secrets are counted at the exchange.
+  // RULE: The exchange counts repairs, secrets and grievances.
 
   // The exchange starts from Sunday night's goodwill, plus your repairs, less your secrets.
   claim @before_grievances
